@@ -1,0 +1,94 @@
+// A nest and its chicks: who gets the next insect, and when each one is ready to leave.
+
+pub const brood_size = 4
+pub const full_growth = 60
+pub const seconds_to_hatch = 12
+
+// A chick's place in the nest, from the left.
+pub type Seat = Int where 0 <= it < brood_size
+
+// How much hungrier the chick in each seat gets in a second. These differ so that a brood doesn't
+// simply take turns.
+const appetites: [u8; brood_size] = [9, 11, 8, 10]
+
+// `head_start` is how much a chick had grown before the world began.
+pub data Chick { seat: Seat, hunger: Size = 200, meals: Size = 0, head_start: Size = 0 }
+
+pub fn Chick.growth(self) -> Int { @head_start + @meals }
+
+// A nest that has no chicks has eggs.
+pub data Nest { chicks: List<Chick>, eaten_by_fledged: Size = 0, seconds_on_eggs: Size = 0 }
+
+pub fn Nest.new(head_start: Size) -> Nest {
+  claim result.eaten() == 0
+
+  Nest { chicks: new_brood(head_start) }
+}
+
+fn new_brood(head_start: Size) -> List<Chick> {
+  claim result.size == brood_size and result.sum(chick => chick.meals) == 0
+
+  List.filled_by(brood_size, seat => Chick { seat, head_start })
+}
+
+// All the insects that have ever been eaten here.
+pub fn Nest.eaten(self) -> Int { @eaten_by_fledged + @chicks.sum(chick => chick.meals) }
+
+// Whether the only change is that one chick has had one insect, and none was hungrier than it.
+pub spec fn hungriest_was_fed(before: [Chick], after: [Chick]) -> Bool {
+  after.size == before.size and any fed in 0..before.size { is_fed_alone(before, after, fed) }
+}
+
+spec fn is_fed_alone(before: [Chick], after: [Chick], fed: Int) -> Bool {
+  0 <= fed < before.size
+    and after.size == before.size
+    and after[fed].meals == before[fed].meals + 1
+    and after[fed].hunger == before[fed].hunger / 2
+    and (every other in before { other.hunger <= before[fed].hunger })
+    and (every k in 0..before.size { k == fed or after[k] == before[k] })
+}
+
+// Gives one insect to the hungriest chick, and returns its seat. The leftmost wins a tie.
+pub fn Nest.feed(edit self) -> Seat {
+  require not @chicks.is_empty()
+  claim hungriest_was_fed(old @chicks, @chicks)
+  claim @eaten() == old @eaten() + 1
+
+  var hungriest = 0
+  for k in 1..@chicks.size {
+    if @chicks[k].hunger > @chicks[hungriest].hunger { hungriest = k }
+  }
+
+  @chicks[hungriest].meals += 1
+  @chicks[hungriest].hunger /= 2
+  @chicks[hungriest].seat
+}
+
+// Chicks get hungrier, and eggs get nearer to hatching.
+pub fn Nest.pass_second(edit self) {
+  claim @eaten() == old @eaten()
+  claim @chicks.size >= old @chicks.size
+
+  for k in 0..@chicks.size { @chicks[k].hunger += appetites[@chicks[k].seat] }
+  if not @chicks.is_empty() { return }
+
+  @seconds_on_eggs += 1
+  if @seconds_on_eggs >= seconds_to_hatch {
+    @chicks = new_brood(0)
+    @seconds_on_eggs = 0
+  }
+}
+
+// Lets one full-grown chick leave, and returns whether there was one.
+pub fn Nest.fledge(edit self) -> Bool {
+  claim @eaten() == old @eaten()
+  claim result == (any chick in old @chicks { chick.growth() >= full_growth })
+  claim @chicks.size == old @chicks.size - (if result { 1 } else { 0 })
+
+  // No chick is ever lost before it can fly.
+  claim every chick in old @chicks { chick.growth() >= full_growth or @chicks.has(chick) }
+
+  grown = @chicks.find_where(chick => chick.growth() >= full_growth) else return false
+  @eaten_by_fledged += @chicks.remove(grown).meals
+  true
+}
