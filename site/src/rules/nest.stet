@@ -16,11 +16,11 @@ pub data Chick { seat: Seat, hunger: Size = 200, meals: Size = 0, head_start: Si
 
 pub fn Chick.growth(self) -> Int { @head_start + @meals }
 
-// A nest that has no chicks has eggs.
-pub data Nest { chicks: List<Chick>, eaten_by_fledged: Size = 0, seconds_on_eggs: Size = 0 }
+// A nest that has no chicks has eggs. `eaten` counts the meals of every brood that it has had.
+pub data Nest { chicks: List<Chick>, eaten: Size = 0, seconds_on_eggs: Size = 0 }
 
 pub fn Nest.new(head_start: Size) -> Nest {
-  claim result.eaten() == 0
+  claim result.eaten == 0
 
   Nest { chicks: new_brood(head_start) }
 }
@@ -30,9 +30,6 @@ fn new_brood(head_start: Size) -> List<Chick> {
 
   List.filled_by(brood_size, seat => Chick { seat, head_start })
 }
-
-// All the insects that have ever been eaten here.
-pub fn Nest.eaten(self) -> Int { @eaten_by_fledged + @chicks.sum(chick => chick.meals) }
 
 // Whether the only change is that one chick has had one insect, and none was hungrier than it.
 pub spec fn hungriest_was_fed(before: [Chick], after: [Chick]) -> Bool {
@@ -52,13 +49,14 @@ spec fn is_fed_alone(before: [Chick], after: [Chick], fed: Int) -> Bool {
 pub fn Nest.feed(edit self) -> Seat {
   require not @chicks.is_empty()
   claim hungriest_was_fed(old @chicks, @chicks)
-  claim @eaten() == old @eaten() + 1
+  claim @eaten == old @eaten + 1
 
   var hungriest = 0
   for k in 1..@chicks.size {
     if @chicks[k].hunger > @chicks[hungriest].hunger { hungriest = k }
   }
 
+  @eaten += 1
   @chicks[hungriest].meals += 1
   @chicks[hungriest].hunger /= 2
   @chicks[hungriest].seat
@@ -66,7 +64,7 @@ pub fn Nest.feed(edit self) -> Seat {
 
 // Chicks get hungrier, and eggs get nearer to hatching.
 pub fn Nest.pass_second(edit self) {
-  claim @eaten() == old @eaten()
+  claim @eaten == old @eaten
   claim @chicks.size >= old @chicks.size
 
   for k in 0..@chicks.size { @chicks[k].hunger += appetites[@chicks[k].seat] }
@@ -81,7 +79,7 @@ pub fn Nest.pass_second(edit self) {
 
 // Lets one full-grown chick leave, and returns whether there was one.
 pub fn Nest.fledge(edit self) -> Bool {
-  claim @eaten() == old @eaten()
+  claim @eaten == old @eaten
   claim result == (any chick in old @chicks { chick.growth() >= full_growth })
   claim @chicks.size == old @chicks.size - (if result { 1 } else { 0 })
 
@@ -89,6 +87,6 @@ pub fn Nest.fledge(edit self) -> Bool {
   claim every chick in old @chicks { chick.growth() >= full_growth or @chicks.has(chick) }
 
   grown = @chicks.find_where(chick => chick.growth() >= full_growth) else return false
-  @eaten_by_fledged += @chicks.remove(grown).meals
+  _ = @chicks.remove(grown)
   true
 }

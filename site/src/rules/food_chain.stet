@@ -1,0 +1,138 @@
+// Where every insect is. Other modules can only move one through these methods, so none is ever
+// lost or counted twice, whatever the horse and the swallows do.
+import ./colony { NestId, SwallowId, nest_count, nest_of, swallow_count }
+import ./nest { Nest, Seat, hungriest_was_fed }
+
+pub const patches_across = 64
+pub const patch_count = patches_across * patches_across
+pub const patch_capacity = 8
+pub const beak_capacity = 12
+
+pub type PatchId = Int where 0 <= it < patch_count
+pub type Stock = Int where 0 <= it <= patch_capacity
+pub type Load = Int where 0 <= it <= beak_capacity
+
+// An insect gets a new id each time that it takes off.
+pub type InsectId = Int
+
+// Insects are only counted, except in the air, where each has a Body that says where it is.
+pub type FoodChain<Body> {
+  pub readonly hatched: Int,
+  pub readonly grass: List<Stock>,
+  pub readonly air: Map<InsectId, Body>,
+  pub readonly beaks: List<Load>,
+  pub readonly nests: List<Nest>,
+  next_id: InsectId = 0,
+} where grass.size == patch_count and beaks.size == swallow_count and nests.size == nest_count
+  // Every insect is in the grass, in the air, in a beak or eaten.
+  claim @hatched == @grass.sum() + @air.size + @beaks.sum() + @nests.sum(home => home.eaten)
+  claim every id, _ in @air { id < @next_id }
+
+pub data Census { in_grass: Int = 0, in_air: Int = 0, in_beaks: Int = 0, eaten: Int = 0 }
+
+pub fn FoodChain.new<Body>(take grass: List<Stock>, take nests: List<Nest>) -> FoodChain<Body> {
+  require grass.size == patch_count and nests.size == nest_count
+
+  hatched = grass.sum() + nests.sum(home => home.eaten)
+  FoodChain { hatched, grass, air: Map(), beaks: List.filled(swallow_count, 0), nests }
+}
+
+pub fn FoodChain.census<Body>(self) -> Census {
+  claim result.in_grass + result.in_air + result.in_beaks + result.eaten == @hatched
+
+  Census {
+    in_grass: @grass.sum(),
+    in_air: @air.size,
+    in_beaks: @beaks.sum(),
+    eaten: @nests.sum(home => home.eaten),
+  }
+}
+
+// ## From the grass to the air, and back
+
+// This is the only way that an insect comes into the world.
+pub fn FoodChain.hatch<Body>(edit self, patch: PatchId) {
+  claim @grass[patch] == min(old @grass[patch] + 1, patch_capacity)
+  claim @hatched - old @hatched == @grass[patch] - old @grass[patch]
+
+  if @grass[patch] == patch_capacity { return }
+  @grass[patch] += 1
+  @hatched += 1
+}
+
+// Puts up one insect, if the patch has any.
+pub fn FoodChain.flush<Body>(edit self, patch: PatchId, take body: Body) {
+  spec flushed = min(old @grass[patch], 1)
+  claim @hatched == old @hatched
+  claim @grass[patch] == old @grass[patch] - flushed and @air.size == old @air.size + flushed
+
+  if @grass[patch] == 0 { return }
+  @grass[patch] -= 1
+  @air[@next_id] = body
+  @next_id += 1
+}
+
+pub fn FoodChain.move_airborne<Body>(edit self, move: fn(edit Body)) {
+  claim @hatched == old @hatched and @air.size == old @air.size
+
+  for _, edit body in @air { move(edit body) }
+}
+
+// An insect that finds a patch full stays in the air.
+pub fn FoodChain.settle<Body>(edit self, insect: InsectId, patch: PatchId) {
+  spec settled = if old @air.has(insect) and old @grass[patch] < patch_capacity { 1 } else { 0 }
+  claim @hatched == old @hatched
+  claim @grass[patch] == old @grass[patch] + settled and @air.size == old @air.size - settled
+
+  if @grass[patch] == patch_capacity or @air.swap_remove(insect) is none { return }
+  @grass[patch] += 1
+}
+
+// ## From the air to a chick
+
+// Returns false if the beak is full, or if the insect has landed or been caught already.
+pub fn FoodChain.snap_up<Body>(edit self, swallow: SwallowId, insect: InsectId) -> Bool {
+  claim @hatched == old @hatched
+  claim result == (old @air.has(insect) and old @beaks[swallow] < beak_capacity)
+  claim if result {
+    @beaks[swallow] == old @beaks[swallow] + 1 and not @air.has(insect)
+  }
+
+  claim if not result { @beaks == old @beaks and @air.size == old @air.size }
+
+  if @beaks[swallow] == beak_capacity or @air.swap_remove(insect) is none { return false }
+  @beaks[swallow] += 1
+  true
+}
+
+// Hands over one insect, and returns the seat of the chick that got it. A swallow whose nest has
+// only eggs keeps what it's carrying.
+pub fn FoodChain.deliver<Body>(edit self, swallow: SwallowId) -> Seat? {
+  spec own = nest_of(swallow)
+  claim @hatched == old @hatched
+  claim (result is none) == (old @beaks[swallow] == 0 or (old @nests)[own].chicks.is_empty())
+  claim if result is none { @beaks == old @beaks and @nests == old @nests }
+
+  // Each delivered insect goes to the hungriest chick in that bird's own nest.
+  claim if result is not none {
+    @beaks[swallow] == old @beaks[swallow] - 1
+      and hungriest_was_fed((old @nests)[own].chicks, @nests[own].chicks)
+  }
+
+  // No bird feeds a stranger's chicks, or gives away what another bird caught.
+  claim every other in 0..nest_count { other == own or @nests[other] == (old @nests)[other] }
+  claim every other in 0..swallow_count { other == swallow or @beaks[other] == (old @beaks)[other] }
+
+  home = nest_of(swallow)
+  if @beaks[swallow] == 0 or @nests[home].chicks.is_empty() { return none }
+  @beaks[swallow] -= 1
+  @nests[home].feed()
+}
+
+// Moves a nest on by a second, and returns whether a chick left it.
+pub fn FoodChain.age_nest<Body>(edit self, id: NestId) -> Bool {
+  claim @hatched == old @hatched and @nests[id].eaten == old @nests[id].eaten
+
+  @nests[id].pass_second()
+  @nests[id].fledge()
+}
