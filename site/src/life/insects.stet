@@ -1,0 +1,57 @@
+// The meadow's insects: where they hatch, what puts them up, and when they come down.
+import random { Rng }
+import shading { Vec2, noise, smoothstep, vec2 }
+import ../rules/colony { nest_count }
+import ../rules/food_chain { FoodChain, PatchId, Stock, patch_capacity, patch_count }
+import ../rules/nest { Nest, full_growth }
+import ./field { Field }
+import ./horse { Horse }
+import ./midge { Midge }
+
+pub type Insects = FoodChain<Midge>
+
+// Each second, this many patches get the chance to hatch an insect.
+const hatchings_per_second = 150
+
+// The broods start at different ages, so that there's soon one to see off.
+pub fn new(field: Field, edit rng: Rng) -> Insects {
+  grass = List.filled_by(patch_count, patch => natural_stock(field, patch))
+  FoodChain.new(grass, List.filled_by(nest_count, _ => Nest(rng.below(full_growth * 3 / 4))))
+}
+
+// Some parts of the meadow are much richer than others, and nothing hatches in a barnyard.
+fn natural_stock(field: Field, patch: PatchId) -> Stock {
+  place = field.middle_of(patch)
+  if field.outside_yards(place) != place { return 0 }
+  (3 + 6 * smoothstep(0.3, 0.7, noise(place * 0.06))).to_int_clamped(0, patch_capacity)
+}
+
+pub fn hatch_for_a_second(edit insects: Insects, field: Field, edit rng: Rng) {
+  for _ in 0..hatchings_per_second {
+    patch = rng.below(patch_count)
+    if insects.grass[patch] < natural_stock(field, patch) { insects.hatch(patch) }
+  }
+}
+
+// One hoofbeat shakes the stems around it, and their insects go up as one cloud, off to the side.
+// A faster horse shakes more stems and throws the cloud farther.
+pub fn kick_up(edit insects: Insects, field: Field, horse: Horse, edit rng: Rng) {
+  (aside, _) = rng.float32_pair()
+  cloud = horse.at + horse.heading.perpendicular() * ((aside - 0.5) * (6 + horse.speed * 0.7))
+  for _ in 0..(horse.speed * 9).to_int_clamped() {
+    (x, y) = rng.normal32_pair()
+    stem = field.confine(horse.at + vec2(x, y) * (1 + horse.speed * 0.09), 0)
+    insects.flush(field.patch_at(stem), Midge(stem, cloud, edit rng))
+  }
+}
+
+pub fn fly(edit insects: Insects, field: Field, seconds: F32) {
+  insects.move_airborne((edit midge) => {
+    if midge.is_tired() { midge.move_on() }
+    midge.step(field, seconds)
+  })
+
+  for id, midge in insects.air.filter((_, midge) => midge.is_tired()) {
+    insects.settle(id, field.patch_at(midge.at))
+  }
+}

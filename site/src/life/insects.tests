@@ -1,0 +1,37 @@
+const meadow = Field(1.8)
+
+fn kicked(speed: F32, times: Int = 1) -> Insects {
+  var rng = random.new(1)
+  var insects = new(meadow, edit rng)
+  for _ in 0..times {
+    kick_up(edit insects, meadow, Horse { at: vec2(60, 40), speed }, edit rng)
+  }
+
+  insects
+}
+
+test "a hoofbeat puts up insects around the horse, and a harder one puts up more" {
+  expect 10 < kicked(5).air.size < kicked(14).air.size / 2
+  expect kicked(5).air.all((_, midge) => (midge.at - vec2(60, 40)).length() < 7)
+}
+
+test "riding on one spot runs out of insects" {
+  expect kicked(7, times: 40).grass[meadow.patch_at(vec2(60, 40))] == 0
+  expect kicked(7, times: 40).air.size < kicked(7).air.size * 8
+}
+
+test "insects that nobody catches dance for a while, and then all go back to the grass" {
+  var insects = kicked(14, times: 5)
+  flushed = insects.air.size
+  for _ in 0..8 * 30 { fly(edit insects, meadow, 1.0 / 30.0) }
+  expect insects.air.size == flushed
+  for _ in 0..40 * 30 { fly(edit insects, meadow, 1.0 / 30.0) }
+  expect insects.census().in_grass == insects.hatched
+}
+
+test "grass that's been emptied fills up again" {
+  var insects = kicked(7, times: 40), rng = random.new(2)
+  for _ in 0..600 { hatch_for_a_second(edit insects, meadow, edit rng) }
+  patch = meadow.patch_at(vec2(60, 40))
+  expect insects.grass[patch] == natural_stock(meadow, patch) >= 3
+}
