@@ -1,0 +1,44 @@
+// The whole living world, a step at a time. Nothing in this folder draws, or needs a GPU.
+import random { Rng }
+import shading { Vec2, vec2 }
+import ../rules/colony { nest_count, swallow_count }
+import ./field { Field }
+import ./horse { Horse }
+import ./insects { Insects }
+import ./swallow { Outlook, Swallow }
+
+pub const steps_per_second = 60
+const step_seconds: F32 = 1.0 / 60.0
+
+pub type Meadow {
+  pub readonly field: Field,
+  pub readonly horse: Horse,
+  pub readonly insects: Insects,
+  pub readonly swallows: List<Swallow>,
+  pub readonly steps: Int = 0,
+  rng: Rng,
+}
+
+pub fn Meadow.new(field: Field, seed: Int) -> Meadow {
+  var rng = random.new(seed)
+  swallows = List.filled_by(swallow_count, id => Swallow(id, field, edit rng))
+  horse = Horse { at: field.size * vec2(0.25, 0.5) }
+  Meadow { field, horse, insects: insects.new(field, edit rng), swallows, rng }
+}
+
+pub fn Meadow.step(edit self, lead: Vec2, is_urged: Bool) {
+  @steps += 1
+  if @horse.step(@field, lead, is_urged, step_seconds) {
+    insects.kick_up(edit @insects, @field, @horse, edit @rng)
+  }
+
+  insects.fly(edit @insects, @field, step_seconds)
+  outlook = Outlook { field: @field, airborne: @insects.air.keys() }
+  for edit bird in @swallows { bird.step(edit @insects, outlook, edit @rng, step_seconds) }
+  if @steps % steps_per_second == 0 { @pass_second() }
+}
+
+fn Meadow.pass_second(edit self) {
+  insects.hatch_for_a_second(edit @insects, @field, edit @rng)
+  for id in 0..nest_count { _ = @insects.age_nest(id) }
+}

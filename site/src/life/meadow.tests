@@ -1,0 +1,61 @@
+import shading { direction }
+import ../rules/colony { barn_of, nest_of }
+
+// Trots in a ring beside the first barn, and shows `watch` each bird before and after each step.
+fn ride(seconds: Int, watch: fn(Swallow, Swallow, Insects)) -> Meadow {
+  var meadow = Meadow(Field(1.8), 1)
+  for step in 0..seconds * steps_per_second {
+    before = meadow.swallows
+    meadow.step(vec2(34, 46) + direction(F32(step) * 0.007) * (8 + F32(step) * 0.003), false)
+    for id, bird in meadow.swallows { watch(before[id], bird, meadow.insects) }
+  }
+
+  meadow
+}
+
+test "a ride gets food to every nest" {
+  meadow = ride(70, (_, _, _) => {})
+  expect meadow.insects.nests.all(home => home.eaten > 0)
+}
+
+test "birds from the far barn bring home bigger loads, and fewer of them" {
+  var loads = [List<Int>(), List<Int>(), List<Int>()]
+  _ = ride(70, (before, after, chain) => {
+    if before.errand is :homing and after.errand is :at_nest(_) {
+      loads[barn_of(nest_of(after.id))].push(chain.beaks[after.id])
+      expect (after.flight.at - Field(1.8).door(after.id / 72)).length() < 1
+    }
+  })
+
+  [near, _, far] = loads
+  expect far.size > 30 and near.size > far.size * 3 / 2
+  expect far.sum() / far.size >= near.sum() / near.size + 3
+}
+
+test "in a real hunt, no bird picks an insect that's inside its tightest turn" {
+  var picks = 0
+  _ = ride(25, (before, after, chain) => {
+    :chasing(insect) = after.errand else return
+    midge = chain.air.get(insect) else return
+    if before.errand == after.errand { return }
+
+    picks += 1
+    radius = after.flight.speed.powi(2) / 32
+    for side in [-radius, radius] {
+      center = after.flight.at + after.flight.heading.perpendicular() * side
+      expect (midge.at - center).length() >= radius
+      expect after.aim(chain) is some(meeting) and (meeting - center).length() >= radius
+    }
+  })
+
+  expect picks > 500
+}
+
+test "no bird on the wing stalls, or turns more tightly than its speed allows" {
+  _ = ride(25, (before, after, _) => {
+    if before.errand is :at_nest(_) { return }
+    flown = (after.flight.at - before.flight.at).length()
+    turned = before.flight.heading.cross(after.flight.heading).abs()
+    expect flown > 0.05 and turned * after.flight.speed.powi(2) / 32 < flown * 1.001
+  })
+}

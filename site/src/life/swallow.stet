@@ -1,0 +1,189 @@
+// A parent swallow. It hunts until its beakful is worth the flight, takes it home, hands it over,
+// and sets out again.
+import random { Rng }
+import shading { Vec2, clamp, direction, mix, smoothstep, vec2 }
+import ../rules/beakful
+import ../rules/colony { SwallowId, barn_of, nest_of }
+import ../rules/food_chain { InsectId }
+import ../rules/nest { Seat }
+import ../rules/targets { Prospect }
+import ./field { Field }
+import ./flight { Flight }
+import ./insects { Insects }
+
+// These are in meters, and meters a second.
+pub const door_height: F32 = 2.2
+pub const hoof_height: F32 = 1.2
+const sight: F32 = 24
+const beak_reach: F32 = 0.8
+const swoop_speed: F32 = 12.5
+const cruise_speed: F32 = 16
+
+const insects_per_glance = 6
+const chance_of_a_catch = 0.8
+const seconds_per_mouthful: F32 = 0.4
+
+pub type Errand = searching | chasing(insect: InsectId) | homing | at_nest(feeding: Seat?)
+
+// While it's searching, it makes for `waypoint`. `pause` is how many seconds are left before it
+// looks around again, or hands over another mouthful. `pace` makes some birds quicker than others.
+// `height` is only for the picture, since the hunt takes place on a plane.
+pub data Swallow {
+  id: SwallowId,
+  flight: Flight,
+  pace: F32,
+  pause: F32,
+  errand: Errand = :at_nest(none),
+  waypoint: Vec2 = Vec2.zero(),
+  height: F32 = door_height,
+  seconds_since_catch: F32 = 0,
+}
+
+// What all the swallows know at one moment.
+pub data Outlook { field: Field, airborne: List<InsectId> }
+
+pub fn Swallow.new(id: SwallowId, field: Field, edit rng: Rng) -> Swallow {
+  (pace, delay) = rng.float32_pair()
+  flight = Flight { at: field.door(barn_of(nest_of(id))), heading: vec2(0, 1), speed: 6 }
+  Swallow { id, flight, pace: 0.88 + pace * 0.24, pause: delay * 8 }
+}
+
+pub fn Swallow.home(self, field: Field) -> Vec2 { field.door(barn_of(nest_of(@id))) }
+
+pub fn Swallow.meters_from_home(self, field: Field) -> u16 {
+  whole((@home(field) - @flight.at).length())
+}
+
+fn whole(amount: F32) -> u16 { u16(amount.to_int_clamped(0, 9999)) }
+
+pub fn Swallow.step(
+  edit self,
+  edit insects: Insects,
+  outlook: Outlook,
+  edit rng: Rng,
+  seconds: F32,
+) {
+  @pause -= seconds
+  @seconds_since_catch += seconds
+  match @errand {
+    :searching => @search(insects, outlook, edit rng, seconds)
+    :chasing(insect) => @chase(insect, edit insects, outlook.field, edit rng, seconds)
+    :homing => @fly_home(outlook.field, seconds)
+    :at_nest(_) => @tend_nest(edit insects, outlook, edit rng)
+  }
+}
+
+fn Swallow.fly_toward(edit self, goal: Vec2, speed: F32, height: F32, seconds: F32) {
+  @flight.steer(goal, speed * @pace, seconds)
+  @height = mix(@height, height, seconds * 1.6)
+}
+
+// ## Hunting
+
+fn Swallow.search(edit self, insects: Insects, outlook: Outlook, edit rng: Rng, seconds: F32) {
+  if (@waypoint - @flight.at).length() < 6 or not @flight.can_turn_to(@waypoint) {
+    @waypoint = promising_place(insects, outlook, edit rng)
+  }
+
+  @fly_toward(@waypoint, cruise_speed, 2.6, seconds)
+  if @pause > 0 { return }
+  @pause = 0.2
+
+  distance = @meters_from_home(outlook.field)
+  if beakful.is_worth_the_flight(insects.beaks[@id], distance, whole(@seconds_since_catch)) {
+    @errand = :homing
+  } else if @pick_target(insects, outlook, edit rng) is some(insect) {
+    @errand = :chasing(insect)
+  }
+}
+
+// A cloud shows from much farther off than one insect does. With none in the air, anywhere will do.
+fn promising_place(insects: Insects, outlook: Outlook, edit rng: Rng) -> Vec2 {
+  (x, y) = rng.float32_pair()
+  if rng.choice(outlook.airborne) is some(insect) and insects.air.get(insect) is some(midge) {
+    return outlook.field.confine(midge.cloud + (vec2(x, y) - 0.5) * 24, 4)
+  }
+
+  outlook.field.confine(vec2(x, y) * outlook.field.size, 6)
+}
+
+// A glance takes in just a few insects, so birds that fly side by side seldom want the same one.
+fn Swallow.pick_target(self, insects: Insects, outlook: Outlook, edit rng: Rng) -> InsectId? {
+  var prospects = List<Prospect>()
+  for _ in 0..insects_per_glance {
+    insect = try rng.choice(outlook.airborne)
+    midge = insects.air.get(insect) else continue
+    if (midge.at - @flight.at).length() > sight { continue }
+    meeting = @flight.bearing_of(@flight.meeting_place(midge.at, midge.velocity))
+    prospects.push(Prospect { insect, seen: @flight.bearing_of(midge.at), meeting })
+  }
+
+  targets.pick(prospects, @flight.turn_radius())?.insect
+}
+
+// The chase is off if the insect has gone, or has dodged inside the turn.
+fn Swallow.chase(
+  edit self,
+  insect: InsectId,
+  edit insects: Insects,
+  field: Field,
+  edit rng: Rng,
+  seconds: F32,
+) {
+  meeting = @aim(insects)
+  is_on_course = meeting is some(place) and @flight.can_turn_to(place)
+  @fly_toward(meeting else (@flight.at + @flight.heading), swoop_speed, hoof_height, seconds)
+
+  is_in_reach =
+    insects.air.get(insect) is some(midge) and (midge.at - @flight.at).length() < beak_reach
+  if is_in_reach and rng.chance(chance_of_a_catch) and insects.snap_up(@id, insect) {
+    @seconds_since_catch = 0
+  }
+
+  if is_in_reach or not is_on_course { @follow_through(field, edit rng) }
+}
+
+// Where it expects to meet the insect that it's chasing.
+pub fn Swallow.aim(self, insects: Insects) -> Vec2? {
+  :chasing(insect) = @errand else return none
+  midge = try insects.air.get(insect)
+  @flight.meeting_place(midge.at, midge.velocity)
+}
+
+// Hit or miss, a swoop carries on out of the cloud before the bird looks for another target.
+fn Swallow.follow_through(edit self, field: Field, edit rng: Rng) {
+  (veer, glide) = rng.float32_pair()
+  @errand = :searching
+  @pause = 0.1 + glide * glide * 1.2
+  @waypoint =
+    field.confine(@flight.at + @flight.heading.rotate(direction(veer * 1.6 - 0.8)) * 22, 2)
+}
+
+// ## Going home
+
+// It slows as it nears the door, which tightens its turn enough to get in.
+fn Swallow.fly_home(edit self, field: Field, seconds: F32) {
+  distance = (@home(field) - @flight.at).length()
+  speed = clamp(3 + distance * 0.9, 5, cruise_speed)
+  @fly_toward(@home(field), speed, door_height + smoothstep(15, 50, distance) * 3, seconds)
+  if distance < 1 { (@errand, @pause) = (:at_nest(none), 0) }
+}
+
+fn Swallow.tend_nest(edit self, edit insects: Insects, outlook: Outlook, edit rng: Rng) {
+  @flight.at = @home(outlook.field)
+  if @pause > 0 { return }
+  @pause = seconds_per_mouthful
+  fed = insects.deliver(@id)
+  @errand = :at_nest(fed)
+
+  has_eggs = insects.nests[nest_of(@id)].chicks.is_empty()
+  if fed is none and not has_eggs { @set_out(edit rng) }
+}
+
+fn Swallow.set_out(edit self, edit rng: Rng) {
+  (angle, _) = rng.float32_pair()
+  @flight = Flight { at: @flight.at, heading: direction(0.4 + angle * 2.3), speed: 8 }
+  @waypoint = @flight.at + @flight.heading * 12
+  @errand = :searching
+  @seconds_since_catch = 0
+}
