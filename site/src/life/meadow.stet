@@ -26,6 +26,13 @@ pub fn Meadow.new(field: Field, seed: Int) -> Meadow {
   Meadow { field, horse, insects: insects.new(field, edit rng), swallows, rng }
 }
 
+// The horse keeps its place in the window, and whatever is flying finds its own way back.
+pub fn Meadow.reshape(edit self, field: Field) {
+  if field == @field { return }
+  @horse.at = field.outside_yards(@horse.at / @field.size * field.size)
+  @field = field
+}
+
 pub fn Meadow.step(edit self, lead: Vec2, is_urged: Bool) {
   @steps += 1
   if @horse.step(@field, lead, is_urged, step_seconds) {

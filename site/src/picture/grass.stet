@@ -1,0 +1,107 @@
+// Long grass, with poppies and daisies in it. No blade is stored, since its number says where it
+// grows and what it's like. They're numbered from the far edge to the near one.
+import graphics { RenderPass }
+import shading { Rgb, Rgba, Vec2, Vec4, mix, noise, random, sin, smoothstep, srgb, vec2 }
+import ./stage { Stage, coverage, project }
+
+const blade_count = 46_000
+const joints_per_blade = 4
+const vertices_per_blade = joints_per_blade * 2 + 2
+
+const thatch = srgb(0xa87a26)
+const gold = srgb(0xe0aa3c)
+const green_gold = srgb(0xb5a640)
+const seed_head = srgb(0xf6d57e)
+const poppy = srgb(0xe2452a)
+const daisy = srgb(0xfff6e0)
+
+// `lean` is how far its tip is pushed aside, as a share of its length. `head` has the half width
+// and the half length of the seeds or the flower at its tip.
+data Blade { root: Vec2, length: F32, lean: F32, head: Vec2, color: Rgb, head_color: Rgb }
+
+// A place on a blade. `from_tip` is across the blade and then down it, in meters.
+data Spot { from_tip: Vec2, at: Vec2, along: F32, head: Vec2, color: Rgb, head_color: Rgb }
+
+// What shows between the blades.
+pub fn ground_color(at: Vec2, stage: Stage) -> Rgb {
+  stage.light.on(thatch.mix(gold, noise(at * vec2(2.5, 0.5)) * 0.5), 1)
+}
+
+// All the blades are one strip of triangles, which is much quicker than an instance for each. A
+// blade's first and last corners are given twice, so the triangles between blades have no area.
+pub fn draw(edit pass: RenderPass, stage: Stage) {
+  pass.draw(
+    :triangle_strip,
+    blade_count * vertices_per_blade,
+    1,
+    :alpha,
+    (vertex, _) => {
+      corner = (vertex % vertices_per_blade - 1).clamp(0, joints_per_blade * 2 - 1)
+      Blade.new(vertex / vertices_per_blade, stage).corner(corner, stage)
+    },
+    (_, spot, _) => spot.paint(stage),
+  )
+}
+
+fn Blade.new(number: Int, stage: Stage) -> Blade {
+  nearness = F32(number) / F32(blade_count)
+  root = vec2(random(number) * 1.04 - 0.03, nearness * 1.04) * stage.field.size
+  (vigor, tint) = (random(number +% 100_000), random(number +% 200_000))
+
+  // Gusts run across the meadow as waves, and grass that's bent over catches more of the light.
+  gust = smoothstep(0.3, 0.85, noise(root * vec2(0.07, 0.1) - vec2(0.27, 0.06) * stage.time))
+  tussock = noise(root * 0.45)
+  flutter = sin(stage.time * (1.4 + vigor) + root.x * 0.5 + tint * 3) * 0.06
+  greenness = smoothstep(0.4, 0.9, noise(root * 0.05 + 17) * 0.8 + tint * 0.25)
+  brightness = 0.78 + tint * 0.16 + tussock * 0.16 + gust * 0.2
+  color = gold.mix(green_gold, greenness) * brightness
+
+  Blade {
+    root,
+    length: (1.1 + vigor * 0.8 + tussock * 0.6) * mix(0.75, 1.25, nearness),
+    lean: gust * 0.5 + flutter + (tint - 0.5) * 0.35 + (tussock - 0.5) * 0.3,
+    head: vec2(0.04 + vigor * 0.035, 0.3),
+    color,
+    head_color: color.mix(seed_head * brightness, 0.25 + vigor * 0.5),
+  }.in_flower(random(number +% 300_000))
+}
+
+// Flowers grow in drifts, where a blade with enough luck is one.
+fn Blade.in_flower(self, luck: F32) -> Blade {
+  drift = noise(@root * 0.075 + 5)
+  if luck < smoothstep(0.6, 0.9, drift) * 0.05 {
+    return Blade { ..self, length: @length * 1.2, head: vec2(0.22, 0.17), head_color: poppy }
+  }
+
+  if luck < smoothstep(0.3, 0.05, drift) * 0.03 {
+    return Blade { ..self, length: @length * 1.15, head: vec2(0.19, 0.11), head_color: daisy }
+  }
+
+  self
+}
+
+// The corners go up the blade in pairs, left and right.
+fn Blade.corner(self, corner: Int, stage: Stage) -> (Vec4, Spot) {
+  along = F32(corner / 2) / F32(joints_per_blade - 1)
+  across = (F32(corner % 2) * 2 - 1) * (@head.x + stage.pixel)
+  stalk = vec2(@lean * along, -1).normalize_or_zero() * (along * @length)
+  sideways = vec2(1, @lean * along * 1.5).normalize_or_zero()
+  at = project(@root, 0) + stalk + sideways * across
+  spot = Spot {
+    from_tip: vec2(across, (1 - along) * @length),
+    at,
+    along,
+    head: @head,
+    color: thatch.mix(@color, 0.3 + along * 0.8),
+    head_color: @head_color,
+  }
+
+  (stage.view.project(at), spot)
+}
+
+fn Spot.paint(self, stage: Stage) -> Rgba {
+  stem = coverage(@from_tip.x.abs() - 0.035, stage.pixel) * smoothstep(0, 0.25, @along)
+  outside_head = (((@from_tip - vec2(0, @head.y)) / @head).length() - 1) * @head.x
+  head = coverage(outside_head, stage.pixel)
+  stage.light.on(@color.mix(@head_color, head), 1).with_alpha(max(stem, head))
+}

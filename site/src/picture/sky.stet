@@ -1,0 +1,45 @@
+// All that's beyond the meadow: the sky, the hills and the hedge.
+import shading { Rgb, Vec2, exp, floor, noise, saturate, smoothstep, srgb, vec2 }
+import ./stage { Stage, coverage }
+
+const far_hills = srgb(0x6f93a8)
+const pasture = srgb(0x7f9a58)
+const barley = srgb(0xd2b765)
+const leaves = srgb(0x4d6a33)
+
+pub fn color_at(at: Vec2, stage: Stage) -> Rgb {
+  (light, up) = (stage.light, -at.y)
+  ridge = 2.6 + noise(vec2(at.x * 0.035, 3)) * 3.6 + noise(vec2(at.x * 0.13, 9)) * 0.6
+  downs = 1.8 + noise(vec2(at.x * 0.045, 21)) * 2.8
+  crop = noise(vec2(floor(at.x * 0.11 + up * 0.3), floor((downs - up) * 0.9 + at.x * 0.02)) * 7)
+  farmland = light.on(pasture.mix(barley, smoothstep(0.3, 0.7, crop)), 0.8)
+
+  open_sky(at, stage)
+    .mix(light.on(far_hills, 0.5).mix(light.horizon, 0.4), coverage(up - ridge, stage.pixel))
+    .mix(farmland.mix(light.horizon, 0.2), coverage(up - downs, stage.pixel))
+    .mix(hedge_color(at, stage), coverage(up - hedge_height(at), stage.pixel * 1.5))
+}
+
+fn open_sky(at: Vec2, stage: Stage) -> Rgb {
+  light = stage.light
+  altitude = at.y / stage.view.top_left.y
+  sun = vec2((light.sun_at.x + 1) / 2 * stage.view.size.x, light.sun_at.y * stage.view.top_left.y)
+  from_sun = (at - sun).length()
+  glare = exp(-from_sun * 0.11) * 0.45 + smoothstep(1.7, 1.4, from_sun) * 1.6
+  clear = light.horizon.mix(light.zenith, smoothstep(0.15, 1.1, altitude)) + light.sun * glare
+
+  drift = vec2(at.x * 0.045 - stage.time * 0.006, at.y * 0.3)
+  cloud = noise(drift) * 0.6 + noise(drift * 2.7) * 0.28 + noise(drift * 7.1) * 0.12
+  clear.mix(light.horizon + light.sun * 0.15, smoothstep(0.52, 0.78, cloud) * 0.7)
+}
+
+// Here and there the hedge swells into a tree.
+fn hedge_height(at: Vec2) -> F32 {
+  tree = saturate(noise(vec2(at.x * 0.22, 40)) * 3.2 - 1.9).sqrt()
+  1.1 + tree * 2.3 + noise(at * 0.9) * 0.9 + noise(at * 3.1) * 0.4
+}
+
+fn hedge_color(at: Vec2, stage: Stage) -> Rgb {
+  clumps = noise(at * 0.9) - noise(at * 0.9 - vec2(0, 0.4)) + noise(at * 3.7) * 0.5
+  stage.light.on(leaves, saturate(clumps - at.y * 0.12)).mix(stage.light.horizon, 0.05)
+}
