@@ -20,27 +20,34 @@ fn look(tab: BrowserTab) {
   tab.set_gpu_drawing(false)
 }
 
-// How many of the pixels in a square are of some color, out of 100 that are spread over it.
+// What percentage of a square is of some color, going by 49 pixels that are spread over it.
 fn percent(tab: BrowserTab, x: F64, y: F64, radius: F64, is_wanted: fn(TestColor) -> Bool) -> Int {
-  List
-    .filled_by(100, k => {
-      (across, down) = (F64(k % 10) / 4.5 - 1, F64(k / 10) / 4.5 - 1)
-      tab.color_at(css("canvas"), x + across * radius, y + down * radius)
-    })
-    .count(is_wanted)
+  colors = List.filled_by(49, k => {
+    (across, down) = (F64(k % 7 - 3) / 3, F64(k / 7 - 3) / 3)
+    tab.color_at(css("canvas"), x + across * radius, y + down * radius)
+  })
+
+  colors.count(is_wanted) * 100 / colors.size
 }
 
 fn is_gold(c: TestColor) -> Bool { c.r > 150 and c.r >= c.g and c.g > c.b + 50 }
 fn is_sky_blue(c: TestColor) -> Bool { c.b > 190 and c.b > c.r + 15 }
 fn is_green(c: TestColor) -> Bool { c.g > c.r and c.g > c.b + 15 }
+fn is_bay(c: TestColor) -> Bool { 60 < c.r < 140 and c.r > c.g * 8 / 5 and c.b < 45 }
+fn is_trodden(c: TestColor) -> Bool { c.g > c.b + 40 and c.r < c.g + 42 }
+fn is_red(c: TestColor) -> Bool { c.r > 130 and c.g < 80 and c.b < 70 }
 
-test "golden grass lies under a hedge and a blue sky" {
+test "three barns stand in golden grass, under a hedge and a blue sky" {
   set_time_limit(2m)
   tab = open_meadow()
   look(tab)
   expect percent(tab, 700, 400, 40, is_gold) > 80
   expect percent(tab, 600, 103, 6, is_green) > 60
   expect percent(tab, 200, 20, 15, is_sky_blue) > 60
+  expect percent(tab, 150, 365, 8, c => c.r > c.g * 2) > 70
+  expect percent(tab, 440, 172, 8, c => c.r > 130 and c.b > 130) > 70
+  expect percent(tab, 810, 252, 8, c => c.g > c.r + 20) > 70
+  expect percent(tab, 810, 293, 8, c => c.r < 160) > 70  // This is the green barn's shadow.
 }
 
 test "a browser with no GPU is told what's missing" {
@@ -56,4 +63,18 @@ test "the meadow comes back after the GPU has been away" {
   look(tab)
   expect percent(tab, 800, 400, 40, is_gold) > 60
   expect not tab.is_visible("This page needs WebGPU.")
+}
+
+test "the horse and its rider go to the pointer" {
+  set_time_limit(2m)
+  tab = open_meadow()
+  look(tab)
+  expect percent(tab, 600, 372, 24, is_bay) == 0
+  tab.point_at(css("canvas"), 612, 400)
+  tab.pointer_down()
+  wait(9s)
+  look(tab)
+  expect percent(tab, 600, 372, 24, is_bay) > 8
+  expect percent(tab, 600, 352, 12, is_red) > 3
+  expect percent(tab, 450, 350, 10, is_trodden) > 50 and percent(tab, 450, 420, 10, is_trodden) < 10
 }

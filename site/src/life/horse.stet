@@ -22,10 +22,9 @@ pub fn Horse.step(edit self, field: Field, lead: Vec2, is_urged: Bool, seconds: 
   course = @around_yards(field, to_goal)
   off_course = @heading.cross(course).atan2(@heading.dot(course))
 
-  // It slows for a sharp turn, or it would circle a goal that's beside it.
-  eagerness = smoothstep(2, 13, to_goal.length()).sqrt() * mix(1, 0.3, min(off_course.abs(), 1))
-  @speed =
-    mix(@speed, eagerness * (if is_urged { canter_speed } else { trot_speed }), seconds * 2.2)
+  // It pulls up in good time. It also slows for a sharp turn, or it would circle a goal beside it.
+  pace = clamp(to_goal.length() - 2, 0, if is_urged { canter_speed } else { trot_speed })
+  @speed = mix(@speed, pace * mix(1, 0.3, min(off_course.abs(), 1)), seconds * 2.6)
   turn = clamp(off_course * 3, -2, 2) * min(@speed * 0.6, 1)
   @heading = @heading.rotate(direction(turn * seconds)).normalize_or_zero()
   @at = field.confine(field.outside_yards(@at + @heading * (@speed * seconds)), 1)

@@ -36,3 +36,9 @@ test "it finds its way past each barn from every side, in a meadow of any shape"
 
   expect (horse.at - goal).length() < 3
 }
+
+test "it pulls up from a canter without overshooting and turning back" {
+  var horse = Horse { at: vec2(30, 50) }
+  _ = ride(edit horse, Field(1.8), vec2(90, 50), 12, is_urged: true)
+  expect 87 < horse.at.x < 90 and horse.heading.x > 0.99
+}

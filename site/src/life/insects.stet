@@ -20,7 +20,7 @@ pub fn new(field: Field, edit rng: Rng) -> Insects {
 }
 
 // Some parts of the meadow are much richer than others, and nothing hatches in a barnyard.
-fn natural_stock(field: Field, patch: PatchId) -> Stock {
+pub fn natural_stock(field: Field, patch: PatchId) -> Stock {
   place = field.middle_of(patch)
   if field.outside_yards(place) != place { return 0 }
   (3 + 6 * smoothstep(0.3, 0.7, noise(place * 0.06))).to_int_clamped(0, patch_capacity)

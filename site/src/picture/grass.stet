@@ -1,16 +1,25 @@
 // Long grass, with poppies and daisies in it. No blade is stored, since its number says where it
 // grows and what it's like. They're numbered from the far edge to the near one.
-import graphics { RenderPass }
+import gpu
+import graphics { Grid, RenderPass, Texture }
 import shading { Rgb, Rgba, Vec2, Vec4, mix, noise, random, sin, smoothstep, srgb, vec2 }
-import ./stage { Stage, coverage, project }
+import ../life/insects { natural_stock }
+import ../life/meadow { Meadow }
+import ../rules/food_chain { patch_count, patches_across }
+import ./stage { Stage, coverage, ground_at, project }
+import ./strokes { outside_oval }
 
 const blade_count = 46_000
 const joints_per_blade = 4
 const vertices_per_blade = joints_per_blade * 2 + 2
 
+// The grass grows a little past the meadow's edges, so that none shows bare.
+const overhang: F32 = 1.04
+
+const bruised = srgb(0x94822e)
 const thatch = srgb(0xa87a26)
 const gold = srgb(0xe0aa3c)
-const green_gold = srgb(0xb5a640)
+const russet = srgb(0xdb9636)
 const seed_head = srgb(0xf6d57e)
 const poppy = srgb(0xe2452a)
 const daisy = srgb(0xfff6e0)
@@ -22,39 +31,86 @@ data Blade { root: Vec2, length: F32, lean: F32, head: Vec2, color: Rgb, head_co
 // A place on a blade. `from_tip` is across the blade and then down it, in meters.
 data Spot { from_tip: Vec2, at: Vec2, along: F32, head: Vec2, color: Rgb, head_color: Rgb }
 
-// What shows between the blades.
-pub fn ground_color(at: Vec2, stage: Stage) -> Rgb {
-  stage.light.on(thatch.mix(gold, noise(at * vec2(2.5, 0.5)) * 0.5), 1)
+// The state of the grass in one frame. `spent` is the share of each patch's insects that are gone.
+// Spent grass looks trodden, which shows the rider where there's nothing left to stir up.
+pub type Sward { spent: Grid<F32>, shadows: Texture, horse_at: Vec2 }
+
+pub fn Sward.new(meadow: Meadow, shadows: Texture) -> Sward {
+  var spent = Grid.filled(patches_across, patches_across, F32(0))
+  spent.cells = gpu.Buffer.of(List.filled_by(patch_count, patch => {
+    usual = natural_stock(meadow.field, patch)
+    if usual == 0 {
+      1
+    } else {
+      F32(max(usual - meadow.insects.grass[patch], 0)) / F32(usual)
+    }
+  }))
+
+  Sward { spent, shadows, horse_at: meadow.horse.at }
 }
 
-// All the blades are one strip of triangles, which is much quicker than an instance for each. A
+fn Sward.trodden(self, ground: Vec2, stage: Stage) -> F32 {
+  smoothstep(0.15, 0.85, @spent.sample(ground / stage.field.size, mix))
+}
+
+// Shadows fall on top of the grass, which is a little above the ground.
+fn Sward.exposure(self, at: Vec2, stage: Stage) -> F32 {
+  1 - @shadows.sample(stage.in_window(at + vec2(0, 0.8))).r * 0.9
+}
+
+// What shows between the blades.
+pub fn Sward.ground_color(self, at: Vec2, stage: Stage) -> Rgb {
+  straw = thatch.mix(gold, noise(at * vec2(2.5, 0.5)) * 0.5)
+  stage.light.on(straw.mix(bruised, @trodden(ground_at(at), stage) * 0.6), @exposure(at, stage))
+}
+
+// Draws the blades whose roots are from `far` to `near` meters into the meadow.
+// They are all one strip of triangles, which is much quicker than an instance for each. A
 // blade's first and last corners are given twice, so the triangles between blades have no area.
-pub fn draw(edit pass: RenderPass, stage: Stage) {
+pub fn Sward.draw(self, edit pass: RenderPass, far: F32, near: F32, stage: Stage) {
+  first = blades_behind(far, stage)
   pass.draw(
     :triangle_strip,
-    blade_count * vertices_per_blade,
+    max(blades_behind(near, stage) - first, 0) * vertices_per_blade,
     1,
     :alpha,
     (vertex, _) => {
       corner = (vertex % vertices_per_blade - 1).clamp(0, joints_per_blade * 2 - 1)
-      Blade.new(vertex / vertices_per_blade, stage).corner(corner, stage)
+      @trample(Blade.new(first +% vertex / vertices_per_blade, stage), stage).corner(corner, stage)
     },
-    (_, spot, _) => spot.paint(stage),
+    (_, spot, _) => spot.paint(@exposure(spot.at, stage), stage),
   )
+}
+
+fn blades_behind(depth: F32, stage: Stage) -> Int {
+  (depth / overhang / stage.field.size.y * F32(blade_count)).to_int_clamped(0, blade_count)
+}
+
+// The grass parts around the horse's legs, and lies low in its wake and in the barnyards.
+fn Sward.trample(self, blade: Blade, stage: Stage) -> Blade {
+  from_horse = blade.root - @horse_at
+  (parted, trodden) = (smoothstep(4.5, 1.5, from_horse.length()), @trodden(blade.root, stage))
+  Blade {
+    ..blade,
+    length: blade.length * (1 - max(parted, trodden) * 0.4),
+    lean: blade.lean * (1 + trodden * 2) + parted * from_horse.x * 0.4,
+    color: blade.color.mix(bruised, trodden * 0.6),
+    head_color: blade.head_color.mix(bruised, trodden * 0.55),
+  }
 }
 
 fn Blade.new(number: Int, stage: Stage) -> Blade {
   nearness = F32(number) / F32(blade_count)
-  root = vec2(random(number) * 1.04 - 0.03, nearness * 1.04) * stage.field.size
+  root = vec2(random(number) * overhang - 0.03, nearness * overhang) * stage.field.size
   (vigor, tint) = (random(number +% 100_000), random(number +% 200_000))
 
   // Gusts run across the meadow as waves, and grass that's bent over catches more of the light.
   gust = smoothstep(0.3, 0.85, noise(root * vec2(0.07, 0.1) - vec2(0.27, 0.06) * stage.time))
   tussock = noise(root * 0.45)
   flutter = sin(stage.time * (1.4 + vigor) + root.x * 0.5 + tint * 3) * 0.06
-  greenness = smoothstep(0.4, 0.9, noise(root * 0.05 + 17) * 0.8 + tint * 0.25)
+  ripeness = smoothstep(0.4, 0.9, noise(root * 0.05 + 17) * 0.8 + tint * 0.25)
   brightness = 0.78 + tint * 0.16 + tussock * 0.16 + gust * 0.2
-  color = gold.mix(green_gold, greenness) * brightness
+  color = gold.mix(russet, ripeness) * brightness
 
   Blade {
     root,
@@ -99,9 +155,8 @@ fn Blade.corner(self, corner: Int, stage: Stage) -> (Vec4, Spot) {
   (stage.view.project(at), spot)
 }
 
-fn Spot.paint(self, stage: Stage) -> Rgba {
+fn Spot.paint(self, exposure: F32, stage: Stage) -> Rgba {
   stem = coverage(@from_tip.x.abs() - 0.035, stage.pixel) * smoothstep(0, 0.25, @along)
-  outside_head = (((@from_tip - vec2(0, @head.y)) / @head).length() - 1) * @head.x
-  head = coverage(outside_head, stage.pixel)
-  stage.light.on(@color.mix(@head_color, head), 1).with_alpha(max(stem, head))
+  head = coverage(outside_oval(@from_tip - vec2(0, @head.y), @head), stage.pixel)
+  stage.light.on(@color.mix(@head_color, head), exposure).with_alpha(max(stem, head))
 }

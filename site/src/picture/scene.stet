@@ -1,24 +1,70 @@
 // Puts a frame together, from far to near.
 import browser
-import graphics { Frame }
-import shading { black }
+import gpu
+import graphics { Frame, RenderPass, Texture }
+import shading { black, transparent, white }
 import ../life/meadow { Meadow, steps_per_second }
-import ./grass
+import ../rules/colony { BarnId, barn_count }
+import ./barns { Barn, on_barn, outside_barn }
+import ./grass { Sward }
 import ./light
+import ./rider
 import ./sky
-import ./stage { Stage, view_of }
+import ./stage { Stage, coverage, view_of }
+import ./strokes
 
 pub fn draw(canvas: HTMLCanvasElement, meadow: Meadow) {
-  frame = Frame.new(canvas)
+  var frame = Frame.new(canvas)
   stage = set_stage(meadow, frame.width)
+  sward = Sward(meadow, cast_shadows(edit frame, meadow, stage))
   frame.render_to_screen(black, (edit pass) => {
     pass.camera = stage.view
     pass.fill(pixel => {
       at = pixel.position_2d()
-      if at.y < 0 { sky.color_at(at, stage) } else { grass.ground_color(at, stage) }
+      if at.y < 0 { sky.color_at(at, stage) } else { sward.ground_color(at, stage) }
     })
 
-    grass.draw(edit pass, stage)
+    draw_standing(edit pass, meadow, sward, stage)
+  })
+}
+
+type Figure = horse | barn(BarnId)
+
+// The grass is drawn in bands, so that what stands in it has some behind and some in front.
+fn draw_standing(edit pass: RenderPass, meadow: Meadow, sward: Sward, stage: Stage) {
+  var figures = List.filled_by(barn_count, id => (meadow.field.door(id).y, Figure.barn(id)))
+
+  // The horse counts as a little farther off than it is, so that the grass hides all four hooves.
+  figures.push((meadow.horse.at.y - 1.2, Figure.horse))
+
+  var reached: F32 = 0
+  for (depth, figure) in figures.sorted_by(pair => pair.0) {
+    sward.draw(edit pass, replace(edit reached, depth), depth, stage)
+    match figure {
+      :horse => strokes.draw(edit pass, rider.figure(meadow.horse, stage), stage)
+      :barn(id) => Barn(id, stage).draw(edit pass, stage)
+    }
+  }
+
+  sward.draw(edit pass, reached, F32.max_value(), stage)
+}
+
+// A small picture of the window, whose red is 1 wherever the ground is in shadow.
+fn cast_shadows(edit frame: Frame, meadow: Meadow, stage: Stage) -> Texture {
+  frame.render_to_texture(640, 640, transparent, format: :r8, (edit pass) => {
+    pass.camera = stage.view
+    pass.draw_quads(
+      gpu.Buffer.of(rider.shadow(meadow.horse, stage)),
+      :alpha,
+      stroke => stroke.quad(0.3),
+      (pixel, stroke) => white.with_alpha(coverage(stroke.outside(pixel.position_2d()), 0.3)),
+    )
+    pass.draw_quads(
+      gpu.Buffer.of(List.filled_by(barn_count, id => Barn(id, stage))),
+      :alpha,
+      barn => barn.quad(stage.light.shadow),
+      (pixel, _) => white.with_alpha(coverage(outside_barn(on_barn(pixel.uv)), 0.6)),
+    )
   })
 }
 

@@ -33,6 +33,8 @@ pub fn project(ground: Vec2, height: F32) -> Vec2 {
   vec2(ground.x, ground.y * foreshortening - height)
 }
 
+pub fn ground_at(at: Vec2) -> Vec2 { vec2(at.x, at.y / foreshortening) }
+
 pub fn Stage.in_window(self, at: Vec2) -> Vec2 { (at - @view.top_left) / @view.size }
 
 // How much of a pixel a shape covers, given how far outside the shape its center is.
