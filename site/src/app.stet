@@ -3,10 +3,8 @@ import browser
 import gpu
 import graphics
 import shading { Vec2, vec2 }
-import ./life/field { Field }
-import ./life/meadow { Meadow, steps_per_second }
-import ./picture/scene
-import ./picture/stage
+import ./life/meadow { steps_per_second }
+import ./world { World }
 
 var screen: HTMLCanvasElement? = none
 var has_gpu: Bool? = none
@@ -36,7 +34,7 @@ task find_gpu {
 task play {
   run while @screen is some(canvas)
 
-  var meadow = Meadow(fit_field(canvas), 1)
+  var world = World(fit(canvas))
   var last_frame = await Window.next_frame(), steps_due = 0.25
   loop {
     now = await Window.next_frame()
@@ -46,19 +44,20 @@ task play {
     last_frame = now
     if @has_gpu != true { continue }
 
-    meadow.reshape(fit_field(canvas))
+    world.resize(fit(canvas))
     while steps_due >= 1 {
-      meadow.step(stage.ground_under(@pointer, meadow.field), @is_pressed)
+      world.step(@pointer, @is_pressed)
       steps_due -= 1
     }
 
-    scene.draw(canvas, meadow)
+    world.draw(canvas)
   }
 }
 
-fn fit_field(canvas: HTMLCanvasElement) -> Field {
+// Sizes the canvas to the window, and returns its width over its height.
+fn fit(canvas: HTMLCanvasElement) -> F32 {
   graphics.resize_to_display(canvas)
-  stage.field_for(F32(canvas.width) / F32(max(canvas.height, 1)))
+  F32(canvas.width) / F32(max(canvas.height, 1))
 }
 
 view Page() {

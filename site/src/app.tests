@@ -35,6 +35,9 @@ fn is_sky_blue(c: TestColor) -> Bool { c.b > 190 and c.b > c.r + 15 }
 fn is_green(c: TestColor) -> Bool { c.g > c.r and c.g > c.b + 15 }
 fn is_bay(c: TestColor) -> Bool { 60 < c.r < 140 and c.r > c.g * 8 / 5 and c.b < 45 }
 fn is_trodden(c: TestColor) -> Bool { c.g > c.b + 40 and c.r < c.g + 42 }
+fn is_white(c: TestColor) -> Bool { c.r > 235 and c.b > 190 }
+fn is_navy(c: TestColor) -> Bool { c.r < 60 and c.g < 70 and c.b > c.r + 25 }
+fn is_ink(c: TestColor) -> Bool { c.g > 95 and c.b > c.r + 20 }
 fn is_red(c: TestColor) -> Bool { c.r > 130 and c.g < 80 and c.b < 70 }
 
 test "three barns stand in golden grass, under a hedge and a blue sky" {
@@ -68,13 +71,29 @@ test "the meadow comes back after the GPU has been away" {
 test "the horse and its rider go to the pointer" {
   set_time_limit(2m)
   tab = open_meadow()
-  look(tab)
-  expect percent(tab, 600, 372, 24, is_bay) == 0
   tab.point_at(css("canvas"), 612, 400)
   tab.pointer_down()
-  wait(9s)
+  wait(2s)
+  look(tab)
+  expect percent(tab, 600, 372, 24, is_bay) == 0
+  expect percent(tab, 300, 305, 10, is_trodden) > 50 and percent(tab, 450, 420, 10, is_trodden) < 10
+  wait(30s)  // By now the swallows have cleared away from it.
   look(tab)
   expect percent(tab, 600, 372, 24, is_bay) > 8
   expect percent(tab, 600, 352, 12, is_red) > 3
-  expect percent(tab, 450, 350, 10, is_trodden) > 50 and percent(tab, 450, 420, 10, is_trodden) < 10
+}
+
+test "insects rise behind the horse, and swallows come for them, leaving blue lines" {
+  set_time_limit(2m)
+  tab = open_meadow()
+  tab.point_at(css("canvas"), 300, 400)
+  wait(8s)
+  tab.point_at(css("canvas"), 900, 400)
+  wait(7s)
+  look(tab)
+  behind = [480.0, 520.0, 560.0, 600.0, 640.0]
+  expect behind.sum(x => percent(tab, x, 390, 20, is_white)) > 10
+  expect behind.sum(x => percent(tab, x, 390, 20, is_navy)) > 3
+  expect percent(tab, 420, 370, 30, is_ink) > 10
+  expect percent(tab, 880, 420, 20, c => is_white(c) or is_navy(c) or is_ink(c)) < 3
 }

@@ -11,7 +11,7 @@ import ./midge { Midge }
 pub type Insects = FoodChain<Midge>
 
 // Each second, this many patches get the chance to hatch an insect.
-const hatchings_per_second = 150
+const hatchings_per_second = 400
 
 // The broods start at different ages, so that there's soon one to see off.
 pub fn new(field: Field, edit rng: Rng) -> Insects {
@@ -23,7 +23,7 @@ pub fn new(field: Field, edit rng: Rng) -> Insects {
 pub fn natural_stock(field: Field, patch: PatchId) -> Stock {
   place = field.middle_of(patch)
   if field.outside_yards(place) != place { return 0 }
-  (3 + 6 * smoothstep(0.3, 0.7, noise(place * 0.06))).to_int_clamped(0, patch_capacity)
+  (8 + 9 * smoothstep(0.3, 0.7, noise(place * 0.06))).to_int_clamped(0, patch_capacity)
 }
 
 pub fn hatch_for_a_second(edit insects: Insects, field: Field, edit rng: Rng) {
@@ -37,8 +37,8 @@ pub fn hatch_for_a_second(edit insects: Insects, field: Field, edit rng: Rng) {
 // A faster horse shakes more stems and throws the cloud farther.
 pub fn kick_up(edit insects: Insects, field: Field, horse: Horse, edit rng: Rng) {
   (aside, _) = rng.float32_pair()
-  cloud = horse.at + horse.heading.perpendicular() * ((aside - 0.5) * (6 + horse.speed * 0.7))
-  for _ in 0..(horse.speed * 9).to_int_clamped() {
+  cloud = horse.at + horse.heading.perpendicular() * ((aside - 0.5) * (9 + horse.speed))
+  for _ in 0..(horse.speed * 20).to_int_clamped() {
     (x, y) = rng.normal32_pair()
     stem = field.confine(horse.at + vec2(x, y) * (1 + horse.speed * 0.09), 0)
     insects.flush(field.patch_at(stem), Midge(stem, cloud, edit rng))

@@ -28,7 +28,6 @@ pub fn Meadow.new(field: Field, seed: Int) -> Meadow {
 
 // The horse keeps its place in the window, and whatever is flying finds its own way back.
 pub fn Meadow.reshape(edit self, field: Field) {
-  if field == @field { return }
   @horse.at = field.outside_yards(@horse.at / @field.size * field.size)
   @field = field
 }
@@ -40,7 +39,7 @@ pub fn Meadow.step(edit self, lead: Vec2, is_urged: Bool) {
   }
 
   insects.fly(edit @insects, @field, step_seconds)
-  outlook = Outlook { field: @field, airborne: @insects.air.keys() }
+  outlook = Outlook { field: @field, horse: @horse, airborne: @insects.air.keys() }
   for edit bird in @swallows { bird.step(edit @insects, outlook, edit @rng, step_seconds) }
   if @steps % steps_per_second == 0 { @pass_second() }
 }

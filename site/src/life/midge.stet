@@ -29,7 +29,7 @@ pub fn Midge.new(at: Vec2, cloud: Vec2, edit rng: Rng) -> Midge {
     cloud,
     whim,
     spin: spin * 7 - 3.5,
-    stamina: 9 + stamina * 12,
+    stamina: 9 + stamina * 8,
   }
 }
 
@@ -40,7 +40,7 @@ pub fn Midge.step(edit self, field: Field, seconds: F32) {
   // Turning one part at a time keeps the whim's length steady, and needs no sines.
   @whim.x -= @whim.y * @spin * seconds
   @whim.y += @whim.x * @spin * seconds
-  @velocity += ((@cloud - @at) * 1.6 + @whim * 5 - @velocity * 2) * seconds
+  @velocity += ((@cloud - @at) * 1.6 + @whim * 7 - @velocity * 2) * seconds
   @at += @velocity * seconds
 }
 

@@ -1,7 +1,8 @@
 // A parent swallow. It hunts until its beakful is worth the flight, takes it home, hands it over,
 // and sets out again.
+import math { tau }
 import random { Rng }
-import shading { Vec2, clamp, direction, mix, smoothstep, vec2 }
+import shading { Vec2, clamp, direction, mix, sin, smoothstep, vec2 }
 import ../rules/beakful
 import ../rules/colony { SwallowId, barn_of, nest_of }
 import ../rules/food_chain { InsectId }
@@ -9,18 +10,20 @@ import ../rules/nest { Seat }
 import ../rules/targets { Prospect }
 import ./field { Field }
 import ./flight { Flight }
+import ./horse { Horse }
 import ./insects { Insects }
 
 // These are in meters, and meters a second.
 pub const door_height: F32 = 2.2
 pub const hoof_height: F32 = 1.2
 const sight: F32 = 24
-const beak_reach: F32 = 0.8
+const beak_reach: F32 = 1
 const swoop_speed: F32 = 12.5
 const cruise_speed: F32 = 16
 
-const insects_per_glance = 6
-const chance_of_a_catch = 0.8
+const insects_per_glance = 10
+const chance_of_a_catch = 0.9
+const chance_of_following = 0.15
 const seconds_per_mouthful: F32 = 0.4
 
 pub type Errand = searching | chasing(insect: InsectId) | homing | at_nest(feeding: Seat?)
@@ -40,7 +43,7 @@ pub data Swallow {
 }
 
 // What all the swallows know at one moment.
-pub data Outlook { field: Field, airborne: List<InsectId> }
+pub data Outlook { field: Field, horse: Horse, airborne: List<InsectId> }
 
 pub fn Swallow.new(id: SwallowId, field: Field, edit rng: Rng) -> Swallow {
   (pace, delay) = rng.float32_pair()
@@ -67,7 +70,7 @@ pub fn Swallow.step(
   @seconds_since_catch += seconds
   match @errand {
     :searching => @search(insects, outlook, edit rng, seconds)
-    :chasing(insect) => @chase(insect, edit insects, outlook.field, edit rng, seconds)
+    :chasing(insect) => @chase(insect, edit insects, outlook, edit rng, seconds)
     :homing => @fly_home(outlook.field, seconds)
     :at_nest(_) => @tend_nest(edit insects, outlook, edit rng)
   }
@@ -78,6 +81,13 @@ fn Swallow.fly_toward(edit self, goal: Vec2, speed: F32, height: F32, seconds: F
   @height = mix(@height, height, seconds * 1.6)
 }
 
+// No swallow flies straight for long. On the way to a distant goal, it swings from side to side.
+fn Swallow.roundabout_way_to(self, goal: Vec2, field: Field) -> Vec2 {
+  to_goal = goal - @flight.at
+  swing = sin(@seconds_since_catch * 1.1 + F32(@id)) * 0.75 * smoothstep(4, 28, to_goal.length())
+  field.confine(@flight.at + to_goal.rotate(direction(swing)), 2)
+}
+
 // ## Hunting
 
 fn Swallow.search(edit self, insects: Insects, outlook: Outlook, edit rng: Rng, seconds: F32) {
@@ -85,7 +95,7 @@ fn Swallow.search(edit self, insects: Insects, outlook: Outlook, edit rng: Rng, 
     @waypoint = promising_place(insects, outlook, edit rng)
   }
 
-  @fly_toward(@waypoint, cruise_speed, 2.6, seconds)
+  @fly_toward(@roundabout_way_to(@waypoint, outlook.field), cruise_speed, 2.6, seconds)
   if @pause > 0 { return }
   @pause = 0.2
 
@@ -126,7 +136,7 @@ fn Swallow.chase(
   edit self,
   insect: InsectId,
   edit insects: Insects,
-  field: Field,
+  outlook: Outlook,
   edit rng: Rng,
   seconds: F32,
 ) {
@@ -140,7 +150,7 @@ fn Swallow.chase(
     @seconds_since_catch = 0
   }
 
-  if is_in_reach or not is_on_course { @follow_through(field, edit rng) }
+  if is_in_reach or not is_on_course { @follow_through(outlook, edit rng) }
 }
 
 // Where it expects to meet the insect that it's chasing.
@@ -150,13 +160,21 @@ pub fn Swallow.aim(self, insects: Insects) -> Vec2? {
   @flight.meeting_place(midge.at, midge.velocity)
 }
 
-// Hit or miss, a swoop carries on out of the cloud before the bird looks for another target.
-fn Swallow.follow_through(edit self, field: Field, edit rng: Rng) {
+// Hit or miss, a swoop carries on out of the cloud before the bird looks for another target. Now
+// and then it goes on to catch up with the horse, since that's where the next cloud will be.
+fn Swallow.follow_through(edit self, outlook: Outlook, edit rng: Rng) {
   (veer, glide) = rng.float32_pair()
+  horse = outlook.horse
+  if horse.speed > 2 and rng.chance(chance_of_following) {
+    @waypoint = horse.at + horse.heading * (horse.speed * 1.5) + direction(veer * tau) * 12
+    @pause = min((horse.at - @flight.at).length() / cruise_speed, 3)
+  } else {
+    @waypoint = @flight.at + @flight.heading.rotate(direction(veer * 1.6 - 0.8)) * 22
+    @pause = 0.1 + glide * glide * 0.6
+  }
+
+  @waypoint = outlook.field.confine(@waypoint, 2)
   @errand = :searching
-  @pause = 0.1 + glide * glide * 1.2
-  @waypoint =
-    field.confine(@flight.at + @flight.heading.rotate(direction(veer * 1.6 - 0.8)) * 22, 2)
 }
 
 // ## Going home
@@ -165,7 +183,8 @@ fn Swallow.follow_through(edit self, field: Field, edit rng: Rng) {
 fn Swallow.fly_home(edit self, field: Field, seconds: F32) {
   distance = (@home(field) - @flight.at).length()
   speed = clamp(3 + distance * 0.9, 5, cruise_speed)
-  @fly_toward(@home(field), speed, door_height + smoothstep(15, 50, distance) * 3, seconds)
+  height = door_height + smoothstep(15, 50, distance) * 3
+  @fly_toward(@roundabout_way_to(@home(field), field), speed, height, seconds)
   if distance < 1 { (@errand, @pause) = (:at_nest(none), 0) }
 }
 

@@ -9,18 +9,20 @@ import ../rules/food_chain { patch_count, patches_across }
 import ./stage { Stage, coverage, ground_at, project }
 import ./strokes { outside_oval }
 
-const blade_count = 46_000
-const joints_per_blade = 4
+const blade_count = 38_000
+const joints_per_blade = 3
 const vertices_per_blade = joints_per_blade * 2 + 2
+
+type BladeNumber = Int where 0 <= it <= blade_count
 
 // The grass grows a little past the meadow's edges, so that none shows bare.
 const overhang: F32 = 1.04
 
 const bruised = srgb(0x94822e)
-const thatch = srgb(0xa87a26)
+const thatch = srgb(0xb8872a)
 const gold = srgb(0xe0aa3c)
 const russet = srgb(0xdb9636)
-const seed_head = srgb(0xf6d57e)
+const seed_head = srgb(0xf2cd6c)
 const poppy = srgb(0xe2452a)
 const daisy = srgb(0xfff6e0)
 
@@ -50,7 +52,7 @@ pub fn Sward.new(meadow: Meadow, shadows: Texture) -> Sward {
 }
 
 fn Sward.trodden(self, ground: Vec2, stage: Stage) -> F32 {
-  smoothstep(0.15, 0.85, @spent.sample(ground / stage.field.size, mix))
+  smoothstep(0.04, 0.55, @spent.sample(ground / stage.field.size, mix))
 }
 
 // Shadows fall on top of the grass, which is a little above the ground.
@@ -76,13 +78,13 @@ pub fn Sward.draw(self, edit pass: RenderPass, far: F32, near: F32, stage: Stage
     :alpha,
     (vertex, _) => {
       corner = (vertex % vertices_per_blade - 1).clamp(0, joints_per_blade * 2 - 1)
-      @trample(Blade.new(first +% vertex / vertices_per_blade, stage), stage).corner(corner, stage)
+      @trample(Blade.new(first + vertex / vertices_per_blade, stage), stage).corner(corner, stage)
     },
     (_, spot, _) => spot.paint(@exposure(spot.at, stage), stage),
   )
 }
 
-fn blades_behind(depth: F32, stage: Stage) -> Int {
+fn blades_behind(depth: F32, stage: Stage) -> BladeNumber {
   (depth / overhang / stage.field.size.y * F32(blade_count)).to_int_clamped(0, blade_count)
 }
 

@@ -6,17 +6,21 @@ import shading { black, transparent, white }
 import ../life/meadow { Meadow, steps_per_second }
 import ../rules/colony { BarnId, barn_count }
 import ./barns { Barn, on_barn, outside_barn }
+import ./birds { Bird }
+import ./flight_lines { FlightLines }
 import ./grass { Sward }
 import ./light
+import ./midges
 import ./rider
 import ./sky
 import ./stage { Stage, coverage, view_of }
 import ./strokes
 
-pub fn draw(canvas: HTMLCanvasElement, meadow: Meadow) {
+pub fn draw(canvas: HTMLCanvasElement, meadow: Meadow, lines: FlightLines) {
   var frame = Frame.new(canvas)
   stage = set_stage(meadow, frame.width)
-  sward = Sward(meadow, cast_shadows(edit frame, meadow, stage))
+  flock = gpu.Buffer.of(birds.on_the_wing(meadow, stage.time))
+  sward = Sward(meadow, cast_shadows(edit frame, meadow, flock, stage))
   frame.render_to_screen(black, (edit pass) => {
     pass.camera = stage.view
     pass.fill(pixel => {
@@ -25,6 +29,9 @@ pub fn draw(canvas: HTMLCanvasElement, meadow: Meadow) {
     })
 
     draw_standing(edit pass, meadow, sward, stage)
+    lines.draw(edit pass, stage)
+    midges.draw(edit pass, meadow.insects, stage)
+    birds.draw(edit pass, flock, stage)
   })
 }
 
@@ -50,7 +57,12 @@ fn draw_standing(edit pass: RenderPass, meadow: Meadow, sward: Sward, stage: Sta
 }
 
 // A small picture of the window, whose red is 1 wherever the ground is in shadow.
-fn cast_shadows(edit frame: Frame, meadow: Meadow, stage: Stage) -> Texture {
+fn cast_shadows(
+  edit frame: Frame,
+  meadow: Meadow,
+  flock: gpu.Buffer<Bird>,
+  stage: Stage,
+) -> Texture {
   frame.render_to_texture(640, 640, transparent, format: :r8, (edit pass) => {
     pass.camera = stage.view
     pass.draw_quads(
@@ -65,6 +77,7 @@ fn cast_shadows(edit frame: Frame, meadow: Meadow, stage: Stage) -> Texture {
       barn => barn.quad(stage.light.shadow),
       (pixel, _) => white.with_alpha(coverage(outside_barn(on_barn(pixel.uv)), 0.6)),
     )
+    birds.draw_shadows(edit pass, flock, stage)
   })
 }
 

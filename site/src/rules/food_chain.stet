@@ -5,7 +5,7 @@ import ./nest { Nest, Seat, hungriest_was_fed }
 
 pub const patches_across = 64
 pub const patch_count = patches_across * patches_across
-pub const patch_capacity = 8
+pub const patch_capacity = 20
 pub const beak_capacity = 12
 
 pub type PatchId = Int where 0 <= it < patch_count

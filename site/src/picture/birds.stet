@@ -1,0 +1,92 @@
+// Swallows on the wing, seen from above. A bird is measured from its shoulders, with x toward its
+// beak, and its wings reach almost to 1 on each side.
+import gpu
+import graphics { RenderPass }
+import shading { Quad, Rgba, Vec2, sin, smoothstep, srgb, vec2, white }
+import ../life/flight { Flight }
+import ../life/meadow { Meadow }
+import ./stage { Stage, coverage, project }
+import ./strokes { outside_line, outside_oval }
+
+pub const navy = srgb(0x101d4d)
+pub const steel_blue = srgb(0x1f48a8)
+pub const rust = srgb(0xc2462a)
+pub const cream = srgb(0xfff3dd)
+
+const half_span: F32 = 1.1
+
+// `stroke` runs from -1 with the wings swept back to 1 with them spread.
+pub data Bird { ground: Vec2, height: F32, heading: Vec2, bank: F32, stroke: F32, load: F32 }
+
+pub fn on_the_wing(meadow: Meadow, time: F32) -> List<Bird> {
+  meadow.swallows.filter(parent => parent.errand is not :at_nest(_)).map(parent => {
+    Bird(parent.flight, parent.height, meadow.insects.beaks[parent.id], time + F32(parent.id))
+  })
+}
+
+// Swallows flap in bursts, and glide between them.
+fn Bird.new(flight: Flight, height: F32, load: Int, time: F32) -> Bird {
+  flapping = smoothstep(-0.3, 0.3, sin(time * 2.3))
+  stroke = 0.6 + (sin(time * 24) - 0.6) * flapping
+  Bird {
+    ground: flight.at,
+    height,
+    heading: flight.heading,
+    bank: flight.bank,
+    stroke,
+    load: F32(load),
+  }
+}
+
+pub fn draw(edit pass: RenderPass, birds: gpu.Buffer<Bird>, stage: Stage) {
+  pass.draw_quads(
+    birds,
+    :alpha,
+    bird => bird.quad(project(bird.ground, bird.height)),
+    (pixel, bird) => bird.paint(pixel.uv * 2 - 1, stage),
+  )
+}
+
+pub fn draw_shadows(edit pass: RenderPass, birds: gpu.Buffer<Bird>, stage: Stage) {
+  pass.draw_quads(
+    birds,
+    :alpha,
+    bird => bird.quad(project(bird.ground, 0) + stage.light.shadow * bird.height),
+    (pixel, bird) => white.with_alpha(coverage(bird.outside(pixel.uv * 2 - 1), 0.2) * 0.45),
+  )
+}
+
+// A bird that's banking shows less of its span.
+fn Bird.quad(self, center: Vec2) -> Quad {
+  forward = project(@heading, 0).normalize_or_zero() * half_span
+  Quad { center, across: forward, down: forward.perpendicular() * (1 - @bank.abs() * 0.25) }
+}
+
+fn outside_body(at: Vec2) -> F32 {
+  outside_line(at, vec2(0.27, 0), vec2(-0.35, 0), 0.135, 0.055)
+}
+
+fn Bird.outside(self, at: Vec2) -> F32 {
+  mirrored = vec2(at.x, at.y.abs())
+  wrist = vec2(0.2 + @stroke * 0.04, 0.29 + @stroke * 0.07)
+  tip = vec2(-0.33 + @stroke * 0.16, 0.72 + @stroke * 0.23)
+  arm = outside_line(mirrored, vec2(0.1, 0), wrist, 0.15, 0.11)
+  hand = outside_line(mirrored, wrist, tip, 0.11, 0.005)
+  streamer =
+    outside_line(mirrored, vec2(-0.33, 0.02), vec2(-0.95, 0.2 + @bank.abs() * 0.12), 0.055, 0.005)
+  min(min(outside_body(at), streamer), min(arm, hand))
+}
+
+// Its pale belly flashes in a turn, and its catch shows as a ball in its beak.
+fn Bird.paint(self, at: Vec2, stage: Stage) -> Rgba {
+  pixel = stage.pixel / half_span
+  belly = coverage(outside_body(at), pixel) * smoothstep(0, 0.09, -at.y * @bank)
+  ball = coverage(outside_oval(at - vec2(0.48, 0), vec2(0.04, 0.04) * max(@load, 1).sqrt()), pixel)
+    * min(@load, 1)
+  plumage = navy
+    .mix(steel_blue, smoothstep(0.4, 0, at.length()))
+    .mix(cream, belly)
+    .mix(rust, smoothstep(0.3, 0.38, at.x))
+    .mix(cream, ball)
+  stage.light.on(plumage, 1).with_alpha(max(coverage(@outside(at) - pixel * 0.2, pixel), ball))
+}
