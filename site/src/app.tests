@@ -38,6 +38,7 @@ fn is_trodden(c: TestColor) -> Bool { c.g > c.b + 40 and c.r < c.g + 42 }
 fn is_white(c: TestColor) -> Bool { c.r > 235 and c.b > 190 }
 fn is_navy(c: TestColor) -> Bool { c.r < 60 and c.g < 70 and c.b > c.r + 25 }
 fn is_ink(c: TestColor) -> Bool { c.g > 95 and c.b > c.r + 20 }
+fn is_mud(c: TestColor) -> Bool { 100 < c.r < 200 and c.r > c.g > c.b > 50 }
 fn is_red(c: TestColor) -> Bool { c.r > 130 and c.g < 80 and c.b < 70 }
 
 test "three barns stand in golden grass, under a hedge and a blue sky" {
@@ -96,4 +97,18 @@ test "insects rise behind the horse, and swallows come for them, leaving blue li
   expect behind.sum(x => percent(tab, x, 390, 20, is_navy)) > 3
   expect percent(tab, 420, 370, 30, is_ink) > 10
   expect percent(tab, 880, 420, 20, c => is_white(c) or is_navy(c) or is_ink(c)) < 3
+}
+
+test "each barn's loft has rows of nests, with hungry chicks gaping in them" {
+  set_time_limit(2m)
+  tab = open_meadow()
+  look(tab)
+  expect percent(tab, 160, 468, 6, is_red) == 100
+  expect percent(tab, 800, 468, 6, c => c.g > c.r + 20) == 100
+
+  // These are the middles of the rims of the first nest and the last.
+  for (x, y) in [(17.8, 496.6), (942.2, 585.7)] {
+    expect percent(tab, x, y + 4, 2, is_mud) > 80
+    expect percent(tab, x + 3.6, y - 5, 4, is_gold) > 10
+  }
 }

@@ -15,8 +15,9 @@ pub const cream = srgb(0xfff3dd)
 
 const half_span: F32 = 1.1
 
-// `stroke` runs from -1 with the wings swept back to 1 with them spread.
-pub data Bird { ground: Vec2, height: F32, heading: Vec2, bank: F32, stroke: F32, load: F32 }
+// `forward` is as long as one wing. `stroke` runs from -1 with the wings swept back to 1 with them
+// spread.
+pub data Bird { at: Vec2, forward: Vec2, stroke: F32, load: F32, height: F32 = 0, bank: F32 = 0 }
 
 pub fn on_the_wing(meadow: Meadow, time: F32) -> List<Bird> {
   meadow.swallows.filter(parent => parent.errand is not :at_nest(_)).map(parent => {
@@ -28,13 +29,14 @@ pub fn on_the_wing(meadow: Meadow, time: F32) -> List<Bird> {
 fn Bird.new(flight: Flight, height: F32, load: Int, time: F32) -> Bird {
   flapping = smoothstep(-0.3, 0.3, sin(time * 2.3))
   stroke = 0.6 + (sin(time * 24) - 0.6) * flapping
+  forward = project(flight.heading, 0).normalize_or_zero() * half_span
   Bird {
-    ground: flight.at,
-    height,
-    heading: flight.heading,
-    bank: flight.bank,
+    at: project(flight.at, height),
+    forward,
     stroke,
     load: F32(load),
+    height,
+    bank: flight.bank,
   }
 }
 
@@ -42,7 +44,7 @@ pub fn draw(edit pass: RenderPass, birds: gpu.Buffer<Bird>, stage: Stage) {
   pass.draw_quads(
     birds,
     :alpha,
-    bird => bird.quad(project(bird.ground, bird.height)),
+    bird => bird.quad(bird.at),
     (pixel, bird) => bird.paint(pixel.uv * 2 - 1, stage),
   )
 }
@@ -51,15 +53,14 @@ pub fn draw_shadows(edit pass: RenderPass, birds: gpu.Buffer<Bird>, stage: Stage
   pass.draw_quads(
     birds,
     :alpha,
-    bird => bird.quad(project(bird.ground, 0) + stage.light.shadow * bird.height),
+    bird => bird.quad(bird.at + (vec2(0, 1) + stage.light.shadow) * bird.height),
     (pixel, bird) => white.with_alpha(coverage(bird.outside(pixel.uv * 2 - 1), 0.2) * 0.45),
   )
 }
 
 // A bird that's banking shows less of its span.
 fn Bird.quad(self, center: Vec2) -> Quad {
-  forward = project(@heading, 0).normalize_or_zero() * half_span
-  Quad { center, across: forward, down: forward.perpendicular() * (1 - @bank.abs() * 0.25) }
+  Quad { center, across: @forward, down: @forward.perpendicular() * (1 - @bank.abs() * 0.25) }
 }
 
 fn outside_body(at: Vec2) -> F32 {
@@ -79,7 +80,7 @@ fn Bird.outside(self, at: Vec2) -> F32 {
 
 // Its pale belly flashes in a turn, and its catch shows as a ball in its beak.
 fn Bird.paint(self, at: Vec2, stage: Stage) -> Rgba {
-  pixel = stage.pixel / half_span
+  pixel = stage.pixel / @forward.length()
   belly = coverage(outside_body(at), pixel) * smoothstep(0, 0.09, -at.y * @bank)
   ball = coverage(outside_oval(at - vec2(0.48, 0), vec2(0.04, 0.04) * max(@load, 1).sqrt()), pixel)
     * min(@load, 1)

@@ -10,6 +10,7 @@ import ./birds { Bird }
 import ./flight_lines { FlightLines }
 import ./grass { Sward }
 import ./light
+import ./lofts
 import ./midges
 import ./rider
 import ./sky
@@ -32,6 +33,7 @@ pub fn draw(canvas: HTMLCanvasElement, meadow: Meadow, lines: FlightLines) {
     lines.draw(edit pass, stage)
     midges.draw(edit pass, meadow.insects, stage)
     birds.draw(edit pass, flock, stage)
+    lofts.draw(edit pass, meadow, stage)
   })
 }
 

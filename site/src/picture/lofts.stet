@@ -1,0 +1,75 @@
+// The insides of the barns, side by side under the meadow, with their nests in rows along the
+// beams.
+import gpu
+import graphics { RenderPass }
+import shading { Quad, Rgb, Vec2, floor, fract, noise, smoothstep, srgb, vec2 }
+import ../life/field { Field }
+import ../life/meadow { Meadow }
+import ../rules/colony { BarnId, NestId, barn_count, barn_of, nest_count, nests_per_barn }
+import ./barns
+import ./nests { Mount }
+import ./stage { Stage, coverage, meadow_bottom, view_of }
+
+// The page writes each barn's name on a board that has this share of the window's height.
+const sign_share: F32 = 0.042
+
+const planks = srgb(0x6f5136)
+const beam = srgb(0x33231a)
+
+// `corner` and `size` are those of the wall under the sign, and `grid` has its columns and rows.
+data Loft { corner: Vec2, size: Vec2, grid: Vec2, sign_height: F32, paint: Rgb }
+
+fn Loft.new(barn: BarnId, field: Field) -> Loft {
+  view = view_of(field)
+  top = meadow_bottom + sign_share
+  size = vec2(1 / F32(barn_count), 1 - top) * view.size
+  corner = view.top_left + vec2(F32(barn) * size.x, top * view.size.y)
+
+  // Of the ways to make full rows, this takes the one that lets the nests be largest.
+  grids = [2, 3, 4, 6, 9, 12].map(rows => vec2(F32(nests_per_barn / rows), F32(rows)))
+  grid = grids.max_by(choice => nest_scale(size / choice)) else panic("there's no grid")
+  Loft { corner, size, grid, sign_height: sign_share * view.size.y, paint: barns.paints[barn] }
+}
+
+fn nest_scale(cell: Vec2) -> F32 { min(cell.x / 2.05, cell.y / 1.35) }
+
+fn Loft.mount(self, nest: NestId) -> Mount {
+  (place, cell) = (F32(nest % nests_per_barn), @size / @grid)
+  row = floor(place / @grid.x)
+  rim = @corner + vec2(place - row * @grid.x + 0.5, row + 0.52) * cell
+  Mount { nest, rim, scale: nest_scale(cell) }
+}
+
+pub fn draw(edit pass: RenderPass, meadow: Meadow, stage: Stage) {
+  lofts = List.filled_by(barn_count, barn => Loft(barn, meadow.field))
+  pass.draw_quads(
+    gpu.Buffer.of(lofts),
+    :alpha,
+    loft => loft.quad(),
+    (pixel, loft) => loft.color_at(pixel.position_2d() - loft.corner, stage.pixel).opaque(),
+  )
+  mounts = List.filled_by(nest_count, nest => lofts[barn_of(nest)].mount(nest))
+  nests.draw(edit pass, mounts, meadow, stage)
+}
+
+fn Loft.quad(self) -> Quad {
+  sign = vec2(0, @sign_height)
+  Quad.rectangle(@corner + (@size - sign) / 2, @size + sign, 0)
+}
+
+fn Loft.color_at(self, at: Vec2, pixel: F32) -> Rgb {
+  cell = at / @size * @grid
+  plank = cell.x * 1.7
+  grain = noise(vec2(floor(plank) * 9 + plank * 6, cell.y * 0.8)) * 0.3
+  wall = planks * (0.6 + grain + smoothstep(0, 0.1, fract(plank)) * 0.2)
+  off_beam = ((fract(cell.y) - 0.78).abs() - 0.13) * @size.y / @grid.y
+  lengthwise = 0.8 + noise(at * vec2(0.25, 5)) * 0.35
+  from_post = min(at.x, @size.x - at.x)
+
+  (
+    wall.mix(beam * lengthwise, coverage(off_beam, pixel))
+      * (0.5 + smoothstep(0, 2, min(from_post, at.y)) * 0.5)
+  )
+    .mix(@paint * (lengthwise * 0.8), coverage(at.y, pixel))
+    .mix(beam * 0.5, coverage(min(from_post, at.y + @sign_height) - 0.14, pixel))
+}
