@@ -9,12 +9,14 @@ import ./world { World }
 var screen: HTMLCanvasElement? = none
 var has_gpu: Bool? = none
 
-// This runs from (0, 0) to (1, 1) across the window.
-var pointer: Vec2 = vec2(0.6, 0.5)
 var is_pressed = false
 
-fn follow(event: PointerEvent) {
-  @pointer = vec2(F32(event.x / max(event.width, 1.0)), F32(event.y / max(event.height, 1.0)))
+// Where the pointer has moved to since the last frame, from (0, 0) to (1, 1) across the window.
+var moved_to: Vec2? = none
+
+fn follow(event: PointerEvent, is_down: Bool) {
+  @moved_to = vec2(F32(event.x / max(event.width, 1.0)), F32(event.y / max(event.height, 1.0)))
+  @is_pressed = is_down
 }
 
 // A browser may take its GPU away, as after a long sleep, and then have none for a while.
@@ -45,8 +47,9 @@ task play {
     if @has_gpu != true { continue }
 
     world.resize(fit(canvas))
+    if @moved_to.take() is some(point) { world.lead(point, @is_pressed) }
     while steps_due >= 1 {
-      world.step(@pointer, @is_pressed)
+      world.step()
       steps_due -= 1
     }
 
@@ -66,13 +69,10 @@ view Page() {
       role="img"
       aria-label="A rider in a golden meadow, with swallows hunting around the horse."
       on.mount={@screen = element}
-      on.pointerdown={
-        follow(event)
-        @is_pressed = true
-      }
-      on.pointermove={follow(event)}
-      on.pointerup={@is_pressed = false}
-      on.pointercancel={@is_pressed = false}
+      on.pointerdown={follow(event, true)}
+      on.pointermove={follow(event, @is_pressed)}
+      on.pointerup={follow(event, false)}
+      on.pointercancel={follow(event, false)}
     ></canvas>
     if @has_gpu == false { <p>"This page needs WebGPU."</p> }
   </main>

@@ -1,57 +1,26 @@
-import test_tabs { BrowserTab, TestColor, css, open_blank_tab, open_tab, wait }
+import test_tabs { open_tab }
+import ./life/swallow { hoof_height }
+import ./viewer {
+  Viewer, around, is_bay, is_blue, is_gold, is_green, is_mud, is_navy, is_red, is_sky_blue,
+  is_trodden, is_white,
+}
 
 with test_tabs
 
-// In a window of 960 by 600, the meadow runs from 120 pixels down to 456. Drawing in software is
-// slow, so it's off except in `look`.
-fn open_meadow(width: Int = 960, height: Int = 600) -> BrowserTab {
-  tab = open_blank_tab()
-  tab.add_gpu()
-  tab.resize(width, height)
-  tab.set_frame_rate(10)
-  tab.visit("/")
-  tab.set_gpu_drawing(false)
-  tab
-}
-
-fn look(tab: BrowserTab) {
-  tab.set_gpu_drawing(true)
-  wait(200ms)
-  tab.set_gpu_drawing(false)
-}
-
-// What percentage of a square is of some color, going by 49 pixels that are spread over it.
-fn percent(tab: BrowserTab, x: F64, y: F64, radius: F64, is_wanted: fn(TestColor) -> Bool) -> Int {
-  colors = List.filled_by(49, k => {
-    (across, down) = (F64(k % 7 - 3) / 3, F64(k / 7 - 3) / 3)
-    tab.color_at(css("canvas"), x + across * radius, y + down * radius)
-  })
-
-  colors.count(is_wanted) * 100 / colors.size
-}
-
-fn is_gold(c: TestColor) -> Bool { c.r > 150 and c.r >= c.g and c.g > c.b + 50 }
-fn is_sky_blue(c: TestColor) -> Bool { c.b > 190 and c.b > c.r + 15 }
-fn is_green(c: TestColor) -> Bool { c.g > c.r and c.g > c.b + 15 }
-fn is_bay(c: TestColor) -> Bool { 60 < c.r < 140 and c.r > c.g * 8 / 5 and c.b < 45 }
-fn is_trodden(c: TestColor) -> Bool { c.g > c.b + 40 and c.r < c.g + 42 }
-fn is_white(c: TestColor) -> Bool { c.r > 235 and c.b > 190 }
-fn is_navy(c: TestColor) -> Bool { c.r < 60 and c.g < 70 and c.b > c.r + 25 }
-fn is_ink(c: TestColor) -> Bool { c.g > 95 and c.b > c.r + 20 }
-fn is_mud(c: TestColor) -> Bool { 100 < c.r < 200 and c.r > c.g > c.b > 50 }
-fn is_red(c: TestColor) -> Bool { c.r > 130 and c.g < 80 and c.b < 70 }
-
 test "three barns stand in golden grass, under a hedge and a blue sky" {
-  set_time_limit(2m)
-  tab = open_meadow()
-  look(tab)
-  expect percent(tab, 700, 400, 40, is_gold) > 80
-  expect percent(tab, 600, 103, 6, is_green) > 60
-  expect percent(tab, 200, 20, 15, is_sky_blue) > 60
-  expect percent(tab, 150, 365, 8, c => c.r > c.g * 2) > 70
-  expect percent(tab, 440, 172, 8, c => c.r > 130 and c.b > 130) > 70
-  expect percent(tab, 810, 252, 8, c => c.g > c.r + 20) > 70
-  expect percent(tab, 810, 293, 8, c => c.r < 160) > 70  // This is the green barn's shadow.
+  set_time_limit(3m)
+  var page = Viewer()
+  page.look()
+  expect page.percent(around(vec2(860, 400), 40), is_gold) > 80
+  expect page.percent(around(vec2(600, 103), 6), is_green) > 60
+  expect page.percent(around(vec2(200, 20), 15), is_sky_blue) > 60
+  expect page.percent(around(vec2(150, 365), 8), is_red) > 70
+  expect page.percent(around(vec2(440, 172), 8), c => c.r > 130 and c.b > 130) > 70
+  expect page.percent(around(vec2(810, 252), 8), is_green) > 70
+  expect page.percent(around(vec2(850, 284), 4), c => c.r < 160) > 70  // This is a barn's shadow.
+
+  // The tips of the farthest blades stand out against the hedge.
+  expect 10 < page.percent(List.filled_by(25, k => vec2(F32(600 + k * 3), 116)), is_gold) < 100
 }
 
 test "a browser with no GPU is told what's missing" {
@@ -59,56 +28,55 @@ test "a browser with no GPU is told what's missing" {
 }
 
 test "the meadow comes back after the GPU has been away" {
-  set_time_limit(2m)
-  tab = open_meadow()
-  look(tab)
-  tab.lose_gpu()
-  wait(9s)
-  look(tab)
-  expect percent(tab, 800, 400, 40, is_gold) > 60
-  expect not tab.is_visible("This page needs WebGPU.")
+  set_time_limit(3m)
+  var page = Viewer()
+  page.look()
+  page.tab.lose_gpu()
+  page.pass(9s)
+  page.look()
+  expect page.percent(around(vec2(60, 200), 40), is_gold) > 60
+  expect not page.tab.is_visible("This page needs WebGPU.")
 }
 
-test "the horse and its rider go to the pointer" {
-  set_time_limit(2m)
-  tab = open_meadow()
-  tab.point_at(css("canvas"), 612, 400)
-  tab.pointer_down()
-  wait(2s)
-  look(tab)
-  expect percent(tab, 600, 372, 24, is_bay) == 0
-  expect percent(tab, 300, 305, 10, is_trodden) > 50 and percent(tab, 450, 420, 10, is_trodden) < 10
-  wait(30s)  // By now the swallows have cleared away from it.
-  look(tab)
-  expect percent(tab, 600, 372, 24, is_bay) > 8
-  expect percent(tab, 600, 352, 12, is_red) > 3
+test "the horse canters to a pointer that's held down, and leaves a wake" {
+  set_time_limit(3m)
+  var page = Viewer()
+  page.lead(vec2(900, 420), is_pressed: true)
+  page.pass(4s)
+  page.look()
+  horse = page.twin.meadow.horse
+  expect (page.pixel_of(horse.at, 0) - vec2(900, 420)).length() < 35
+  expect page.percent(around(page.pixel_of(horse.at, 3.6), 12), is_bay) > 15
+  expect page.percent(around(page.pixel_of(horse.at, 5.7), 2), is_red) > 50
+  expect page.percent(around(vec2(800, 385), 10), is_trodden) > 40
+  expect page.percent(around(vec2(700, 160), 10), is_trodden) < 10
 }
 
-test "insects rise behind the horse, and swallows come for them, leaving blue lines" {
-  set_time_limit(2m)
-  tab = open_meadow()
-  tab.point_at(css("canvas"), 300, 400)
-  wait(8s)
-  tab.point_at(css("canvas"), 900, 400)
-  wait(7s)
-  look(tab)
-  behind = [480.0, 520.0, 560.0, 600.0, 640.0]
-  expect behind.sum(x => percent(tab, x, 390, 20, is_white)) > 10
-  expect behind.sum(x => percent(tab, x, 390, 20, is_navy)) > 3
-  expect percent(tab, 420, 370, 30, is_ink) > 10
-  expect percent(tab, 880, 420, 20, c => is_white(c) or is_navy(c) or is_ink(c)) < 3
+test "each swallow and insect is drawn where it is, and a blue line shows where a swallow was" {
+  set_time_limit(3m)
+  var page = Viewer(1440, 900)
+  earlier = page.twin.meadow.swallows[..40].map(bird => page.pixel_of(bird.flight.at, bird.height))
+  page.pass(300ms)
+  page.look()
+  meadow = page.twin.meadow
+  birds = meadow.swallows[..40].map(bird => page.pixel_of(bird.flight.at, bird.height))
+  midges = meadow.insects.air.values().filter(midge => 1 < midge.age < 2)
+  expect page.percent(birds, is_navy) > 80
+  expect page.percent(earlier, is_blue) > 40
+  expect page.percent(midges[..40].map(midge => page.pixel_of(midge.at, hoof_height)), is_white)
+    > 80
 }
 
 test "each barn's loft has rows of nests, with hungry chicks gaping in them" {
-  set_time_limit(2m)
-  tab = open_meadow()
-  look(tab)
-  expect percent(tab, 160, 468, 6, is_red) == 100
-  expect percent(tab, 800, 468, 6, c => c.g > c.r + 20) == 100
+  set_time_limit(3m)
+  var page = Viewer(1440, 900)
+  page.look()
+  expect page.percent(around(vec2(240, 700), 4), is_red) == 100
+  expect page.percent(around(vec2(1200, 700), 4), is_green) == 100
 
   // These are the middles of the rims of the first nest and the last.
-  for (x, y) in [(17.8, 496.6), (942.2, 585.7)] {
-    expect percent(tab, x, y + 4, 2, is_mud) > 80
-    expect percent(tab, x + 3.6, y - 5, 4, is_gold) > 10
+  for rim in [vec2(26.7, 745), vec2(1413.3, 878.6)] {
+    expect page.percent(around(rim + vec2(0, 6), 3), is_mud) > 80
+    expect page.percent(around(rim + vec2(5.5, -7), 4), is_gold) > 10
   }
 }

@@ -2,17 +2,22 @@
 // points that run from (0, 0) to (1, 1) across the window.
 import browser
 import shading { Vec2 }
-import ./life/meadow { Meadow }
+import ./life/meadow { Meadow, steps_per_second }
 import ./picture/flight_lines { FlightLines }
 import ./picture/scene
 import ./picture/stage { field_for, ground_under }
+
+// The ride has been going on for this long when the page opens, so the first picture is a busy one.
+const head_start_seconds = 9
 
 pub type World { pub readonly meadow: Meadow, lines: FlightLines }
 
 // `aspect` is the window's width over its height.
 pub fn World.new(aspect: F32) -> World {
   meadow = Meadow(field_for(aspect), 1)
-  World { meadow, lines: FlightLines(meadow) }
+  var world = World { meadow, lines: FlightLines(meadow) }
+  for _ in 0..head_start_seconds * steps_per_second { world.step() }
+  world
 }
 
 pub fn World.resize(edit self, aspect: F32) {
@@ -21,8 +26,12 @@ pub fn World.resize(edit self, aspect: F32) {
   @lines = FlightLines(@meadow)
 }
 
-pub fn World.step(edit self, pointer: Vec2, is_pressed: Bool) {
-  @meadow.step(ground_under(pointer, @meadow.field), is_pressed)
+pub fn World.lead(edit self, point: Vec2, is_urged: Bool) {
+  @meadow.reins.lead(ground_under(point, @meadow.field), is_urged)
+}
+
+pub fn World.step(edit self) {
+  @meadow.step()
   @lines.extend(@meadow)
 }
 

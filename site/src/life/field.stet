@@ -52,3 +52,6 @@ pub fn Field.outside_yards(self, place: Vec2) -> Vec2 {
 
   place
 }
+
+// The nearest place that a horse can be led to.
+pub fn Field.within_reach(self, place: Vec2) -> Vec2 { @outside_yards(@confine(place, 3)) }

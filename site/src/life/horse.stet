@@ -18,7 +18,7 @@ pub data Horse {
 
 // Returns whether a hoof struck the ground.
 pub fn Horse.step(edit self, field: Field, lead: Vec2, is_urged: Bool, seconds: F32) -> Bool {
-  to_goal = field.outside_yards(field.confine(lead, 3)) - @at
+  to_goal = field.within_reach(lead) - @at
   course = @around_yards(field, to_goal)
   off_course = @heading.cross(course).atan2(@heading.dot(course))
 

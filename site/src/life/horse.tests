@@ -27,8 +27,8 @@ test "urging it on turns a trot into a canter" {
 test "it finds its way past each barn from every side, in a meadow of any shape" {
   meadow = Field(each(0.4, 0.55, 1, 1.8, 3))
   (yard, outward) = (meadow.yard(each(0..barn_count)), direction(F32(each(0..25)) * 0.25))
-  goal = meadow.outside_yards(meadow.confine(yard - outward * 20, 3))
-  var horse = Horse { at: meadow.outside_yards(meadow.confine(yard + outward * 20, 3)) }
+  goal = meadow.within_reach(yard - outward * 20)
+  var horse = Horse { at: meadow.within_reach(yard + outward * 20) }
   for _ in 0..30 {
     _ = ride(edit horse, meadow, goal, 1)
     expect (horse.at - yard).length() > yard_radius - 0.01

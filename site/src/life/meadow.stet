@@ -1,10 +1,11 @@
 // The whole living world, a step at a time. Nothing in this folder draws, or needs a GPU.
 import random { Rng }
-import shading { Vec2, vec2 }
+import shading { vec2 }
 import ../rules/colony { nest_count, swallow_count }
 import ./field { Field }
 import ./horse { Horse }
 import ./insects { Insects }
+import ./reins { Reins }
 import ./swallow { Outlook, Swallow }
 
 pub const steps_per_second = 60
@@ -13,6 +14,7 @@ const step_seconds: F32 = 1.0 / 60.0
 pub type Meadow {
   pub readonly field: Field,
   pub readonly horse: Horse,
+  pub reins: Reins,
   pub readonly insects: Insects,
   pub readonly swallows: List<Swallow>,
   pub readonly steps: Int = 0,
@@ -22,8 +24,9 @@ pub type Meadow {
 pub fn Meadow.new(field: Field, seed: Int) -> Meadow {
   var rng = random.new(seed)
   swallows = List.filled_by(swallow_count, id => Swallow(id, field, edit rng))
-  horse = Horse { at: field.size * vec2(0.25, 0.5) }
-  Meadow { field, horse, insects: insects.new(field, edit rng), swallows, rng }
+  horse = Horse { at: field.size * vec2(0.14, 0.36) }
+  reins = Reins(field.size * vec2(0.8, 0.72))
+  Meadow { field, horse, reins, insects: insects.new(field, edit rng), swallows, rng }
 }
 
 // The horse keeps its place in the window, and whatever is flying finds its own way back.
@@ -32,9 +35,10 @@ pub fn Meadow.reshape(edit self, field: Field) {
   @field = field
 }
 
-pub fn Meadow.step(edit self, lead: Vec2, is_urged: Bool) {
+pub fn Meadow.step(edit self) {
   @steps += 1
-  if @horse.step(@field, lead, is_urged, step_seconds) {
+  @reins.step(@horse, @field, @insects, edit @rng, step_seconds)
+  if @horse.step(@field, @reins.goal, @reins.is_urged, step_seconds) {
     insects.kick_up(edit @insects, @field, @horse, edit @rng)
   }
 

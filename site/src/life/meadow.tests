@@ -6,7 +6,8 @@ fn ride(seconds: Int, watch: fn(Swallow, Swallow, Insects)) -> Meadow {
   var meadow = Meadow(Field(1.8), 1)
   for step in 0..seconds * steps_per_second {
     before = meadow.swallows
-    meadow.step(vec2(34, 46) + direction(F32(step) * 0.007) * (8 + F32(step) * 0.003), false)
+    meadow.reins.lead(vec2(34, 46) + direction(F32(step) * 0.007) * (8 + F32(step) * 0.003), false)
+    meadow.step()
     for id, bird in meadow.swallows { watch(before[id], bird, meadow.insects) }
   }
 
@@ -58,4 +59,30 @@ test "no bird on the wing stalls, or turns more tightly than its speed allows" {
     turned = before.flight.heading.cross(after.flight.heading).abs()
     expect flown > 0.05 and turned * after.flight.speed.powi(2) / 32 < flown * 1.001
   })
+}
+
+fn run_for(edit meadow: Meadow, seconds: Int) {
+  for _ in 0..seconds * steps_per_second { meadow.step() }
+}
+
+test "a horse that's left standing grazes for a while, and then the rider moves it on" {
+  var meadow = Meadow(Field(1.8), 1)
+  start = meadow.horse.at
+  meadow.reins.lead(start, false)
+  run_for(edit meadow, 11)
+  expect meadow.horse.at == start and meadow.insects.air.is_empty()
+  run_for(edit meadow, 6)
+  expect (meadow.horse.at - start).length() > 10 and meadow.insects.air.size > 100
+}
+
+test "left to herself, the rider keeps insects in the air, even as the window changes shape" {
+  var meadow = Meadow(Field(1.8), each(1, 2))
+  for aspect in [F32(1.8), 0.45, 4, 1] {
+    meadow.reshape(Field(aspect))
+    run_for(edit meadow, 25)
+    expect meadow.insects.air.size > 300
+    expect meadow.swallows.all(
+      bird => (meadow.field.confine(bird.flight.at, 0) - bird.flight.at).length() < 30
+    )
+  }
 }

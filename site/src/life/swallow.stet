@@ -48,7 +48,7 @@ pub data Outlook { field: Field, horse: Horse, airborne: List<InsectId> }
 pub fn Swallow.new(id: SwallowId, field: Field, edit rng: Rng) -> Swallow {
   (pace, delay) = rng.float32_pair()
   flight = Flight { at: field.door(barn_of(nest_of(id))), heading: vec2(0, 1), speed: 6 }
-  Swallow { id, flight, pace: 0.88 + pace * 0.24, pause: delay * 8 }
+  Swallow { id, flight, pace: 0.88 + pace * 0.24, pause: delay * 6 }
 }
 
 pub fn Swallow.home(self, field: Field) -> Vec2 { field.door(barn_of(nest_of(@id))) }

@@ -1,0 +1,64 @@
+// Helpers for the page's tests. The world is the same on every run, so a test keeps a twin of the
+// page's world in step with it, and asks the twin where in the picture each thing should be.
+import shading { Vec2, vec2 }
+import test_tabs { BrowserTab, TestColor, css, open_blank_tab, wait }
+import ./picture/stage { project, view_of }
+import ./world { World }
+
+pub data Viewer { tab: BrowserTab, twin: World, size: Vec2 }
+
+// Drawing in software is slow, so it's off except in `look`.
+pub fn Viewer.new(width: Int = 960, height: Int = 600) -> Viewer {
+  tab = open_blank_tab()
+  tab.add_gpu()
+  tab.resize(width, height)
+  tab.set_frame_rate(10)
+  tab.visit("/")
+  tab.set_gpu_drawing(false)
+  Viewer { tab, twin: World(F32(width) / F32(height)), size: vec2(F32(width), F32(height)) }
+}
+
+pub fn Viewer.pass(edit self, time: Duration) {
+  wait(time)
+  for _ in 0..time.ms() * 60 / 1000 { @twin.step() }
+}
+
+pub fn Viewer.look(edit self) {
+  @tab.set_gpu_drawing(true)
+  @pass(100ms)
+  @tab.set_gpu_drawing(false)
+}
+
+pub fn Viewer.lead(edit self, pixel: Vec2, is_pressed: Bool = false) {
+  @tab.point_at(css("canvas"), F64(pixel.x), F64(pixel.y))
+  if is_pressed { @tab.pointer_down() }
+  @twin.lead(pixel / @size, is_pressed)
+}
+
+// The pixel that shows a place in the meadow.
+pub fn Viewer.pixel_of(self, ground: Vec2, height: F32) -> Vec2 {
+  view = view_of(@twin.meadow.field)
+  (project(ground, height) - view.top_left) / view.size * @size
+}
+
+// What percentage of these pixels are of some color.
+pub fn Viewer.percent(self, pixels: [Vec2], is_wanted: fn(TestColor) -> Bool) -> Int {
+  colors = pixels.map(pixel => @tab.color_at(css("canvas"), F64(pixel.x), F64(pixel.y)))
+  colors.count(is_wanted) * 100 / colors.size
+}
+
+// Twenty-five pixels that are spread over a square.
+pub fn around(middle: Vec2, radius: F32) -> List<Vec2> {
+  List.filled_by(25, k => middle + vec2(F32(k % 5 - 2), F32(k / 5 - 2)) * (radius / 2))
+}
+
+pub fn is_gold(c: TestColor) -> Bool { c.r > 150 and c.r >= c.g and c.g > c.b + 50 }
+pub fn is_trodden(c: TestColor) -> Bool { c.g > c.b + 40 and c.r < c.g + 42 }
+pub fn is_green(c: TestColor) -> Bool { c.g > c.r and c.g > c.b }
+pub fn is_sky_blue(c: TestColor) -> Bool { c.b > 190 and c.b > c.r + 15 }
+pub fn is_blue(c: TestColor) -> Bool { c.b > c.r + 20 }
+pub fn is_navy(c: TestColor) -> Bool { is_blue(c) and c.g < 100 }
+pub fn is_bay(c: TestColor) -> Bool { 60 < c.r < 140 and c.r > c.g * 8 / 5 and c.b < 45 }
+pub fn is_red(c: TestColor) -> Bool { c.r > 100 and c.r > c.g * 5 / 2 }
+pub fn is_white(c: TestColor) -> Bool { c.r > 200 and c.b > 170 }
+pub fn is_mud(c: TestColor) -> Bool { 100 < c.r < 200 and c.r > c.g > c.b > 50 }
