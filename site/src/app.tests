@@ -80,3 +80,17 @@ test "each barn's loft has rows of nests, with hungry chicks gaping in them" {
     expect page.percent(around(rim + vec2(5.5, -7), 4), is_gold) > 10
   }
 }
+
+test "chicks that have fledged sit on the wires" {
+  set_time_limit(3m)
+  var page = Viewer(1440, 900)
+  page.pass(1m)
+  page.look()
+  perched = page.twin.meadow.fledglings.birds.filter(bird => bird.is_sitting())
+  expect perched.size > 10
+  expect page.percent(
+    perched.map(bird => page.pixel_of(bird.flight.at, bird.height + 0.7)),
+    is_navy,
+  ) > 70
+  expect page.percent([vec2(83, 90), vec2(462, 90)], c => c.b < 90) == 100  // These are poles.
+}

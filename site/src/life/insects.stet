@@ -16,7 +16,7 @@ const hatchings_per_second = 400
 // The broods start at different ages, so that there's soon one to see off.
 pub fn new(field: Field, edit rng: Rng) -> Insects {
   grass = List.filled_by(patch_count, patch => natural_stock(field, patch))
-  FoodChain.new(grass, List.filled_by(nest_count, _ => Nest(rng.below(full_growth * 3 / 4))))
+  FoodChain.new(grass, List.filled_by(nest_count, _ => Nest(rng.below(full_growth - 2))))
 }
 
 // Some parts of the meadow are much richer than others, and nothing hatches in a barnyard.

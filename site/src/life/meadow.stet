@@ -1,8 +1,9 @@
 // The whole living world, a step at a time. Nothing in this folder draws, or needs a GPU.
 import random { Rng }
 import shading { vec2 }
-import ../rules/colony { nest_count, swallow_count }
+import ../rules/colony { barn_of, nest_count, swallow_count }
 import ./field { Field }
+import ./fledglings { Fledglings }
 import ./horse { Horse }
 import ./insects { Insects }
 import ./reins { Reins }
@@ -17,6 +18,7 @@ pub type Meadow {
   pub reins: Reins,
   pub readonly insects: Insects,
   pub readonly swallows: List<Swallow>,
+  pub readonly fledglings: Fledglings = Fledglings(),
   pub readonly steps: Int = 0,
   rng: Rng,
 }
@@ -45,10 +47,13 @@ pub fn Meadow.step(edit self) {
   insects.fly(edit @insects, @field, step_seconds)
   outlook = Outlook { field: @field, horse: @horse, airborne: @insects.air.keys() }
   for edit bird in @swallows { bird.step(edit @insects, outlook, edit @rng, step_seconds) }
+  @fledglings.step(@field, step_seconds)
   if @steps % steps_per_second == 0 { @pass_second() }
 }
 
 fn Meadow.pass_second(edit self) {
   insects.hatch_for_a_second(edit @insects, @field, edit @rng)
-  for id in 0..nest_count { _ = @insects.age_nest(id) }
+  for id in 0..nest_count {
+    if @insects.age_nest(id) { @fledglings.welcome(barn_of(id), @field, edit @rng) }
+  }
 }

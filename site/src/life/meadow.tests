@@ -1,5 +1,5 @@
 import shading { direction }
-import ../rules/colony { barn_of, nest_of }
+import ../rules/colony { nest_of }
 
 // Trots in a ring beside the first barn, and shows `watch` each bird before and after each step.
 fn ride(seconds: Int, watch: fn(Swallow, Swallow, Insects)) -> Meadow {

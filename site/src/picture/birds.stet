@@ -20,9 +20,12 @@ const half_span: F32 = 1.1
 pub data Bird { at: Vec2, forward: Vec2, stroke: F32, load: F32, height: F32 = 0, bank: F32 = 0 }
 
 pub fn on_the_wing(meadow: Meadow, time: F32) -> List<Bird> {
-  meadow.swallows.filter(parent => parent.errand is not :at_nest(_)).map(parent => {
+  parents = meadow.swallows.filter(parent => parent.errand is not :at_nest(_)).map(parent => {
     Bird(parent.flight, parent.height, meadow.insects.beaks[parent.id], time + F32(parent.id))
   })
+
+  young = meadow.fledglings.birds.filter(bird => not bird.is_sitting())
+  parents + young.map(bird => Bird(bird.flight, bird.height, 0, time + F32(bird.perch)))
 }
 
 // Swallows flap in bursts, and glide between them.

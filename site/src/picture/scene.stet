@@ -16,6 +16,7 @@ import ./rider
 import ./sky
 import ./stage { Stage, coverage, view_of }
 import ./strokes
+import ./wires
 
 pub fn draw(canvas: HTMLCanvasElement, meadow: Meadow, lines: FlightLines) {
   var frame = Frame.new(canvas)
@@ -29,6 +30,8 @@ pub fn draw(canvas: HTMLCanvasElement, meadow: Meadow, lines: FlightLines) {
       if at.y < 0 { sky.color_at(at, stage) } else { sward.ground_color(at, stage) }
     })
 
+    perched = meadow.fledglings.birds.filter(bird => bird.is_sitting())
+    strokes.draw(edit pass, perched.flat_map(bird => wires.perched_figure(bird, stage.time)), stage)
     draw_standing(edit pass, meadow, sward, stage)
     lines.draw(edit pass, stage)
     midges.draw(edit pass, meadow.insects, stage)

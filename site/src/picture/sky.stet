@@ -1,6 +1,7 @@
 // All that's beyond the meadow: the sky, the hills and the hedge.
 import shading { Rgb, Vec2, exp, floor, noise, saturate, smoothstep, srgb, vec2 }
 import ./stage { Stage, coverage }
+import ./wires
 
 const far_hills = srgb(0x6f93a8)
 const pasture = srgb(0x7f9a58)
@@ -14,9 +15,10 @@ pub fn color_at(at: Vec2, stage: Stage) -> Rgb {
   crop = noise(vec2(floor(at.x * 0.11 + up * 0.3), floor((downs - up) * 0.9 + at.x * 0.02)) * 7)
   farmland = light.on(pasture.mix(barley, smoothstep(0.3, 0.7, crop)), 0.8)
 
-  open_sky(at, stage)
+  distance = open_sky(at, stage)
     .mix(light.on(far_hills, 0.5).mix(light.horizon, 0.4), coverage(up - ridge, stage.pixel))
     .mix(farmland.mix(light.horizon, 0.2), coverage(up - downs, stage.pixel))
+  wires.over(distance, at, stage)
     .mix(hedge_color(at, stage), coverage(up - hedge_height(at), stage.pixel * 1.5))
 }
 

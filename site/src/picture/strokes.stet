@@ -6,6 +6,10 @@ import ./stage { Stage, coverage }
 
 pub data Stroke { from: Vec2, to: Vec2, from_radius: F32, to_radius: F32, color: Rgb }
 
+pub fn Stroke.new(from: Vec2, to: Vec2, from_radius: F32, to_radius: F32, color: Rgb) -> Stroke {
+  Stroke { from, to, from_radius, to_radius, color }
+}
+
 pub fn draw(edit pass: RenderPass, strokes: [Stroke], stage: Stage) {
   pass.draw_quads(
     gpu.Buffer.of(strokes),

@@ -1,7 +1,7 @@
 // A nest and its chicks: who gets the next insect, and when each one is ready to leave.
 
 pub const brood_size = 4
-pub const full_growth = 60
+pub const full_growth = 40
 pub const seconds_to_hatch = 12
 
 // A chick's place in the nest, from the left.

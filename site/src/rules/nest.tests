@@ -22,7 +22,7 @@ test "a whole brood fledges, whether food is plentiful or scarce" {
     if nest.fledge() { fledged += 1 }
   }
 
-  expect fledged == 4 and nest.chicks.is_empty() and nest.eaten == 240
+  expect fledged == 4 and nest.chicks.is_empty() and nest.eaten == 160
 }
 
 test "eggs hatch after twelve seconds" {

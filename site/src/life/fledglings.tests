@@ -1,0 +1,18 @@
+const meadow = Field(1.8)
+
+fn welcome_many(edit young: Fledglings, count: Int) {
+  var rng = random.new(1)
+  for k in 0..count { young.welcome(k % barn_count, meadow, edit rng) }
+  for _ in 0..40 * 60 { young.step(meadow, 1.0 / 60.0) }
+}
+
+test "each fledgling finds a perch of its own, and one too many sends the flock south" {
+  var young = Fledglings()
+  welcome_many(edit young, 270)
+  expect young.birds.all(bird => bird.is_sitting() and bird.flight.at.y == 0 and bird.height > 5)
+  expect Set.of(young.birds.map(bird => bird.perch)).size == 270
+
+  welcome_many(edit young, 1)
+  expect young.birds.size == 1 and young.birds[0].is_sitting()
+  expect young.raised == [91, 90, 90]
+}
