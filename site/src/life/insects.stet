@@ -10,13 +10,17 @@ import ./midge { Midge }
 
 pub type Insects = FoodChain<Midge>
 
-// Each second, this many patches get the chance to hatch an insect.
+// Each second, up to this many patches get the chance to hatch an insect.
 const hatchings_per_second = 400
 
 // The broods start at different ages, so that there's soon one to see off.
 pub fn new(field: Field, edit rng: Rng) -> Insects {
-  grass = List.filled_by(patch_count, patch => natural_stock(field, patch))
-  FoodChain.new(grass, List.filled_by(nest_count, _ => Nest(rng.below(full_growth - 2))))
+  nests = List.filled_by(nest_count, _ => Nest(rng.below(full_growth - 2)))
+  FoodChain.new(natural_stocks(field), nests)
+}
+
+fn natural_stocks(field: Field) -> List<Stock> {
+  List.filled_by(patch_count, patch => natural_stock(field, patch))
 }
 
 // Some parts of the meadow are much richer than others, and nothing hatches in a barnyard.
@@ -26,8 +30,10 @@ pub fn natural_stock(field: Field, patch: PatchId) -> Stock {
   (8 + 9 * smoothstep(0.3, 0.7, noise(place * 0.06))).to_int_clamped(0, patch_capacity)
 }
 
+// New insects only make up for those that have been eaten, so the meadow never overflows.
 pub fn hatch_for_a_second(edit insects: Insects, field: Field, edit rng: Rng) {
-  for _ in 0..hatchings_per_second {
+  alive = insects.hatched - insects.census().eaten
+  for _ in 0..min(natural_stocks(field).sum() - alive, hatchings_per_second) {
     patch = rng.below(patch_count)
     if insects.grass[patch] < natural_stock(field, patch) { insects.hatch(patch) }
   }

@@ -29,9 +29,17 @@ test "insects that nobody catches dance for a while, and then all go back to the
   expect insects.census().in_grass == insects.hatched
 }
 
-test "grass that's been emptied fills up again" {
+test "as many insects hatch as have been eaten, and they fill the grass that was emptied" {
   var insects = kicked(7, times: 40), rng = random.new(2)
-  for _ in 0..600 { hatch_for_a_second(edit insects, meadow, edit rng) }
-  patch = meadow.patch_at(vec2(60, 40))
-  expect insects.grass[patch] == natural_stock(meadow, patch) >= 3
+  at_first = insects.hatched
+  hatch_for_a_second(edit insects, meadow, edit rng)
+  expect insects.hatched == at_first
+
+  for id in insects.air.keys() {
+    expect insects.snap_up(0, id) and insects.deliver(0) is not none
+  }
+
+  for _ in 0..2000 { hatch_for_a_second(edit insects, meadow, edit rng) }
+  expect at_first - 30 < insects.census().in_grass <= at_first
+  expect insects.grass[meadow.patch_at(vec2(60, 40))] >= 8
 }
