@@ -1,79 +1,48 @@
-// The page: it passes input to the meadow, steps it 60 times a second, and draws it on each frame.
+// The page: a canvas that fills the window, and a few words over it.
 import browser
-import gpu
-import graphics
-import shading { Vec2, vec2 }
-import ./life/meadow { steps_per_second }
-import ./world { World }
-
-var screen: HTMLCanvasElement? = none
-var has_gpu: Bool? = none
-
-var is_pressed = false
-
-// Where the pointer has moved to since the last frame, from (0, 0) to (1, 1) across the window.
-var moved_to: Vec2? = none
-
-fn follow(event: PointerEvent, is_down: Bool) {
-  @moved_to = vec2(F32(event.x / max(event.width, 1.0)), F32(event.y / max(event.height, 1.0)))
-  @is_pressed = is_down
-}
-
-// A browser may take its GPU away, as after a long sleep, and then have none for a while.
-task find_gpu {
-  loop {
-    @has_gpu = await gpu.start()
-    if @has_gpu == true {
-      await gpu.lost()
-      @has_gpu = none
-    }
-
-    await sleep(2s)
-  }
-}
-
-// The meadow keeps nothing on the GPU, so it only has to wait while that's away.
-task play {
-  run while @screen is some(canvas)
-
-  var world = World(fit(canvas))
-  var last_frame = await Window.next_frame(), steps_due = 0.25
-  loop {
-    now = await Window.next_frame()
-
-    // A hidden tab gets no frames, so the gap is limited.
-    steps_due = min(steps_due + (now - last_frame) / 1000.0 * F64(steps_per_second), 6.25)
-    last_frame = now
-    if @has_gpu != true { continue }
-
-    world.resize(fit(canvas))
-    if @moved_to.take() is some(point) { world.lead(point, @is_pressed) }
-    while steps_due >= 1 {
-      world.step()
-      steps_due -= 1
-    }
-
-    world.draw(canvas)
-  }
-}
-
-// Sizes the canvas to the window, and returns its width over its height.
-fn fit(canvas: HTMLCanvasElement) -> F32 {
-  graphics.resize_to_display(canvas)
-  F32(canvas.width) / F32(max(canvas.height, 1))
-}
+import ./report { BarnReport, barn_names }
+import ./ride
+import ./rules/food_chain { Census }
 
 view Page() {
-  <main>
+  <main class="light">
     <canvas
       role="img"
-      aria-label="A rider in a golden meadow, with swallows hunting around the horse."
-      on.mount={@screen = element}
-      on.pointerdown={follow(event, true)}
-      on.pointermove={follow(event, @is_pressed)}
-      on.pointerup={follow(event, false)}
-      on.pointercancel={follow(event, false)}
+      aria-label="A rider in a golden meadow, with swallows hunting around the horse, and rows of nests below."
+      on.mount={await ride.play(element)}
+      on.pointerdown={ride.press(event, true)}
+      on.pointermove={ride.follow(event)}
+      on.pointerup={ride.press(event, false)}
+      on.pointercancel={ride.press(event, false)}
     ></canvas>
-    if @has_gpu == false { <p>"This page needs WebGPU."</p> }
+    <header>
+      <h1>"Swallows at Hoof Height"</h1>
+      if ride.latest is some(latest) { <InsectCounts census={latest.census}/> }
+    </header>
+    if ride.has_gpu == false {
+      <p class="notice" role="alert">"This page needs WebGPU."</p>
+    } else if ride.latest is some(latest) {
+      <ul class="signs" aria-label="Barns">
+        for barn in latest.barns { <Sign barn={barn}/> }
+      </ul>
+    }
   </main>
+}
+
+view InsectCounts(census: Census) {
+  <ul class="census" aria-label="Insects">
+    <li><b>{census.in_grass.with_commas()}</b>" insects in the grass"</li>
+    <li><b>{census.in_air.with_commas()}</b>" in the air"</li>
+    <li><b>{census.in_beaks.with_commas()}</b>" in beaks"</li>
+    <li><b>{census.eaten.with_commas()}</b>" eaten"</li>
+  </ul>
+}
+
+view Sign(barn: BarnReport) {
+  <li>
+    <h2>{barn_names[barn.id]}</h2>
+    <span class="distance">"{barn.meters_from_horse} m away"</span>
+    if barn.usual_load is some(load) { <span>"{load.to_fixed(1)} a beakful"</span> }
+    <span>"{barn.fledged} fledged"</span>
+  </li>
 }

@@ -1,4 +1,5 @@
-import test_tabs { open_tab }
+import shading { vec2 }
+import test_tabs { css, open_tab }
 import ./life/swallow { hoof_height }
 import ./viewer {
   Viewer, around, is_bay, is_blue, is_gold, is_green, is_mud, is_navy, is_red, is_sky_blue,
@@ -59,12 +60,16 @@ test "each swallow and insect is drawn where it is, and a blue line shows where 
   page.pass(300ms)
   page.look()
   meadow = page.twin.meadow
-  birds = meadow.swallows[..40].map(bird => page.pixel_of(bird.flight.at, bird.height))
-  midges = meadow.insects.air.values().filter(midge => 1 < midge.age < 2)
-  expect page.percent(birds, is_navy) > 80
+  birds = meadow.swallows.map(bird => page.pixel_of(bird.flight.at, bird.height))
+  expect page.percent(birds[..40], is_navy) > 80
   expect page.percent(earlier, is_blue) > 40
-  expect page.percent(midges[..40].map(midge => page.pixel_of(midge.at, hoof_height)), is_white)
-    > 80
+
+  // An insect is faint while it rises or crosses the horse, and a swallow may cover it.
+  in_plain_view = meadow.insects.air.values()
+    .filter(midge => 1 < midge.age < 5 and (midge.at - meadow.horse.at).length() > 9)
+    .map(midge => page.pixel_of(midge.at, hoof_height))
+    .filter(pixel => birds.all(bird => (bird - pixel).length() > 14))
+  expect page.percent(in_plain_view[..30], is_white) == 100
 }
 
 test "each barn's loft has rows of nests, with hungry chicks gaping in them" {
@@ -93,4 +98,27 @@ test "chicks that have fledged sit on the wires" {
     is_navy,
   ) > 70
   expect page.percent([vec2(83, 90), vec2(462, 90)], c => c.b < 90) == 100  // These are poles.
+}
+
+test "the page counts the insects, and each barn's sign says how it's doing" {
+  set_time_limit(3m)
+  var page = Viewer()
+  page.pass(25s)
+  expect page.tab.texts(css("h1")) == ["Swallows at Hoof Height"]
+  (meadow, insects) = (page.twin.meadow, page.twin.meadow.insects)
+  expect page.tab.texts(css(".census li")) == [
+    "{insects.grass.sum().with_commas()} insects in the grass",
+    "{insects.air.size.with_commas()} in the air",
+    "{insects.beaks.sum().with_commas()} in beaks",
+    "{insects.nests.sum(nest => nest.eaten).with_commas()} eaten",
+  ]
+
+  expect page.tab.texts(css(".signs h2")) == ["Red barn", "White barn", "Green barn"]
+  for barn in 0..3 {
+    expect page.tab.texts(css(".signs li:nth-child({barn + 1}) span")) == [
+      "{(meadow.field.door(barn) - meadow.horse.at).length().floor()} m away",
+      "{(F64(meadow.latest_loads[barn].sum()) / 16).to_fixed(1)} a beakful",
+      "{meadow.fledglings.raised[barn]} fledged",
+    ]
+  }
 }

@@ -1,7 +1,8 @@
 // The whole living world, a step at a time. Nothing in this folder draws, or needs a GPU.
 import random { Rng }
 import shading { vec2 }
-import ../rules/colony { barn_of, nest_count, swallow_count }
+import ../rules/colony { barn_count, barn_of, nest_count, nest_of, swallow_count }
+import ./day
 import ./field { Field }
 import ./fledglings { Fledglings }
 import ./horse { Horse }
@@ -11,7 +12,9 @@ import ./swallow { Outlook, Swallow }
 
 pub const steps_per_second = 60
 const step_seconds: F32 = 1.0 / 60.0
+const loads_remembered = 16
 
+// `latest_loads` has the sizes of the last few beakfuls that came home to each barn.
 pub type Meadow {
   pub readonly field: Field,
   pub readonly horse: Horse,
@@ -19,6 +22,7 @@ pub type Meadow {
   pub readonly insects: Insects,
   pub readonly swallows: List<Swallow>,
   pub readonly fledglings: Fledglings = Fledglings(),
+  pub readonly latest_loads: List<List<Int>> = List.filled(barn_count, List<Int>()),
   pub readonly steps: Int = 0,
   rng: Rng,
 }
@@ -37,6 +41,11 @@ pub fn Meadow.reshape(edit self, field: Field) {
   @field = field
 }
 
+// In seconds since sunrise.
+pub fn Meadow.time_of_day(self) -> F32 {
+  F32((@steps + day.start * steps_per_second) % (day.length * steps_per_second)) * step_seconds
+}
+
 pub fn Meadow.step(edit self) {
   @steps += 1
   @reins.step(@horse, @field, @insects, edit @rng, step_seconds)
@@ -45,10 +54,28 @@ pub fn Meadow.step(edit self) {
   }
 
   insects.fly(edit @insects, @field, step_seconds)
-  outlook = Outlook { field: @field, horse: @horse, airborne: @insects.air.keys() }
-  for edit bird in @swallows { bird.step(edit @insects, outlook, edit @rng, step_seconds) }
+  @step_swallows()
   @fledglings.step(@field, step_seconds)
   if @steps % steps_per_second == 0 { @pass_second() }
+}
+
+fn Meadow.step_swallows(edit self) {
+  outlook = Outlook {
+    field: @field,
+    horse: @horse,
+    airborne: @insects.air.keys(),
+    is_roosting_time: day.is_roosting_time(@time_of_day()),
+  }
+
+  for edit bird in @swallows {
+    was_homing = bird.errand is :homing
+    bird.step(edit @insects, outlook, edit @rng, step_seconds)
+    if was_homing and bird.errand is :at_nest(_) and @insects.beaks[bird.id] > 0 {
+      edit loads = @latest_loads[barn_of(nest_of(bird.id))]
+      loads.insert(0, @insects.beaks[bird.id])
+      loads.truncate(loads_remembered)
+    }
+  }
 }
 
 fn Meadow.pass_second(edit self) {

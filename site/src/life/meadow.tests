@@ -86,3 +86,13 @@ test "left to herself, the rider keeps insects in the air, even as the window ch
     )
   }
 }
+
+test "every swallow is home for the night with its catch handed over, and is out again at dawn" {
+  var meadow = Meadow(Field(each(0.5, 1.9)), 1)
+  meadow.steps = 410 * steps_per_second
+  run_for(edit meadow, 60)
+  expect meadow.swallows.all(bird => bird.errand is :at_nest(_))
+  expect meadow.insects.census().in_beaks == 0 and meadow.insects.census().eaten > 1000
+  run_for(edit meadow, 50)
+  expect meadow.swallows.count(bird => bird.errand is :at_nest(_)) < 40
+}

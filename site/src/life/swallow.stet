@@ -43,7 +43,7 @@ pub data Swallow {
 }
 
 // What all the swallows know at one moment.
-pub data Outlook { field: Field, horse: Horse, airborne: List<InsectId> }
+pub data Outlook { field: Field, horse: Horse, airborne: List<InsectId>, is_roosting_time: Bool }
 
 pub fn Swallow.new(id: SwallowId, field: Field, edit rng: Rng) -> Swallow {
   (pace, delay) = rng.float32_pair()
@@ -100,7 +100,9 @@ fn Swallow.search(edit self, insects: Insects, outlook: Outlook, edit rng: Rng, 
   @pause = 0.2
 
   distance = @meters_from_home(outlook.field)
-  if beakful.is_worth_the_flight(insects.beaks[@id], distance, whole(@seconds_since_catch)) {
+  has_enough =
+    beakful.is_worth_the_flight(insects.beaks[@id], distance, whole(@seconds_since_catch))
+  if has_enough or outlook.is_roosting_time {
     @errand = :homing
   } else if @pick_target(insects, outlook, edit rng) is some(insect) {
     @errand = :chasing(insect)
@@ -196,7 +198,10 @@ fn Swallow.tend_nest(edit self, edit insects: Insects, outlook: Outlook, edit rn
   @errand = :at_nest(fed)
 
   has_eggs = insects.nests[nest_of(@id)].chicks.is_empty()
-  if fed is none and not has_eggs { @set_out(edit rng) }
+  if fed is not none or has_eggs { return }
+
+  // Each bird dozes for its own while, so they don't all leave in the same instant at dawn.
+  if outlook.is_roosting_time { @pause = F32(rng.float()) * 9 } else { @set_out(edit rng) }
 }
 
 fn Swallow.set_out(edit self, edit rng: Rng) {

@@ -11,6 +11,7 @@ pub const paints: [Rgb; barn_count] = [srgb(0xb23a2a), srgb(0xf1e9da), srgb(0x3c
 const roofs: [Rgb; barn_count] = [srgb(0x5d6470), srgb(0xb35c38), srgb(0x6b5a50)]
 const trim = srgb(0xfff4de)
 const doorway = srgb(0x1d1412)
+const lamplight = srgb(0xf7b955)
 
 const half_width: F32 = 4.3
 const eaves: F32 = 5
@@ -104,5 +105,6 @@ fn front(at: Vec2, boards: Rgb, stage: Stage) -> Rgb {
     trim,
     coverage(woodwork, stage.pixel),
   )
-  stage.light.on(wall, 0.75).mix(doorway, coverage(opening, stage.pixel))
+  stage.light.on(wall, 0.75)
+    .mix(doorway.mix(lamplight, stage.light.night), coverage(opening, stage.pixel))
 }

@@ -1,4 +1,4 @@
-// Swallows on the wing, seen from above. A bird is measured from its shoulders, with x toward its
+// Swallows. One on the wing is seen from above, and measured from its shoulders, with x toward its
 // beak, and its wings reach almost to 1 on each side.
 import gpu
 import graphics { RenderPass }
@@ -6,7 +6,7 @@ import shading { Quad, Rgba, Vec2, sin, smoothstep, srgb, vec2, white }
 import ../life/flight { Flight }
 import ../life/meadow { Meadow }
 import ./stage { Stage, coverage, project }
-import ./strokes { outside_line, outside_oval }
+import ./strokes { Stroke, outside_line, outside_oval }
 
 pub const navy = srgb(0x101d4d)
 pub const steel_blue = srgb(0x1f48a8)
@@ -93,4 +93,29 @@ fn Bird.paint(self, at: Vec2, stage: Stage) -> Rgba {
     .mix(rust, smoothstep(0.3, 0.38, at.x))
     .mix(cream, ball)
   stage.light.on(plumage, 1).with_alpha(max(coverage(@outside(at) - pixel * 0.2, pixel), ball))
+}
+
+// A sitting bird is seen from the side, and faces right if `facing` is 1 or left if it's -1. Now
+// and then it looks behind it, or flicks its tail.
+pub fn perched(feet: Vec2, scale: F32, facing: F32, time: F32) -> List<Stroke> {
+  glance = 1 - smoothstep(0.7, 0.75, sin(time * 0.6)) * 2
+  flick = smoothstep(0.95, 1, sin(time * 0.9)) * 0.25
+  (rump, head) = (vec2(-0.1, -0.1), vec2(0.1, -0.72))
+  throat = head + vec2(glance * 0.1, 0.06)
+  parts = [
+    Stroke(rump, rump + vec2(-0.25 - flick, 0.7), 0.11, 0.02, navy),
+    Stroke(rump, head + vec2(0, 0.28), 0.18, 0.27, navy.mix(steel_blue, 0.25)),
+    Stroke(rump + vec2(0.16, 0), head + vec2(0.11, 0.33), 0.09, 0.15, cream),
+    Stroke(head, head + vec2(glance * 0.28, 0), 0.19, 0.02, navy),
+    Stroke(throat, throat + vec2(0, 0.05), 0.09, 0.08, rust),
+  ]
+
+  size = vec2(facing, 1) * scale
+  parts.map(part => Stroke {
+    from: feet + part.from * size,
+    to: feet + part.to * size,
+    from_radius: part.from_radius * scale,
+    to_radius: part.to_radius * scale,
+    color: part.color,
+  })
 }

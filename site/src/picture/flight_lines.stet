@@ -69,7 +69,10 @@ fn edge_of_line(here: Point, before: Point, corner: Int, stage: Stage) -> (Vec4,
   across = (F32(corner % 2) * 2 - 1) * (half_width + stage.pixel)
   at = here.at + (here.at - before.at).normalize_or_zero().perpendicular() * across
   color = stage.light.on(fresh_ink.mix(faded_ink, age), 1)
-  (stage.view.project(at), Ink { across, half_width, color, strength: smoothstep(1, 0.1, age) })
+  (
+    stage.view.project(at),
+    Ink { across, half_width, color, strength: smoothstep(1, 0.1, age) * stage.veil(at) },
+  )
 }
 
 // This works out how much of the pixel the line overlaps, so one that's thinner looks fainter.

@@ -35,7 +35,7 @@ data Spot { from_tip: Vec2, at: Vec2, along: F32, head: Vec2, color: Rgb, head_c
 
 // The state of the grass in one frame. `spent` is the share of each patch's insects that are gone.
 // Spent grass looks trodden, which shows the rider where there's nothing left to stir up.
-pub type Sward { spent: Grid<F32>, shadows: Texture, horse_at: Vec2 }
+pub type Sward { spent: Grid<F32>, shadows: Texture }
 
 pub fn Sward.new(meadow: Meadow, shadows: Texture) -> Sward {
   var spent = Grid.filled(patches_across, patches_across, F32(0))
@@ -48,7 +48,7 @@ pub fn Sward.new(meadow: Meadow, shadows: Texture) -> Sward {
     }
   }))
 
-  Sward { spent, shadows, horse_at: meadow.horse.at }
+  Sward { spent, shadows }
 }
 
 fn Sward.trodden(self, ground: Vec2, stage: Stage) -> F32 {
@@ -90,7 +90,7 @@ fn blades_behind(depth: F32, stage: Stage) -> BladeNumber {
 
 // The grass parts around the horse's legs, and lies low in its wake and in the barnyards.
 fn Sward.trample(self, blade: Blade, stage: Stage) -> Blade {
-  from_horse = blade.root - @horse_at
+  from_horse = blade.root - stage.horse_at
   (parted, trodden) = (smoothstep(4.5, 1.5, from_horse.length()), @trodden(blade.root, stage))
   Blade {
     ..blade,

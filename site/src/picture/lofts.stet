@@ -2,7 +2,7 @@
 // beams.
 import gpu
 import graphics { RenderPass }
-import shading { Quad, Rgb, Vec2, floor, fract, noise, smoothstep, srgb, vec2 }
+import shading { Quad, Rgb, Vec2, floor, fract, noise, smoothstep, srgb, vec2, white }
 import ../life/field { Field }
 import ../life/meadow { Meadow }
 import ../rules/colony { BarnId, NestId, barn_count, barn_of, nest_count, nests_per_barn }
@@ -14,6 +14,7 @@ import ./stage { Stage, coverage, meadow_bottom, view_of }
 const sign_share: F32 = 0.042
 
 const planks = srgb(0x6f5136)
+const lamplight = srgb(0xb8a08c)
 const beam = srgb(0x33231a)
 
 // `corner` and `size` are those of the wall under the sign, and `grid` has its columns and rows.
@@ -50,6 +51,8 @@ pub fn draw(edit pass: RenderPass, meadow: Meadow, stage: Stage) {
   )
   mounts = List.filled_by(nest_count, nest => lofts[barn_of(nest)].mount(nest))
   nests.draw(edit pass, mounts, meadow, stage)
+  dimming = white.mix(lamplight, stage.light.night).opaque()
+  pass.draw_quads(gpu.Buffer.of(lofts), :multiply, loft => loft.quad(), (_, _) => dimming)
 }
 
 fn Loft.quad(self) -> Quad {

@@ -6,11 +6,12 @@ import shading {
   Quad, Rgb, Rgba, Vec2, floor, fract, mix, noise, saturate, sin, smoothstep, srgb, vec2,
 }
 import ../life/meadow { Meadow }
-import ../rules/colony { NestId, parents_of }
+import ../rules/colony { NestId, SwallowId, parents_of }
 import ../rules/nest { Chick, Seat, brood_size, full_growth }
 import ./birds { Bird, cream, navy, rust, steel_blue }
+import ./light
 import ./stage { Stage, coverage }
-import ./strokes { outside_oval }
+import ./strokes { Stroke, outside_oval }
 
 const mud = srgb(0xb08d62)
 const shell = srgb(0xf8efdf)
@@ -30,7 +31,7 @@ data Cup { rim: Vec2, scale: F32, seed: F32, has_eggs: Bool }
 
 pub fn draw(edit pass: RenderPass, mounts: [Mount], meadow: Meadow, stage: Stage) {
   nestlings = mounts.flat_map(mount => {
-    meadow.insects.nests[mount.nest].chicks.map(chick => mount.nestling(chick, stage.time))
+    meadow.insects.nests[mount.nest].chicks.map(chick => mount.nestling(chick, stage))
   })
 
   pass.draw_quads(
@@ -48,22 +49,18 @@ pub fn draw(edit pass: RenderPass, mounts: [Mount], meadow: Meadow, stage: Stage
     cup => Quad.square(cup.rim, cup.scale),
     (pixel, cup) => cup.paint(pixel.uv * 2 - 1, stage.pixel / cup.scale),
   )
-  birds.draw(
-    edit pass,
-    gpu.Buffer.of(mounts.flat_map(mount => mount.visitors(meadow, stage.time))),
-    stage,
-  )
+  draw_parents(edit pass, mounts, meadow, Stage { ..stage, light: light.indoors })
 }
 
 // ## Chicks
 
 fn seat_offset(seat: Seat) -> F32 { (F32(seat) - F32(brood_size - 1) / 2) * 0.42 }
 
-// The hungrier a chick is, the higher it stretches and the wider it gapes.
-fn Mount.nestling(self, chick: Chick, time: F32) -> Nestling {
+// The hungrier a chick is, the higher it stretches and the wider it gapes, until it falls asleep.
+fn Mount.nestling(self, chick: Chick, stage: Stage) -> Nestling {
   age = saturate(F32(chick.growth()) / F32(full_growth))
-  begging = smoothstep(70, 190, F32(chick.hunger))
-  wobble = sin(time * (3 + F32(chick.seat) * 0.7) + F32(@nest * 5 + chick.seat))
+  begging = smoothstep(70, 190, F32(chick.hunger)) * (1 - stage.light.night)
+  wobble = sin(stage.time * (3 + F32(chick.seat) * 0.7) + F32(@nest * 5 + chick.seat))
   stretch = mix(0.09, 0.32, age) + begging * (0.1 + wobble * 0.02)
   Nestling {
     head: @rim + vec2(seat_offset(chick.seat), -stretch) * @scale,
@@ -125,11 +122,33 @@ fn Cup.paint(self, at: Vec2, pixel: F32) -> Rgba {
     .with_alpha(max(coverage(outline, pixel), eggs))
 }
 
+// ## Parents
+
+fn draw_parents(edit pass: RenderPass, mounts: [Mount], meadow: Meadow, stage: Stage) {
+  strokes.draw(edit pass, mounts.flat_map(mount => mount.sitters(meadow, stage.time)), stage)
+  visitors = mounts.flat_map(mount => mount.visitors(meadow, stage.time))
+  birds.draw(edit pass, gpu.Buffer.of(visitors), stage)
+}
+
+// A parent that's home with nothing to hand over sits on its own end of the rim.
+fn Mount.sitters(self, meadow: Meadow, time: F32) -> List<Stroke> {
+  parents_of(@nest)
+    .filter(parent => meadow.swallows[parent].errand is :at_nest(none))
+    .flat_map(parent => {
+      feet = @rim + vec2(facing(parent) * -0.8, 0) * @scale
+      birds.perched(feet, @scale * 0.7, facing(parent), time + F32(parent))
+    })
+}
+
+fn facing(parent: SwallowId) -> F32 {
+  if parent % 2 == 0 { 1 } else { -1 }
+}
+
 // A parent hovers over the chick that it's feeding.
 fn Mount.visitors(self, meadow: Meadow, time: F32) -> List<Bird> {
   parents_of(@nest).filter_map(parent => {
     :at_nest(some(seat)) = meadow.swallows[parent].errand else return none
-    heading = vec2(if parent % 2 == 0 { 0.8 } else { -0.8 }, 0.6)
+    heading = vec2(facing(parent) * 0.8, 0.6)
     Bird {
       at: @rim + (vec2(seat_offset(seat), -0.3) - heading * 0.45) * @scale,
       forward: heading * (@scale * 0.85),

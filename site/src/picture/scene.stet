@@ -9,7 +9,7 @@ import ./barns { Barn, on_barn, outside_barn }
 import ./birds { Bird }
 import ./flight_lines { FlightLines }
 import ./grass { Sward }
-import ./light
+import ./light { Light }
 import ./lofts
 import ./midges
 import ./rider
@@ -30,8 +30,7 @@ pub fn draw(canvas: HTMLCanvasElement, meadow: Meadow, lines: FlightLines) {
       if at.y < 0 { sky.color_at(at, stage) } else { sward.ground_color(at, stage) }
     })
 
-    perched = meadow.fledglings.birds.filter(bird => bird.is_sitting())
-    strokes.draw(edit pass, perched.flat_map(bird => wires.perched_figure(bird, stage.time)), stage)
+    strokes.draw(edit pass, wires.sitters(meadow.fledglings.birds, stage.time), stage)
     draw_standing(edit pass, meadow, sward, stage)
     lines.draw(edit pass, stage)
     midges.draw(edit pass, meadow.insects, stage)
@@ -90,8 +89,9 @@ fn set_stage(meadow: Meadow, pixels_across: Int) -> Stage {
   Stage {
     view: view_of(meadow.field),
     field: meadow.field,
+    horse_at: meadow.horse.at,
     pixel: meadow.field.size.x / F32(pixels_across),
     time: F32(meadow.steps) / F32(steps_per_second),
-    light: light.afternoon,
+    light: Light(meadow.time_of_day()),
   }
 }

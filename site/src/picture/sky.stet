@@ -1,11 +1,12 @@
 // All that's beyond the meadow: the sky, the hills and the hedge.
-import shading { Rgb, Vec2, exp, floor, noise, saturate, smoothstep, srgb, vec2 }
+import shading { Rgb, Vec2, exp, floor, fract, noise, saturate, smoothstep, srgb, vec2 }
 import ./stage { Stage, coverage }
 import ./wires
 
 const far_hills = srgb(0x6f93a8)
 const pasture = srgb(0x7f9a58)
 const barley = srgb(0xd2b765)
+const moonlight = srgb(0xf4f1dc)
 const leaves = srgb(0x4d6a33)
 
 pub fn color_at(at: Vec2, stage: Stage) -> Rgb {
@@ -28,11 +29,24 @@ fn open_sky(at: Vec2, stage: Stage) -> Rgb {
   sun = vec2((light.sun_at.x + 1) / 2 * stage.view.size.x, light.sun_at.y * stage.view.top_left.y)
   from_sun = (at - sun).length()
   glare = exp(-from_sun * 0.11) * 0.45 + smoothstep(1.7, 1.4, from_sun) * 1.6
-  clear = light.horizon.mix(light.zenith, smoothstep(0.15, 1.1, altitude)) + light.sun * glare
+  clear = light.horizon.mix(light.zenith, smoothstep(0.15, 1.1, altitude))
+    + light.sun * glare
+    + moonlight * (moon_and_stars(at, stage) * light.night)
 
   drift = vec2(at.x * 0.045 - stage.time * 0.006, at.y * 0.3)
   cloud = noise(drift) * 0.6 + noise(drift * 2.7) * 0.28 + noise(drift * 7.1) * 0.12
   clear.mix(light.horizon + light.sun * 0.15, smoothstep(0.52, 0.78, cloud) * 0.7)
+}
+
+fn moon_and_stars(at: Vec2, stage: Stage) -> F32 {
+  from_moon = at - vec2(stage.view.size.x * 0.68, stage.view.top_left.y * 0.72)
+  crescent = max(from_moon.length() - 1.5, 1.4 - (from_moon - vec2(0.7, -0.3)).length())
+
+  // Each square meter of sky has a star somewhere in it, but most are too faint to see.
+  luck = noise(at.map(floor) * 3)
+  star = vec2(fract(luck * 31), fract(luck * 57)) * 0.7 + 0.15
+  starlight = smoothstep(0.13, 0.03, (at.map(fract) - star).length()) * smoothstep(0.85, 1, luck)
+  coverage(crescent, stage.pixel) + exp(from_moon.length() * -0.3) * 0.06 + starlight
 }
 
 // Here and there the hedge swells into a tree.

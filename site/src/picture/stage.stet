@@ -12,7 +12,7 @@ pub const meadow_bottom: F32 = 0.76
 const foreshortening: F32 = 0.68
 
 // What every shader needs to know about a frame. `pixel` is the size of one in the picture.
-pub data Stage { view: Camera2d, field: Field, pixel: F32, time: F32, light: Light }
+pub data Stage { view: Camera2d, field: Field, horse_at: Vec2, pixel: F32, time: F32, light: Light }
 
 // The meadow that fills a window of this width over height. In a mere slit, it's stretched to fit.
 pub fn field_for(aspect: F32) -> Field {
@@ -36,6 +36,12 @@ pub fn project(ground: Vec2, height: F32) -> Vec2 {
 pub fn ground_at(at: Vec2) -> Vec2 { vec2(at.x, at.y / foreshortening) }
 
 pub fn Stage.in_window(self, at: Vec2) -> Vec2 { (at - @view.top_left) / @view.size }
+
+// Lines and specks thin out by this much where they cross the horse, so that it's never lost in
+// them.
+pub fn Stage.veil(self, at: Vec2) -> F32 {
+  0.2 + smoothstep(2.6, 4.4, (at - project(@horse_at, 4.4)).length()) * 0.8
+}
 
 // How much of a pixel a shape covers, given how far outside the shape its center is.
 pub fn coverage(outside: F32, pixel: F32) -> F32 { smoothstep(0.7, -0.7, outside / pixel) }
