@@ -12,7 +12,7 @@ canvas { position: fixed; inset: 0; width: 100%; height: 100%; touch-action: non
 ul { margin: 0; padding: 0; list-style: none; }
 
 /* Words over the picture let the pointer through to it. */
-main > header, .signs, .notice {
+main > header, .signs, .notice, .caption {
   position: fixed;
   pointer-events: none;
   font-variant-numeric: lining-nums tabular-nums;
@@ -25,7 +25,10 @@ main > header {
   align-items: center;
   gap: 0 1rem;
   color: var(--ink);
+  transition: color 2s;
 }
+
+main > header.after-dark { color: var(--paper); }
 
 h1 { margin: 0 auto 0 0; font-size: clamp(1rem, 2.7vh, 1.6rem); font-style: italic; font-weight: 400; }
 h1, .signs h2 { color: inherit; }
@@ -61,6 +64,21 @@ h1, .signs h2 { color: inherit; }
   color: var(--ink);
   background: #fff6e2dd;
 }
+
+/* This stands beside the lens that picture/close_up.stet paints. */
+.caption {
+  inset: auto 22.6vh 25.2% auto;
+  width: min(17.5em, 100vw - 23.6vh);
+  padding: 0.5em 0.8em;
+  border-radius: 0.6em;
+  font-size: clamp(0.72rem, 1.1vw, 1rem);
+  color: var(--ink);
+  background: #fff6e2dd;
+}
+
+.caption h2 { margin: 0 0 0.2em; font-size: 1.05em; color: inherit; }
+.caption p { margin: 0; }
+.caption button { position: absolute; inset: 0.1em 0.1em auto auto; pointer-events: auto; }
 
 @media (max-width: 900px) {
   .signs .distance { display: none; }

@@ -1,6 +1,7 @@
 // The page: a canvas that fills the window, and a few words over it.
 import browser
-import ./report { BarnReport, barn_names }
+import icons { Icon }
+import ./report { BarnReport, NestReport, barn_names }
 import ./ride
 import ./rules/food_chain { Census }
 
@@ -10,12 +11,12 @@ view Page() {
       role="img"
       aria-label="A rider in a golden meadow, with swallows hunting around the horse, and rows of nests below."
       on.mount={await ride.play(element)}
-      on.pointerdown={ride.press(event, true)}
+      on.pointerdown={ride.press(event)}
       on.pointermove={ride.follow(event)}
-      on.pointerup={ride.press(event, false)}
-      on.pointercancel={ride.press(event, false)}
+      on.pointerup={ride.release(event)}
+      on.pointercancel={ride.release(event)}
     ></canvas>
-    <header>
+    <header class.after-dark={ride.latest?.is_dark == true}>
       <h1>"Swallows at Hoof Height"</h1>
       if ride.latest is some(latest) { <InsectCounts census={latest.census}/> }
     </header>
@@ -25,6 +26,7 @@ view Page() {
       <ul class="signs" aria-label="Barns">
         for barn in latest.barns { <Sign barn={barn}/> }
       </ul>
+      if latest.nest is some(nest) { <Caption nest={nest}/> }
     }
   </main>
 }
@@ -45,4 +47,14 @@ view Sign(barn: BarnReport) {
     if barn.usual_load is some(load) { <span>"{load.to_fixed(1)} a beakful"</span> }
     <span>"{barn.fledged} fledged"</span>
   </li>
+}
+
+view Caption(nest: NestReport) {
+  <aside class="caption" aria-label="The nest that you're watching">
+    <h2>{nest.title}</h2>
+    <button class="ghost icon small" aria-label="Stop watching" on.click={ride.ask(:stop_watching)}>
+      <Icon name={icons.x}/>
+    </button>
+    for position, line in nest.lines key position { <p>{line}</p> }
+  </aside>
 }

@@ -1,4 +1,4 @@
-import shading { vec2 }
+import shading { direction, vec2 }
 import test_tabs { css, open_tab }
 import ./life/swallow { hoof_height }
 import ./viewer {
@@ -42,7 +42,7 @@ test "the meadow comes back after the GPU has been away" {
 test "the horse canters to a pointer that's held down, and leaves a wake" {
   set_time_limit(3m)
   var page = Viewer()
-  page.lead(vec2(900, 420), is_pressed: true)
+  page.point_at(vec2(900, 420), is_pressed: true)
   page.pass(4s)
   page.look()
   horse = page.twin.meadow.horse
@@ -121,4 +121,36 @@ test "the page counts the insects, and each barn's sign says how it's doing" {
       "{meadow.fledglings.raised[barn]} fledged",
     ]
   }
+}
+
+test "pressing a nest shows it close up, with its parents' turns and what they're doing" {
+  set_time_limit(3m)
+  var page = Viewer(1440, 900)
+  page.point_at(vec2(720, 790), is_pressed: true)
+  page.pass(400ms)
+  page.look()
+  (meadow, mother) = (page.twin.meadow, page.twin.meadow.swallows[98])
+  meters = (mother.flight.at - meadow.field.door(1)).length().to_int_clamped()
+  expect page.tab.texts(css(".caption h2")) == ["White barn, nest 14"]
+  expect page.tab.texts(css(".caption p"))[1]
+    == "She is {meters} m out, has {meadow.insects.beaks[98]} and wants {2 + meters / 9}."
+
+  radius = mother.flight.tightest_turn()
+  center = mother.flight.at + mother.flight.heading.perpendicular() * radius
+  turn = List.filled_by(20, k => page.pixel_of(center + direction(F32(k)) * radius, mother.height))
+  expect page.percent(turn, is_white) > 70
+
+  // The lens has the nest's wall, and above it a row of four hungry chicks.
+  expect page.percent(around(vec2(1339, 612), 8), is_mud) > 80
+  for x in [F32(1288), 1322, 1356, 1390] {
+    expect page.percent(
+      List.filled_by(10, k => vec2(x, F32(562 + k * 3))),
+      c => c.r > 230 and c.b < 100,
+    ) > 20
+  }
+
+  page.tab.pointer_up()
+  page.tab.click("Stop watching")
+  page.pass(100ms)
+  expect page.tab.count(css(".caption")) == 0
 }

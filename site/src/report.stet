@@ -1,14 +1,25 @@
 // The figures that the page shows in words.
 import ./life/meadow { Meadow }
-import ./rules/colony { BarnId, barn_count }
+import ./picture/light { Light }
+import ./rules/beakful { wanted_load }
+import ./rules/colony { BarnId, NestId, SwallowId, barn_count, barn_of, nests_per_barn, parents_of }
 import ./rules/food_chain { Census }
+import ./rules/nest { Nest, full_growth }
 
 pub const barn_names: [Str; barn_count] = ["Red barn", "White barn", "Green barn"]
 
 pub data BarnReport { key id: BarnId, meters_from_horse: Int, usual_load: F64?, fledged: Int }
-pub data Report { census: Census, barns: List<BarnReport> }
+pub data NestReport { id: NestId, title: Text, lines: List<Text> }
 
-pub fn Report.new(meadow: Meadow) -> Report {
+pub data Report {
+  step: Int,
+  is_dark: Bool,
+  census: Census,
+  barns: List<BarnReport>,
+  nest: NestReport?,
+}
+
+pub fn Report.new(meadow: Meadow, watched: NestId?) -> Report {
   barns = List.filled_by(barn_count, id => {
     loads = meadow.latest_loads[id]
     BarnReport {
@@ -19,5 +30,41 @@ pub fn Report.new(meadow: Meadow) -> Report {
     }
   })
 
-  Report { census: meadow.insects.census(), barns }
+  Report {
+    step: meadow.steps,
+    is_dark: Light(meadow.time_of_day()).zenith.g < 0.17,
+    census: meadow.insects.census(),
+    barns,
+    nest: watched.map(id => NestReport(id, meadow)),
+  }
+}
+
+fn NestReport.new(id: NestId, meadow: Meadow) -> NestReport {
+  [mother, father] = parents_of(id)
+  NestReport {
+    id,
+    title: "{barn_names[barn_of(id)]}, nest {id % nests_per_barn + 1}",
+    lines: [
+      describe_brood(meadow.insects.nests[id]),
+      "She {describe_errand(mother, meadow)}.",
+      "He {describe_errand(father, meadow)}.",
+    ],
+  }
+}
+
+fn describe_brood(home: Nest) -> Text {
+  if home.chicks.is_empty() { return "New eggs are about to hatch." }
+  to_go = home.chicks.sum(chick => max(full_growth - chick.growth(), 0))
+  "{home.chicks.size.with_noun("chick", "chicks")}, {to_go.with_noun("insect", "insects")} from flying."
+}
+
+fn describe_errand(parent: SwallowId, meadow: Meadow) -> Text {
+  (bird, load) = (meadow.swallows[parent], meadow.insects.beaks[parent])
+  meters = bird.meters_from_home(meadow.field)
+  match bird.errand {
+    :searching | :chasing(_) => "is {meters} m out, has {load} and wants {wanted_load(meters)}"
+    :homing => "is flying home with {load}"
+    :at_nest(some(_)) => "is feeding the hungriest"
+    :at_nest(none) => "is sitting at the nest"
+  }
 }

@@ -5,7 +5,7 @@ import graphics
 import shading { Vec2, vec2 }
 import ./life/meadow { steps_per_second }
 import ./report { Report }
-import ./world { World }
+import ./world { Request, World }
 
 // Figures that changed on every frame would be too restless to read.
 const steps_per_report = 30
@@ -14,16 +14,26 @@ pub var has_gpu: Bool? = none
 pub var latest: Report? = none
 var is_pressed = false
 
-// Where the pointer has moved to since the last frame, from (0, 0) to (1, 1) across the window.
-var moved_to: Vec2? = none
+// These have been made since the last frame.
+var requests: List<Request> = []
 
-pub fn press(event: PointerEvent, is_down: Bool) {
-  @is_pressed = is_down
+pub fn ask(request: Request) { @requests.push(request) }
+
+pub fn follow(event: PointerEvent) { ask(:point(point_of(event), @is_pressed)) }
+
+pub fn press(event: PointerEvent) {
+  if event.button != 0 { return }
+  @is_pressed = true
+  ask(:press(point_of(event)))
+}
+
+pub fn release(event: PointerEvent) {
+  @is_pressed = false
   follow(event)
 }
 
-pub fn follow(event: PointerEvent) {
-  @moved_to = vec2(F32(event.x / max(event.width, 1.0)), F32(event.y / max(event.height, 1.0)))
+fn point_of(event: PointerEvent) -> Vec2 {
+  vec2(F32(event.x / max(event.width, 1.0)), F32(event.y / max(event.height, 1.0)))
 }
 
 // A browser may take its GPU away, as after a long sleep, and then have none for a while.
@@ -49,20 +59,25 @@ pub fn play(canvas: HTMLCanvasElement) {
     // A hidden tab gets no frames, so the gap is limited.
     steps_due = min(steps_due + (now - last_frame) / 1000.0 * F64(steps_per_second), 6.25)
     last_frame = now
+    for request in replace(edit @requests, []) { world.respond(request) }
     if @has_gpu != true { continue }
 
     world.resize(fit(canvas))
-    if @moved_to.take() is some(point) { world.lead(point, @is_pressed) }
     while steps_due >= 1 {
       world.step()
       steps_due -= 1
-      if @latest is none or world.meadow.steps % steps_per_report == 0 {
-        @latest = Report(world.meadow)
-      }
     }
 
+    refresh_report(world)
     world.draw(canvas)
   }
+}
+
+fn refresh_report(world: World) {
+  is_fresh = @latest is some(latest)
+    and latest.step / steps_per_report == world.meadow.steps / steps_per_report
+    and latest.nest?.id == world.watched
+  if not is_fresh { @latest = Report(world.meadow, world.watched) }
 }
 
 // Sizes the canvas to the window, and returns its width over its height.

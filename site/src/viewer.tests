@@ -29,10 +29,11 @@ pub fn Viewer.look(edit self) {
   @tab.set_gpu_drawing(false)
 }
 
-pub fn Viewer.lead(edit self, pixel: Vec2, is_pressed: Bool = false) {
+pub fn Viewer.point_at(edit self, pixel: Vec2, is_pressed: Bool = false) {
   @tab.point_at(css("canvas"), F64(pixel.x), F64(pixel.y))
   if is_pressed { @tab.pointer_down() }
-  @twin.lead(pixel / @size, is_pressed)
+  @twin.respond(:point(pixel / @size, false))
+  if is_pressed { @twin.respond(:press(pixel / @size)) }
 }
 
 // The pixel that shows a place in the meadow.

@@ -4,13 +4,22 @@ import browser
 import shading { Vec2 }
 import ./life/meadow { Meadow, steps_per_second }
 import ./picture/flight_lines { FlightLines }
+import ./picture/lofts
 import ./picture/scene
-import ./picture/stage { field_for, ground_under }
+import ./picture/stage { field_for, ground_under, meadow_bottom }
+import ./rules/colony { NestId }
 
 // The ride has been going on for this long when the page opens, so the first picture is a busy one.
 const head_start_seconds = 9
 
-pub type World { pub readonly meadow: Meadow, lines: FlightLines }
+// What a person can ask for.
+pub type Request = point(Vec2, is_pressed: Bool) | press(Vec2) | stop_watching
+
+pub type World {
+  pub readonly meadow: Meadow,
+  pub readonly watched: NestId? = none,
+  lines: FlightLines,
+}
 
 // `aspect` is the window's width over its height.
 pub fn World.new(aspect: F32) -> World {
@@ -26,7 +35,17 @@ pub fn World.resize(edit self, aspect: F32) {
   @lines = FlightLines(@meadow)
 }
 
-pub fn World.lead(edit self, point: Vec2, is_urged: Bool) {
+pub fn World.respond(edit self, request: Request) {
+  match request {
+    :point(point, _) if point.y > meadow_bottom => @meadow.reins.stop_urging()
+    :point(point, is_pressed) => @lead(point, is_pressed)
+    :press(point) if point.y > meadow_bottom => @watched = lofts.nest_near(point, @meadow.field)
+    :press(point) => @lead(point, true)
+    :stop_watching => @watched = none
+  }
+}
+
+fn World.lead(edit self, point: Vec2, is_urged: Bool) {
   @meadow.reins.lead(ground_under(point, @meadow.field), is_urged)
 }
 
@@ -35,4 +54,4 @@ pub fn World.step(edit self) {
   @lines.extend(@meadow)
 }
 
-pub fn World.draw(self, canvas: HTMLCanvasElement) { scene.draw(canvas, @meadow, @lines) }
+pub fn World.draw(self, canvas: HTMLCanvasElement) { scene.draw(canvas, @meadow, @lines, @watched) }

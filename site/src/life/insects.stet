@@ -27,7 +27,7 @@ fn natural_stocks(field: Field) -> List<Stock> {
 pub fn natural_stock(field: Field, patch: PatchId) -> Stock {
   place = field.middle_of(patch)
   if field.outside_yards(place) != place { return 0 }
-  (8 + 9 * smoothstep(0.3, 0.7, noise(place * 0.06))).to_int_clamped(0, patch_capacity)
+  (8 + 9 * smoothstep(0.3, 0.7, noise(place / field.size * 5))).to_int_clamped(0, patch_capacity)
 }
 
 // New insects only make up for those that have been eaten, so the meadow never overflows.

@@ -3,7 +3,7 @@ import gpu
 import graphics { RenderPass }
 import shading { Rgb, Rgba, Vec2, Vec4, smoothstep, srgb }
 import ../life/meadow { Meadow }
-import ../rules/colony { SwallowId, swallow_count }
+import ../rules/colony { NestId, SwallowId, nest_of, swallow_count }
 import ../rules/food_chain { beak_capacity }
 import ./stage { Stage, project }
 
@@ -42,8 +42,9 @@ pub fn FlightLines.extend(edit self, meadow: Meadow) {
   }
 }
 
-// The lines are one strip of triangles, joined as the blades of grass are.
-pub fn FlightLines.draw(self, edit pass: RenderPass, stage: Stage) {
+// The lines are one strip of triangles, joined as the blades of grass are. While a nest is
+// watched, its parents' lines are bold and the rest are faint.
+pub fn FlightLines.draw(self, edit pass: RenderPass, watched: NestId?, stage: Stage) {
   (points, newest) = (gpu.Buffer.of(@points), @newest % points_per_line)
   pass.draw(
     :triangle_strip,
@@ -56,16 +57,17 @@ pub fn FlightLines.draw(self, edit pass: RenderPass, stage: Stage) {
       slot = newest + points_per_line - corner / 2
       here = points.items()[bird * points_per_line + slot % points_per_line]
       before = points.items()[bird * points_per_line + (slot - 1) % points_per_line]
-      edge_of_line(here, before, corner, stage)
+      weight: F32 = if watched is none { 1 } else if watched == nest_of(bird) { 3 } else { 0.6 }
+      edge_of_line(here, before, corner, weight, stage)
     },
     (_, ink, _) => ink.paint(stage.pixel),
   )
 }
 
 // The corners go back along a line in pairs, left and right.
-fn edge_of_line(here: Point, before: Point, corner: Int, stage: Stage) -> (Vec4, Ink) {
+fn edge_of_line(here: Point, before: Point, corner: Int, weight: F32, stage: Stage) -> (Vec4, Ink) {
   age = F32(corner / 2) / F32(points_per_line - 1)
-  half_width = 0.04 + here.load * 0.035
+  half_width = (0.04 + here.load * 0.035) * weight
   across = (F32(corner % 2) * 2 - 1) * (half_width + stage.pixel)
   at = here.at + (here.at - before.at).normalize_or_zero().perpendicular() * across
   color = stage.light.on(fresh_ink.mix(faded_ink, age), 1)

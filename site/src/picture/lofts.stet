@@ -41,6 +41,16 @@ fn Loft.mount(self, nest: NestId) -> Mount {
   Mount { nest, rim, scale: nest_scale(cell) }
 }
 
+pub fn mount_of(nest: NestId, field: Field) -> Mount { Loft(barn_of(nest), field).mount(nest) }
+
+// The nest that's nearest to a point in the window.
+pub fn nest_near(point: Vec2, field: Field) -> NestId? {
+  at = view_of(field).top_left + point * view_of(field).size
+  List
+    .filled_by(nest_count, nest => mount_of(nest, field))
+    .min_by(mount => (mount.rim - at).length())?.nest
+}
+
 pub fn draw(edit pass: RenderPass, meadow: Meadow, stage: Stage) {
   lofts = List.filled_by(barn_count, barn => Loft(barn, meadow.field))
   pass.draw_quads(

@@ -4,9 +4,10 @@ import gpu
 import graphics { Frame, RenderPass, Texture }
 import shading { black, transparent, white }
 import ../life/meadow { Meadow, steps_per_second }
-import ../rules/colony { BarnId, barn_count }
+import ../rules/colony { BarnId, NestId, barn_count }
 import ./barns { Barn, on_barn, outside_barn }
 import ./birds { Bird }
+import ./close_up
 import ./flight_lines { FlightLines }
 import ./grass { Sward }
 import ./light { Light }
@@ -18,7 +19,7 @@ import ./stage { Stage, coverage, view_of }
 import ./strokes
 import ./wires
 
-pub fn draw(canvas: HTMLCanvasElement, meadow: Meadow, lines: FlightLines) {
+pub fn draw(canvas: HTMLCanvasElement, meadow: Meadow, lines: FlightLines, watched: NestId?) {
   var frame = Frame.new(canvas)
   stage = set_stage(meadow, frame.width)
   flock = gpu.Buffer.of(birds.on_the_wing(meadow, stage.time))
@@ -32,10 +33,12 @@ pub fn draw(canvas: HTMLCanvasElement, meadow: Meadow, lines: FlightLines) {
 
     strokes.draw(edit pass, wires.sitters(meadow.fledglings.birds, stage.time), stage)
     draw_standing(edit pass, meadow, sward, stage)
-    lines.draw(edit pass, stage)
+    lines.draw(edit pass, watched, stage)
     midges.draw(edit pass, meadow.insects, stage)
     birds.draw(edit pass, flock, stage)
+    if watched is some(nest) { close_up.draw_diagram(edit pass, nest, meadow, stage) }
     lofts.draw(edit pass, meadow, stage)
+    if watched is some(nest) { close_up.draw_lens(edit pass, nest, meadow, stage) }
   })
 }
 
