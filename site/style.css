@@ -36,6 +36,12 @@ h1, .signs h2 { color: inherit; }
 .census { display: flex; flex-wrap: wrap; gap: 0 1.1em; font-size: clamp(0.68rem, 1.1vw, 1rem); }
 .census li { margin: 0; }
 
+.buttons { display: flex; pointer-events: auto; }
+.buttons button { color: inherit; }
+
+dialog { background: var(--paper); }
+dialog, dialog p { color: var(--ink); }
+
 /* These lie on the boards that picture/lofts.stet paints. */
 .signs { inset: 76% 0 auto; height: 4.2%; display: grid; grid-template: 100% / repeat(3, minmax(0, 1fr)); }
 
@@ -85,6 +91,7 @@ h1, .signs h2 { color: inherit; }
 }
 
 @media (max-width: 660px) {
+  h1 { font-size: min(5vw, 1.3rem); }
   .census { order: 1; width: 100%; }
   .signs li { flex-wrap: wrap; align-content: center; gap: 0 0.5em; padding: 0 0 0 0.5em; font-size: 2.1vw; }
   .signs h2 { width: 100%; font-size: 1.25em; }

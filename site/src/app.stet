@@ -1,12 +1,29 @@
 // The page: a canvas that fills the window, and a few words over it.
 import browser
 import icons { Icon }
+import ./controls
 import ./report { BarnReport, NestReport, barn_names }
 import ./ride
 import ./rules/food_chain { Census }
 
+const hints = [
+  "Lead the horse with your pointer, and hold it down to canter.",
+  "Press a nest to watch its parents hunt.",
+]
+
+var hint: Text? = none
+
+task show_hints {
+  for next in hints {
+    @hint = next
+    await sleep(10s)
+  }
+
+  @hint = none
+}
+
 view Page() {
-  <main class="light">
+  <main class="light" on.keydown={controls.hear(event)}>
     <canvas
       role="img"
       aria-label="A rider in a golden meadow, with swallows hunting around the horse, and rows of nests below."
@@ -19,6 +36,7 @@ view Page() {
     <header class.after-dark={ride.latest?.is_dark == true}>
       <h1>"Swallows at Hoof Height"</h1>
       if ride.latest is some(latest) { <InsectCounts census={latest.census}/> }
+      <controls.Buttons/>
     </header>
     if ride.has_gpu == false {
       <p class="notice" role="alert">"This page needs WebGPU."</p>
@@ -26,8 +44,13 @@ view Page() {
       <ul class="signs" aria-label="Barns">
         for barn in latest.barns { <Sign barn={barn}/> }
       </ul>
-      if latest.nest is some(nest) { <Caption nest={nest}/> }
+      if latest.nest is some(nest) {
+        <Caption nest={nest}/>
+      } else if @hint is some(hint) {
+        <p class="notice" role="status">{hint}</p>
+      }
     }
+    <controls.Help/>
   </main>
 }
 

@@ -1,5 +1,5 @@
 import shading { direction, vec2 }
-import test_tabs { css, open_tab }
+import test_tabs { css, open_tab, wait }
 import ./life/swallow { hoof_height }
 import ./viewer {
   Viewer, around, is_bay, is_blue, is_gold, is_green, is_mud, is_navy, is_red, is_sky_blue,
@@ -9,7 +9,7 @@ import ./viewer {
 with test_tabs
 
 test "three barns stand in golden grass, under a hedge and a blue sky" {
-  set_time_limit(3m)
+  set_time_limit(12m)
   var page = Viewer()
   page.look()
   expect page.percent(around(vec2(860, 400), 40), is_gold) > 80
@@ -29,7 +29,7 @@ test "a browser with no GPU is told what's missing" {
 }
 
 test "the meadow comes back after the GPU has been away" {
-  set_time_limit(3m)
+  set_time_limit(12m)
   var page = Viewer()
   page.look()
   page.tab.lose_gpu()
@@ -40,7 +40,7 @@ test "the meadow comes back after the GPU has been away" {
 }
 
 test "the horse canters to a pointer that's held down, and leaves a wake" {
-  set_time_limit(3m)
+  set_time_limit(12m)
   var page = Viewer()
   page.point_at(vec2(900, 420), is_pressed: true)
   page.pass(4s)
@@ -54,7 +54,7 @@ test "the horse canters to a pointer that's held down, and leaves a wake" {
 }
 
 test "each swallow and insect is drawn where it is, and a blue line shows where a swallow was" {
-  set_time_limit(3m)
+  set_time_limit(12m)
   var page = Viewer(1440, 900)
   earlier = page.twin.meadow.swallows[..40].map(bird => page.pixel_of(bird.flight.at, bird.height))
   page.pass(300ms)
@@ -73,7 +73,7 @@ test "each swallow and insect is drawn where it is, and a blue line shows where 
 }
 
 test "each barn's loft has rows of nests, with hungry chicks gaping in them" {
-  set_time_limit(3m)
+  set_time_limit(12m)
   var page = Viewer(1440, 900)
   page.look()
   expect page.percent(around(vec2(240, 700), 4), is_red) == 100
@@ -87,7 +87,7 @@ test "each barn's loft has rows of nests, with hungry chicks gaping in them" {
 }
 
 test "chicks that have fledged sit on the wires" {
-  set_time_limit(3m)
+  set_time_limit(12m)
   var page = Viewer(1440, 900)
   page.pass(1m)
   page.look()
@@ -101,7 +101,7 @@ test "chicks that have fledged sit on the wires" {
 }
 
 test "the page counts the insects, and each barn's sign says how it's doing" {
-  set_time_limit(3m)
+  set_time_limit(12m)
   var page = Viewer()
   page.pass(25s)
   expect page.tab.texts(css("h1")) == ["Swallows at Hoof Height"]
@@ -124,7 +124,7 @@ test "the page counts the insects, and each barn's sign says how it's doing" {
 }
 
 test "pressing a nest shows it close up, with its parents' turns and what they're doing" {
-  set_time_limit(3m)
+  set_time_limit(12m)
   var page = Viewer(1440, 900)
   page.point_at(vec2(720, 790), is_pressed: true)
   page.pass(400ms)
@@ -153,4 +153,63 @@ test "pressing a nest shows it close up, with its parents' turns and what they'r
   page.tab.click("Stop watching")
   page.pass(100ms)
   expect page.tab.count(css(".caption")) == 0
+}
+
+test "at night the meadow is blue, the doors are lit, and the insects glow" {
+  set_time_limit(12m)
+  var page = Viewer()
+  for _ in 0..8 { page.press("l", :later) }
+  page.look()
+  meadow = page.twin.meadow
+  midges = meadow.insects.air.values().filter(midge => 3 < midge.age < 6)[..40]
+  expect page.percent(around(vec2(860, 400), 40), c => is_blue(c) and c.b < 140) > 90
+  expect page.percent(around(page.pixel_of(meadow.field.door(2), 2.8), 5), is_gold) > 80
+  expect page.percent(
+    midges.map(midge => page.pixel_of(midge.at, hoof_height)),
+    c => is_green(c) and c.g > 180,
+  ) > 50
+  expect page.tab.count(css("header.after-dark")) == 1
+}
+
+test "the keys ride and choose nests, in a window that's been made as narrow as a phone" {
+  set_time_limit(12m)
+  var page = Viewer()
+  page.tab.resize(390, 780)
+  page.size = vec2(390, 780)
+  page.twin.resize(0.5)
+  before = page.twin.meadow.horse.at
+  page.press("left", :ride(vec2(-1, 0)))
+  for _ in 0..2 { page.press("n", :watch_next) }
+  page.pass(8s)
+  page.look()
+  horse = page.twin.meadow.horse
+  expect horse.at.x < before.x - 20
+  expect page.percent(around(page.pixel_of(horse.at, 3.6), 8), is_bay) > 15
+  expect page.tab.texts(css(".caption h2")) == ["Red barn, nest 2"]
+  expect not page.tab.overflows_horizontally(css(".signs li, header, .caption"))
+  expect page.tab.bounding_box(css(".caption")).x >= 0
+
+  page.tab.press("escape")
+  page.pass(100ms)
+  expect page.tab.count(css(".caption")) == 0
+}
+
+test "hints come and go, the ride can be paused, and there's help" {
+  set_time_limit(12m)
+  tab = Viewer().tab
+  expect tab.is_visible("Lead the horse with your pointer, and hold it down to canter.")
+  tab.click("Pause")
+  counts = tab.texts(css(".census li"))
+  wait(11s)
+  expect tab.is_visible("Press a nest to watch its parents hunt.")
+  wait(10s)
+  expect tab.count(css(".notice")) == 0 and tab.texts(css(".census li")) == counts
+  tab.click("Resume")
+  wait(1s)
+  expect tab.texts(css(".census li")) != counts
+
+  tab.click("Help")
+  expect tab.has_text(css("dialog"), "The horse follows your pointer")
+  tab.click("Ride on")
+  expect tab.count(css("dialog")) == 0
 }

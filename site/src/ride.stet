@@ -12,12 +12,15 @@ const steps_per_report = 30
 
 pub var has_gpu: Bool? = none
 pub var latest: Report? = none
+pub var is_paused = false
 var is_pressed = false
 
 // These have been made since the last frame.
 var requests: List<Request> = []
 
 pub fn ask(request: Request) { @requests.push(request) }
+
+pub fn toggle_pause() { @is_paused = not @is_paused }
 
 pub fn follow(event: PointerEvent) { ask(:point(point_of(event), @is_pressed)) }
 
@@ -64,7 +67,7 @@ pub fn play(canvas: HTMLCanvasElement) {
 
     world.resize(fit(canvas))
     while steps_due >= 1 {
-      world.step()
+      if not @is_paused { world.step() }
       steps_due -= 1
     }
 

@@ -3,7 +3,7 @@
 import shading { Vec2, vec2 }
 import test_tabs { BrowserTab, TestColor, css, open_blank_tab, wait }
 import ./picture/stage { project, view_of }
-import ./world { World }
+import ./world { Request, World }
 
 pub data Viewer { tab: BrowserTab, twin: World, size: Vec2 }
 
@@ -34,6 +34,12 @@ pub fn Viewer.point_at(edit self, pixel: Vec2, is_pressed: Bool = false) {
   if is_pressed { @tab.pointer_down() }
   @twin.respond(:point(pixel / @size, false))
   if is_pressed { @twin.respond(:press(pixel / @size)) }
+}
+
+// Presses a key, which should have the same effect as the request.
+pub fn Viewer.press(edit self, key: Str, request: Request) {
+  @tab.press(key)
+  @twin.respond(request)
 }
 
 // The pixel that shows a place in the meadow.

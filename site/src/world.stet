@@ -7,13 +7,19 @@ import ./picture/flight_lines { FlightLines }
 import ./picture/lofts
 import ./picture/scene
 import ./picture/stage { field_for, ground_under, meadow_bottom }
-import ./rules/colony { NestId }
+import ./rules/colony { NestId, nest_count }
 
 // The ride has been going on for this long when the page opens, so the first picture is a busy one.
 const head_start_seconds = 9
 
 // What a person can ask for.
-pub type Request = point(Vec2, is_pressed: Bool) | press(Vec2) | stop_watching
+pub type Request =
+  | point(Vec2, is_pressed: Bool)
+  | press(Vec2)
+  | ride(direction: Vec2)
+  | watch_next
+  | stop_watching
+  | later
 
 pub type World {
   pub readonly meadow: Meadow,
@@ -41,7 +47,10 @@ pub fn World.respond(edit self, request: Request) {
     :point(point, is_pressed) => @lead(point, is_pressed)
     :press(point) if point.y > meadow_bottom => @watched = lofts.nest_near(point, @meadow.field)
     :press(point) => @lead(point, true)
+    :ride(direction) => @meadow.reins.lead(@meadow.horse.at + direction * 25, false)
+    :watch_next => @watched = @watched.map(nest => (nest + 1) % nest_count) else 0
     :stop_watching => @watched = none
+    :later => @meadow.skip_a_minute()
   }
 }
 

@@ -46,6 +46,9 @@ pub fn Meadow.time_of_day(self) -> F32 {
   F32((@steps + day.start * steps_per_second) % (day.length * steps_per_second)) * step_seconds
 }
 
+// Only the clock moves, so nothing is fed or grows in that minute.
+pub fn Meadow.skip_a_minute(edit self) { @steps += 60 * steps_per_second }
+
 pub fn Meadow.step(edit self) {
   @steps += 1
   @reins.step(@horse, @field, @insects, edit @rng, step_seconds)

@@ -1,0 +1,80 @@
+// The buttons and keys, and the dialog that explains them.
+import icons { Icon }
+import shading { vec2 }
+import widgets/dialog
+import widgets/shortcuts { Command }
+import widgets/tooltips
+import ./ride
+
+type Control = left | right | away | nearer | next_nest | stop_watching | later | pause | help
+
+const commands: List<Command<Control>> = [
+  Command { id: :left, label: "Ride left", keys: "left" },
+  Command { id: :right, label: "Ride right", keys: "right" },
+  Command { id: :away, label: "Ride away", keys: "up" },
+  Command { id: :nearer, label: "Ride nearer", keys: "down" },
+  Command { id: :next_nest, label: "Watch the next nest", keys: "n" },
+  Command { id: :stop_watching, label: "Stop watching", keys: "escape" },
+  Command { id: :later, label: "Later in the day", keys: "l" },
+  Command { id: :pause, label: "Pause", keys: "p" },
+  Command { id: :help, label: "Help", keys: "?" },
+]
+
+var listener = shortcuts.Listener()
+var shows_help = false
+
+pub fn hear(key: KeyEvent) {
+  if @listener.press(key, commands) is some(control) { operate(control) }
+}
+
+fn operate(control: Control) {
+  match control {
+    :left => ride.ask(:ride(vec2(-1, 0)))
+    :right => ride.ask(:ride(vec2(1, 0)))
+    :away => ride.ask(:ride(vec2(0, -1)))
+    :nearer => ride.ask(:ride(vec2(0, 1)))
+    :next_nest => ride.ask(:watch_next)
+    :stop_watching => ride.ask(:stop_watching)
+    :later => ride.ask(:later)
+    :pause => ride.toggle_pause()
+    :help => @shows_help = true
+  }
+}
+
+pub view Buttons() {
+  <div class="buttons">
+    <Button control={:later} label="Later in the day" icon={icons.sunset}/>
+    <Button
+      control={:pause}
+      label={if ride.is_paused { "Resume" } else { "Pause" }}
+      icon={if ride.is_paused { icons.play } else { icons.pause }}
+    />
+    <Button control={:help} label="Help" icon={icons.info}/>
+  </div>
+  <tooltips.Tooltips/>
+}
+
+view Button(control: Control, label: Str, icon: icons.Drawing) {
+  <button class="ghost icon small" aria-label={label} data-tip={label} on.click={operate(control)}>
+    <Icon name={icon}/>
+  </button>
+}
+
+pub view Help() {
+  if @shows_help {
+    <dialog.Dialog aria-label="How to ride" on.close={@shows_help = false}>
+      <h2>"How to ride"</h2>
+      <p>
+        "The horse follows your pointer, and canters while you hold it down. Fresh grass has more insects than trodden grass. Leave the reins alone, and the rider finds her own way."
+      </p>
+      <p>
+        "The farther a swallow is from its barn, the more it gathers before it flies home. Ride near a barn and its chicks are fed sooner. Fledglings gather on the wires, and go south when those are full."
+      </p>
+      <p>
+        "Press a nest to watch its parents. The white rings are a bird's tightest turns, and the red one is where it expects its insect to be."
+      </p>
+      <shortcuts.Sheet commands={commands}/>
+      <footer><button class="primary" on.click={@shows_help = false}>"Ride on"</button></footer>
+    </dialog.Dialog>
+  }
+}
