@@ -155,7 +155,7 @@ test "pressing a nest shows it close up, with its parents' turns and what they'r
   expect page.tab.count(css(".caption")) == 0
 }
 
-test "at night the meadow is blue, the doors are lit, and the insects glow" {
+test "at night the meadow is blue, the doors and the rider are lit, and the insects glow" {
   set_time_limit(12m)
   var page = Viewer()
   for _ in 0..8 { page.press("l", :later) }
@@ -168,6 +168,7 @@ test "at night the meadow is blue, the doors are lit, and the insects glow" {
     midges.map(midge => page.pixel_of(midge.at, hoof_height)),
     c => is_green(c) and c.g > 180,
   ) > 50
+  expect page.percent(around(page.pixel_of(meadow.horse.at, 5.7), 2), c => c.r > c.b + 20) > 50
   expect page.tab.count(css("header.after-dark")) == 1
 }
 

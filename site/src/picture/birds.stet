@@ -101,13 +101,14 @@ pub fn perched(feet: Vec2, scale: F32, facing: F32, time: F32) -> List<Stroke> {
   glance = 1 - smoothstep(0.7, 0.75, sin(time * 0.6)) * 2
   flick = smoothstep(0.95, 1, sin(time * 0.9)) * 0.25
   (rump, head) = (vec2(-0.1, -0.1), vec2(0.1, -0.72))
-  throat = head + vec2(glance * 0.1, 0.06)
+  (throat, eye) = (head + vec2(glance * 0.1, 0.08), head + vec2(glance * 0.05, -0.06))
   parts = [
     Stroke(rump, rump + vec2(-0.25 - flick, 0.7), 0.11, 0.02, navy),
     Stroke(rump, head + vec2(0, 0.28), 0.18, 0.27, navy.mix(steel_blue, 0.25)),
     Stroke(rump + vec2(0.16, 0), head + vec2(0.11, 0.33), 0.09, 0.15, cream),
     Stroke(head, head + vec2(glance * 0.28, 0), 0.19, 0.02, navy),
     Stroke(throat, throat + vec2(0, 0.05), 0.09, 0.08, rust),
+    Stroke(eye, eye + vec2(0.005, 0), 0.022, 0.022, cream),
   ]
 
   size = vec2(facing, 1) * scale

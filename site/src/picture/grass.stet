@@ -63,7 +63,8 @@ fn Sward.exposure(self, at: Vec2, stage: Stage) -> F32 {
 // What shows between the blades.
 pub fn Sward.ground_color(self, at: Vec2, stage: Stage) -> Rgb {
   straw = thatch.mix(gold, noise(at * vec2(2.5, 0.5)) * 0.5)
-  stage.light.on(straw.mix(bruised, @trodden(ground_at(at), stage) * 0.6), @exposure(at, stage))
+  color = straw.mix(bruised, @trodden(ground_at(at), stage) * 0.6)
+  stage.light_on(color, @exposure(at, stage), at)
 }
 
 // Draws the blades whose roots are from `far` to `near` meters into the meadow.
@@ -160,5 +161,5 @@ fn Blade.corner(self, corner: Int, stage: Stage) -> (Vec4, Spot) {
 fn Spot.paint(self, exposure: F32, stage: Stage) -> Rgba {
   stem = coverage(@from_tip.x.abs() - 0.035, stage.pixel) * smoothstep(0, 0.25, @along)
   head = coverage(outside_oval(@from_tip - vec2(0, @head.y), @head), stage.pixel)
-  stage.light.on(@color.mix(@head_color, head), exposure).with_alpha(max(stem, head))
+  stage.light_on(@color.mix(@head_color, head), exposure, @at).with_alpha(max(stem, head))
 }

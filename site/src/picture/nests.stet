@@ -23,9 +23,9 @@ const throat = srgb(0xf0701c)
 // Where a nest is drawn. `scale` is its half width in the picture.
 pub data Mount { nest: NestId, rim: Vec2, scale: F32 }
 
-// A chick is measured from the middle of its head, whose radius is 1. `age` and `gape` run from 0
-// to 1.
-data Nestling { head: Vec2, radius: F32, tilt: F32, age: F32, gape: F32 }
+// A chick is measured from the middle of its head, whose radius is 1. `age`, `gape` and `waking`
+// run from 0 to 1.
+data Nestling { head: Vec2, radius: F32, tilt: F32, age: F32, gape: F32, waking: F32 }
 
 data Cup { rim: Vec2, scale: F32, seed: F32, has_eggs: Bool }
 
@@ -59,7 +59,8 @@ fn seat_offset(seat: Seat) -> F32 { (F32(seat) - F32(brood_size - 1) / 2) * 0.42
 // The hungrier a chick is, the higher it stretches and the wider it gapes, until it falls asleep.
 fn Mount.nestling(self, chick: Chick, stage: Stage) -> Nestling {
   age = saturate(F32(chick.growth()) / F32(full_growth))
-  begging = smoothstep(70, 190, F32(chick.hunger)) * (1 - stage.light.night)
+  waking = 1 - stage.light.night
+  begging = smoothstep(70, 190, F32(chick.hunger)) * waking
   wobble = sin(stage.time * (3 + F32(chick.seat) * 0.7) + F32(@nest * 5 + chick.seat))
   stretch = mix(0.09, 0.32, age) + begging * (0.1 + wobble * 0.02)
   Nestling {
@@ -67,6 +68,7 @@ fn Mount.nestling(self, chick: Chick, stage: Stage) -> Nestling {
     radius: mix(0.15, 0.25, age) * @scale,
     tilt: wobble * (0.05 + begging * 0.1),
     age,
+    waking,
     gape: begging * (0.9 + wobble * 0.1),
   }
 }
@@ -81,8 +83,14 @@ fn Nestling.paint(self, at: Vec2, pixel: F32) -> Rgba {
   eye = vec2(at.x.abs() - 0.6, at.y + 0.33)
 
   @plumage(at)
-    .mix(navy * 0.15, coverage(outside_oval(eye, vec2(0.16, mix(0.07, 0.16, @age))), pixel))
-    .mix(cream, coverage((eye + 0.05).length() - 0.05, pixel) * @age * smoothstep(0.2, 0.1, pixel))
+    .mix(
+      navy * 0.15,
+      coverage(outside_oval(eye, vec2(0.16, mix(0.035, 0.16, @age.sqrt() * @waking))), pixel),
+    )
+    .mix(
+      cream,
+      coverage((eye + 0.05).length() - 0.05, pixel) * @age * @waking * smoothstep(0.2, 0.1, pixel),
+    )
     .mix(
       bill.mix(throat, smoothstep(0.75, 0.3, from_gullet) * @gape),
       coverage(from_gullet - 1, pixel * 2),
@@ -135,8 +143,8 @@ fn Mount.sitters(self, meadow: Meadow, time: F32) -> List<Stroke> {
   parents_of(@nest)
     .filter(parent => meadow.swallows[parent].errand is :at_nest(none))
     .flat_map(parent => {
-      feet = @rim + vec2(facing(parent) * -0.8, 0) * @scale
-      birds.perched(feet, @scale * 0.7, facing(parent), time + F32(parent))
+      feet = @rim + vec2(facing(parent) * -0.87, 0) * @scale
+      birds.perched(feet, @scale * 0.62, facing(parent), time + F32(parent))
     })
 }
 

@@ -39,7 +39,7 @@ fn open_sky(at: Vec2, stage: Stage) -> Rgb {
 }
 
 fn moon_and_stars(at: Vec2, stage: Stage) -> F32 {
-  from_moon = at - vec2(stage.view.size.x * 0.68, stage.view.top_left.y * 0.72)
+  from_moon = at - vec2(stage.view.size.x * 0.68, stage.view.top_left.y * 0.58)
   crescent = max(from_moon.length() - 1.5, 1.4 - (from_moon - vec2(0.7, -0.3)).length())
 
   // Each square meter of sky has a star somewhere in it, but most are too faint to see.

@@ -1,7 +1,7 @@
 // How the meadow is laid out in the window. The picture is measured in meters, from the meadow's
 // far left corner. The ground is seen at a slant, and things that stand on it are seen from the
 // side.
-import shading { Camera2d, Vec2, clamp, smoothstep, vec2 }
+import shading { Camera2d, Rgb, Vec2, clamp, rgb, smoothstep, vec2 }
 import ../life/field { Field }
 import ./light { Light }
 
@@ -10,6 +10,7 @@ const sky_share: F32 = 0.2
 pub const meadow_bottom: F32 = 0.76
 
 const foreshortening: F32 = 0.68
+const lantern = rgb(0.6, 0.6, 0.25)
 
 // What every shader needs to know about a frame. `pixel` is the size of one in the picture.
 pub data Stage { view: Camera2d, field: Field, horse_at: Vec2, pixel: F32, time: F32, light: Light }
@@ -36,6 +37,12 @@ pub fn project(ground: Vec2, height: F32) -> Vec2 {
 pub fn ground_at(at: Vec2) -> Vec2 { vec2(at.x, at.y / foreshortening) }
 
 pub fn Stage.in_window(self, at: Vec2) -> Vec2 { (at - @view.top_left) / @view.size }
+
+// At night the rider lights a lantern, which warms the horse and the grass around it.
+pub fn Stage.light_on(self, color: Rgb, exposure: F32, at: Vec2) -> Rgb {
+  nearness = smoothstep(18, 0, ground_at(at - project(@horse_at, 3.5)).length())
+  @light.on(color, exposure) + color * lantern * (nearness.powi(3) * @light.night)
+}
 
 // Lines and specks thin out by this much where they cross the horse, so that it's never lost in
 // them.

@@ -31,7 +31,7 @@ pub fn Stroke.outside(self, at: Vec2) -> F32 {
 fn Stroke.paint(self, at: Vec2, stage: Stage) -> Rgba {
   nudge = @from_radius * 0.7
   facing_up = (@outside(at - vec2(0, nudge)) - @outside(at)) / nudge
-  stage.light.on(@color, 0.45 + smoothstep(-1, 1, facing_up) * 0.7)
+  stage.light_on(@color, 0.45 + smoothstep(-1, 1, facing_up) * 0.7, at)
     .with_alpha(coverage(@outside(at), stage.pixel))
 }
 
