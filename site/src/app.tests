@@ -1,4 +1,4 @@
-import shading { direction, vec2 }
+import shading { Vec2, direction, vec2 }
 import test_tabs { css, open_tab, wait }
 import ./life/swallow { hoof_height }
 import ./viewer {
@@ -64,6 +64,16 @@ test "each swallow and insect is drawn where it is, and a blue line shows where 
   expect page.percent(birds[..40], is_navy) > 80
   expect page.percent(earlier, is_blue) > 40
 
+  // A bird flies beak first, so the red of its face is ahead of its shoulders.
+  faces = meadow.swallows[..40].map(bird => {
+    forward = (
+      page.pixel_of(bird.flight.at + bird.flight.heading, bird.height) - birds[bird.id]
+    ).normalize_or_zero()
+    birds[bird.id] + forward * 4.8
+  })
+
+  expect page.percent(faces, c => c.r > c.g * 3 / 2) > 25
+
   // An insect is faint while it rises or crosses the horse, and a swallow may cover it.
   in_plain_view = meadow.insects.air.values()
     .filter(midge => 1 < midge.age < 5 and (midge.at - meadow.horse.at).length() > 9)
@@ -86,7 +96,7 @@ test "each barn's loft has rows of nests, with hungry chicks gaping in them" {
   }
 }
 
-test "chicks that have fledged sit on the wires" {
+test "after a minute there are chicks of every age, and those that have fledged sit on the wires" {
   set_time_limit(12m)
   var page = Viewer(1440, 900)
   page.pass(1m)
@@ -98,6 +108,29 @@ test "chicks that have fledged sit on the wires" {
     is_navy,
   ) > 70
   expect page.percent([vec2(83, 90), vec2(462, 90)], c => c.b < 90) == 100  // These are poles.
+
+  meadow = page.twin.meadow
+  var eggs = List<Vec2>(), bare_crowns = List<Vec2>(), blue_crowns = List<Vec2>()
+  for id, nest in meadow.insects.nests {
+    if nest.chicks.is_empty() { eggs.push(page.pixel_on_nest(id, vec2(0.15, -0.12))) }
+    for chick in nest.chicks.filter(other => other.hunger < 100) {
+      x = (F32(chick.seat) - 1.5) * 0.42
+      if chick.growth() < 7 { bare_crowns.push(page.pixel_on_nest(id, vec2(x, -0.2))) }
+      if chick.growth() > 30 { blue_crowns.push(page.pixel_on_nest(id, vec2(x, -0.44))) }
+    }
+  }
+
+  expect page.percent(eggs, is_white) > 60
+  expect page.percent(bare_crowns, c => c.r > 210 and 110 < c.b < 180) > 60
+  expect page.percent(blue_crowns, is_navy) > 80
+
+  feeders = meadow.swallows.filter_map(bird => {
+    :at_nest(some(seat)) = bird.errand else return none
+    side: F32 = if bird.id % 2 == 0 { -0.36 } else { 0.36 }
+    page.pixel_on_nest(bird.id / 2, vec2((F32(seat) - 1.5) * 0.42 + side, -0.57))
+  })
+
+  expect page.percent(feeders, is_navy) > 80
 }
 
 test "the page counts the insects, and each barn's sign says how it's doing" {
@@ -139,6 +172,10 @@ test "pressing a nest shows it close up, with its parents' turns and what they'r
   center = mother.flight.at + mother.flight.heading.perpendicular() * radius
   turn = List.filled_by(20, k => page.pixel_of(center + direction(F32(k)) * radius, mother.height))
   expect page.percent(turn, is_white) > 70
+
+  aims = [98, 99].filter_map(parent => meadow.swallows[parent].aim(meadow.insects))
+  target = List.filled_by(12, k => page.pixel_of(aims[0], hoof_height) + direction(F32(k)) * 8.3)
+  expect page.percent(target, is_red) > 70
 
   // The lens has the nest's wall, and above it a row of four hungry chicks.
   expect page.percent(around(vec2(1339, 612), 8), is_mud) > 80

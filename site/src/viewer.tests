@@ -2,7 +2,9 @@
 // page's world in step with it, and asks the twin where in the picture each thing should be.
 import shading { Vec2, vec2 }
 import test_tabs { BrowserTab, TestColor, css, open_blank_tab, wait }
+import ./picture/lofts { mount_of }
 import ./picture/stage { project, view_of }
+import ./rules/colony { NestId }
 import ./world { Request, World }
 
 pub data Viewer { tab: BrowserTab, twin: World, size: Vec2 }
@@ -46,6 +48,12 @@ pub fn Viewer.press(edit self, key: Str, request: Request) {
 pub fn Viewer.pixel_of(self, ground: Vec2, height: F32) -> Vec2 {
   view = view_of(@twin.meadow.field)
   (project(ground, height) - view.top_left) / view.size * @size
+}
+
+// The same for a place on a nest, which is measured as in picture/nests.stet.
+pub fn Viewer.pixel_on_nest(self, nest: NestId, at: Vec2) -> Vec2 {
+  (view, mount) = (view_of(@twin.meadow.field), mount_of(nest, @twin.meadow.field))
+  (mount.rim + at * mount.scale - view.top_left) / view.size * @size
 }
 
 // What percentage of these pixels are of some color.

@@ -14,9 +14,11 @@ fn ride(seconds: Int, watch: fn(Swallow, Swallow, Insects)) -> Meadow {
   meadow
 }
 
-test "a ride gets food to every nest" {
+test "a ride gets food to every nest, and most to the nearest barn" {
   meadow = ride(70, (_, _, _) => {})
   expect meadow.insects.nests.all(home => home.eaten > 0)
+  eaten = meadow.insects.nests.map(home => home.eaten)
+  expect eaten[..36].sum() > eaten[72..].sum() * 5 / 4
 }
 
 test "birds from the far barn bring home bigger loads, and fewer of them" {
@@ -34,22 +36,28 @@ test "birds from the far barn bring home bigger loads, and fewer of them" {
 }
 
 test "in a real hunt, no bird picks an insect that's inside its tightest turn" {
-  var picks = 0
+  var picks = 0, good_guesses = 0
   _ = ride(25, (before, after, chain) => {
     :chasing(insect) = after.errand else return
     midge = chain.air.get(insect) else return
     if before.errand == after.errand { return }
 
     picks += 1
+
+    // It aims at where the insect will be after the time that it takes to fly there.
+    meeting = after.aim(chain) else panic("it has no aim")
+    flying_time = (meeting - after.flight.at).length() / after.flight.speed
+    if (midge.at + midge.velocity * flying_time - meeting).length() < 0.1 { good_guesses += 1 }
+
     radius = after.flight.speed.powi(2) / 32
     for side in [-radius, radius] {
       center = after.flight.at + after.flight.heading.perpendicular() * side
       expect (midge.at - center).length() >= radius
-      expect after.aim(chain) is some(meeting) and (meeting - center).length() >= radius
+      expect (meeting - center).length() >= radius
     }
   })
 
-  expect picks > 500
+  expect picks > 500 and good_guesses > picks * 9 / 10
 }
 
 test "no bird on the wing stalls, or turns more tightly than its speed allows" {

@@ -67,6 +67,12 @@ pub fn Nest.pass_second(edit self) {
   claim @eaten == old @eaten
   claim @chicks.size >= old @chicks.size
 
+  // A chick that's passed over keeps getting hungrier, and doesn't grow without food.
+  claim every k, before in old @chicks {
+    @chicks[k].hunger > before.hunger
+      and @chicks[k] == Chick { ..before, hunger: @chicks[k].hunger }
+  }
+
   for k in 0..@chicks.size { @chicks[k].hunger += appetites[@chicks[k].seat] }
   if not @chicks.is_empty() { return }
 

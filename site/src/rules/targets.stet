@@ -34,6 +34,10 @@ pub fn Bearing.clears_turn(self, radius: Radius) -> Bool {
 }
 
 fn Prospect.can_be_reached(self, radius: Radius) -> Bool {
+  claim result == (every place in [@seen, @meeting] {
+    not is_near_a_center(place, radius, radius + clearance)
+  })
+
   @seen.clears_turn(radius) and @meeting.clears_turn(radius)
 }
 
