@@ -1,4 +1,4 @@
-import shading { Vec2, direction, vec2 }
+import shading { Vec2, direction, random, vec2 }
 import test_tabs { css, open_tab, wait }
 import ./life/swallow { hoof_height }
 import ./viewer {
@@ -207,6 +207,18 @@ test "at night the meadow is blue, the doors and the rider are lit, and the inse
   ) > 50
   expect page.percent(around(page.pixel_of(meadow.horse.at, 5.7), 2), c => c.r > c.b + 20) > 50
   expect page.tab.count(css("header.after-dark")) == 1
+
+  // Insects that are still in the grass glimmer too, in the patches whose turn it is.
+  glimmers = List
+    .filled_by(640, k => 2560 + k)
+    .filter(patch => (F32(meadow.steps) / 120 + random(patch) * 100).sin() > 0.995)
+    .map(
+      patch => meadow.field.middle_of(patch)
+        + vec2(random(patch + 5000), random(patch + 10_000)) * 2
+        - 1
+    )
+    .filter(ground => meadow.field.confine(ground, 1) == ground)
+  expect page.percent(glimmers.map(ground => page.pixel_of(ground, 0.5)), is_green) > 50
 }
 
 test "the keys ride and choose nests, in a window that's been made as narrow as a phone" {
