@@ -4,7 +4,7 @@ import ./picture/light { Light }
 import ./rules/beakful { wanted_load }
 import ./rules/colony { BarnId, NestId, SwallowId, barn_count, barn_of, nests_per_barn, parents_of }
 import ./rules/food_chain { Census }
-import ./rules/nest { Nest, full_growth }
+import ./rules/nest { Chick, full_growth }
 
 pub const barn_names: [Str; barn_count] = ["Red barn", "White barn", "Green barn"]
 
@@ -45,17 +45,17 @@ fn NestReport.new(id: NestId, meadow: Meadow) -> NestReport {
     id,
     title: "{barn_names[barn_of(id)]}, nest {id % nests_per_barn + 1}",
     lines: [
-      describe_brood(meadow.insects.nests[id]),
+      describe_brood(meadow.insects.nests[id].chicks),
       "She {describe_errand(mother, meadow)}.",
       "He {describe_errand(father, meadow)}.",
     ],
   }
 }
 
-fn describe_brood(home: Nest) -> Text {
-  if home.chicks.is_empty() { return "New eggs are about to hatch." }
-  to_go = home.chicks.sum(chick => max(full_growth - chick.growth(), 0))
-  "{home.chicks.size.with_noun("chick", "chicks")}, {to_go.with_noun("insect", "insects")} from flying."
+fn describe_brood(chicks: [Chick]) -> Text {
+  if chicks.is_empty() { return "New eggs are about to hatch." }
+  to_go = chicks.sum(chick => max(full_growth - chick.growth(), 0))
+  "{chicks.size.with_noun("chick", "chicks")}, {to_go.with_noun("insect", "insects")} from flying."
 }
 
 fn describe_errand(parent: SwallowId, meadow: Meadow) -> Text {

@@ -114,9 +114,9 @@ pub fn FoodChain.deliver<Body>(edit self, swallow: SwallowId) -> Seat? {
   claim if result is none { @beaks == old @beaks and @nests == old @nests }
 
   // Each delivered insect goes to the hungriest chick in that bird's own nest.
-  claim if result is not none {
+  claim if result is some(seat) {
     @beaks[swallow] == old @beaks[swallow] - 1
-      and hungriest_was_fed((old @nests)[own].chicks, @nests[own].chicks)
+      and hungriest_was_fed((old @nests)[own].chicks, @nests[own].chicks, seat)
   }
 
   // No bird feeds a stranger's chicks, or gives away what another bird caught.

@@ -17,7 +17,15 @@ pub data Chick { seat: Seat, hunger: Size = 200, meals: Size = 0, head_start: Si
 pub fn Chick.growth(self) -> Int { @head_start + @meals }
 
 // A nest that has no chicks has eggs. `eaten` counts the meals of every brood that it has had.
-pub data Nest { chicks: List<Chick>, eaten: Size = 0, seconds_on_eggs: Size = 0 }
+pub type Nest {
+  pub readonly chicks: List<Chick>,
+  pub readonly eaten: Size = 0,
+  seconds_on_eggs: Size = 0,
+}
+  // The chicks are listed from the left, and no two share a seat.
+  claim every right in 0..@chicks.size {
+    every left in 0..right { @chicks[left].seat < @chicks[right].seat }
+  }
 
 pub fn Nest.new(head_start: Size) -> Nest {
   claim result.eaten == 0
@@ -31,9 +39,12 @@ fn new_brood(head_start: Size) -> List<Chick> {
   List.filled_by(brood_size, seat => Chick { seat, head_start })
 }
 
-// Whether the only change is that one chick has had one insect, and none was hungrier than it.
-pub spec fn hungriest_was_fed(before: [Chick], after: [Chick]) -> Bool {
-  after.size == before.size and any fed in 0..before.size { is_fed_alone(before, after, fed) }
+// Whether the only change is that the chick in this seat has had one insect. None was hungrier than
+// it, and none to its left was as hungry.
+pub spec fn hungriest_was_fed(before: [Chick], after: [Chick], seat: Seat) -> Bool {
+  after.size == before.size and any fed in 0..before.size {
+    before[fed].seat == seat and is_fed_alone(before, after, fed)
+  }
 }
 
 spec fn is_fed_alone(before: [Chick], after: [Chick], fed: Int) -> Bool {
@@ -41,14 +52,19 @@ spec fn is_fed_alone(before: [Chick], after: [Chick], fed: Int) -> Bool {
     and after.size == before.size
     and after[fed].meals == before[fed].meals + 1
     and after[fed].hunger == before[fed].hunger / 2
+    and after[fed].seat == before[fed].seat
+    and after[fed].head_start == before[fed].head_start
     and (every other in before { other.hunger <= before[fed].hunger })
+    and (every other in before {
+      other.seat >= before[fed].seat or other.hunger < before[fed].hunger
+    })
     and (every k in 0..before.size { k == fed or after[k] == before[k] })
 }
 
 // Gives one insect to the hungriest chick, and returns its seat. The leftmost wins a tie.
 pub fn Nest.feed(edit self) -> Seat {
   require not @chicks.is_empty()
-  claim hungriest_was_fed(old @chicks, @chicks)
+  claim hungriest_was_fed(old @chicks, @chicks, result)
   claim @eaten == old @eaten + 1
 
   var hungriest = 0

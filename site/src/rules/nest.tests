@@ -32,3 +32,8 @@ test "eggs hatch after twelve seconds" {
   nest.pass_second()
   expect nest.chicks.map(chick => chick.growth()) == [0, 0, 0, 0]
 }
+
+test "a chick keeps its seat when those to its left have flown" {
+  var nest = Nest { chicks: [Chick { seat: 2, hunger: 60 }, Chick { seat: 3, hunger: 100 }] }
+  expect List.filled_by(2, _ => nest.feed()) == [3, 2]
+}
