@@ -1,7 +1,7 @@
 // Where every insect is. Other modules can only move one through these methods, so none is ever
 // lost or counted twice, whatever the horse and the swallows do.
 import ./colony { NestId, SwallowId, nest_count, nest_of, swallow_count }
-import ./nest { Nest, Seat, hungriest_was_fed }
+import ./nest { Nest, Seat, has_aged, hungriest_was_fed }
 
 pub const patches_across = 64
 pub const patch_count = patches_across * patches_across
@@ -30,8 +30,27 @@ pub type FoodChain<Body> {
 
 pub data Census { in_grass: Int = 0, in_air: Int = 0, in_beaks: Int = 0, eaten: Int = 0 }
 
+// Whether two lists are the same everywhere but at one position.
+pub spec fn same_except<T>(before: [T], after: [T], changed: Int) -> Bool {
+  after.size == before.size
+    and every other in 0..before.size { other == changed or identical(after[other], before[other]) }
+}
+
+// Whether the same insects are in the same places, apart from one.
+pub spec fn same_air_except<Body>(
+  before: Map<InsectId, Body>,
+  after: Map<InsectId, Body>,
+  changed: InsectId,
+) -> Bool {
+  every other: InsectId {
+    other == changed or identical(after.get(other), before.get(other))
+  }
+}
+
 pub fn FoodChain.new<Body>(take grass: List<Stock>, take nests: List<Nest>) -> FoodChain<Body> {
   require grass.size == patch_count and nests.size == nest_count
+  claim result.grass == grass and result.nests == nests
+  claim result.air.is_empty() and every load in result.beaks { load == 0 }
 
   hatched = grass.sum() + nests.sum(home => home.eaten)
   FoodChain { hatched, grass, air: Map(), beaks: List.filled(swallow_count, 0), nests }
@@ -39,6 +58,8 @@ pub fn FoodChain.new<Body>(take grass: List<Stock>, take nests: List<Nest>) -> F
 
 pub fn FoodChain.census<Body>(self) -> Census {
   claim result.in_grass + result.in_air + result.in_beaks + result.eaten == @hatched
+  claim result.in_grass == @grass.sum() and result.in_air == @air.size
+  claim result.in_beaks == @beaks.sum()
 
   Census {
     in_grass: @grass.sum(),
@@ -54,6 +75,8 @@ pub fn FoodChain.census<Body>(self) -> Census {
 pub fn FoodChain.hatch<Body>(edit self, patch: PatchId) {
   claim @grass[patch] == min(old @grass[patch] + 1, patch_capacity)
   claim @hatched - old @hatched == @grass[patch] - old @grass[patch]
+  claim same_except(old @grass, @grass, patch) and identical(@air, old @air)
+  claim @beaks == old @beaks and @nests == old @nests
 
   if @grass[patch] == patch_capacity { return }
   @grass[patch] += 1
@@ -65,6 +88,9 @@ pub fn FoodChain.flush<Body>(edit self, patch: PatchId, take body: Body) {
   spec flushed = min(old @grass[patch], 1)
   claim @hatched == old @hatched
   claim @grass[patch] == old @grass[patch] - flushed and @air.size == old @air.size + flushed
+  claim same_except(old @grass, @grass, patch)
+  claim every id, _ in old @air { identical(@air.get(id), (old @air).get(id)) }
+  claim @beaks == old @beaks and @nests == old @nests
 
   if @grass[patch] == 0 { return }
   @grass[patch] -= 1
@@ -74,6 +100,7 @@ pub fn FoodChain.flush<Body>(edit self, patch: PatchId, take body: Body) {
 
 pub fn FoodChain.move_airborne<Body>(edit self, move: fn(edit Body)) {
   claim @hatched == old @hatched and @air.size == old @air.size
+  claim @grass == old @grass and @beaks == old @beaks and @nests == old @nests
 
   for _, edit body in @air { move(edit body) }
 }
@@ -83,6 +110,8 @@ pub fn FoodChain.settle<Body>(edit self, insect: InsectId, patch: PatchId) {
   spec settled = if old @air.has(insect) and old @grass[patch] < patch_capacity { 1 } else { 0 }
   claim @hatched == old @hatched
   claim @grass[patch] == old @grass[patch] + settled and @air.size == old @air.size - settled
+  claim same_except(old @grass, @grass, patch) and same_air_except(old @air, @air, insect)
+  claim @beaks == old @beaks and @nests == old @nests
 
   if @grass[patch] == patch_capacity or @air.swap_remove(insect) is none { return }
   @grass[patch] += 1
@@ -100,6 +129,10 @@ pub fn FoodChain.snap_up<Body>(edit self, swallow: SwallowId, insect: InsectId) 
 
   claim if not result { @beaks == old @beaks and @air.size == old @air.size }
 
+  // No other insect moves, so no bird gains or loses by another's catch.
+  claim same_except(old @beaks, @beaks, swallow) and same_air_except(old @air, @air, insect)
+  claim @grass == old @grass and @nests == old @nests
+
   if @beaks[swallow] == beak_capacity or @air.swap_remove(insect) is none { return false }
   @beaks[swallow] += 1
   true
@@ -116,12 +149,13 @@ pub fn FoodChain.deliver<Body>(edit self, swallow: SwallowId) -> Seat? {
   // Each delivered insect goes to the hungriest chick in that bird's own nest.
   claim if result is some(seat) {
     @beaks[swallow] == old @beaks[swallow] - 1
+      and @nests[own].eaten == (old @nests)[own].eaten + 1
       and hungriest_was_fed((old @nests)[own].chicks, @nests[own].chicks, seat)
   }
 
   // No bird feeds a stranger's chicks, or gives away what another bird caught.
-  claim every other in 0..nest_count { other == own or @nests[other] == (old @nests)[other] }
-  claim every other in 0..swallow_count { other == swallow or @beaks[other] == (old @beaks)[other] }
+  claim same_except(old @nests, @nests, own) and same_except(old @beaks, @beaks, swallow)
+  claim @grass == old @grass and identical(@air, old @air)
 
   home = nest_of(swallow)
   if @beaks[swallow] == 0 or @nests[home].chicks.is_empty() { return none }
@@ -132,6 +166,12 @@ pub fn FoodChain.deliver<Body>(edit self, swallow: SwallowId) -> Seat? {
 // Moves a nest on by a second, and returns whether a chick left it.
 pub fn FoodChain.age_nest<Body>(edit self, id: NestId) -> Bool {
   claim @hatched == old @hatched and @nests[id].eaten == old @nests[id].eaten
+
+  // A chick only leaves when it's full-grown, and then the caller is told.
+  claim result == (old @nests)[id].has_a_grown_chick()
+  claim has_aged((old @nests)[id], @nests[id])
+  claim same_except(old @nests, @nests, id)
+  claim @grass == old @grass and identical(@air, old @air) and @beaks == old @beaks
 
   @nests[id].pass_second()
   @nests[id].fledge()

@@ -78,6 +78,31 @@ pub fn Nest.feed(edit self) -> Seat {
   @chicks[hungriest].seat
 }
 
+pub spec fn Nest.has_a_grown_chick(self) -> Bool {
+  any chick in @chicks { chick.head_start + chick.meals >= full_growth }
+}
+
+// Whether a nest is a second older. Its eggs hatch into a whole brood when their time is up. One
+// chick leaves if any is full-grown, and those that aren't all stay, no bigger and hungrier.
+pub spec fn has_aged(before: Nest, after: Nest) -> Bool {
+  if before.chicks.is_empty() {
+    if before.seconds_on_eggs + 1 < seconds_to_hatch {
+      return after.chicks.is_empty() and after.seconds_on_eggs == before.seconds_on_eggs + 1
+    }
+
+    return after.chicks.size == brood_size
+      and after.seconds_on_eggs == 0
+      and every chick in after.chicks { chick.head_start + chick.meals == 0 }
+  }
+
+  after.chicks.size == before.chicks.size - (if before.has_a_grown_chick() { 1 } else { 0 })
+    and every chick in before.chicks {
+      chick.head_start + chick.meals >= full_growth or any stayer in after.chicks {
+        stayer.hunger > chick.hunger and stayer == Chick { ..chick, hunger: stayer.hunger }
+      }
+    }
+}
+
 // Chicks get hungrier, and eggs get nearer to hatching.
 pub fn Nest.pass_second(edit self) {
   claim @eaten == old @eaten
