@@ -5,8 +5,8 @@ import random { Rng }
 import shading { Vec2, clamp, direction, mix, sin, smoothstep, vec2 }
 import ../rules/beakful
 import ../rules/colony { SwallowId, barn_of, nest_of }
-import ../rules/food_chain { InsectId }
-import ../rules/nest { Seat }
+import ../rules/food_chain { InsectId, same_except }
+import ../rules/nest { Seat, hungriest_was_fed }
 import ../rules/targets { Prospect }
 import ./field { Field }
 import ./flight { Flight }
@@ -59,6 +59,10 @@ pub fn Swallow.meters_from_home(self, field: Field) -> u16 {
 
 fn whole(amount: F32) -> u16 { u16(amount.to_int_clamped(0, 9999)) }
 
+spec fn Swallow.is_at_own_door(self, field: Field) -> Bool {
+  (field.door(barn_of(nest_of(@id))) - @flight.at).length() < 1
+}
+
 pub fn Swallow.step(
   edit self,
   edit insects: Insects,
@@ -66,6 +70,31 @@ pub fn Swallow.step(
   edit rng: Rng,
   seconds: F32,
 ) {
+  spec own = nest_of(old @id)
+  claim @id == old @id and insects.hatched == old insects.hatched
+  claim same_except(old insects.beaks, insects.beaks, @id)
+  claim same_except(old insects.nests, insects.nests, own)
+
+  // The only way to the nest is to fly home to the door of its barn.
+  claim if @errand is :at_nest(_) and (old @errand) is not :at_nest(_) {
+    old @errand == :homing and (old self).is_at_own_door(outlook.field)
+  }
+
+  // Food only leaves a beak at the nest, and the bird is then shown with the chick that ate it.
+  claim if insects.beaks[@id] < (old insects.beaks)[@id] or insects.nests != old insects.nests {
+    (old @errand) is :at_nest(_)
+      and @errand is :at_nest(some(seat))
+      and hungriest_was_fed((old insects.nests)[own].chicks, insects.nests[own].chicks, seat)
+  }
+
+  // A bird that has brought food hands it over after each pause, and doesn't leave with any.
+  claim if (old @errand) is :at_nest(_) and (old insects.beaks)[@id] > 0 {
+    @errand is :at_nest(_)
+      and (old @pause - seconds > 0
+        or (old insects.nests)[own].chicks.is_empty()
+        or insects.beaks[@id] == (old insects.beaks)[@id] - 1)
+  }
+
   @pause -= seconds
   @seconds_since_catch += seconds
   match @errand {
