@@ -63,6 +63,21 @@ spec fn Swallow.is_at_own_door(self, field: Field) -> Bool {
   (field.door(barn_of(nest_of(@id))) - @flight.at).length() < 1
 }
 
+spec fn Swallow.should_go_home(self, insects: Insects, outlook: Outlook) -> Bool {
+  outlook.is_roosting_time
+    or beakful.is_worth_the_flight(
+      insects.beaks[@id],
+      @meters_from_home(outlook.field),
+      whole(@seconds_since_catch),
+    )
+}
+
+spec fn is_outside_turn(insect: InsectId, insects: Insects, flight: Flight) -> Bool {
+  insects.air.get(insect) is some(midge)
+    and flight.can_turn_to(midge.at)
+    and flight.can_turn_to(flight.meeting_place(midge.at, midge.velocity))
+}
+
 pub fn Swallow.step(
   edit self,
   edit insects: Insects,
@@ -74,6 +89,33 @@ pub fn Swallow.step(
   claim @id == old @id and insects.hatched == old insects.hatched
   claim same_except(old insects.beaks, insects.beaks, @id)
   claim same_except(old insects.nests, insects.nests, own)
+
+  // A chase never begins with the insect, or the place to meet it, inside the bird's own turn.
+  claim if @errand is :chasing(insect) and @errand != old @errand {
+    is_outside_turn(insect, insects, @flight)
+  }
+
+  // A bird only catches what it was chasing, from close by, and then begins a new wait.
+  claim if insects.beaks[@id] > (old insects.beaks)[@id] {
+    (old @errand) is :chasing(insect)
+      and (old insects.air).get(insect) is some(midge)
+      and (midge.at - @flight.at).length() < beak_reach
+      and not insects.air.has(insect)
+      and @seconds_since_catch == 0
+  }
+
+  // On the wing, nothing but a catch interrupts that wait.
+  claim if (old @errand) is not :at_nest(_) and insects.beaks[@id] == (old insects.beaks)[@id] {
+    identical(@seconds_since_catch, old @seconds_since_catch + seconds)
+  }
+
+  // Whenever it looks around, it turns for home if it should, and it never does otherwise.
+  claim if old @errand != :homing {
+    (@errand == :homing)
+      == (old @errand == :searching
+        and not (old @pause - seconds > 0)
+        and @should_go_home(insects, outlook))
+  }
 
   // The only way to the nest is to fly home to the door of its barn.
   claim if @errand is :at_nest(_) and (old @errand) is not :at_nest(_) {
@@ -120,6 +162,10 @@ fn Swallow.roundabout_way_to(self, goal: Vec2, field: Field) -> Vec2 {
 // ## Hunting
 
 fn Swallow.search(edit self, insects: Insects, outlook: Outlook, edit rng: Rng, seconds: F32) {
+  proved require @errand == :searching
+  claim if @errand is :chasing(picked) { is_outside_turn(picked, insects, @flight) }
+  claim (@errand == :homing) == (not (old @pause > 0) and @should_go_home(insects, outlook))
+
   if (@waypoint - @flight.at).length() < 6 or not @flight.can_turn_to(@waypoint) {
     @waypoint = promising_place(insects, outlook, edit rng)
   }
@@ -150,8 +196,16 @@ fn promising_place(insects: Insects, outlook: Outlook, edit rng: Rng) -> Vec2 {
 
 // A glance takes in just a few insects, so birds that fly side by side seldom want the same one.
 fn Swallow.pick_target(self, insects: Insects, outlook: Outlook, edit rng: Rng) -> InsectId? {
+  claim if result is some(picked) { is_outside_turn(picked, insects, @flight) }
+
   var prospects = List<Prospect>()
   for _ in 0..insects_per_glance {
+    invariant every prospect in prospects {
+      insects.air.get(prospect.insect) is some(seen)
+        and prospect.seen == @flight.bearing_of(seen.at)
+        and prospect.meeting == @flight.bearing_of(@flight.meeting_place(seen.at, seen.velocity))
+    }
+
     insect = try rng.choice(outlook.airborne)
     midge = insects.air.get(insect) else continue
     if (midge.at - @flight.at).length() > sight { continue }

@@ -56,7 +56,7 @@ pub fn pick(prospects: [Prospect], radius: Radius) -> Prospect? {
 
   // Nor does it pass up a meal, go for something it hasn't seen, or fly farther than it needs to.
   claim (result is none) == (every other in prospects { not other.can_be_reached(radius) })
-  claim if result is some(target) { prospects.has(target) }
+  claim if result is some(target) { prospects.has(target) and target.can_be_reached(radius) }
   claim if result is some(target) {
     every other in prospects {
       if other.can_be_reached(radius) { target.effort(radius) <= other.effort(radius) }

@@ -1,0 +1,71 @@
+import ./midge { Midge }
+
+const meadow = Field(1.8)
+
+const still_air = Outlook {
+  field: meadow,
+  horse: Horse { at: vec2(60, 40) },
+  airborne: [],
+  is_roosting_time: false,
+}
+
+// Each of these birds has `load` insects in its beak, and there are none left in the air.
+fn after_catching(load: Int, birds: [SwallowId]) -> Insects {
+  var rng = random.new(1)
+  var chain = insects.new(meadow, edit rng)
+  for k, id in birds {
+    place = vec2(60, F32(30 + k * 5))
+    for _ in 0..load {
+      chain.flush(meadow.patch_at(place), Midge(place, place, edit rng))
+    }
+
+    for insect in chain.air.keys() { expect chain.snap_up(id, insect) }
+  }
+
+  chain
+}
+
+// A bird that's this many meters from its barn, and is about to look around.
+fn hunter(id: SwallowId, meters: F32, seconds_since_catch: F32 = 0) -> Swallow {
+  door = meadow.door(id / 72)
+  heading = (meadow.size / 2 - door).normalize_or_zero()
+  flight = Flight { at: door + heading * meters, heading, speed: 12 }
+  Swallow { id, flight, pace: 1, pause: 0, errand: :searching, seconds_since_catch }
+}
+
+fn turns_for_home(take bird: Swallow, load: Int) -> Bool {
+  var chain = after_catching(load, [bird.id]), rng = random.new(1)
+  bird.step(edit chain, still_air, edit rng, 1.0 / 60.0)
+  bird.errand == :homing
+}
+
+test "a bird weighs its load against the distance to its own barn" {
+  id = each(0, 71, 72, 143, 144, 215)
+  expect not turns_for_home(hunter(id, 20), 3) and turns_for_home(hunter(id, 20), 4)
+  expect not turns_for_home(hunter(id, 60), 7) and turns_for_home(hunter(id, 60), 8)
+}
+
+test "a bird that catches nothing more gives up, and sooner if it's near home" {
+  id = each(0, 100, 215)
+  expect not turns_for_home(hunter(id, 20, 5.9), 3) and turns_for_home(hunter(id, 20, 6), 3)
+  expect not turns_for_home(hunter(id, 60, 12.9), 3) and turns_for_home(hunter(id, 60, 13), 3)
+  expect not turns_for_home(hunter(id, 80, 39.9), 1) and turns_for_home(hunter(id, 80, 40), 1)
+  expect not turns_for_home(hunter(id, 20, 100_000), 0)
+}
+
+test "even one insect gets to a chick within a minute, and the mate's stays in its beak" (
+  id: SwallowId,
+  seed: u8,
+) {
+  mate = if id % 2 == 0 { id + 1 } else { id - 1 }
+  var bird = hunter(id, 40), chain = after_catching(1, [id, mate]), rng = random.new(seed)
+  for _ in 0..60 * 60 { bird.step(edit chain, still_air, edit rng, 1.0 / 60.0) }
+  expect (chain.beaks[id], chain.beaks[mate], chain.nests[id / 2].eaten) == (0, 1, 1)
+}
+
+test "time at the nest doesn't count against the next hunt" {
+  var bird = Swallow { ..hunter(0, 0, 500), errand: :at_nest(none) }
+  var chain = after_catching(0, []), rng = random.new(1)
+  bird.step(edit chain, still_air, edit rng, 1.0 / 60.0)
+  expect bird.errand == :searching and bird.seconds_since_catch == 0
+}
