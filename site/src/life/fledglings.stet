@@ -35,6 +35,11 @@ pub fn wire_height(wire: F32, x: F32) -> F32 {
 }
 
 pub fn Fledglings.welcome(edit self, barn: BarnId, field: Field, edit rng: Rng) {
+  claim @birds.size == old @birds.size + 1
+  claim every other in 0..barn_count {
+    @raised[other] == (old @raised)[other] + (if other == barn { 1 } else { 0 })
+  }
+
   if @free_perches.is_empty() { @go_south() }
   perch = @free_perches.swap_remove(rng.below(@free_perches.size))
   flight = Flight { at: field.door(barn), heading: vec2(0, 1), speed: 6 }

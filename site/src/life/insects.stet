@@ -32,6 +32,8 @@ pub fn natural_stock(field: Field, patch: PatchId) -> Stock {
 
 // New insects only make up for those that have been eaten, so the meadow never overflows.
 pub fn hatch_for_a_second(edit insects: Insects, field: Field, edit rng: Rng) {
+  claim insects.beaks == old insects.beaks and insects.nests == old insects.nests
+
   alive = insects.hatched - insects.census().eaten
   for _ in 0..min(natural_stocks(field).sum() - alive, hatchings_per_second) {
     patch = rng.below(patch_count)

@@ -1,7 +1,8 @@
 // The whole living world, a step at a time. Nothing in this folder draws, or needs a GPU.
 import random { Rng }
 import shading { vec2 }
-import ../rules/colony { barn_count, barn_of, nest_count, nest_of, swallow_count }
+import ../rules/colony { barn_count, barn_of, nest_count, nest_of, nests_per_barn, swallow_count }
+import ../rules/nest { Nest, has_aged }
 import ./day
 import ./field { Field }
 import ./fledglings { Fledglings }
@@ -26,6 +27,8 @@ pub type Meadow {
   pub readonly steps: Int = 0,
   rng: Rng,
 }
+  // Each beak belongs to just one bird.
+  claim @swallows.size == swallow_count and every id, bird in @swallows { bird.id == id }
 
 pub fn Meadow.new(field: Field, seed: Int) -> Meadow {
   var rng = random.new(seed)
@@ -50,6 +53,11 @@ pub fn Meadow.time_of_day(self) -> F32 {
 pub fn Meadow.skip_a_minute(edit self) { @steps += 60 * steps_per_second }
 
 pub fn Meadow.step(edit self) {
+  // Food only leaves a beak when that bird is at its own nest.
+  claim every id, bird in @swallows {
+    @insects.beaks[id] >= (old @insects.beaks)[id] or bird.errand is :at_nest(some(_))
+  }
+
   @steps += 1
   @reins.step(@horse, @field, @insects, edit @rng, step_seconds)
   if @horse.step(@field, @reins.goal, @reins.is_urged, step_seconds) {
@@ -63,6 +71,10 @@ pub fn Meadow.step(edit self) {
 }
 
 fn Meadow.step_swallows(edit self) {
+  claim every id, bird in @swallows {
+    @insects.beaks[id] >= (old @insects.beaks)[id] or bird.errand is :at_nest(some(_))
+  }
+
   outlook = Outlook {
     field: @field,
     horse: @horse,
@@ -70,7 +82,12 @@ fn Meadow.step_swallows(edit self) {
     is_roosting_time: day.is_roosting_time(@time_of_day()),
   }
 
-  for edit bird in @swallows {
+  for stepped, edit bird in @swallows {
+    invariant every id, other in @swallows {
+      @insects.beaks[id] >= (old @insects.beaks)[id]
+        or (id < stepped and other.errand is :at_nest(some(_)))
+    }
+
     was_homing = bird.errand is :homing
     bird.step(edit @insects, outlook, edit @rng, step_seconds)
     if was_homing and bird.errand is :at_nest(_) and @insects.beaks[bird.id] > 0 {
@@ -81,9 +98,30 @@ fn Meadow.step_swallows(edit self) {
   }
 }
 
+// How many of a barn's nests, of those before `end`, have a full-grown chick.
+spec fn ready_to_fledge(nests: [Nest], barn: Int, end: Int) -> Int {
+  range_list(0, end).count(
+    id => id / nests_per_barn == barn and nests.get(id) is some(home) and home.has_a_grown_chick()
+  )
+}
+
 fn Meadow.pass_second(edit self) {
+  claim every id, home in @insects.nests { has_aged((old @insects.nests)[id], home) }
+
+  // Each chick that leaves becomes one fledgling, and is counted for the barn that raised it.
+  spec broods = old @insects.nests
+  claim @fledglings.birds.size
+    == old @fledglings.birds.size + broods.count(home => home.has_a_grown_chick())
+  claim every barn, raised in @fledglings.raised {
+    raised == (old @fledglings.raised)[barn] + ready_to_fledge(broods, barn, nest_count)
+  }
+
   insects.hatch_for_a_second(edit @insects, @field, edit @rng)
   for id in 0..nest_count {
+    invariant every barn, raised in @fledglings.raised {
+      raised == (old @fledglings.raised)[barn] + ready_to_fledge(broods, barn, id)
+    }
+
     if @insects.age_nest(id) { @fledglings.welcome(barn_of(id), @field, edit @rng) }
   }
 }

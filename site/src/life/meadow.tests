@@ -104,3 +104,21 @@ test "every swallow is home for the night with its catch handed over, and is out
   run_for(edit meadow, 50)
   expect meadow.swallows.count(bird => bird.errand is :at_nest(_)) < 40
 }
+
+test "a chick that leaves its nest flies out of the door of that barn" {
+  var meadow = Meadow(Field(1.8), 1), barns = Set<Int>()
+  for _ in 0..50 {
+    (nests, flown) = (meadow.insects.nests, meadow.fledglings.birds.size)
+    run_for(edit meadow, 1)
+    var homes = List<Int>()
+    for id, home in meadow.insects.nests {
+      if home.chicks.size < nests[id].chicks.size { homes.push(id / 36) }
+    }
+
+    expect meadow.fledglings.birds[flown..].map(bird => bird.flight.at)
+      == homes.map(barn => meadow.field.door(barn))
+    for barn in homes { _ = barns.add(barn) }
+  }
+
+  expect barns.size == 3
+}
