@@ -122,3 +122,16 @@ test "a chick that leaves its nest flies out of the door of that barn" {
 
   expect barns.size == 3
 }
+
+test "through a whole day, hatching keeps up with what's eaten, and never gets ahead of it" {
+  set_time_limit(5m)
+  var meadow = Meadow(Field(1.8), 1)
+  at_first = meadow.insects.grass.sum()
+  for _ in 0..600 {
+    run_for(edit meadow, 1)
+    census = meadow.insects.census()
+    expect at_first * 98 / 100 < census.in_grass + census.in_air + census.in_beaks <= at_first
+  }
+
+  expect meadow.insects.census().eaten > at_first / 2
+}
