@@ -1,3 +1,71 @@
+import ./life/field { Field }
+import ./life/meadow { steps_per_second }
+
 expect describe_brood(nest.Nest(30).chicks) == "4 chicks, 40 insects from flying."
 expect describe_brood([Chick { seat: 2, meals: 39 }]) == "1 chick, 1 insect from flying."
 expect describe_brood([]) == "New eggs are about to hatch."
+
+// The tally comes from watching the birds and the nests, and not from the meadow's own records.
+test "each barn's sign agrees with a tally of its beakfuls and its fledglings" {
+  set_time_limit(2m)
+  var watched = Meadow(Field(1.8), 1)
+  var loads = [List<Int>(), List<Int>(), List<Int>()], fledged = [0, 0, 0]
+  for _ in 0..70 * steps_per_second {
+    (birds, nests) = (watched.swallows, watched.insects.nests)
+    watched.step()
+    for id, bird in watched.swallows {
+      has_arrived = birds[id].errand is not :at_nest(_) and bird.errand is :at_nest(_)
+      load = watched.insects.beaks[id]
+      if has_arrived and load > 0 { loads[id / 72].push(load) }
+    }
+
+    for id, home in watched.insects.nests {
+      fledged[id / 36] += max(nests[id].chicks.size - home.chicks.size, 0)
+    }
+
+    for barn, sign in Report(watched, none).barns {
+      latest = loads[barn][max(loads[barn].size - 16, 0)..]
+      expect sign.id == barn and sign.fledged == fledged[barn]
+      expect sign.usual_load
+        == if latest.is_empty() { none } else { some(F64(latest.sum()) / F64(latest.size)) }
+    }
+
+    // The ride ends at dusk, when some birds come home with nothing.
+    if watched.steps == 30 * steps_per_second {
+      for _ in 0..7 { watched.skip_a_minute() }
+    }
+  }
+
+  // Two signs that were swapped would show.
+  expect Set.of(fledged).size == 3 and loads.all(all => all.size > 16)
+}
+
+test "each nest's caption is about its own barn, brood and parents" {
+  var watched = Meadow(Field(1.8), 1), errands = Set<Text>()
+
+  // At first some parents have yet to leave, and later some are back with food.
+  for seconds in [2, 18] {
+    for _ in 0..seconds * steps_per_second { watched.step() }
+    for id in 0..108 {
+      caption = Report(watched, id).nest else panic("it has no caption")
+      expect caption.title == "{["Red", "White", "Green"][id / 36]} barn, nest {id % 36 + 1}"
+      expect caption.lines[0] == describe_brood(watched.insects.nests[id].chicks)
+      for parent, who in ["She", "He"] {
+        (bird, load) = (watched.swallows[id * 2 + parent], watched.insects.beaks[id * 2 + parent])
+        meters = (bird.flight.at - watched.field.door(id / 36)).length().to_int_clamped()
+        (errand, words) = match bird.errand {
+          :searching | :chasing(_) =>
+            ("hunting", "{meters} m out, has {load} and wants {min(2 + meters / 9, 12)}")
+          :homing => ("homing", "flying home with {load}")
+          :at_nest(some(_)) => ("feeding", "feeding the hungriest")
+          :at_nest(none) => ("sitting", "sitting at the nest")
+        }
+
+        expect caption.lines[parent + 1] == "{who} is {words}."
+        _ = errands.add(errand)
+      }
+    }
+  }
+
+  expect errands.size == 4
+}
