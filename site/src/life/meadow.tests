@@ -1,4 +1,4 @@
-import shading { direction }
+import shading { Vec2, direction }
 import ../rules/colony { nest_of }
 
 // Trots in a ring beside the first barn, and shows `watch` each bird before and after each step.
@@ -14,7 +14,7 @@ fn ride(seconds: Int, watch: fn(Swallow, Swallow, Insects)) -> Meadow {
   meadow
 }
 
-test "a ride gets food to every nest, and most to the nearest barn" {
+test "a ride gets food to every nest, and more to the nearest barn than to the farthest" {
   meadow = ride(70, (_, _, _) => {})
   expect meadow.insects.nests.all(home => home.eaten > 0)
   eaten = meadow.insects.nests.map(home => home.eaten)
@@ -33,6 +33,56 @@ test "birds from the far barn bring home bigger loads, and fewer of them" {
   [near, _, far] = loads
   expect far.size > 30 and near.size > far.size * 3 / 2
   expect far.sum() / far.size >= near.sum() / near.size + 3
+}
+
+// `steps_in_beaks` adds up the time that each insect spent being carried.
+data Catering { eaten: Int = 0, trips: Int = 0, steps_in_beaks: Int = 0 }
+
+fn Catering.wait(self) -> F64 { F64(@steps_in_beaks) / F64(@eaten) }
+fn Catering.load(self) -> F64 { F64(@eaten) / F64(@trips) }
+
+fn trot_in_a_ring(
+  field: Field,
+  seed: Int,
+  middle: Vec2,
+  radius: F32,
+  seconds: Int,
+) -> List<Catering> {
+  var meadow = Meadow(field, seed), barns = List.filled(3, Catering {})
+  for step in 0..seconds * steps_per_second {
+    before = meadow.swallows
+    meadow.reins.lead(middle + direction(F32(step) / 60 * 7 / radius) * radius, false)
+    meadow.step()
+    for id, bird in meadow.swallows {
+      barns[id / 72].steps_in_beaks += meadow.insects.beaks[id]
+      if before[id].errand is :homing and bird.errand is :at_nest(_) { barns[id / 72].trips += 1 }
+    }
+  }
+
+  for id, home in meadow.insects.nests { barns[id / 36].eaten += home.eaten }
+  barns
+}
+
+test "whichever barn is ridden around gets its food soonest, and in the smallest loads" {
+  set_time_limit(5m)
+  (field, near, seed) = (Field(each(0.4, 1.94, 4.85)), each(0..3), each(2, 3))
+  barns = trot_in_a_ring(field, seed, field.yard(near), 13, 60)
+  for id, other in barns {
+    if id == near { continue }
+    expect barns[near].wait() * 1.5 < other.wait()
+    expect barns[near].load() * 1.5 < other.load() and barns[near].trips > other.trips * 3 / 2
+  }
+}
+
+// The white barn is twice as far from this ring, but its bigger loads make up for the flight.
+test "a barn that's nearer is fed sooner, even where the next one eats as much" {
+  set_time_limit(2m)
+  field = Field(1.94)
+  barns = trot_in_a_ring(field, 2, field.yard(0) + vec2(14, -8), 16, 120)
+  (red, white, green) = (barns[0], barns[1], barns[2])
+  expect red.wait() * 1.15 < white.wait() and white.wait() * 1.5 < green.wait()
+  expect red.load() < white.load() < green.load()
+  expect min(red.eaten, white.eaten) > green.eaten * 11 / 10
 }
 
 test "in a real hunt, no bird picks an insect that's inside its tightest turn" {
