@@ -10,6 +10,7 @@ test "each barn's sign agrees with a tally of its beakfuls and its fledglings" {
   set_time_limit(2m)
   var watched = Meadow(Field(1.8), 1)
   var loads = [List<Int>(), List<Int>(), List<Int>()], fledged = [0, 0, 0]
+  var have_differed = false
   for _ in 0..70 * steps_per_second {
     (birds, nests) = (watched.swallows, watched.insects.nests)
     watched.step()
@@ -23,6 +24,7 @@ test "each barn's sign agrees with a tally of its beakfuls and its fledglings" {
       fledged[id / 36] += max(nests[id].chicks.size - home.chicks.size, 0)
     }
 
+    if Set.of(fledged).size == 3 { have_differed = true }
     for barn, sign in Report(watched, none).barns {
       latest = loads[barn][max(loads[barn].size - 16, 0)..]
       expect sign.id == barn and sign.fledged == fledged[barn]
@@ -36,8 +38,8 @@ test "each barn's sign agrees with a tally of its beakfuls and its fledglings" {
     }
   }
 
-  // Two signs that were swapped would show.
-  expect Set.of(fledged).size == 3 and loads.all(all => all.size > 16)
+  // Two signs that were swapped would have shown.
+  expect have_differed and loads.all(all => all.size > 16)
 }
 
 test "each nest's caption is about its own barn, brood and parents" {

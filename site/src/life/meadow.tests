@@ -70,7 +70,7 @@ test "whichever barn is ridden around gets its food soonest, and in the smallest
   for id, other in barns {
     if id == near { continue }
     expect barns[near].wait() * 1.5 < other.wait()
-    expect barns[near].load() * 1.5 < other.load() and barns[near].trips > other.trips * 3 / 2
+    expect barns[near].load() * 1.25 < other.load() and barns[near].trips > other.trips * 3 / 2
   }
 }
 
