@@ -71,3 +71,18 @@ test "each nest's caption is about its own barn, brood and parents" {
 
   expect errands.size == 4
 }
+
+test "the page's words are only set for the dark at night" {
+  var watched = Meadow(Field(1.8), 1)
+  for second in [90, 150, 210, 270, 330, 390, 450, 510, 570, 30] {
+    expect Report(watched, none).is_dark == (second == 570)
+    watched.skip_a_minute()
+  }
+}
+
+test "each sign says how far the horse is from that barn" {
+  // The horse starts at (16.4, 23.4), and the doors are at (11.7, 52.4), (46.8, 14.5) and
+  // (105.3, 30.3).
+  expect Report(Meadow(Field(1.8), 1), none).barns.map(sign => sign.meters_from_horse)
+    == [29, 31, 89]
+}

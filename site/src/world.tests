@@ -33,3 +33,68 @@ test "the horse stays in the meadow, whatever is done to the pointer and the win
     expect meadow.swallows.all(bird => bird.flight.at.is_finite())
   }
 }
+
+// The page's tests can't check the rest of these, since their twin would have the same slip.
+
+fn run_for(edit world: World, seconds: Int) {
+  for _ in 0..seconds * steps_per_second { world.step() }
+}
+
+test "the horse trots after the pointer, canters while it's held down, and stops under it" {
+  var world = World(1.6)
+  world.respond(:point(vec2(0.1, 0.34), false))
+  run_for(edit world, 5)
+  expect world.meadow.horse.speed.is_near(7.5, 0.3)
+  run_for(edit world, 12)
+  expect (world.meadow.horse.at - world.meadow.field.size * vec2(0.1, 0.25)).length() < 3
+
+  world.respond(:point(vec2(0.9, 0.704), true))
+  run_for(edit world, 6)
+  expect world.meadow.horse.speed.is_near(14, 0.3)
+  run_for(edit world, 10)
+  expect (world.meadow.horse.at - world.meadow.field.size * 0.9).length() < 3
+}
+
+test "the horse rides the way that it's asked to" {
+  var world = World(1.6)
+  way = each(vec2(-1, 0), vec2(1, 0), vec2(0, -1), vec2(0, 1))
+  start = world.meadow.horse.at
+  world.respond(:ride(way))
+  run_for(edit world, 9)
+  moved = world.meadow.horse.at - start
+  expect moved.dot(way) > 15 and moved.cross(way).abs() < 3
+}
+
+test "the lofts run from the red barn to the green, and a nest is watched until that's stopped" {
+  var world = World(each(0.5, 1.6, 3))
+  for barn in 0..3 {
+    world.respond(:press(vec2(F32(barn) / 3 + 0.005, 0.77)))
+    expect world.watched == barn * 36
+    world.respond(:press(vec2(F32(barn + 1) / 3 - 0.005, 0.999)))
+    expect world.watched == barn * 36 + 35
+  }
+
+  world.respond(:stop_watching)
+  expect world.watched is none
+}
+
+test "a skip moves only the clock, by a minute, and ten of them make a day" {
+  var world = World(1.6)
+  census = world.meadow.insects.census()
+  for second in [159, 219, 279, 339, 399, 459, 519, 579, 39, 99] {
+    world.respond(:later)
+    expect world.meadow.time_of_day().is_near(F32(second), 0.01)
+  }
+
+  expect world.meadow.insects.census() == census
+}
+
+test "the meadow takes a new window's shape, and keeps its insects and the horse's place" {
+  var world = World(1.6)
+  before = world.meadow
+  world.resize(0.5)
+  after = world.meadow
+  expect after.field.size.x < after.field.size.y
+  expect (after.horse.at / after.field.size - before.horse.at / before.field.size).length() < 0.01
+  expect after.insects.census() == before.insects.census()
+}
