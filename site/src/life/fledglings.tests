@@ -16,3 +16,16 @@ test "each fledgling finds a perch of its own, and one too many sends the flock 
   expect young.birds.size == 1 and young.birds[0].is_sitting()
   expect young.raised == [91, 90, 90]
 }
+
+test "the flock is seen to leave, and no bird vanishes until it's past the edge" {
+  var young = Fledglings(), rng = random.new(1)
+  welcome_many(edit young, 270)
+  young.welcome(0, meadow, edit rng)
+  for _ in 0..40 * 60 {
+    in_view = young.birds.count(bird => bird.flight.at.x < meadow.size.x)
+    young.step(meadow, 1.0 / 60.0)
+    expect young.birds.size >= in_view
+  }
+
+  expect young.birds.size == 1
+}

@@ -43,3 +43,12 @@ test "as many insects hatch as have been eaten, and they fill the grass that was
   expect at_first - 30 < insects.census().in_grass <= at_first
   expect insects.grass[meadow.patch_at(vec2(60, 40))] >= 8
 }
+
+test "a tired insect lands in the patch that's under it" {
+  var insects = kicked(0), rng = random.new(1)
+  (patch, before) = (meadow.patch_at(vec2(30, 20)), insects.grass)
+  place = meadow.middle_of(patch)
+  insects.flush(0, Midge { ..Midge(place, place, edit rng), stamina: 0.01 })
+  fly(edit insects, meadow, 1.0 / 60.0)
+  expect insects.air.is_empty() and insects.grass[patch] == before[patch] + 1
+}

@@ -155,7 +155,7 @@ test "every swallow is home for the night with its catch handed over, and is out
   expect meadow.swallows.count(bird => bird.errand is :at_nest(_)) < 40
 }
 
-test "a chick that leaves its nest flies out of the door of that barn" {
+test "a chick that leaves its nest flies from the door of that barn to the wires" {
   var meadow = Meadow(Field(1.8), 1), barns = Set<Int>()
   for _ in 0..50 {
     (nests, flown) = (meadow.insects.nests, meadow.fledglings.birds.size)
@@ -171,6 +171,10 @@ test "a chick that leaves its nest flies out of the door of that barn" {
   }
 
   expect barns.size == 3
+
+  so_far = meadow.fledglings.birds.size
+  run_for(edit meadow, 30)
+  expect meadow.fledglings.birds[..so_far].all(bird => bird.is_sitting())
 }
 
 test "through a whole day, hatching keeps up with what's eaten, and never gets ahead of it" {
@@ -184,4 +188,20 @@ test "through a whole day, hatching keeps up with what's eaten, and never gets a
   }
 
   expect meadow.insects.census().eaten > at_first / 2
+}
+
+test "a bird that's at its nest moves with its barn when the meadow changes shape" {
+  var meadow = Meadow(Field(1.8), 1)
+  meadow.reshape(Field(0.5))
+  meadow.step()
+  expect meadow.swallows.all(bird => bird.flight.at == Field(0.5).door(bird.id / 72))
+}
+
+test "every nest ages once a second" {
+  var meadow = Meadow(Field(1.8), 1)
+  meadow.reins.lead(meadow.horse.at, false)
+  run_for(edit meadow, 10)
+  expect meadow.insects.nests.all(
+    home => home.chicks.map(chick => chick.hunger) == [290, 310, 280, 300]
+  )
 }

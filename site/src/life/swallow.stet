@@ -95,6 +95,11 @@ pub fn Swallow.step(
     is_outside_turn(insect, insects, @flight)
   }
 
+  // It only goes on while the place to meet the insect is still outside that turn.
+  claim if (old @errand) is :chasing(_) and @errand is :chasing(_) {
+    (old self).aim(old insects) is some(place) and (old @flight).can_turn_to(place)
+  }
+
   // A bird only catches what it was chasing, from close by, and then begins a new wait.
   claim if insects.beaks[@id] > (old insects.beaks)[@id] {
     (old @errand) is :chasing(insect)

@@ -69,3 +69,27 @@ test "time at the nest doesn't count against the next hunt" {
   bird.step(edit chain, still_air, edit rng, 1.0 / 60.0)
   expect bird.errand == :searching and bird.seconds_since_catch == 0
 }
+
+// A bird that's flying east after the only insect in the air, which is `offset` away from it.
+fn mid_chase(offset: Vec2, velocity: Vec2) -> (Swallow, Insects) {
+  var chain = after_catching(0, []), rng = random.new(1)
+  flight = Flight { at: vec2(60, 40), heading: vec2(1, 0), speed: 12.5 }
+  place = flight.at + offset
+  chain.flush(meadow.patch_at(place), Midge { ..Midge(place, place, edit rng), velocity })
+  (Swallow { id: 0, flight, pace: 1, pause: 0, errand: :chasing(chain.air.keys()[0]) }, chain)
+}
+
+test "a bird steers for where its insect will be, and not for where it is" {
+  side: F32 = each(-1, 1)
+  var (bird, chain) = mid_chase(vec2(12, -side), vec2(0, side * 4))
+  var rng = random.new(1)
+  bird.step(edit chain, still_air, edit rng, 1.0 / 60.0)
+  expect bird.flight.heading.y * side > 0 and bird.errand is :chasing(_)
+}
+
+test "a swoop comes down to hoof height, and ends a meter from the insect" (seed: u8) {
+  var (bird, chain) = mid_chase(vec2(20, 0), Vec2.zero())
+  var rng = random.new(seed)
+  while bird.errand is :chasing(_) { bird.step(edit chain, still_air, edit rng, 1.0 / 60.0) }
+  expect 79 < bird.flight.at.x < 79.25 and bird.height.is_near(hoof_height, 0.1)
+}
