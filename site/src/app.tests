@@ -244,6 +244,21 @@ test "the keys ride and choose nests, in a window that's been made as narrow as 
   expect page.tab.count(css(".caption")) == 0
 }
 
+test "each arrow key rides its own way" {
+  set_time_limit(12m)
+  var page = Viewer()
+  for (arrow, way) in [
+    ("up", vec2(0, -1)), ("right", vec2(1, 0)), ("down", vec2(0, 1)), ("left", vec2(-1, 0)),
+  ] {
+    page.press(arrow, :ride(way))
+    page.pass(3s)
+    meadow = page.twin.meadow
+    expect page.tab.texts(css(".distance")) == List.filled_by(3, barn => {
+      "{(meadow.field.door(barn) - meadow.horse.at).length().floor()} m away"
+    })
+  }
+}
+
 test "hints come and go, the ride can be paused, and there's help" {
   set_time_limit(12m)
   tab = Viewer().tab
