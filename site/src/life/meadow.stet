@@ -83,6 +83,7 @@ fn Meadow.step_swallows(edit self) {
   }
 
   for stepped, edit bird in @swallows {
+    // A beak can only have lost food if its own bird has had its turn.
     invariant every id, other in @swallows {
       @insects.beaks[id] >= (old @insects.beaks)[id]
         or (id < stepped and other.errand is :at_nest(some(_)))
@@ -118,6 +119,7 @@ fn Meadow.pass_second(edit self) {
 
   insects.hatch_for_a_second(edit @insects, @field, edit @rng)
   for id in 0..nest_count {
+    // The nests before this one have been counted.
     invariant every barn, raised in @fledglings.raised {
       raised == (old @fledglings.raised)[barn] + ready_to_fledge(broods, barn, id)
     }

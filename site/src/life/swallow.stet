@@ -205,6 +205,7 @@ fn Swallow.pick_target(self, insects: Insects, outlook: Outlook, edit rng: Rng) 
 
   var prospects = List<Prospect>()
   for _ in 0..insects_per_glance {
+    // Each prospect describes an insect that's really in the air, as this bird sees it.
     invariant every prospect in prospects {
       insects.air.get(prospect.insect) is some(seen)
         and prospect.seen == @flight.bearing_of(seen.at)
