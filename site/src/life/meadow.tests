@@ -205,3 +205,22 @@ test "every nest ages once a second" {
     home => home.chicks.map(chick => chick.hunger) == [290, 310, 280, 300]
   )
 }
+
+test "every swallow finds the horse again after a wide meadow has become a narrow one" {
+  set_time_limit(2m)
+  var meadow = Meadow(Field(2.4), 1), have_caught = Set<Int>()
+
+  // With the horse held still, there's nothing to catch, and the birds spread out.
+  meadow.reins.lead(meadow.horse.at, true)
+  run_for(edit meadow, 20)
+  meadow.reshape(Field(0.6))
+  for step in 0..60 * steps_per_second {
+    meadow.reins.lead(vec2(40, 96) + direction(F32(step) * 0.01) * 12, false)
+    meadow.step()
+    for id, load in meadow.insects.beaks {
+      if load > 0 { _ = have_caught.add(id) }
+    }
+  }
+
+  expect have_caught.size == 216
+}
