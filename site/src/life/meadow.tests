@@ -224,3 +224,29 @@ test "every swallow finds the horse again after a wide meadow has become a narro
 
   expect have_caught.size == 216
 }
+
+// Half a minute is twice what it takes to fly the longest meadow from end to end.
+test "whatever shape the meadow takes, a bird on the wing gets somewhere within half a minute" (
+  shapes: [u8; 2],
+  seed: u8,
+  is_horse_held: Bool,
+) {
+  set_time_limit(5m)
+  fields = shapes.map(shape => Field(0.4 + F32(shape) / 57))
+  var meadow = Meadow(fields[0], seed)
+  if is_horse_held { meadow.reins.lead(meadow.horse.at, true) }
+  run_for(edit meadow, 8)
+  meadow.reshape(fields[1])
+
+  var on_their_way = meadow.swallows.filter(bird => bird.errand is not :at_nest(_))
+  for _ in 0..30 * steps_per_second {
+    if on_their_way.is_empty() { break }
+    meadow.step()
+    on_their_way.retain(then => {
+      now = meadow.swallows[then.id]
+      now.errand == then.errand and now.waypoint == then.waypoint
+    })
+  }
+
+  expect on_their_way.size == 0
+}
