@@ -42,6 +42,9 @@ pub fn Meadow.new(field: Field, seed: Int) -> Meadow {
 pub fn Meadow.reshape(edit self, field: Field) {
   @horse.at = field.outside_yards(@horse.at / @field.size * field.size)
   @field = field
+
+  // A bird never steers past the edge, so it would circle there for want of a place beyond it.
+  for edit bird in @swallows { bird.waypoint = field.confine(bird.waypoint, 2) }
 }
 
 // In seconds since sunrise.
