@@ -98,3 +98,12 @@ test "the meadow takes a new window's shape, and keeps its insects and the horse
   expect (after.horse.at / after.field.size - before.horse.at / before.field.size).length() < 0.01
   expect after.insects.census() == before.insects.census()
 }
+
+test "a horse that's standing where it was led stays there when a phone is turned upright" {
+  var world = World(2)
+  world.respond(:point(vec2(0.6, 0.62), false))
+  run_for(edit world, 10)
+  world.resize(0.5)
+  run_for(edit world, 5)
+  expect (world.meadow.horse.at - world.meadow.field.size * vec2(0.6, 0.75)).length() < 3
+}
