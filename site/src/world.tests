@@ -107,3 +107,22 @@ test "a horse that's standing where it was led stays there when a phone is turne
   run_for(edit world, 5)
   expect (world.meadow.horse.at - world.meadow.field.size * vec2(0.6, 0.75)).length() < 3
 }
+
+test "the horse ends up under a pointer that's held still, however the window changes meanwhile" (
+  x: u8,
+  y: u8,
+  shapes: [u8; 2],
+) {
+  set_time_limit(5m)
+  var world = World(1.6)
+  share = vec2(F32(x), F32(y)) / 256
+  world.respond(:press(vec2(share.x, 0.2 + share.y * 0.56)))
+  for shape in shapes {
+    run_for(edit world, 1)
+    world.resize(0.33 + F32(shape) / 70)
+  }
+
+  run_for(edit world, 25)
+  meadow = world.meadow
+  expect (meadow.horse.at - meadow.field.within_reach(meadow.field.size * share)).length() < 3
+}
