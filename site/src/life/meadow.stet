@@ -38,9 +38,10 @@ pub fn Meadow.new(field: Field, seed: Int) -> Meadow {
   Meadow { field, horse, reins, insects: insects.new(field, edit rng), swallows, rng }
 }
 
-// The horse keeps its place in the window, and whatever is flying finds its own way back.
+// The horse and its goal keep their places in the window. What's flying finds its own way back.
 pub fn Meadow.reshape(edit self, field: Field) {
   @horse.at = field.outside_yards(@horse.at / @field.size * field.size)
+  @reins.move_goal(@reins.goal / @field.size * field.size)
   @field = field
 
   // A bird never steers past the edge, so it would circle there for want of a place beyond it.

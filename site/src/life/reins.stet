@@ -22,6 +22,8 @@ pub fn Reins.lead(edit self, goal: Vec2, is_urged: Bool) {
   self = Reins { goal, is_urged, is_wandering: false }
 }
 
+pub fn Reins.move_goal(edit self, goal: Vec2) { @goal = goal }
+
 pub fn Reins.stop_urging(edit self) { @is_urged = false }
 
 pub fn Reins.step(
