@@ -259,6 +259,18 @@ test "each arrow key rides its own way" {
   }
 }
 
+test "the horse canters with Shift and an arrow key" {
+  set_time_limit(12m)
+  tab = Viewer().tab
+  for _ in 0..14 {
+    tab.press("shift+left")
+    wait(500ms)
+  }
+
+  // It set off 32 m from the green barn, and seven seconds' trot is at most 53 m.
+  expect (tab.texts(css(".distance"))[2].cut(' ').0.to_int() else 0) > 85
+}
+
 test "hints come and go, the ride can be paused, and there's help" {
   set_time_limit(12m)
   tab = Viewer().tab
