@@ -271,6 +271,23 @@ test "the horse canters with Shift and an arrow key" {
   expect (tab.texts(css(".distance"))[2].cut(' ').0.to_int() else 0) > 85
 }
 
+test "the keys ride every way at either pace, just as a pointer 25 m off would" {
+  set_time_limit(12m)
+  var page = Viewer()
+  (modifier, is_pressed) = each(("", false), ("shift+", true))
+  for (arrow, way) in [
+    ("up", vec2(0, -1)), ("left", vec2(-1, 0)), ("down", vec2(0, 1)), ("right", vec2(1, 0)),
+  ] {
+    pointer = page.pixel_of(page.twin.meadow.horse.at + way * 25, 0) / page.size
+    page.press(modifier + arrow, :point(pointer, is_pressed))
+    page.pass(3s)
+    meadow = page.twin.meadow
+    expect page.tab.texts(css(".distance")) == List.filled_by(3, barn => {
+      "{(meadow.field.door(barn) - meadow.horse.at).length().floor()} m away"
+    })
+  }
+}
+
 test "hints come and go, the ride can be paused, and there's help" {
   set_time_limit(12m)
   tab = Viewer().tab
