@@ -1,18 +1,25 @@
 // The buttons and keys, and the dialog that explains them.
 import icons { Icon }
-import shading { vec2 }
+import shading { Vec2, vec2 }
 import widgets/dialog
 import widgets/shortcuts { Command }
 import widgets/tooltips
 import ./ride
 
-type Control = left | right | away | nearer | next_nest | stop_watching | later | pause | help
+table Way | direction: Vec2 {
+  left    | vec2(-1, 0)
+  right   | vec2(1, 0)
+  away    | vec2(0, -1)
+  nearer  | vec2(0, 1)
+}
+
+type Control = ride(Way) | canter(Way) | next_nest | stop_watching | later | pause | help
 
 const commands: List<Command<Control>> = [
-  Command { id: :left, label: "Ride left", keys: "left" },
-  Command { id: :right, label: "Ride right", keys: "right" },
-  Command { id: :away, label: "Ride away", keys: "up" },
-  Command { id: :nearer, label: "Ride nearer", keys: "down" },
+  Command { id: :ride(:left), label: "Ride left", keys: "left" },
+  Command { id: :ride(:right), label: "Ride right", keys: "right" },
+  Command { id: :ride(:away), label: "Ride away", keys: "up" },
+  Command { id: :ride(:nearer), label: "Ride nearer", keys: "down" },
   Command { id: :next_nest, label: "Watch the next nest", keys: "n" },
   Command { id: :stop_watching, label: "Stop watching", keys: "escape" },
   Command { id: :later, label: "Later in the day", keys: "l" },
@@ -20,19 +27,25 @@ const commands: List<Command<Control>> = [
   Command { id: :help, label: "Help", keys: "?" },
 ]
 
+// The help gives these one sentence, since four more rows would make it too tall for a laptop.
+const canters: List<Command<Control>> = [
+  Command { id: :canter(:left), label: "Canter left", keys: "shift+left" },
+  Command { id: :canter(:right), label: "Canter right", keys: "shift+right" },
+  Command { id: :canter(:away), label: "Canter away", keys: "shift+up" },
+  Command { id: :canter(:nearer), label: "Canter nearer", keys: "shift+down" },
+]
+
 var listener = shortcuts.Listener()
 var shows_help = false
 
 pub fn hear(key: KeyEvent) {
-  if @listener.press(key, commands) is some(control) { operate(control) }
+  if @listener.press(key, commands + canters) is some(control) { operate(control) }
 }
 
 fn operate(control: Control) {
   match control {
-    :left => ride.ask(:ride(vec2(-1, 0)))
-    :right => ride.ask(:ride(vec2(1, 0)))
-    :away => ride.ask(:ride(vec2(0, -1)))
-    :nearer => ride.ask(:ride(vec2(0, 1)))
+    :ride(way) => ride.ask(:ride(way.direction))
+    :canter(way) => ride.ask(:canter(way.direction))
     :next_nest => ride.ask(:watch_next)
     :stop_watching => ride.ask(:stop_watching)
     :later => ride.ask(:later)
@@ -65,7 +78,7 @@ pub view Help() {
     <dialog.Dialog aria-label="How to ride" on.close={@shows_help = false}>
       <h2>"How to ride"</h2>
       <p>
-        "The horse follows your pointer, and canters while you hold it down. Fresh grass has more insects than trodden grass. Leave the reins alone, and the rider finds her own way."
+        "The horse follows your pointer, and canters while you hold it down. With the arrow keys, hold Shift to canter. Fresh grass has more insects than trodden grass. Leave the reins alone, and the rider finds her own way."
       </p>
       <p>
         "The farther a swallow is from its barn, the more it gathers before it flies home. Ride near a barn and its chicks are fed sooner. Fledglings gather on the wires, and go south when those are full."

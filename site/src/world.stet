@@ -12,11 +12,15 @@ import ./rules/colony { NestId, nest_count }
 // The ride has been going on for this long when the page opens, so the first picture is a busy one.
 const head_start_seconds = 9
 
+// A key sends the horse this many meters.
+const key_reach: F32 = 25
+
 // What a person can ask for.
 pub type Request =
   | point(Vec2, is_pressed: Bool)
   | press(Vec2)
   | ride(direction: Vec2)
+  | canter(direction: Vec2)
   | watch_next
   | stop_watching
   | later
@@ -47,7 +51,8 @@ pub fn World.respond(edit self, request: Request) {
     :point(point, is_pressed) => @lead(point, is_pressed)
     :press(point) if point.y > meadow_bottom => @watched = lofts.nest_near(point, @meadow.field)
     :press(point) => @lead(point, true)
-    :ride(direction) => @meadow.reins.lead(@meadow.horse.at + direction * 25, false)
+    :ride(direction) => @meadow.reins.send(@meadow.horse.at + direction * key_reach, false)
+    :canter(direction) => @meadow.reins.send(@meadow.horse.at + direction * key_reach, true)
     :watch_next => @watched = @watched.map(nest => (nest + 1) % nest_count) else 0
     :stop_watching => @watched = none
     :later => @meadow.skip_a_minute()

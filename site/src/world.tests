@@ -126,3 +126,16 @@ test "the horse ends up under a pointer that's held still, however the window ch
   meadow = world.meadow
   expect (meadow.horse.at - meadow.field.within_reach(meadow.field.size * share)).length() < 3
 }
+
+test "the rider takes over after a canter, unless the pointer is still held down" {
+  var world = World(1.6)
+  world.respond(:press(vec2(0.5, 0.5)))
+  run_for(edit world, 30)
+  expect not world.meadow.reins.is_wandering
+
+  world.respond(
+    each(Request.canter(vec2(-1, 0)), :point(vec2(0.5, 0.5), false), :point(vec2(0.5, 0.9), false))
+  )
+  run_for(edit world, 30)
+  expect world.meadow.reins.is_wandering and 1 < world.meadow.horse.speed < 7.6
+}

@@ -9,22 +9,30 @@ import ./insects { Insects }
 // She lets the horse graze for this many seconds before she takes over.
 const rider_patience: F32 = 12
 
+// She doesn't take over while the reins are held.
 pub type Reins {
   pub readonly goal: Vec2,
   pub readonly is_urged: Bool = false,
   pub readonly is_wandering: Bool = true,
+  is_held: Bool = false,
   seconds_idle: F32 = 0,
 }
 
 pub fn Reins.new(goal: Vec2) -> Reins { Reins { goal } }
 
-pub fn Reins.lead(edit self, goal: Vec2, is_urged: Bool) {
+// A pointer urges the horse on for as long as it's held down.
+pub fn Reins.lead(edit self, goal: Vec2, is_held: Bool) {
+  self = Reins { goal, is_urged: is_held, is_held, is_wandering: false }
+}
+
+// A key sets the goal and the pace, and then lets go.
+pub fn Reins.send(edit self, goal: Vec2, is_urged: Bool) {
   self = Reins { goal, is_urged, is_wandering: false }
 }
 
 pub fn Reins.move_goal(edit self, goal: Vec2) { @goal = goal }
 
-pub fn Reins.stop_urging(edit self) { @is_urged = false }
+pub fn Reins.stop_urging(edit self) { (@is_urged, @is_held) = (false, false) }
 
 pub fn Reins.step(
   edit self,
@@ -34,8 +42,8 @@ pub fn Reins.step(
   edit rng: Rng,
   seconds: F32,
 ) {
-  if horse.speed < 1 and not @is_urged { @seconds_idle += seconds }
-  if @seconds_idle > rider_patience { @is_wandering = true }
+  if horse.speed < 1 and not @is_held { @seconds_idle += seconds }
+  if @seconds_idle > rider_patience { (@is_wandering, @is_urged) = (true, false) }
   if @is_wandering and (field.within_reach(@goal) - horse.at).length() < 9 {
     @goal = fresh_grass(horse, field, insects, edit rng)
   }
