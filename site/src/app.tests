@@ -307,3 +307,12 @@ test "hints come and go, the ride can be paused, and there's help" {
   tab.click("Ride on")
   expect tab.count(css("dialog")) == 0
 }
+
+test "a paused page counts the insects that it shows" {
+  set_time_limit(12m)
+  var page = Viewer()
+  page.pass(400ms)
+  page.tab.press("p")
+  wait(1s)
+  expect page.tab.texts(css(".census b"))[1] == page.twin.meadow.insects.air.size.with_commas()
+}
