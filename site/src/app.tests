@@ -5,6 +5,7 @@ import ./viewer {
   Viewer, around, is_bay, is_blue, is_gold, is_green, is_mud, is_navy, is_red, is_sky_blue,
   is_trodden, is_white,
 }
+import ./world
 
 with test_tabs
 
@@ -315,4 +316,38 @@ test "a paused page counts the insects that it shows" {
   page.tab.press("p")
   wait(1s)
   expect page.tab.texts(css(".census b"))[1] == page.twin.meadow.insects.air.size.with_commas()
+}
+
+// It waits for one frame, and leaves the twin where it is.
+fn expect_words_of_twin(page: Viewer) {
+  wait(100ms)
+  words = report.Report(page.twin.meadow, page.twin.watched)
+  counts = [words.census.in_grass, words.census.in_air, words.census.in_beaks, words.census.eaten]
+  expect page.tab.texts(css(".census b")) == counts.map(count => count.with_commas())
+  expect page.tab.texts(css(".distance"))
+    == words.barns.map(barn => "{barn.meters_from_horse} m away")
+  expect page.tab.texts(css(".caption p")) == (words.nest?.lines else [])
+  expect page.tab.count(css("header.after-dark")) == if words.is_dark { 1 } else { 0 }
+}
+
+test "the words match the world throughout a pause, whatever is done during it" {
+  set_time_limit(12m)
+  var page = Viewer()
+  page.press("n", :watch_next)
+  for tenths in 1..=5 {
+    page.pass(100ms * tenths)
+    page.tab.press("p")
+    expect_words_of_twin(page)
+
+    width = 960 + tenths * 60
+    page.tab.resize(width, 600)
+    page.twin.resize(F32(width) / 600)
+    expect_words_of_twin(page)
+    for (letter, request) in [("l", world.Request.later), ("l", :later), ("n", :watch_next)] {
+      page.press(letter, request)
+      expect_words_of_twin(page)
+    }
+
+    page.tab.press("p")
+  }
 }
