@@ -80,7 +80,9 @@ fn refresh_report(world: World) {
   is_fresh = @latest is some(latest)
     and latest.step / steps_per_report == world.meadow.steps / steps_per_report
     and latest.nest?.id == world.watched
-  if not is_fresh { @latest = Report(world.meadow, world.watched) }
+
+  // No later step is coming to put a paused page's figures right.
+  if @is_paused or not is_fresh { @latest = Report(world.meadow, world.watched) }
 }
 
 // Sizes the canvas to the window, and returns its width over its height.
