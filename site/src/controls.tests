@@ -1,4 +1,5 @@
-import test_tabs { open_tab }
+import test_tabs { css, open_tab, wait }
+import ./viewer { Viewer }
 
 with test_tabs
 
@@ -8,4 +9,41 @@ test "the ride stays paused if P is held a moment too long" {
   tab.key_repeat("p")
   tab.key_up("p")
   expect tab.is_visible("Resume")
+}
+
+test "a key that's held acts only once, unless it rides or steps along the nests" {
+  set_time_limit(12m)
+  tab = Viewer().tab
+  tab.click("Pause")
+  for command in commands {
+    if command.id is :ride(_) { continue }
+
+    // The ride is paused from each key's first press, so only its repeats could change anything.
+    if command.id == :pause { tab.click("Resume") }
+    tab.key_down(command.keys)
+    wait(100ms)
+    at_first = tab.screen()
+    for _ in 0..9 {
+      tab.key_repeat(command.keys)
+      wait(100ms)
+      expect (tab.screen() != at_first) == (command.id == :next_nest)
+      expect tab.count(css("header.after-dark")) == 0
+    }
+
+    tab.key_up(command.keys)
+  }
+}
+
+test "an arrow key that's held goes on riding" {
+  set_time_limit(12m)
+  tab = Viewer().tab
+  if each(false, true) { tab.key_down("shift") }
+  tab.key_down("left")
+  for _ in 0..9 {
+    wait(1s)
+    tab.key_repeat("left")
+  }
+
+  // It set off 32 m from the green barn, and one press only takes it 25 m.
+  expect (tab.texts(css(".distance"))[2].cut(' ').0.to_int() else 0) > 70
 }
