@@ -39,7 +39,10 @@ var listener = shortcuts.Listener()
 var shows_help = false
 
 pub fn hear(key: KeyEvent) {
-  if @listener.press(key, commands + canters) is some(control) { operate(control) }
+  control = @listener.press(key, commands + canters) else return
+
+  // If the rest repeated, a held key would flicker the pause, or flash between day and night.
+  if not key.repeat or control is :ride(_) | :canter(_) | :next_nest { operate(control) }
 }
 
 fn operate(control: Control) {
