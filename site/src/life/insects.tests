@@ -52,3 +52,13 @@ test "a tired insect lands in the patch that's under it" {
   fly(edit insects, meadow, 1.0 / 60.0)
   expect insects.air.is_empty() and insects.grass[patch] == before[patch] + 1
 }
+
+test "an insect that finds no room to land sets off again from down in the grass" {
+  var insects = kicked(0), rng = random.new(1)
+  patch = meadow.patch_at(vec2(30, 20))
+  for _ in 0..patch_capacity { insects.hatch(patch) }
+  place = meadow.middle_of(patch)
+  insects.flush(0, Midge { ..Midge(place, place, edit rng), age: 10, stamina: 10.01 })
+  for _ in 0..2 { fly(edit insects, meadow, 1.0 / 60.0) }
+  expect insects.air.values()[0].height() < 0.1
+}
