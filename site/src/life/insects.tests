@@ -62,3 +62,23 @@ test "an insect that finds no room to land sets off again from down in the grass
   for _ in 0..2 { fly(edit insects, meadow, 1.0 / 60.0) }
   expect insects.air.values()[0].height() < 0.1
 }
+
+test "every insect rises from the grass and sinks back to it smoothly, however crowded it is" (
+  seed: u8,
+  stock: Stock,
+) {
+  var insects = kicked(0), rng = random.new(seed)
+  for patch in 0..patch_count {
+    for _ in insects.grass[patch]..stock { insects.hatch(patch) }
+  }
+
+  kick_up(edit insects, meadow, Horse { at: vec2(60, 40), speed: 1 }, edit rng)
+  expect insects.air.all((_, midge) => midge.height() == 0)
+  for _ in 0..25 * 60 {
+    before = insects.air
+    fly(edit insects, meadow, 1.0 / 60.0)
+    for id, midge in before {
+      expect (insects.air.get(id)?.height() else 0).is_near(midge.height(), 0.06)
+    }
+  }
+}
