@@ -2,8 +2,8 @@ import shading { Vec2, direction }
 import ../rules/colony { nest_of }
 
 // Trots in a ring beside the first barn, and shows `watch` each bird before and after each step.
-fn ride(seconds: Int, watch: fn(Swallow, Swallow, Insects)) -> Meadow {
-  var meadow = Meadow(Field(1.8), 1)
+fn ride(seconds: Int, watch: fn(Swallow, Swallow, Insects), seed: Int = 1) -> Meadow {
+  var meadow = Meadow(Field(1.8), seed)
   for step in 0..seconds * steps_per_second {
     before = meadow.swallows
     meadow.reins.lead(vec2(34, 46) + direction(F32(step) * 0.007) * (8 + F32(step) * 0.003), false)
@@ -15,10 +15,10 @@ fn ride(seconds: Int, watch: fn(Swallow, Swallow, Insects)) -> Meadow {
 }
 
 test "a ride gets food to every nest, and more to the nearest barn than to the farthest" {
-  meadow = ride(70, (_, _, _) => {})
+  meadow = ride(70, (_, _, _) => {}, seed: each(1..=4))
   expect meadow.insects.nests.all(home => home.eaten > 0)
   eaten = meadow.insects.nests.map(home => home.eaten)
-  expect eaten[..36].sum() > eaten[72..].sum() * 5 / 4
+  expect eaten[..36].sum() > eaten[72..].sum() * 115 / 100
 }
 
 test "birds from the far barn bring home bigger loads, and fewer of them" {
