@@ -8,7 +8,7 @@ import ./field { Field }
 const breeze: Vec2 = vec2(0.4, -0.1)
 
 // `cloud` is the middle of its dance. `whim` is the way that it feels like going, which turns by
-// `spin` radians a second. `age` and `stamina` are in seconds.
+// `spin` radians a second. `age` and `stamina` are in seconds since it last rose.
 pub data Midge {
   at: Vec2,
   velocity: Vec2,
@@ -46,9 +46,9 @@ pub fn Midge.step(edit self, field: Field, seconds: F32) {
 
 pub fn Midge.is_tired(self) -> Bool { @age >= @stamina }
 
-// It has found no room to land, so it leaves its cloud to try somewhere else.
+// It has found no room to land, so it rises again, and leaves its cloud to try somewhere else.
 pub fn Midge.move_on(edit self) {
-  @stamina += 3
+  (@age, @stamina) = (0, 3)
   @cloud = @at + @whim.normalize_or_zero() * 4
 }
 
