@@ -1,7 +1,7 @@
 // How a bird moves. It can't stop or slide sideways, and the faster it goes, the wider it turns.
 // Places are in meters, with x to the right and y toward the viewer.
 import shading { Vec2, clamp, direction, mix }
-import ../rules/targets { Bearing, Centimeters, Radius, farthest }
+import ../rules/targets { Bearing, Centimeters, Radius, farthest, is_inside_turn }
 
 // These are in meters a second, each second.
 const hardest_turn: F32 = 32
@@ -44,6 +44,8 @@ pub fn Flight.bearing_of(self, place: Vec2) -> Bearing {
 pub fn Flight.turn_radius(self) -> Radius { to_centimeters(@tightest_turn()).abs() }
 
 pub fn Flight.can_turn_to(self, place: Vec2) -> Bool {
+  claim if result { not is_inside_turn(@bearing_of(place), @turn_radius()) }
+
   @bearing_of(place).clears_turn(@turn_radius())
 }
 

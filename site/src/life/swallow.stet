@@ -171,6 +171,11 @@ fn Swallow.search(edit self, insects: Insects, outlook: Outlook, edit rng: Rng, 
   claim if @errand is :chasing(picked) { is_outside_turn(picked, insects, @flight) }
   claim (@errand == :homing) == (not (old @pause > 0) and @should_go_home(insects, outlook))
 
+  // Whatever the rule picks, the bird goes after.
+  claim every targets.pick(_, _) returned picked {
+    if picked is some(target) { @errand == :chasing(target.insect) }
+  }
+
   if (@waypoint - @flight.at).length() < 6 or not @flight.can_turn_to(@waypoint) {
     @waypoint = promising_place(insects, outlook, edit rng)
   }
@@ -202,6 +207,7 @@ fn promising_place(insects: Insects, outlook: Outlook, edit rng: Rng) -> Vec2 {
 // A glance takes in just a few insects, so birds that fly side by side seldom want the same one.
 fn Swallow.pick_target(self, insects: Insects, outlook: Outlook, edit rng: Rng) -> InsectId? {
   claim if result is some(picked) { is_outside_turn(picked, insects, @flight) }
+  claim before targets.pick(_, radius) { radius == @flight.turn_radius() }
 
   var prospects = List<Prospect>()
   for _ in 0..insects_per_glance {

@@ -21,7 +21,7 @@ spec fn is_near_a_center(place: Bearing, radius: Int, reach: Int) -> Bool {
   }
 }
 
-spec fn is_inside_turn(place: Bearing, radius: Int) -> Bool {
+pub spec fn is_inside_turn(place: Bearing, radius: Int) -> Bool {
   is_near_a_center(place, radius, radius)
 }
 
