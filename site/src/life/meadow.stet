@@ -40,6 +40,8 @@ pub fn Meadow.new(field: Field, seed: Int) -> Meadow {
 
 // The horse and its goal keep their places in the window. What's flying finds its own way back.
 pub fn Meadow.reshape(edit self, field: Field) {
+  claim identical(@insects, old @insects) and identical(@fledglings, old @fledglings)
+
   @horse.at = field.outside_yards(@horse.at / @field.size * field.size)
   @reins.move_goal(@reins.goal / @field.size * field.size)
   @field = field
@@ -54,7 +56,11 @@ pub fn Meadow.time_of_day(self) -> F32 {
 }
 
 // Only the clock moves, so nothing is fed or grows in that minute.
-pub fn Meadow.skip_a_minute(edit self) { @steps += 60 * steps_per_second }
+pub fn Meadow.skip_a_minute(edit self) {
+  claim identical(self, Meadow { ..old self, steps: @steps })
+
+  @steps += 60 * steps_per_second
+}
 
 pub fn Meadow.step(edit self) {
   // Food only leaves a beak when that bird is at its own nest.

@@ -88,7 +88,7 @@ pub fn Swallow.step(
   spec own = nest_of(old @id)
   claim @id == old @id and insects.hatched == old insects.hatched
   claim same_except(old insects.beaks, insects.beaks, @id)
-  claim same_except(old insects.nests, insects.nests, own)
+  claim same_except(old insects.nests, insects.nests, own) and insects.grass == old insects.grass
 
   // A chase never begins with the insect, or the place to meet it, inside the bird's own turn.
   claim if @errand is :chasing(insect) and @errand != old @errand {
@@ -106,6 +106,7 @@ pub fn Swallow.step(
       and (old insects.air).get(insect) is some(midge)
       and (midge.at - @flight.at).length() < beak_reach
       and not insects.air.has(insect)
+      and insects.beaks[@id] == (old insects.beaks)[@id] + 1
       and @seconds_since_catch == 0
   }
 

@@ -83,7 +83,7 @@ pub spec fn Nest.has_a_grown_chick(self) -> Bool {
 }
 
 // Whether a nest is a second older. Its eggs hatch into a whole brood when their time is up. One
-// chick leaves if any is full-grown, and those that aren't all stay, no bigger and hungrier.
+// chick leaves if any is full-grown, and all the others stay, no bigger and hungrier.
 pub spec fn has_aged(before: Nest, after: Nest) -> Bool {
   if before.chicks.is_empty() {
     if before.seconds_on_eggs + 1 < seconds_to_hatch {
@@ -98,6 +98,11 @@ pub spec fn has_aged(before: Nest, after: Nest) -> Bool {
   after.chicks.size == before.chicks.size - (if before.has_a_grown_chick() { 1 } else { 0 })
     and every chick in before.chicks {
       chick.head_start + chick.meals >= full_growth or any stayer in after.chicks {
+        stayer.hunger > chick.hunger and stayer == Chick { ..chick, hunger: stayer.hunger }
+      }
+    }
+    and every stayer in after.chicks {
+      any chick in before.chicks {
         stayer.hunger > chick.hunger and stayer == Chick { ..chick, hunger: stayer.hunger }
       }
     }
@@ -132,6 +137,7 @@ pub fn Nest.fledge(edit self) -> Bool {
 
   // No chick is ever lost before it can fly.
   claim every chick in old @chicks { chick.growth() >= full_growth or @chicks.has(chick) }
+  claim every chick in @chicks { (old @chicks).has(chick) }
 
   grown = @chicks.find_where(chick => chick.growth() >= full_growth) else return false
   _ = @chicks.remove(grown)
