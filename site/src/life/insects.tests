@@ -82,3 +82,15 @@ test "every insect rises from the grass and sinks back to it smoothly, however c
     }
   }
 }
+
+test "insects hatch everywhere but in the barnyards" {
+  var rng = random.new(1)
+  var insects: Insects =
+    FoodChain.new(List.filled(patch_count, 0), List.filled(nest_count, Nest(0)))
+  for _ in 0..300 { hatch_for_a_second(edit insects, meadow, edit rng) }
+  for patch, stock in insects.grass {
+    is_in_a_yard =
+      [0, 1, 2].any(barn => (meadow.middle_of(patch) - meadow.yard(barn)).length() < 8.5)
+    expect (stock == 0) == is_in_a_yard
+  }
+}

@@ -93,3 +93,13 @@ test "a swoop comes down to hoof height, and ends a meter from the insect" (seed
   while bird.errand is :chasing(_) { bird.step(edit chain, still_air, edit rng, 1.0 / 60.0) }
   expect 79 < bird.flight.at.x < 79.25 and bird.height.is_near(hoof_height, 0.1)
 }
+
+test "a bird goes for an insect that's 23 m off, and doesn't see one at 25" {
+  (meters, way) = (each(23, 25), each(vec2(1, 0), vec2(0, 1), vec2(-1, 0)))
+  var (bird, chain) = mid_chase(way * F32(meters), Vec2.zero())
+  var rng = random.new(1)
+  bird.errand = :searching
+  outlook = Outlook { ..still_air, airborne: chain.air.keys() }
+  bird.step(edit chain, outlook, edit rng, 1.0 / 60.0)
+  expect (bird.errand is :chasing(_)) == (meters == 23)
+}
