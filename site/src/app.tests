@@ -104,10 +104,14 @@ test "after a minute there are chicks of every age, and those that have fledged 
   page.look()
   perched = page.twin.meadow.fledglings.birds.filter(bird => bird.is_sitting())
   expect perched.size > 10
-  expect page.percent(
-    perched.map(bird => page.pixel_of(bird.flight.at, bird.height + 0.7)),
-    is_navy,
-  ) > 70
+
+  // Each has its back on one side and its breast on the other.
+  for bird in perched {
+    flanks =
+      [F32(-0.15), 0.15].map(x => page.pixel_of(bird.flight.at + vec2(x, 0), bird.height + 0.15))
+    expect page.percent(flanks, is_navy) == 50 and page.percent(flanks, is_white) == 50
+  }
+
   expect page.percent([vec2(83, 90), vec2(462, 90)], c => c.b < 90) == 100  // These are poles.
 
   meadow = page.twin.meadow
