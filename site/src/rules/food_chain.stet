@@ -69,6 +69,43 @@ pub fn FoodChain.census<Body>(self) -> Census {
   }
 }
 
+// ## Through the grass
+
+// Whether two patches share a side or a corner.
+pub spec fn are_neighbors(one: PatchId, other: PatchId) -> Bool {
+  one != other
+    and -1 <= one % patches_across - other % patches_across <= 1
+    and -1 <= one / patches_across - other / patches_across <= 1
+}
+
+// Moves one insect next door, if there's one to move and there's room for it.
+pub fn FoodChain.creep<Body>(edit self, from: PatchId, to: PatchId) {
+  proved require are_neighbors(from, to)
+  spec crept = if old @grass[from] > 0 and old @grass[to] < patch_capacity { 1 } else { 0 }
+  claim @grass[from] == old @grass[from] - crept and @grass[to] == old @grass[to] + crept
+  claim every other, stock in @grass {
+    other == from or other == to or stock == (old @grass)[other]
+  }
+
+  // Creeping makes and loses none, and changes nothing in the air, a beak or a nest.
+  claim only_grass_is_rearranged(old self, self)
+
+  if @grass[from] == 0 or @grass[to] == patch_capacity { return }
+  @grass[from] -= 1
+  @grass[to] += 1
+}
+
+pub spec fn only_grass_is_rearranged<Body>(
+  before: FoodChain<Body>,
+  after: FoodChain<Body>,
+) -> Bool {
+  after.grass.sum() == before.grass.sum()
+    and after.hatched == before.hatched
+    and identical(after.air, before.air)
+    and after.beaks == before.beaks
+    and after.nests == before.nests
+}
+
 // ## From the grass to the air, and back
 
 // This is the only way that an insect comes into the world.

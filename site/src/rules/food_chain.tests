@@ -32,3 +32,13 @@ test "a swallow keeps its beakful until the next brood hatches" {
   for _ in 0..12 { expect not chain.age_nest(0) }
   expect chain.deliver(0) == 0
 }
+
+test "an insect creeps next door, unless there's none to go or no room for it" {
+  var chain = thin_meadow()
+  chain.creep(7, 8)
+  expect chain.grass[6..10] == [1, 0, 2, 1]
+  chain.creep(7, 6)
+  for _ in 0..patch_capacity { chain.hatch(9) }
+  chain.creep(8, 9)
+  expect chain.grass[6..10] == [1, 0, 2, 20]
+}
