@@ -62,7 +62,13 @@ test "each swallow and insect is drawn where it is, and a blue line shows where 
   page.look()
   meadow = page.twin.meadow
   birds = meadow.swallows.map(bird => page.pixel_of(bird.flight.at, bird.height))
-  expect page.percent(birds[..40], is_navy) > 80
+
+  // A banking bird's pale belly begins at its middle, so this looks just inside the turn.
+  backs = meadow.swallows[..40].map(bird => {
+    birds[bird.id] + bird.flight.heading.perpendicular() * F32(0.7).copysign(bird.flight.bank)
+  })
+
+  expect page.percent(backs, is_navy) > 80
   expect page.percent(earlier, is_blue) > 40
 
   // A bird flies beak first, so the red of its face is ahead of its shoulders.
@@ -108,7 +114,7 @@ test "after a minute there are chicks of every age, and those that have fledged 
   // Each has its back on one side and its breast on the other.
   for bird in perched {
     flanks =
-      [F32(-0.15), 0.15].map(x => page.pixel_of(bird.flight.at + vec2(x, 0), bird.height + 0.15))
+      [F32(-0.13), 0.13].map(x => page.pixel_of(bird.flight.at + vec2(x, 0), bird.height + 0.3))
     expect page.percent(flanks, is_navy) == 50 and page.percent(flanks, is_white) == 50
   }
 
