@@ -54,6 +54,24 @@ test "the horse canters to a pointer that's held down, and leaves a wake" {
   expect page.percent(around(vec2(700, 160), 10), is_trodden) < 10
 }
 
+test "the wake still shows 20 seconds after the horse has stopped, and then all is gold again" {
+  set_time_limit(12m)
+  var page = Viewer()
+  page.point_at(vec2(900, 420), is_pressed: true)
+  wake = List.filled_by(40, _ => {
+    page.pass(100ms)
+    page.pixel_of(page.twin.meadow.horse.at, 0.5)
+  })
+
+  // Some of it is hidden by the swallows and their lines.
+  page.pass(20s)
+  page.look()
+  expect page.percent(wake, is_trodden) > 30
+  page.pass(160s)
+  page.look()
+  expect page.percent(wake[..20], is_trodden) <= 10  // The rest is under the horse, or its shadow.
+}
+
 test "each swallow and insect is drawn where it is, and a blue line shows where a swallow was" {
   set_time_limit(12m)
   var page = Viewer(1440, 900)

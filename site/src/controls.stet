@@ -81,7 +81,7 @@ pub view Help() {
     <dialog.Dialog aria-label="How to ride" on.close={@shows_help = false}>
       <h2>"How to ride"</h2>
       <p>
-        "The horse follows your pointer, and canters while you hold it down. With the arrow keys, hold Shift to canter. Fresh grass has more insects than trodden grass. Leave the reins alone, and the rider finds her own way."
+        "The horse follows your pointer, and canters while you hold it down. With the arrow keys, hold Shift to canter. Fresh grass has more insects than trodden grass, which takes a minute or two to recover. Leave the reins alone, and the rider finds her own way."
       </p>
       <p>
         "The farther a swallow is from its barn, the more it gathers before it flies home. Ride near a barn and its chicks are fed sooner. Fledglings gather on the wires, and go south when those are full."

@@ -19,7 +19,7 @@ pub fn new(field: Field, edit rng: Rng) -> Insects {
   FoodChain.new(natural_stocks(field), nests)
 }
 
-fn natural_stocks(field: Field) -> List<Stock> {
+pub fn natural_stocks(field: Field) -> List<Stock> {
   List.filled_by(patch_count, patch => natural_stock(field, patch))
 }
 

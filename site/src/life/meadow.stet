@@ -3,6 +3,7 @@ import random { Rng }
 import shading { vec2 }
 import ../rules/colony { barn_count, barn_of, nest_count, nest_of, nests_per_barn, swallow_count }
 import ../rules/nest { Nest, has_aged }
+import ./creepers { Creepers }
 import ./day
 import ./field { Field }
 import ./fledglings { Fledglings }
@@ -21,6 +22,7 @@ pub type Meadow {
   pub readonly horse: Horse,
   pub reins: Reins,
   pub readonly insects: Insects,
+  pub readonly creepers: Creepers = Creepers(),
   pub readonly swallows: List<Swallow>,
   pub readonly fledglings: Fledglings = Fledglings(),
   pub readonly latest_loads: List<List<Int>> = List.filled(barn_count, List<Int>()),
@@ -128,6 +130,7 @@ fn Meadow.pass_second(edit self) {
   }
 
   insects.hatch_for_a_second(edit @insects, @field, edit @rng)
+  @creepers.pass_second(edit @insects, @field, @steps / steps_per_second, edit @rng)
   for id in 0..nest_count {
     // The nests before this one have been counted.
     invariant every barn, raised in @fledglings.raised {

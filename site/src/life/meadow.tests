@@ -250,3 +250,64 @@ test "whatever shape the meadow takes, a bird on the wing gets somewhere within 
 
   expect on_their_way.size == 0
 }
+
+fn stand_for(edit meadow: Meadow, seconds: Int) {
+  meadow.reins.lead(meadow.horse.at, true)
+  run_for(edit meadow, seconds)
+}
+
+test "three minutes' rest undoes a ride of ten minutes, or of an hour" {
+  set_time_limit(10m)
+  var meadow = Meadow(Field(1.94), 1)
+  run_for(edit meadow, each(600, 3600))
+  stand_for(edit meadow, 180)
+  creepers.expect_recovered(meadow.insects, meadow.creepers, meadow.field)
+}
+
+test "three minutes' rest undoes a random ride in which the meadow keeps changing shape" {
+  set_time_limit(5m)
+  seed = each(1..=8)
+  var meadow = Meadow(Field(1.94), seed), rng = random.new(seed)
+  for _ in 0..6 {
+    (x, y) = rng.float32_pair()
+    meadow.reshape(Field(0.4 + F32(rng.float()).powi(2) * 8))
+    meadow.reins.lead(vec2(x, y) * meadow.field.size, rng.chance(0.5))
+    run_for(edit meadow, 8)
+  }
+
+  stand_for(edit meadow, 180)
+  creepers.expect_recovered(meadow.insects, meadow.creepers, meadow.field)
+}
+
+// The patches that have under half their usual insects.
+fn trodden_patches(meadow: Meadow) -> List<Int> {
+  List
+    .filled_by(4096, patch => patch)
+    .filter(patch => meadow.insects.grass[patch] * 2 < insects.natural_stock(meadow.field, patch))
+}
+
+test "one canter's track still shows after 20 seconds, and has gone after three minutes" {
+  set_time_limit(2m)
+  var meadow = Meadow(Field(1.94), each(1..=3))
+  meadow.reins.lead(vec2(100, 48), true)
+  run_for(edit meadow, 7)
+  track = trodden_patches(meadow)
+  stand_for(edit meadow, 20)
+  expect track.size > 300
+    and trodden_patches(meadow).count(patch => track.has(patch)) > track.size / 3
+  stand_for(edit meadow, 160)
+  creepers.expect_recovered(meadow.insects, meadow.creepers, meadow.field)
+}
+
+test "insects creep out of the yards and back to old tracks while the horse is still moving" {
+  set_time_limit(2m)
+  var meadow = Meadow(Field(1.94), 1)
+  for _ in 0..7 {
+    run_for(edit meadow, 60)
+    in_yards = List
+      .filled_by(4096, patch => patch)
+      .filter(patch => insects.natural_stock(meadow.field, patch) == 0)
+      .sum(patch => meadow.insects.grass[patch])
+    expect meadow.horse.speed > 1 and in_yards < 700 and trodden_patches(meadow).size < 700
+  }
+}

@@ -38,14 +38,12 @@ data Spot { from_tip: Vec2, at: Vec2, along: F32, head: Vec2, color: Rgb, head_c
 pub type Sward { spent: Grid<F32>, shadows: Texture }
 
 pub fn Sward.new(meadow: Meadow, shadows: Texture) -> Sward {
+  // Grass would twitch if it were judged by insects that are only passing through.
+  residents = meadow.creepers.residents(meadow.insects)
   var spent = Grid.filled(patches_across, patches_across, F32(0))
   spent.cells = gpu.Buffer.of(List.filled_by(patch_count, patch => {
     usual = natural_stock(meadow.field, patch)
-    if usual == 0 {
-      1
-    } else {
-      F32(max(usual - meadow.insects.grass[patch], 0)) / F32(usual)
-    }
+    if usual == 0 { 1 } else { F32(max(usual - residents[patch], 0)) / F32(usual) }
   }))
 
   Sward { spent, shadows }
