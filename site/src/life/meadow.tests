@@ -1,5 +1,7 @@
 import shading { Vec2, direction }
 import ../rules/colony { nest_of }
+import ../rules/food_chain
+import ./midge
 
 // Trots in a ring beside the first barn, and shows `watch` each bird before and after each step.
 fn ride(seconds: Int, watch: fn(Swallow, Swallow, Insects), seed: Int = 1) -> Meadow {
@@ -310,4 +312,25 @@ test "insects creep out of the yards and back to old tracks while the horse is s
       .sum(patch => meadow.insects.grass[patch])
     expect meadow.horse.speed > 1 and in_yards < 700 and trodden_patches(meadow).size < 700
   }
+}
+
+test "a parent moves off when its chick fledges, and then feeds the hungriest that's left" {
+  // Each chick is one insect from flying, and the first bird is home with three.
+  var meadow = Meadow(Field(1.8), 1), rng = random.new(1)
+  meadow.insects = food_chain.FoodChain.new(meadow.insects.grass, List.filled(nest_count, Nest(39)))
+  for id in 0..3 {
+    meadow.insects.flush(0, midge.Midge(Vec2.zero(), Vec2.zero(), edit rng))
+    expect meadow.insects.snap_up(0, id)
+  }
+
+  // It hands one over just before the nest ages, or in that very step.
+  meadow.swallows[0].pause = each(0.9, 0.99)
+  run_for(edit meadow, 1)
+  expect meadow.insects.nests[0].chicks.map(chick => (chick.seat, chick.hunger))
+    == [(1, 211), (2, 208), (3, 210)]
+  expect meadow.swallows[0].errand == :at_nest(none) and meadow.insects.beaks[0] == 2
+
+  for _ in 0..30 { meadow.step() }
+  expect meadow.swallows[0].errand == :at_nest(1) and meadow.insects.beaks[0] == 1
+  expect meadow.insects.nests[0].chicks.map(chick => chick.meals) == [1, 0, 0]
 }
