@@ -31,6 +31,10 @@ pub type Meadow {
 }
   // Each beak belongs to just one bird.
   claim @swallows.size == swallow_count and every id, bird in @swallows { bird.id == id }
+  // No parent feeds an empty seat.
+  claim every id, bird in @swallows {
+    if bird.errand is :at_nest(some(seat)) { @insects.nests[nest_of(id)].has_a_chick_in(seat) }
+  }
 
 pub fn Meadow.new(field: Field, seed: Int) -> Meadow {
   var rng = random.new(seed)

@@ -78,6 +78,8 @@ pub fn Nest.feed(edit self) -> Seat {
   @chicks[hungriest].seat
 }
 
+pub fn Nest.has_a_chick_in(self, seat: Seat) -> Bool { @chicks.any(chick => chick.seat == seat) }
+
 pub spec fn Nest.has_a_grown_chick(self) -> Bool {
   any chick in @chicks { chick.head_start + chick.meals >= full_growth }
 }
