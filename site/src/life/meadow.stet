@@ -69,9 +69,13 @@ pub fn Meadow.skip_a_minute(edit self) {
 }
 
 pub fn Meadow.step(edit self) {
-  // Food only leaves a beak when that bird is at its own nest.
+  // Food only leaves a beak when that bird is at its own nest. It's then shown feeding, unless a
+  // chick has just flown from there.
   claim every id, bird in @swallows {
-    @insects.beaks[id] >= (old @insects.beaks)[id] or bird.errand is :at_nest(some(_))
+    @insects.beaks[id] >= (old @insects.beaks)[id]
+      or bird.errand is :at_nest(some(_))
+      or (bird.errand is :at_nest(none)
+        and @insects.nests[nest_of(id)].chicks.size < (old @insects.nests)[nest_of(id)].chicks.size)
   }
 
   @steps += 1
@@ -133,6 +137,12 @@ fn Meadow.pass_second(edit self) {
     raised == (old @fledglings.raised)[barn] + ready_to_fledge(broods, barn, nest_count)
   }
 
+  // A parent only breaks off its errand because a chick has left its nest.
+  claim every id, bird in @swallows {
+    bird.errand == (old @swallows)[id].errand
+      or (bird.errand is :at_nest(none) and broods[nest_of(id)].has_a_grown_chick())
+  }
+
   insects.hatch_for_a_second(edit @insects, @field, edit @rng)
   @creepers.pass_second(edit @insects, @field, @steps / steps_per_second, edit @rng)
   for id in 0..nest_count {
@@ -142,5 +152,25 @@ fn Meadow.pass_second(edit self) {
     }
 
     if @insects.age_nest(id) { @fledglings.welcome(barn_of(id), @field, edit @rng) }
+  }
+
+  leave_empty_seats(edit @swallows, @insects)
+}
+
+// A parent whose chick has just flown waits on the rim until its next mouthful is due.
+fn leave_empty_seats(edit swallows: List<Swallow>, insects: Insects) {
+  claim swallows.size == old swallows.size
+  claim every id, before in old swallows {
+    if before.errand is :at_nest(some(seat))
+        and not insects.nests[nest_of(before.id)].has_a_chick_in(seat) {
+      identical(swallows[id], Swallow { ..before, errand: :at_nest(none) })
+    } else {
+      identical(swallows[id], before)
+    }
+  }
+
+  for edit bird in swallows {
+    :at_nest(some(seat)) = bird.errand else continue
+    if not insects.nests[nest_of(bird.id)].has_a_chick_in(seat) { bird.errand = :at_nest(none) }
   }
 }
