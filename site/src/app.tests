@@ -281,39 +281,37 @@ test "each arrow key rides its own way" {
   ] {
     page.press(arrow, :ride(way))
     page.pass(3s)
-    meadow = page.twin.meadow
-    expect page.tab.texts(css(".distance")) == List.filled_by(3, barn => {
-      "{(meadow.field.door(barn) - meadow.horse.at).length().floor()} m away"
-    })
+    page.expect_same_ride()
   }
 }
 
 test "the horse canters with Shift and an arrow key" {
   set_time_limit(12m)
-  tab = Viewer().tab
+  var page = Viewer()
   for _ in 0..14 {
-    tab.press("shift+left")
-    wait(500ms)
+    page.press("shift+left", :canter(vec2(-1, 0)))
+    page.pass(500ms)
   }
 
   // It set off 32 m from the green barn, and seven seconds' trot is at most 53 m.
-  expect (tab.texts(css(".distance"))[2].cut(' ').0.to_int() else 0) > 85
+  page.expect_same_ride()
+  expect (page.twin.meadow.horse.at - page.twin.meadow.field.door(2)).length() >= 86
 }
 
 test "the keys ride every way at either pace, just as a pointer 25 m off would" {
   set_time_limit(12m)
-  var page = Viewer()
+  var page = Viewer(), led = world.World(1.6)
   (modifier, is_pressed) = each(("", false), ("shift+", true))
   for (arrow, way) in [
     ("up", vec2(0, -1)), ("left", vec2(-1, 0)), ("down", vec2(0, 1)), ("right", vec2(1, 0)),
   ] {
     pointer = page.pixel_of(page.twin.meadow.horse.at + way * 25, 0) / page.size
-    page.press(modifier + arrow, :point(pointer, is_pressed))
+    led.respond(:point(pointer, is_pressed))
+    for _ in 0..180 { led.step() }
+    page.press(modifier + arrow, if is_pressed { :canter(way) } else { :ride(way) })
     page.pass(3s)
-    meadow = page.twin.meadow
-    expect page.tab.texts(css(".distance")) == List.filled_by(3, barn => {
-      "{(meadow.field.door(barn) - meadow.horse.at).length().floor()} m away"
-    })
+    page.expect_same_ride()
+    expect (page.twin.meadow.horse.at - led.meadow.horse.at).length() < 0.1
   }
 }
 

@@ -1,5 +1,6 @@
 import test_tabs { css, open_tab, wait }
 import ./viewer { Viewer }
+import ./world { Request }
 
 with test_tabs
 
@@ -36,14 +37,18 @@ test "a key that's held acts only once, unless it rides or steps along the nests
 
 test "an arrow key that's held goes on riding" {
   set_time_limit(12m)
-  tab = Viewer().tab
-  if each(false, true) { tab.key_down("shift") }
-  tab.key_down("left")
+  var page = Viewer()
+  is_shifted = each(false, true)
+  request: Request = if is_shifted { :canter(vec2(-1, 0)) } else { :ride(vec2(-1, 0)) }
+  if is_shifted { page.tab.key_down("shift") }
+  page.tab.key_down("left")
   for _ in 0..9 {
-    wait(1s)
-    tab.key_repeat("left")
+    page.twin.respond(request)
+    page.pass(1s)
+    page.tab.key_repeat("left")
   }
 
   // It set off 32 m from the green barn, and one press only takes it 25 m.
-  expect (tab.texts(css(".distance"))[2].cut(' ').0.to_int() else 0) > 70
+  page.expect_same_ride()
+  expect (page.twin.meadow.horse.at - page.twin.meadow.field.door(2)).length() >= 71
 }

@@ -44,6 +44,14 @@ pub fn Viewer.press(edit self, key: Str, request: Request) {
   @twin.respond(request)
 }
 
+// A horse that had gone another way, or at another pace, would have put up different insects. The
+// page only counts them on each half second.
+pub fn Viewer.expect_same_ride(self) {
+  census = @twin.meadow.insects.census()
+  counts = [census.in_grass, census.in_air, census.in_beaks, census.eaten]
+  expect @tab.texts(css(".census b")) == counts.map(count => count.with_commas())
+}
+
 // The pixel that shows a place in the meadow.
 pub fn Viewer.pixel_of(self, ground: Vec2, height: F32) -> Vec2 {
   view = view_of(@twin.meadow.field)
