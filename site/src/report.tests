@@ -86,3 +86,22 @@ test "each sign says how far the horse is from that barn" {
   expect Report(Meadow(Field(1.8), 1), none).barns.map(sign => sign.meters_from_horse)
     == [29, 31, 89]
 }
+
+test "a sign whose distance is much longer than another's shows a bigger beakful too" {
+  set_time_limit(2m)
+  var watched = Meadow(Field(1.94), 1), comparisons = 0
+
+  // This stops short of dusk, when the birds bring home whatever they have.
+  for _ in 0..440 {
+    for _ in 0..steps_per_second { watched.step() }
+    signs = Report(watched, none).barns.filter(sign => sign.usual_load is not none)
+    for near in signs {
+      for far in signs.filter(sign => sign.meters_from_horse >= near.meters_from_horse + 9) {
+        expect (far.usual_load else 0) > (near.usual_load else 0)
+        comparisons += 1
+      }
+    }
+  }
+
+  expect comparisons > 500
+}
