@@ -8,16 +8,21 @@ expect describe_brood([]) == "New eggs are about to hatch."
 // The tally comes from watching the birds and the nests, and not from the meadow's own records.
 test "each barn's sign agrees with a tally of its beakfuls and its fledglings" {
   set_time_limit(2m)
-  var watched = Meadow(Field(1.8), 1)
-  var loads = [List<Int>(), List<Int>(), List<Int>()], fledged = [0, 0, 0]
-  var have_differed = false
+  var watched = Meadow(Field(1.8), each(1..=3))
+  var loads = List.filled(3, List<(Int, F64)>()), fledged = [0, 0, 0]
+  var turned_at = List.filled(216, 0.0), have_differed = false, came_empty = 0
   for _ in 0..70 * steps_per_second {
     (birds, nests) = (watched.swallows, watched.insects.nests)
     watched.step()
     for id, bird in watched.swallows {
+      if birds[id].errand is not :homing and bird.errand is :homing {
+        turned_at[id] = F64((bird.flight.at - watched.field.door(id / 72)).length())
+      }
+
       has_arrived = birds[id].errand is not :at_nest(_) and bird.errand is :at_nest(_)
       load = watched.insects.beaks[id]
-      if has_arrived and load > 0 { loads[id / 72].push(load) }
+      if has_arrived and load > 0 { loads[id / 72].push((load, turned_at[id])) }
+      if has_arrived and load == 0 { came_empty += 1 }
     }
 
     for id, home in watched.insects.nests {
@@ -28,9 +33,14 @@ test "each barn's sign agrees with a tally of its beakfuls and its fledglings" {
     for barn, sign in Report(watched, none).barns {
       latest = loads[barn][max(loads[barn].size - 16, 0)..]
       expect sign.id == barn and sign.fledged == fledged[barn]
-      expect sign.usual_load
-        == if latest.is_empty() { none } else { some(F64(latest.sum()) / F64(latest.size)) }
+      expect (sign.usual_load is none) == latest.is_empty()
+      if latest.is_empty() { continue }
+      expect sign.usual_load == F64(latest.sum(trip => trip.0)) / F64(latest.size)
+      expect F64(sign.meters_from_horse) == (latest.sum(trip => trip.1) / F64(latest.size)).round()
     }
+
+    // The barns move while some birds are on their way home.
+    if watched.steps == 20 * steps_per_second { watched.reshape(Field(1.2)) }
 
     // The ride ends at dusk, when some birds come home with nothing.
     if watched.steps == 30 * steps_per_second {
@@ -39,7 +49,7 @@ test "each barn's sign agrees with a tally of its beakfuls and its fledglings" {
   }
 
   // Two signs that were swapped would have shown.
-  expect have_differed and loads.all(all => all.size > 16)
+  expect have_differed and loads.all(all => all.size > 16) and came_empty > 0
 }
 
 test "each nest's caption is about its own barn, brood and parents" {
