@@ -48,10 +48,10 @@ dialog, dialog p { color: var(--ink); }
 .signs li {
   display: flex;
   align-items: center;
-  gap: 0 1em;
+  gap: 0 0.9em;
   margin: 0;
-  padding: 0 0.9em;
-  font-size: clamp(0.6rem, min(1vw, 2.2vh), 1.1rem);
+  padding: 0 0.7em;
+  font-size: min(1.12vw, 3vh, 1.1rem);
   line-height: 1.15;
   white-space: nowrap;
   color: var(--paper);
@@ -86,13 +86,13 @@ dialog, dialog p { color: var(--ink); }
 .caption p { margin: 0; }
 .caption button { position: absolute; inset: 0.1em 0.1em auto auto; pointer-events: auto; }
 
-@media (max-width: 900px) {
-  .signs .distance { display: none; }
+/* The boards are too narrow for one line, and tall enough for two. */
+@media (max-aspect-ratio: 5/4) {
+  .signs li { flex-wrap: wrap; align-content: center; gap: 0; padding: 0 0.5em; font-size: min(2.3vw, 1.6vh, 1.1rem); }
+  .signs .beakful { order: 1; width: 100%; }
 }
 
 @media (max-width: 660px) {
   h1 { font-size: min(5vw, 1.3rem); }
   .census { order: 1; width: 100%; }
-  .signs li { flex-wrap: wrap; align-content: center; gap: 0 0.5em; padding: 0 0 0 0.5em; font-size: 2.1vw; }
-  .signs h2 { width: 100%; font-size: 1.25em; }
 }

@@ -66,8 +66,7 @@ view InsectCounts(census: Census) {
 view Sign(barn: BarnReport) {
   <li>
     <h2>{barn_names[barn.id]}</h2>
-    <span class="distance">"{barn.meters_from_horse} m away"</span>
-    if barn.usual_load is some(load) { <span>"{load.to_fixed(1)} a beakful"</span> }
+    if barn.beakful is some(beakful) { <span class="beakful">{beakful.words()}</span> }
     <span>"{barn.fledged} fledged"</span>
   </li>
 }

@@ -3,7 +3,7 @@ import test_tabs { css, open_tab, wait }
 import ./life/swallow { hoof_height }
 import ./viewer {
   Viewer, around, is_bay, is_blue, is_gold, is_green, is_mud, is_navy, is_red, is_sky_blue,
-  is_trodden, is_white,
+  is_trodden, is_white, is_inside, window_sizes,
 }
 import ./world
 
@@ -165,6 +165,7 @@ test "after a minute there are chicks of every age, and those that have fledged 
 test "the page counts the insects, and each barn's sign says how it's doing" {
   set_time_limit(12m)
   var page = Viewer()
+  expect page.tab.texts(css(".signs li:nth-child(3) span")) == ["0 fledged"]
   page.pass(25s)
   expect page.tab.texts(css("h1")) == ["Swallows at Hoof Height"]
   (meadow, insects) = (page.twin.meadow, page.twin.meadow.insects)
@@ -177,11 +178,30 @@ test "the page counts the insects, and each barn's sign says how it's doing" {
 
   expect page.tab.texts(css(".signs h2")) == ["Red barn", "White barn", "Green barn"]
   for barn in 0..3 {
+    load = F64(meadow.latest_beakfuls[barn].sum(beakful => beakful.load)) / 16
+    meters = meadow.latest_beakfuls[barn].sum(beakful => F64(beakful.meters)) / 16
     expect page.tab.texts(css(".signs li:nth-child({barn + 1}) span")) == [
-      "{(meadow.field.door(barn) - meadow.horse.at).length().floor()} m away",
-      "{(F64(meadow.latest_loads[barn].sum()) / 16).to_fixed(1)} a beakful",
+      "{load.to_fixed(1)} a beakful, from {meters.to_fixed(0)} m",
       "{meadow.fledglings.raised[barn]} fledged",
     ]
+  }
+}
+
+test "each sign shows its name, load, distance and fledglings whole, in a window of any size" {
+  set_time_limit(12m)
+  tab = Viewer(390, 780).tab
+  wait(25s)
+  for (width, height) in window_sizes {
+    tab.resize(width, height)
+    for barn, board in tab.bounding_boxes(css(".signs li")) {
+      parts = tab.bounding_boxes(css(".signs li:nth-child({barn + 1}) > *"))
+      expect parts.size == 3
+      for k, part in parts {
+        expect is_inside(part, board) and not parts[..k].any(other => other.overlaps(part))
+      }
+    }
+
+    expect not tab.overflows_horizontally(css(".signs li, .signs li > *"))
   }
 }
 
@@ -350,8 +370,7 @@ fn expect_words_of_twin(page: Viewer) {
   words = report.Report(page.twin.meadow, page.twin.watched)
   counts = [words.census.in_grass, words.census.in_air, words.census.in_beaks, words.census.eaten]
   expect page.tab.texts(css(".census b")) == counts.map(count => count.with_commas())
-  expect page.tab.texts(css(".distance"))
-    == words.barns.map(barn => "{barn.meters_from_horse} m away")
+  expect page.tab.texts(css(".beakful")) == words.barns.filter_map(barn => barn.beakful?.words())
   expect page.tab.texts(css(".caption p")) == (words.nest?.lines else [])
   expect page.tab.count(css("header.after-dark")) == if words.is_dark { 1 } else { 0 }
 }

@@ -1,5 +1,5 @@
 // The figures that the page shows in words.
-import ./life/meadow { Meadow }
+import ./life/meadow { Beakful, Meadow }
 import ./picture/light { Light }
 import ./rules/beakful { wanted_load }
 import ./rules/colony { BarnId, NestId, SwallowId, barn_count, barn_of, nests_per_barn, parents_of }
@@ -8,7 +8,8 @@ import ./rules/nest { Chick, full_growth }
 
 pub const barn_names: [Str; barn_count] = ["Red barn", "White barn", "Green barn"]
 
-pub data BarnReport { key id: BarnId, meters_from_horse: Int, usual_load: F64?, fledged: Int }
+pub data MeanBeakful { load: F64, meters: Int }
+pub data BarnReport { key id: BarnId, beakful: MeanBeakful?, fledged: Int }
 pub data NestReport { id: NestId, title: Text, lines: List<Text> }
 
 pub data Report {
@@ -20,14 +21,10 @@ pub data Report {
 }
 
 pub fn Report.new(meadow: Meadow, watched: NestId?) -> Report {
-  barns = List.filled_by(barn_count, id => {
-    loads = meadow.latest_loads[id]
-    BarnReport {
-      id,
-      meters_from_horse: (meadow.field.door(id) - meadow.horse.at).length().to_int_clamped(),
-      usual_load: if loads.is_empty() { none } else { F64(loads.sum()) / F64(loads.size) },
-      fledged: meadow.fledglings.raised[id],
-    }
+  barns = List.filled_by(barn_count, id => BarnReport {
+    id,
+    beakful: mean_of(meadow.latest_beakfuls[id]),
+    fledged: meadow.fledglings.raised[id],
   })
 
   Report {
@@ -38,6 +35,19 @@ pub fn Report.new(meadow: Meadow, watched: NestId?) -> Report {
     nest: watched.map(id => NestReport(id, meadow)),
   }
 }
+
+fn mean_of(beakfuls: [Beakful]) -> MeanBeakful? {
+  claim (result is none) == beakfuls.is_empty()
+
+  if beakfuls.is_empty() { return none }
+  count = F64(beakfuls.size)
+  MeanBeakful {
+    load: F64(beakfuls.sum(one => one.load)) / count,
+    meters: (beakfuls.sum(one => F64(one.meters)) / count).round().to_int_clamped(),
+  }
+}
+
+pub fn MeanBeakful.words(self) -> Text { "{@load.to_fixed(1)} a beakful, from {@meters} m" }
 
 fn NestReport.new(id: NestId, meadow: Meadow) -> NestReport {
   [mother, father] = parents_of(id)

@@ -33,10 +33,10 @@ test "each barn's sign agrees with a tally of its beakfuls and its fledglings" {
     for barn, sign in Report(watched, none).barns {
       latest = loads[barn][max(loads[barn].size - 16, 0)..]
       expect sign.id == barn and sign.fledged == fledged[barn]
-      expect (sign.usual_load is none) == latest.is_empty()
-      if latest.is_empty() { continue }
-      expect sign.usual_load == F64(latest.sum(trip => trip.0)) / F64(latest.size)
-      expect F64(sign.meters_from_horse) == (latest.sum(trip => trip.1) / F64(latest.size)).round()
+      expect (sign.beakful is none) == latest.is_empty()
+      mean = sign.beakful else continue
+      expect mean.load == F64(latest.sum(trip => trip.0)) / F64(latest.size)
+      expect F64(mean.meters) == (latest.sum(trip => trip.1) / F64(latest.size)).round()
     }
 
     // The barns move while some birds are on their way home.
@@ -90,13 +90,6 @@ test "the page's words are only set for the dark at night" {
   }
 }
 
-test "each sign says how far the horse is from that barn" {
-  // The horse starts at (16.4, 23.4), and the doors are at (11.7, 52.4), (46.8, 14.5) and
-  // (105.3, 30.3).
-  expect Report(Meadow(Field(1.8), 1), none).barns.map(sign => sign.meters_from_horse)
-    == [29, 31, 89]
-}
-
 test "a sign whose distance is much longer than another's shows a bigger beakful too" {
   set_time_limit(2m)
   var watched = Meadow(Field(1.94), 1), comparisons = 0
@@ -104,10 +97,10 @@ test "a sign whose distance is much longer than another's shows a bigger beakful
   // This stops short of dusk, when the birds bring home whatever they have.
   for _ in 0..440 {
     for _ in 0..steps_per_second { watched.step() }
-    signs = Report(watched, none).barns.filter(sign => sign.usual_load is not none)
+    signs = Report(watched, none).barns.filter_map(sign => sign.beakful)
     for near in signs {
-      for far in signs.filter(sign => sign.meters_from_horse >= near.meters_from_horse + 9) {
-        expect (far.usual_load else 0) > (near.usual_load else 0)
+      for far in signs.filter(sign => sign.meters >= near.meters + 18) {
+        expect far.load > near.load
         comparisons += 1
       }
     }

@@ -1,11 +1,17 @@
 // Helpers for the page's tests. The world is the same on every run, so a test keeps a twin of the
 // page's world in step with it, and asks the twin where in the picture each thing should be.
 import shading { Vec2, vec2 }
-import test_tabs { BrowserTab, TestColor, css, open_blank_tab, wait }
+import test_tabs { BoundingBox, BrowserTab, TestColor, css, open_blank_tab, wait }
 import ./picture/lofts { mount_of }
 import ./picture/stage { project, view_of }
 import ./rules/colony { NestId }
 import ./world { Request, World }
+
+// Phones held both ways, tablets, laptops, a large screen, and some odd windows.
+pub const window_sizes = [
+  (390, 780), (844, 390), (320, 568), (568, 320), (667, 375), (844, 290), (480, 320), (660, 600),
+  (768, 1024), (1024, 768), (1280, 800), (1366, 650), (1920, 950), (1600, 400),
+]
 
 pub data Viewer { tab: BrowserTab, twin: World, size: Vec2 }
 
@@ -73,6 +79,13 @@ pub fn Viewer.percent(self, pixels: [Vec2], is_wanted: fn(TestColor) -> Bool) ->
 // Twenty-five pixels that are spread over a square.
 pub fn around(middle: Vec2, radius: F32) -> List<Vec2> {
   List.filled_by(25, k => middle + vec2(F32(k % 5 - 2), F32(k / 5 - 2)) * (radius / 2))
+}
+
+pub fn is_inside(inner: BoundingBox, outer: BoundingBox) -> Bool {
+  outer.x <= inner.x
+    and inner.x + inner.width <= outer.x + outer.width
+    and outer.y <= inner.y
+    and inner.y + inner.height <= outer.y + outer.height
 }
 
 pub fn is_gold(c: TestColor) -> Bool { c.r > 150 and c.r >= c.g and c.g > c.b + 50 }

@@ -14,9 +14,12 @@ import ./swallow { Outlook, Swallow }
 
 pub const steps_per_second = 60
 const step_seconds: F32 = 1.0 / 60.0
-const loads_remembered = 16
+const beakfuls_remembered = 16
 
-// `latest_loads` has the sizes of the last few beakfuls that came home to each barn.
+// `meters` is how far its bird was from the door when it turned for home.
+pub data Beakful { load: Int, meters: F32 }
+
+// `latest_beakfuls` has the last few that came home to each barn.
 pub type Meadow {
   pub readonly field: Field,
   pub readonly horse: Horse,
@@ -25,7 +28,7 @@ pub type Meadow {
   pub readonly creepers: Creepers = Creepers(),
   pub readonly swallows: List<Swallow>,
   pub readonly fledglings: Fledglings = Fledglings(),
-  pub readonly latest_loads: List<List<Int>> = List.filled(barn_count, List<Int>()),
+  pub readonly latest_beakfuls: List<List<Beakful>> = List.filled(barn_count, List<Beakful>()),
   pub readonly steps: Int = 0,
   rng: Rng,
 }
@@ -95,6 +98,21 @@ fn Meadow.step_swallows(edit self) {
     @insects.beaks[id] >= (old @insects.beaks)[id] or bird.errand is :at_nest(some(_))
   }
 
+  // A barn only records a load and a distance that one of its own birds has just brought home.
+  claim every barn, beakfuls in @latest_beakfuls {
+    every beakful in beakfuls {
+      (any earlier in (old @latest_beakfuls)[barn] { identical(beakful, earlier) })
+        or any id, bird in @swallows {
+          barn_of(nest_of(id)) == barn
+            and (old @swallows)[id].errand is :homing
+            and bird.errand is :at_nest(_)
+            and 0 < beakful.load
+            and beakful.load == @insects.beaks[id]
+            and identical(beakful.meters, bird.meters_at_turn)
+        }
+    }
+  }
+
   outlook = Outlook {
     field: @field,
     horse: @horse,
@@ -112,9 +130,9 @@ fn Meadow.step_swallows(edit self) {
     was_homing = bird.errand is :homing
     bird.step(edit @insects, outlook, edit @rng, step_seconds)
     if was_homing and bird.errand is :at_nest(_) and @insects.beaks[bird.id] > 0 {
-      edit loads = @latest_loads[barn_of(nest_of(bird.id))]
-      loads.insert(0, @insects.beaks[bird.id])
-      loads.truncate(loads_remembered)
+      edit beakfuls = @latest_beakfuls[barn_of(nest_of(bird.id))]
+      beakfuls.insert(0, Beakful { load: @insects.beaks[bird.id], meters: bird.meters_at_turn })
+      beakfuls.truncate(beakfuls_remembered)
     }
   }
 }

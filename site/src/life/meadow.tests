@@ -1,4 +1,5 @@
 import shading { Vec2, direction }
+import ../report
 import ../rules/colony { nest_of }
 import ../rules/food_chain
 import ./midge
@@ -314,14 +315,19 @@ test "insects creep out of the yards and back to old tracks while the horse is s
   }
 }
 
+fn fill_beak(edit meadow: Meadow, id: Int, load: Int) {
+  for patch in 0..load {
+    meadow.insects.flush(patch, midge.Midge(Vec2.zero(), Vec2.zero(), edit meadow.rng))
+  }
+
+  for insect in meadow.insects.air.keys() { expect meadow.insects.snap_up(id, insect) }
+}
+
 test "a parent moves off when its chick fledges, and then feeds the hungriest that's left" {
   // Each chick is one insect from flying, and the first bird is home with three.
-  var meadow = Meadow(Field(1.8), 1), rng = random.new(1)
+  var meadow = Meadow(Field(1.8), 1)
   meadow.insects = food_chain.FoodChain.new(meadow.insects.grass, List.filled(nest_count, Nest(39)))
-  for id in 0..3 {
-    meadow.insects.flush(0, midge.Midge(Vec2.zero(), Vec2.zero(), edit rng))
-    expect meadow.insects.snap_up(0, id)
-  }
+  fill_beak(edit meadow, 0, 3)
 
   // It hands one over just before the nest ages, or in that very step.
   meadow.swallows[0].pause = each(0.9, 0.99)
@@ -333,4 +339,28 @@ test "a parent moves off when its chick fledges, and then feeds the hungriest th
   for _ in 0..30 { meadow.step() }
   expect meadow.swallows[0].errand == :at_nest(1) and meadow.insects.beaks[0] == 1
   expect meadow.insects.nests[0].chicks.map(chick => chick.meals) == [1, 0, 0]
+}
+
+test "beakfuls of 3 from 10 m, 5 from 30 m and 10 from 83 m make 6.0 a beakful, from 41 m" {
+  // It's time to roost, so each of these birds turns for home at once.
+  var meadow = Meadow(Field(1.8), 1)
+  meadow.steps = 445 * steps_per_second
+  for (id, load, meters) in [(0, 3, 10), (2, 5, 30), (4, 10, 83), (6, 0, 100)] {
+    fill_beak(edit meadow, id, load)
+    meadow.swallows[id].flight.at += vec2(F32(meters), 0)
+    (meadow.swallows[id].errand, meadow.swallows[id].pause) = (:searching, 0)
+  }
+
+  meadow.step()
+  expect words_on_signs(meadow) == ["", "", ""]
+  for _ in 0..2 {
+    start = meadow.horse.at
+    run_for(edit meadow, 20)
+    expect meadow.swallows[6].errand is :at_nest(_) and meadow.horse.at != start
+    expect words_on_signs(meadow) == ["6.0 a beakful, from 41 m", "", ""]
+  }
+}
+
+fn words_on_signs(meadow: Meadow) -> List<Text> {
+  report.Report(meadow, none).barns.map(sign => sign.beakful?.words() else "")
 }

@@ -30,7 +30,8 @@ pub type Errand = searching | chasing(insect: InsectId) | homing | at_nest(feedi
 
 // While it's searching, it makes for `waypoint`. `pause` is how many seconds are left before it
 // looks around again, or hands over another mouthful. `pace` makes some birds quicker than others.
-// `height` is only for the picture, since the hunt takes place on a plane.
+// `height` is only for the picture, since the hunt takes place on a plane. `meters_at_turn` is how
+// far it was from its barn's door when it last turned for home.
 pub data Swallow {
   id: SwallowId,
   flight: Flight,
@@ -40,6 +41,7 @@ pub data Swallow {
   waypoint: Vec2 = Vec2.zero(),
   height: F32 = door_height,
   seconds_since_catch: F32 = 0,
+  meters_at_turn: F32 = 0,
 }
 
 // What all the swallows know at one moment.
@@ -123,6 +125,13 @@ pub fn Swallow.step(
         and @should_go_home(insects, outlook))
   }
 
+  // It notes the straight distance to its own door as it turns for home, and at no other time.
+  claim if @errand == :homing and old @errand != :homing {
+    identical(@meters_at_turn, (outlook.field.door(barn_of(own)) - @flight.at).length())
+  } else {
+    identical(@meters_at_turn, old @meters_at_turn)
+  }
+
   // The only way to the nest is to fly home to the door of its barn.
   claim if @errand is :at_nest(_) and (old @errand) is not :at_nest(_) {
     old @errand == :homing and (old self).is_at_own_door(outlook.field)
@@ -190,6 +199,7 @@ fn Swallow.search(edit self, insects: Insects, outlook: Outlook, edit rng: Rng, 
     beakful.is_worth_the_flight(insects.beaks[@id], distance, whole(@seconds_since_catch))
   if has_enough or outlook.is_roosting_time {
     @errand = :homing
+    @meters_at_turn = (@home(outlook.field) - @flight.at).length()
   } else if @pick_target(insects, outlook, edit rng) is some(insect) {
     @errand = :chasing(insect)
   }
