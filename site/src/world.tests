@@ -139,3 +139,19 @@ test "the rider takes over after a canter, unless the pointer is still held down
   run_for(edit world, 30)
   expect world.meadow.reins.is_wandering and 1 < world.meadow.horse.speed < 7.6
 }
+
+// Between two points of its line, the quickest bird flies 0.6 m, and climbs a little.
+fn expect_only_flown_lines(edit world: World, steps: Int) {
+  for _ in 0..steps {
+    world.step()
+    expect flight_lines.longest_piece(world.lines) < 0.7
+  }
+}
+
+test "turning a phone on its side draws no line from a barn's old place to its new one" {
+  var world = World(390.0 / 780.0)
+  run_for(edit world, 25)
+  expect world.meadow.swallows.any(bird => bird.errand is :at_nest(_))
+  world.resize(844.0 / 390.0)
+  expect_only_flown_lines(edit world, 3 * steps_per_second)
+}
