@@ -16,17 +16,20 @@ test "a pointer over the lofts chooses nests, and leaves the horse on its way" {
 
 type Whim = drag(x: i8, y: i8) | resize(width: u8, height: u8) | later
 
+fn indulge(edit world: World, whim: Whim) {
+  match whim {
+    :drag(x, y) => world.respond(:press(vec2(F32(x), F32(y)) / 64))
+    :resize(width, height) => world.resize(F32(width) / F32(max(height, 1)))
+    :later => world.respond(:later)
+  }
+}
+
 test "the horse stays in the meadow, whatever is done to the pointer and the window" (
   whims: [Whim; 6],
 ) {
   var world = World(1.6)
   for whim in whims {
-    match whim {
-      :drag(x, y) => world.respond(:press(vec2(F32(x), F32(y)) / 64))
-      :resize(width, height) => world.resize(F32(width) / F32(max(height, 1)))
-      :later => world.respond(:later)
-    }
-
+    indulge(edit world, whim)
     for _ in 0..steps_per_second { world.step() }
     meadow = world.meadow
     expect meadow.field.confine(meadow.horse.at, 0) == meadow.horse.at
@@ -140,11 +143,12 @@ test "the rider takes over after a canter, unless the pointer is still held down
   expect world.meadow.reins.is_wandering and 1 < world.meadow.horse.speed < 7.6
 }
 
-// Between two points of its line, the quickest bird flies 0.6 m, and climbs a little.
-fn expect_only_flown_lines(edit world: World, steps: Int) {
-  for _ in 0..steps {
-    world.step()
-    expect flight_lines.longest_piece(world.lines) < 0.7
+// A line lasts three seconds. Between two of its points, the quickest bird flies 0.6 m, and one
+// that's coming home takes the last meter to its door all at once.
+fn expect_only_flown_lines(edit world: World, seconds: Int) {
+  for _ in 0..seconds {
+    run_for(edit world, 1)
+    expect flight_lines.longest_piece(world.lines) < 1.3
   }
 }
 
@@ -153,5 +157,16 @@ test "turning a phone on its side draws no line from a barn's old place to its n
   run_for(edit world, 25)
   expect world.meadow.swallows.any(bird => bird.errand is :at_nest(_))
   world.resize(844.0 / 390.0)
-  expect_only_flown_lines(edit world, 3 * steps_per_second)
+  expect_only_flown_lines(edit world, 3)
+}
+
+test "only flight leaves a line, whatever is done to the pointer, the window and the clock" (
+  whims: [Whim; 4],
+) {
+  set_time_limit(2m)
+  var world = World(1.6)
+  for whim in whims {
+    indulge(edit world, whim)
+    expect_only_flown_lines(edit world, 1)
+  }
 }
