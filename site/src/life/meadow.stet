@@ -47,7 +47,8 @@ pub fn Meadow.new(field: Field, seed: Int) -> Meadow {
   Meadow { field, horse, reins, insects: insects.new(field, edit rng), swallows, rng }
 }
 
-// The horse and its goal keep their places in the window. What's flying finds its own way back.
+// The horse and its goal keep their places in the window, and birds that are home go with their
+// barns. What's flying finds its own way back.
 pub fn Meadow.reshape(edit self, field: Field) {
   claim identical(@insects, old @insects) and identical(@fledglings, old @fledglings)
 
@@ -55,8 +56,12 @@ pub fn Meadow.reshape(edit self, field: Field) {
   @reins.move_goal(@reins.goal / @field.size * field.size)
   @field = field
 
-  // A bird never steers past the edge, so it would circle there for want of a place beyond it.
-  for edit bird in @swallows { bird.waypoint = field.confine(bird.waypoint, 2) }
+  for edit bird in @swallows {
+    if bird.errand is :at_nest(_) { bird.flight.at = bird.home(field) }
+
+    // A bird never steers past the edge, so it would circle there for want of a place beyond it.
+    bird.waypoint = field.confine(bird.waypoint, 2)
+  }
 }
 
 // In seconds since sunrise.
