@@ -4,6 +4,8 @@ import gpu
 import graphics
 import shading { Vec2, vec2 }
 import ./life/meadow { steps_per_second }
+import ./picture/stage { meadow_bottom }
+import ./pointers { Pointers }
 import ./report { Report }
 import ./world { Request, World }
 
@@ -13,7 +15,7 @@ const steps_per_report = 30
 pub var has_gpu: Bool? = none
 pub var latest: Report? = none
 pub var is_paused = false
-var is_pressed = false
+pub var pointers = Pointers()
 
 // These have been made since the last frame.
 var requests: List<Request> = []
@@ -22,18 +24,29 @@ pub fn ask(request: Request) { @requests.push(request) }
 
 pub fn toggle_pause() { @is_paused = not @is_paused }
 
-pub fn follow(event: PointerEvent) { ask(:point(point_of(event), @is_pressed)) }
+// A mouse leads the horse even with its button up, unless a finger is down.
+pub fn follow(event: PointerEvent) {
+  if is_on_meadow(event) { @pointers.offer_reins(event.id) }
+  if @pointers.has_reins(event.id) {
+    ask(:point(point_of(event), true))
+  } else if not @pointers.are_any_down() {
+    ask(:point(point_of(event), false))
+  }
+}
 
 pub fn press(event: PointerEvent) {
   if event.button != 0 { return }
-  @is_pressed = true
-  ask(:press(point_of(event)))
+  @pointers.press(event.id)
+  if is_on_meadow(event) { @pointers.offer_reins(event.id) }
+  if @pointers.has_reins(event.id) or not is_on_meadow(event) { ask(:press(point_of(event))) }
 }
 
 pub fn release(event: PointerEvent) {
-  @is_pressed = false
-  follow(event)
+  if @pointers.has_reins(event.id) { ask(:let_go) }
+  @pointers.lift(event.id)
 }
+
+fn is_on_meadow(event: PointerEvent) -> Bool { point_of(event).y <= meadow_bottom }
 
 fn point_of(event: PointerEvent) -> Vec2 {
   vec2(F32(event.x / max(event.width, 1.0)), F32(event.y / max(event.height, 1.0)))

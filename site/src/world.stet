@@ -19,6 +19,7 @@ const key_reach: F32 = 25
 pub type Request =
   | point(Vec2, is_pressed: Bool)
   | press(Vec2)
+  | let_go
   | ride(direction: Vec2)
   | canter(direction: Vec2)
   | watch_next
@@ -51,6 +52,7 @@ pub fn World.respond(edit self, request: Request) {
     :point(point, is_pressed) => @lead(point, is_pressed)
     :press(point) if point.y > meadow_bottom => @watched = lofts.nest_near(point, @meadow.field)
     :press(point) => @lead(point, true)
+    :let_go => @meadow.reins.stop_urging()
     :ride(direction) => @meadow.reins.send(@meadow.horse.at + direction * key_reach, false)
     :canter(direction) => @meadow.reins.send(@meadow.horse.at + direction * key_reach, true)
     :watch_next => @watched = @watched.map(nest => (nest + 1) % nest_count) else 0

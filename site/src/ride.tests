@@ -1,0 +1,68 @@
+import test_tabs { css }
+import ./viewer { Viewer }
+
+with test_tabs
+
+// In these tests, the twin only hears of what should reach the horse.
+
+fn cantering() -> Viewer {
+  var page = Viewer(390, 780)
+  page.tab.finger_down(css("canvas"), 20, 170)
+  page.twin.respond(:press(vec2(20, 170) / page.size))
+  page
+}
+
+fn expect_pace(edit page: Viewer, is_urged: Bool) {
+  page.pass(1s)
+  page.expect_same_ride()
+  expect page.twin.meadow.reins.is_urged == is_urged and page.twin.meadow.horse.speed > 2
+}
+
+test "a second finger presses a nest, and is ignored on the meadow, while the first one canters" {
+  set_time_limit(12m)
+  var page = cantering()
+  page.tab.finger_down(css("canvas"), 10, 635, finger: 2)
+  page.tab.finger_up(finger: 2)
+  expect_pace(edit page, true)
+  expect page.tab.texts(css(".caption h2")) == ["Red barn, nest 1"]
+
+  page.tab.finger_down(css("canvas"), 350, 400, finger: 2)
+  page.tab.finger_move(css("canvas"), 100, 450, finger: 2)
+  expect_pace(edit page, true)
+
+  // It doesn't inherit the reins, but can have them once it has lifted.
+  page.tab.finger_up()
+  page.twin.respond(:let_go)
+  page.tab.finger_move(css("canvas"), 380, 300, finger: 2)
+  expect_pace(edit page, false)
+  page.tab.finger_up(finger: 2)
+  expect_pace(edit page, false)
+  page.tab.finger_down(css("canvas"), 380, 200, finger: 2)
+  page.twin.respond(:press(vec2(380, 200) / page.size))
+  expect_pace(edit page, true)
+}
+
+test "a finger that's resting on a nest leaves the reins to the first one on the meadow" {
+  set_time_limit(12m)
+  var page = Viewer(390, 780)
+  page.tab.finger_down(css("canvas"), 10, 635)
+  page.tab.finger_down(css("canvas"), 200, 300, finger: 2)
+  page.tab.finger_move(css("canvas"), 20, 170, finger: 2)
+  page.twin.respond(:press(vec2(20, 170) / page.size))
+  page.tab.finger_move(css("canvas"), 300, 400)
+  page.tab.finger_up()
+  page.tab.point_at(css("canvas"), 300, 300)
+  for _ in 0..2 { expect_pace(edit page, true) }
+}
+
+test "a canceled touch ends the canter, leaves the horse on its way, and frees the reins" {
+  set_time_limit(12m)
+  var page = cantering()
+  page.tab.finger_down(css("canvas"), 350, 400, finger: 2)
+  expect_pace(edit page, true)
+  page.tab.cancel_touch()
+  page.twin.respond(:let_go)
+  expect_pace(edit page, false)
+  page.point_at(vec2(380, 200))
+  expect_pace(edit page, false)
+}
