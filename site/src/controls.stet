@@ -59,20 +59,37 @@ fn operate(control: Control) {
 
 pub view Buttons() {
   <div class="buttons">
-    <Button control={:later} label="Later in the day" icon={icons.sunset}/>
-    <Button
-      control={:pause}
-      label={if ride.is_paused { "Resume" } else { "Pause" }}
-      icon={if ride.is_paused { icons.play } else { icons.pause }}
-    />
-    <Button control={:help} label="Help" icon={icons.info}/>
+    <Button control={:later} label="Later in the day"><Icon name={icons.sunset}/></Button>
+    <Button control={:pause} label={if ride.is_paused { "Resume" } else { "Pause" }}>
+      <Icon name={if ride.is_paused { icons.play } else { icons.pause }}/>
+    </Button>
+    <Button control={:help} label="Help"><Icon name={icons.info}/></Button>
   </div>
   <tooltips.Tooltips/>
 }
 
-view Button(control: Control, label: Str, icon: icons.Drawing) {
-  <button class="ghost icon small" aria-label={label} data-tip={label} on.click={operate(control)}>
-    <Icon name={icon}/>
+view Button(control: Control, label: Str, children: view()) {
+  <TouchButton class="ghost icon small" aria-label={label} data-tip={label} on.press={operate(control)}>
+    children()
+  </TouchButton>
+}
+
+// A browser may make no click of a tap while another finger is down, so such a tap acts at once.
+pub view TouchButton(children: view(), on.press, ...button) {
+  var has_acted = false
+
+  <button
+    ...
+    on.pointerdown={
+      @has_acted = event.touch and ride.pointers.are_any_down()
+      if @has_acted { on.press() }
+    }
+    on.click={
+      is_by_key = event.click_count == 0
+      if is_by_key or not @has_acted { on.press() }
+    }
+  >
+    children()
   </button>
 }
 
@@ -90,7 +107,9 @@ pub view Help() {
         "Press a nest to watch its parents. The white rings are a bird's tightest turns, and the red one is where it expects its insect to be."
       </p>
       <shortcuts.Sheet commands={commands}/>
-      <footer><button class="primary" on.click={@shows_help = false}>"Ride on"</button></footer>
+      <footer>
+        <TouchButton class="primary" on.press={@shows_help = false}>"Ride on"</TouchButton>
+      </footer>
     </dialog.Dialog>
   }
 }

@@ -66,3 +66,37 @@ test "a canceled touch ends the canter, leaves the horse on its way, and frees t
   page.point_at(vec2(380, 200))
   expect_pace(edit page, false)
 }
+
+fn tap_with_second_finger(page: Viewer, label: Str) {
+  page.tab.finger_down(label, 12, 12, finger: 2)
+  page.tab.finger_up(finger: 2)
+}
+
+test "a second finger presses each button once, and the canter goes on" {
+  set_time_limit(12m)
+  var page = cantering()
+  tap_with_second_finger(page, "Pause")
+  tap_with_second_finger(page, "Resume")
+  tap_with_second_finger(page, "Later in the day")
+  page.twin.respond(:later)
+  page.tab.press("n")
+  expect_pace(edit page, true)
+  tap_with_second_finger(page, "Stop watching")
+  tap_with_second_finger(page, "Help")
+  expect_pace(edit page, true)
+  expect page.tab.count(css(".caption")) == 0 and page.tab.count(css("dialog")) == 1
+  tap_with_second_finger(page, "Ride on")
+  expect page.tab.count(css("dialog")) == 0
+
+  // The first finger is heard to lift, even from behind the help.
+  tap_with_second_finger(page, "Help")
+  page.tab.finger_up()
+  page.twin.respond(:let_go)
+  page.tab.tap("Ride on")
+  expect_pace(edit page, false)
+
+  // The buttons still work by key, and by a finger on its own.
+  page.tab.press_in("Pause", "enter")
+  page.tab.tap("Resume")
+  expect page.tab.is_visible("Pause")
+}
