@@ -74,7 +74,11 @@ view Sign(barn: BarnReport) {
 view Caption(nest: NestReport) {
   <aside class="caption" aria-label="The nest that you're watching">
     <h2>{nest.title}</h2>
-    <controls.TouchButton class="ghost icon small" aria-label="Stop watching" on.press={ride.ask(:stop_watching)}>
+    <controls.TouchButton
+      class="ghost icon small"
+      aria-label="Stop watching"
+      on.press={ride.ask(:stop_watching)}
+    >
       <Icon name={icons.x}/>
     </controls.TouchButton>
     for position, line in nest.lines key position { <p>{line}</p> }

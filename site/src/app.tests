@@ -1,5 +1,5 @@
 import shading { Vec2, direction, random, vec2 }
-import test_tabs { css, open_tab, wait }
+import test_tabs { BoundingBox, css, open_tab, wait }
 import ./life/swallow { hoof_height }
 import ./viewer {
   Viewer, around, is_bay, is_blue, is_gold, is_green, is_mud, is_navy, is_red, is_sky_blue,
@@ -273,9 +273,7 @@ test "at night the meadow is blue, the doors and the rider are lit, and the inse
 test "the keys ride and choose nests, in a window that's been made as narrow as a phone" {
   set_time_limit(12m)
   var page = Viewer()
-  page.tab.resize(390, 780)
-  page.size = vec2(390, 780)
-  page.twin.resize(0.5)
+  page.resize(390, 780)
   before = page.twin.meadow.horse.at
   page.press("left", :ride(vec2(-1, 0)))
   for _ in 0..2 { page.press("n", :watch_next) }
@@ -384,9 +382,7 @@ test "the words match the world throughout a pause, whatever is done during it" 
     page.tab.press("p")
     expect_words_of_twin(page)
 
-    width = 960 + tenths * 60
-    page.tab.resize(width, 600)
-    page.twin.resize(F32(width) / 600)
+    page.resize(960 + tenths * 60, 600)
     expect_words_of_twin(page)
     for (letter, request) in [("l", world.Request.later), ("l", :later), ("n", :watch_next)] {
       page.press(letter, request)
@@ -394,5 +390,30 @@ test "the words match the world throughout a pause, whatever is done during it" 
     }
 
     page.tab.press("p")
+  }
+}
+
+// A pole is 10.4 m tall, and the head of a fledgling on the top wire reaches 10.6 m.
+fn expect_words_above_wires(page: Viewer) {
+  skyline = page.pixel_of(Vec2.zero(), 10.65).y
+  open_sky = BoundingBox { x: 0, y: 0, width: F64(page.size.x), height: F64(skyline) }
+  boxes = page.tab.bounding_boxes(css("h1, .census li, .buttons"))
+  for k, box in boxes {
+    expect is_inside(box, open_sky) and not boxes[..k].any(other => other.overlaps(box))
+  }
+}
+
+test "no pole or wire crosses a word when a phone is turned on its side" {
+  set_time_limit(12m)
+  var page = Viewer(390, 780)
+  page.pass(25s)
+  page.resize(844, 390)
+  page.look()
+  expect_words_above_wires(page)
+
+  // The poles are drawn where the twin has them.
+  for (height, share) in [(F32(10.1), 100), (10.9, 0)] {
+    tops = [F32(7), 39, 71, 103].map(x => page.pixel_of(vec2(x, 0), height))
+    expect page.percent(tops, c => c.b < 150) == share
   }
 }

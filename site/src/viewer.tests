@@ -37,6 +37,12 @@ pub fn Viewer.look(edit self) {
   @tab.set_gpu_drawing(false)
 }
 
+pub fn Viewer.resize(edit self, width: Int, height: Int) {
+  @tab.resize(width, height)
+  @size = vec2(F32(width), F32(height))
+  @twin.resize(@size.x / @size.y)
+}
+
 pub fn Viewer.point_at(edit self, pixel: Vec2, is_pressed: Bool = false) {
   @tab.point_at(css("canvas"), F64(pixel.x), F64(pixel.y))
   if is_pressed { @tab.pointer_down() }
