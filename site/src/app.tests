@@ -417,3 +417,17 @@ test "no pole or wire crosses a word when a phone is turned on its side" {
     expect page.percent(tops, c => c.b < 150) == share
   }
 }
+
+test "the words and buttons are above the wires in a window of any size" {
+  set_time_limit(12m)
+  var page = Viewer()
+  odd_sizes = List.filled_by(30, k => (320 + k * 379 % 1300, 280 + k * 233 % 700))
+  for (width, height) in odd_sizes + window_sizes {
+    page.resize(width, height)
+    page.pass(100ms)
+    expect_words_above_wires(page)
+  }
+
+  page.pass(100ms)
+  page.expect_same_ride()
+}
