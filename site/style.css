@@ -18,10 +18,12 @@ main > header, .signs, .notice, .caption {
   font-variant-numeric: lining-nums tabular-nums;
 }
 
+/* The picture makes room for this above the wires, so its rows mustn't depend on the counts. */
 main > header {
   inset: 0.3rem 1rem auto;
-  display: flex;
-  flex-wrap: wrap;
+  display: grid;
+  grid-template-columns: 1fr auto auto;
+  white-space: nowrap;
   align-items: center;
   gap: 0 1rem;
   color: var(--ink);
@@ -30,7 +32,7 @@ main > header {
 
 main > header.after-dark { color: var(--paper); }
 
-h1 { margin: 0 auto 0 0; font-size: clamp(1rem, 2.7vh, 1.6rem); font-style: italic; font-weight: 400; }
+h1 { margin: 0; font-size: clamp(1rem, 2.7vh, 1.6rem); font-style: italic; font-weight: 400; }
 h1, .signs h2 { color: inherit; }
 
 .census { display: flex; flex-wrap: wrap; gap: 0 1.1em; font-size: clamp(0.68rem, 1.1vw, 1rem); }
@@ -92,7 +94,8 @@ dialog, dialog p { color: var(--ink); }
   .signs .beakful { order: 1; width: 100%; }
 }
 
-@media (max-width: 660px) {
+@media (max-width: 740px), (max-width: 840px) and (orientation: portrait) {
+  main > header { grid-template: auto minmax(1rem, auto) / 1fr auto; }
   h1 { font-size: min(5vw, 1.3rem); }
-  .census { order: 1; width: 100%; }
+  .census { grid-area: 2 / span 2; }
 }

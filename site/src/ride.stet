@@ -2,6 +2,7 @@
 import browser
 import gpu
 import graphics
+import page
 import shading { Vec2, vec2 }
 import ./life/meadow { steps_per_second }
 import ./picture/stage { meadow_bottom }
@@ -67,7 +68,7 @@ task find_gpu {
 
 // The world keeps nothing on the GPU, so it only has to wait while that's away.
 pub fn play(canvas: HTMLCanvasElement) {
-  var world = World(fit(canvas))
+  var world = World(fit(canvas), headroom())
   var last_frame = await Window.next_frame(), steps_due = 0.25
   loop {
     now = await Window.next_frame()
@@ -78,7 +79,7 @@ pub fn play(canvas: HTMLCanvasElement) {
     for request in replace(edit @requests, []) { world.respond(request) }
     if @has_gpu != true { continue }
 
-    world.resize(fit(canvas))
+    world.resize(fit(canvas), headroom())
     while steps_due >= 1 {
       if not @is_paused { world.step() }
       steps_due -= 1
@@ -102,4 +103,10 @@ fn refresh_report(world: World) {
 fn fit(canvas: HTMLCanvasElement) -> F32 {
   graphics.resize_to_display(canvas)
   F32(canvas.width) / F32(max(canvas.height, 1))
+}
+
+// The share of the canvas's height that the title, the counts and the buttons take up.
+fn headroom() -> F32 {
+  (some(header), some(canvas)) = (page.rect("main > header"), page.rect("canvas")) else panic("the page isn't drawn")
+  F32((header.y + header.height) / max(canvas.height, 1.0))
 }

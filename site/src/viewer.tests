@@ -3,7 +3,7 @@
 import shading { Vec2, vec2 }
 import test_tabs { BoundingBox, BrowserTab, TestColor, css, open_blank_tab, wait }
 import ./picture/lofts { mount_of }
-import ./picture/stage { project, view_of }
+import ./picture/stage { project }
 import ./rules/colony { NestId }
 import ./world { Request, World }
 
@@ -23,7 +23,13 @@ pub fn Viewer.new(width: Int = 960, height: Int = 600) -> Viewer {
   tab.set_frame_rate(10)
   tab.visit("/")
   tab.set_gpu_drawing(false)
-  Viewer { tab, twin: World(F32(width) / F32(height)), size: vec2(F32(width), F32(height)) }
+  size = vec2(F32(width), F32(height))
+  Viewer { tab, twin: World(size.x / size.y, headroom(tab, height)), size }
+}
+
+fn headroom(tab: BrowserTab, height: Int) -> F32 {
+  header = tab.bounding_box(css("main > header"))
+  F32((header.y + header.height) / F64(height))
 }
 
 pub fn Viewer.pass(edit self, time: Duration) {
@@ -40,7 +46,7 @@ pub fn Viewer.look(edit self) {
 pub fn Viewer.resize(edit self, width: Int, height: Int) {
   @tab.resize(width, height)
   @size = vec2(F32(width), F32(height))
-  @twin.resize(@size.x / @size.y)
+  @twin.resize(@size.x / @size.y, headroom(@tab, height))
 }
 
 pub fn Viewer.point_at(edit self, pixel: Vec2, is_pressed: Bool = false) {
@@ -66,13 +72,14 @@ pub fn Viewer.expect_same_ride(self) {
 
 // The pixel that shows a place in the meadow.
 pub fn Viewer.pixel_of(self, ground: Vec2, height: F32) -> Vec2 {
-  view = view_of(@twin.meadow.field)
+  view = @twin.layout.view()
   (project(ground, height) - view.top_left) / view.size * @size
 }
 
 // The same for a place on a nest, which is measured as in picture/nests.stet.
 pub fn Viewer.pixel_on_nest(self, nest: NestId, at: Vec2) -> Vec2 {
-  (view, mount) = (view_of(@twin.meadow.field), mount_of(nest, @twin.meadow.field))
+  view = @twin.layout.view()
+  mount = mount_of(nest, view)
   (mount.rim + at * mount.scale - view.top_left) / view.size * @size
 }
 

@@ -6,7 +6,7 @@ import ./life/meadow { Meadow, steps_per_second }
 import ./picture/flight_lines { FlightLines }
 import ./picture/lofts
 import ./picture/scene
-import ./picture/stage { field_for, ground_under, meadow_bottom }
+import ./picture/stage { Layout, meadow_bottom }
 import ./rules/colony { NestId, nest_count }
 
 // The ride has been going on for this long when the page opens, so the first picture is a busy one.
@@ -27,22 +27,26 @@ pub type Request =
   | later
 
 pub type World {
+  pub readonly layout: Layout,
   pub readonly meadow: Meadow,
   pub readonly watched: NestId? = none,
   lines: FlightLines,
 }
 
-// `aspect` is the window's width over its height.
-pub fn World.new(aspect: F32) -> World {
-  meadow = Meadow(field_for(aspect), 1)
-  var world = World { meadow, lines: FlightLines(meadow) }
+// `aspect` is the window's width over its height, and `headroom` is the share of its height that
+// the page's words take up at the top.
+pub fn World.new(aspect: F32, headroom: F32 = 0) -> World {
+  layout = Layout(aspect, headroom)
+  meadow = Meadow(layout.field, 1)
+  var world = World { layout, meadow, lines: FlightLines(meadow) }
   for _ in 0..head_start_seconds * steps_per_second { world.step() }
   world
 }
 
-pub fn World.resize(edit self, aspect: F32) {
-  if field_for(aspect) == @meadow.field { return }
-  @meadow.reshape(field_for(aspect))
+pub fn World.resize(edit self, aspect: F32, headroom: F32 = 0) {
+  @layout = Layout(aspect, headroom)
+  if @layout.field == @meadow.field { return }
+  @meadow.reshape(@layout.field)
   @lines = FlightLines(@meadow)
 }
 
@@ -50,7 +54,7 @@ pub fn World.respond(edit self, request: Request) {
   match request {
     :point(point, _) if point.y > meadow_bottom => @meadow.reins.stop_urging()
     :point(point, is_pressed) => @lead(point, is_pressed)
-    :press(point) if point.y > meadow_bottom => @watched = lofts.nest_near(point, @meadow.field)
+    :press(point) if point.y > meadow_bottom => @watched = lofts.nest_near(point, @layout.view())
     :press(point) => @lead(point, true)
     :let_go => @meadow.reins.stop_urging()
     :ride(direction) => @meadow.reins.send(@meadow.horse.at + direction * key_reach, false)
@@ -62,7 +66,7 @@ pub fn World.respond(edit self, request: Request) {
 }
 
 fn World.lead(edit self, point: Vec2, is_urged: Bool) {
-  @meadow.reins.lead(ground_under(point, @meadow.field), is_urged)
+  @meadow.reins.lead(@layout.ground_under(point), is_urged)
 }
 
 pub fn World.step(edit self) {
@@ -70,4 +74,4 @@ pub fn World.step(edit self) {
   @lines.extend(@meadow)
 }
 
-pub fn World.draw(self, canvas: HTMLCanvasElement) { scene.draw(canvas, @meadow, @lines, @watched) }
+pub fn World.draw(self, canvas: HTMLCanvasElement) { scene.draw(canvas, @layout.view(), @meadow, @lines, @watched) }

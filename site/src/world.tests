@@ -170,3 +170,13 @@ test "only flight leaves a line, whatever is done to the pointer, the window and
     expect_only_flown_lines(edit world, 1)
   }
 }
+
+test "the horse ends up under the pointer, however much sky the words need" {
+  var world = World(each(2.16, 4), each(0.1, 1))
+  point = vec2(0.6, 0.65)
+  world.respond(:press(point))
+  run_for(edit world, 20)
+  view = world.layout.view()
+  expect world.layout.sky_share > 0.25
+  expect (stage.project(world.meadow.horse.at, 0) - view.top_left - point * view.size).length() < 3
+}

@@ -25,7 +25,7 @@ test "urging it on turns a trot into a canter" {
 }
 
 test "it finds its way past each barn from every side, in a meadow of any shape" {
-  meadow = Field(each(0.4, 0.55, 1, 1.8, 3))
+  meadow = Field(each(0.4, 0.55, 1, 1.8, 3, 8.8))
   (yard, outward) = (meadow.yard(each(0..barn_count)), direction(F32(each(0..25)) * 0.25))
   goal = meadow.within_reach(yard - outward * 20)
   var horse = Horse { at: meadow.within_reach(yard + outward * 20) }

@@ -53,7 +53,7 @@ fn tightest_turns(bird: Swallow) -> List<Ring> {
 pub fn draw_lens(edit pass: RenderPass, nest: NestId, meadow: Meadow, stage: Stage) {
   radius = lens_radius * stage.view.size.y
   center = stage.view.top_left + vec2(1, meadow_bottom) * stage.view.size - radius * 1.12
-  in_loft = lofts.mount_of(nest, stage.field)
+  in_loft = lofts.mount_of(nest, stage.view)
   rings = [
     Ring { center, radii: vec2(radius, radius), color: chalk, half_width: 0.2, is_filled: true },
     Ring { center: in_loft.rim, radii: vec2(1.15, 0.85) * in_loft.scale, color: chalk },

@@ -2,13 +2,12 @@
 // beams.
 import gpu
 import graphics { RenderPass }
-import shading { Quad, Rgb, Vec2, floor, fract, noise, smoothstep, srgb, vec2, white }
-import ../life/field { Field }
+import shading { Camera2d, Quad, Rgb, Vec2, floor, fract, noise, smoothstep, srgb, vec2, white }
 import ../life/meadow { Meadow }
 import ../rules/colony { BarnId, NestId, barn_count, barn_of, nest_count, nests_per_barn }
 import ./barns
 import ./nests { Mount }
-import ./stage { Stage, coverage, meadow_bottom, view_of }
+import ./stage { Stage, coverage, meadow_bottom }
 
 // The page writes each barn's name on a board that has this share of the window's height.
 const sign_share: F32 = 0.042
@@ -20,8 +19,7 @@ const beam = srgb(0x33231a)
 // `corner` and `size` are those of the wall under the sign, and `grid` has its columns and rows.
 data Loft { corner: Vec2, size: Vec2, grid: Vec2, sign_height: F32, paint: Rgb }
 
-fn Loft.new(barn: BarnId, field: Field) -> Loft {
-  view = view_of(field)
+fn Loft.new(barn: BarnId, view: Camera2d) -> Loft {
   top = meadow_bottom + sign_share
   size = vec2(1 / F32(barn_count), 1 - top) * view.size
   corner = view.top_left + vec2(F32(barn) * size.x, top * view.size.y)
@@ -41,18 +39,18 @@ fn Loft.mount(self, nest: NestId) -> Mount {
   Mount { nest, rim, scale: nest_scale(cell) }
 }
 
-pub fn mount_of(nest: NestId, field: Field) -> Mount { Loft(barn_of(nest), field).mount(nest) }
+pub fn mount_of(nest: NestId, view: Camera2d) -> Mount { Loft(barn_of(nest), view).mount(nest) }
 
 // The nest that's nearest to a point in the window.
-pub fn nest_near(point: Vec2, field: Field) -> NestId? {
-  at = view_of(field).top_left + point * view_of(field).size
+pub fn nest_near(point: Vec2, view: Camera2d) -> NestId? {
+  at = view.top_left + point * view.size
   List
-    .filled_by(nest_count, nest => mount_of(nest, field))
+    .filled_by(nest_count, nest => mount_of(nest, view))
     .min_by(mount => (mount.rim - at).length())?.nest
 }
 
 pub fn draw(edit pass: RenderPass, meadow: Meadow, stage: Stage) {
-  lofts = List.filled_by(barn_count, barn => Loft(barn, meadow.field))
+  lofts = List.filled_by(barn_count, barn => Loft(barn, stage.view))
   pass.draw_quads(
     gpu.Buffer.of(lofts),
     :alpha,

@@ -2,7 +2,7 @@
 import browser
 import gpu
 import graphics { Frame, RenderPass, Texture }
-import shading { black, transparent, white }
+import shading { Camera2d, black, transparent, white }
 import ../life/meadow { Meadow, steps_per_second }
 import ../rules/colony { BarnId, NestId, barn_count }
 import ./barns { Barn, on_barn, outside_barn }
@@ -15,13 +15,13 @@ import ./lofts
 import ./midges
 import ./rider
 import ./sky
-import ./stage { Stage, coverage, view_of }
+import ./stage { Stage, coverage }
 import ./strokes
 import ./wires
 
-pub fn draw(canvas: HTMLCanvasElement, meadow: Meadow, lines: FlightLines, watched: NestId?) {
+pub fn draw(canvas: HTMLCanvasElement, view: Camera2d, meadow: Meadow, lines: FlightLines, watched: NestId?) {
   var frame = Frame.new(canvas)
-  stage = set_stage(meadow, frame.width)
+  stage = set_stage(meadow, view, frame.width)
   flock = gpu.Buffer.of(birds.on_the_wing(meadow, stage.time))
   sward = Sward(meadow, cast_shadows(edit frame, meadow, flock, stage))
   frame.render_to_screen(black, (edit pass) => {
@@ -88,9 +88,9 @@ fn cast_shadows(
   })
 }
 
-fn set_stage(meadow: Meadow, pixels_across: Int) -> Stage {
+fn set_stage(meadow: Meadow, view: Camera2d, pixels_across: Int) -> Stage {
   Stage {
-    view: view_of(meadow.field),
+    view,
     field: meadow.field,
     horse_at: meadow.horse.at,
     pixel: meadow.field.size.x / F32(pixels_across),

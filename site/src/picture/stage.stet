@@ -5,8 +5,15 @@ import shading { Camera2d, Rgb, Vec2, clamp, rgb, smoothstep, vec2 }
 import ../life/field { Field }
 import ./light { Light }
 
-// The sky has this share of the window's height, and the meadow ends this far down it.
-const sky_share: F32 = 0.2
+// The sky usually has this share of the window's height. In a mere slit, it stops short of
+// squeezing the barns off the meadow.
+const usual_sky_share: F32 = 0.2
+const largest_sky_share: F32 = 0.45
+
+// The poles, the wires and the fledglings on them are all under this many meters.
+const skyline: F32 = 10.8
+
+// The meadow ends this far down the window.
 pub const meadow_bottom: F32 = 0.76
 
 const foreshortening: F32 = 0.68
@@ -15,19 +22,29 @@ const lantern = rgb(0.6, 0.6, 0.25)
 // What every shader needs to know about a frame. `pixel` is the size of one in the picture.
 pub data Stage { view: Camera2d, field: Field, horse_at: Vec2, pixel: F32, time: F32, light: Light }
 
-// The meadow that fills a window of this width over height. In a mere slit, it's stretched to fit.
-pub fn field_for(aspect: F32) -> Field {
-  Field(clamp(aspect, 0.33, 4) * foreshortening / (meadow_bottom - sky_share))
+pub data Layout { field: Field, sky_share: F32 }
+
+// Fills a window of this width over height. In a mere slit, the picture is stretched to fit.
+// `headroom` is the share of its height that the page's words need, above the skyline.
+pub fn Layout.new(aspect: F32, headroom: F32) -> Layout {
+  // More sky only makes the poles smaller, so it's enough to allow for their usual size.
+  poles = skyline / with_sky(aspect, usual_sky_share).view().size.y
+  with_sky(aspect, clamp(headroom + poles, usual_sky_share, largest_sky_share))
 }
 
-pub fn view_of(field: Field) -> Camera2d {
-  height = field.size.y * foreshortening / (meadow_bottom - sky_share)
-  Camera2d { top_left: vec2(0, -height * sky_share), size: vec2(field.size.x, height) }
+fn with_sky(aspect: F32, sky_share: F32) -> Layout {
+  field = Field(clamp(aspect, 0.33, 4) * foreshortening / (meadow_bottom - sky_share))
+  Layout { field, sky_share }
+}
+
+pub fn Layout.view(self) -> Camera2d {
+  height = @field.size.y * foreshortening / (meadow_bottom - @sky_share)
+  Camera2d { top_left: vec2(0, -height * @sky_share), size: vec2(@field.size.x, height) }
 }
 
 // The place on the ground under a point in the window, which runs from (0, 0) to (1, 1).
-pub fn ground_under(point: Vec2, field: Field) -> Vec2 {
-  vec2(point.x, (point.y - sky_share) / (meadow_bottom - sky_share)) * field.size
+pub fn Layout.ground_under(self, point: Vec2) -> Vec2 {
+  vec2(point.x, (point.y - @sky_share) / (meadow_bottom - @sky_share)) * @field.size
 }
 
 pub fn project(ground: Vec2, height: F32) -> Vec2 {
