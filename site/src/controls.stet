@@ -69,7 +69,12 @@ pub view Buttons() {
 }
 
 view Button(control: Control, label: Str, children: view()) {
-  <TouchButton class="ghost icon small" aria-label={label} data-tip={label} on.press={operate(control)}>
+  <TouchButton
+    class="ghost icon small"
+    aria-label={label}
+    data-tip={label}
+    on.press={operate(control)}
+  >
     children()
   </TouchButton>
 }

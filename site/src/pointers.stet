@@ -21,7 +21,9 @@ fn Pointers.are_reins_held(self) -> Bool { @down.any((_, role) => role == :leadi
 pub fn Pointers.press(edit self, id: Int) {
   claim every other: Int { @has_reins(other) == (old self).has_reins(other) }
 
-  if not @down.has(id) { @down[id] = if @are_reins_held() { :barred } else { :free } }
+  if not @down.has(id) {
+    @down[id] = if @are_reins_held() { :barred } else { :free }
+  }
 }
 
 // Call this whenever a pointer is over the meadow.
@@ -30,11 +32,15 @@ pub fn Pointers.offer_reins(edit self, id: Int) {
   claim if (old self).are_reins_held() { identical(self, old self) }
 
   if @down.get(id) != :free { return }
-  for other, edit role in @down { role = if other == id { :leading } else { :barred } }
+  for other, edit role in @down {
+    role = if other == id { :leading } else { :barred }
+  }
 }
 
 pub fn Pointers.lift(edit self, id: Int) {
-  claim every other: Int { @has_reins(other) == (other != id and (old self).has_reins(other)) }
+  claim every other: Int {
+    @has_reins(other) == (other != id and (old self).has_reins(other))
+  }
 
   _ = @down.swap_remove(id)
 }

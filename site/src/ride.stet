@@ -107,6 +107,7 @@ fn fit(canvas: HTMLCanvasElement) -> F32 {
 
 // The share of the canvas's height that the title, the counts and the buttons take up.
 fn headroom() -> F32 {
-  (some(header), some(canvas)) = (page.rect("main > header"), page.rect("canvas")) else panic("the page isn't drawn")
+  (some(header), some(canvas)) =
+    (page.rect("main > header"), page.rect("canvas")) else panic("the page isn't drawn")
   F32((header.y + header.height) / max(canvas.height, 1.0))
 }

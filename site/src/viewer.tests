@@ -110,4 +110,6 @@ pub fn is_navy(c: TestColor) -> Bool { is_blue(c) and c.g < 100 }
 pub fn is_bay(c: TestColor) -> Bool { 60 < c.r < 140 and c.r > c.g * 8 / 5 and c.b < 45 }
 pub fn is_red(c: TestColor) -> Bool { c.r > 100 and c.r > c.g * 5 / 2 }
 pub fn is_white(c: TestColor) -> Bool { c.r > 200 and c.b > 170 }
+pub fn is_magenta(c: TestColor) -> Bool { c.r > 150 and c.b > 90 and c.g < 90 }
+pub fn is_jade(c: TestColor) -> Bool { c.r < 70 and c.g > 100 and c.g > c.b }
 pub fn is_mud(c: TestColor) -> Bool { 100 < c.r < 200 and c.r > c.g > c.b > 50 }

@@ -74,4 +74,6 @@ pub fn World.step(edit self) {
   @lines.extend(@meadow)
 }
 
-pub fn World.draw(self, canvas: HTMLCanvasElement) { scene.draw(canvas, @layout.view(), @meadow, @lines, @watched) }
+pub fn World.draw(self, canvas: HTMLCanvasElement) {
+  scene.draw(canvas, @layout.view(), @meadow, @lines, @watched)
+}

@@ -137,7 +137,12 @@ test "the rider takes over after a canter, unless the pointer is still held down
   expect not world.meadow.reins.is_wandering
 
   world.respond(
-    each(Request.canter(vec2(-1, 0)), :point(vec2(0.5, 0.5), false), :point(vec2(0.5, 0.9), false), :let_go)
+    each(
+      Request.canter(vec2(-1, 0)),
+      :point(vec2(0.5, 0.5), false),
+      :point(vec2(0.5, 0.9), false),
+      :let_go,
+    )
   )
   run_for(edit world, 30)
   expect world.meadow.reins.is_wandering and 1 < world.meadow.horse.speed < 7.6

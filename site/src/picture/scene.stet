@@ -19,7 +19,13 @@ import ./stage { Stage, coverage }
 import ./strokes
 import ./wires
 
-pub fn draw(canvas: HTMLCanvasElement, view: Camera2d, meadow: Meadow, lines: FlightLines, watched: NestId?) {
+pub fn draw(
+  canvas: HTMLCanvasElement,
+  view: Camera2d,
+  meadow: Meadow,
+  lines: FlightLines,
+  watched: NestId?,
+) {
   var frame = Frame.new(canvas)
   stage = set_stage(meadow, view, frame.width)
   flock = gpu.Buffer.of(birds.on_the_wing(meadow, stage.time))

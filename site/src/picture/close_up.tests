@@ -1,0 +1,49 @@
+import shading { direction }
+import test_tabs { css }
+import ../viewer { Viewer, is_jade, is_magenta }
+
+with test_tabs
+
+// How many pixels it is from a place to the nearest part of a parent's tag.
+fn gap_to_tag(page: Viewer, pronoun: Str, pixel: Vec2) -> F32 {
+  box = page.tab.bounding_box(css(".tags .tag", text: pronoun))
+  corner = vec2(F32(box.x), F32(box.y))
+  (pixel.max(corner).min(corner + vec2(F32(box.width), F32(box.height))) - pixel).length()
+}
+
+fn expect_first_pair_marked(page: Viewer) {
+  for id, pronoun in ["She", "He"] {
+    bird = page.twin.meadow.swallows[id]
+    pixel = page.pixel_of(bird.flight.at, bird.height)
+    meter = page.size.x / page.twin.meadow.field.size.x
+    ring = List.filled_by(12, k => pixel + direction(F32(k) * 0.52) * (2.1 * meter))
+    expect bird.errand is not :at_nest(_)
+    expect page.percent(ring, c => if id == 0 { is_magenta(c) } else { is_jade(c) }) > 60
+    expect gap_to_tag(page, pronoun, pixel) < 2.5 * meter
+  }
+}
+
+test "a still picture shows which bird is she and which is he, by day and by night" {
+  set_time_limit(12m)
+  (width, height) = each((390, 780), (1280, 800))
+  var page = Viewer(width, height)
+  page.pass(25s)
+  page.press("n", :watch_next)
+  page.look()
+  expect_first_pair_marked(page)
+  expect page.tab.texts(css(".tag.mother")) == ["She", "She"]  // One of each is in the caption.
+  expect page.tab.texts(css(".tag.father")) == ["He", "He"]
+
+  for _ in 0..7 { page.press("l", :later) }
+  page.look()
+  expect page.tab.count(css("header.after-dark")) == 1
+  expect_first_pair_marked(page)
+
+  page.press("escape", :stop_watching)
+  page.look()
+  expect page.tab.count(css(".tag")) == 0
+  for bird in page.twin.meadow.swallows[..2] {
+    sides = [F32(-2.1), 2.1].map(x => page.pixel_of(bird.flight.at + vec2(x, 0), bird.height))
+    expect page.percent(sides, c => is_magenta(c) or is_jade(c)) == 0
+  }
+}
