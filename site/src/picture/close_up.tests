@@ -1,6 +1,6 @@
 import shading { direction }
-import test_tabs { css }
-import ../viewer { Viewer, is_jade, is_magenta }
+import test_tabs { BoundingBox, css }
+import ../viewer { Viewer, is_inside, is_jade, is_magenta, window_sizes }
 
 with test_tabs
 
@@ -46,4 +46,33 @@ test "a still picture shows which bird is she and which is he, by day and by nig
     sides = [F32(-2.1), 2.1].map(x => page.pixel_of(bird.flight.at + vec2(x, 0), bird.height))
     expect page.percent(sides, c => is_magenta(c) or is_jade(c)) == 0
   }
+}
+
+test "each parent's tag is in the window, and stays with it on the wing and at the nest" {
+  set_time_limit(12m)
+  var page = Viewer(), on_the_wing = 0, at_the_nest = 0
+  for (width, height) in window_sizes {
+    page.resize(width, height)
+    page.press("n", :watch_next)
+    window = BoundingBox { x: 0, y: 0, width: F64(width), height: F64(height) }
+    lens = vec2(page.size.x, 0) + vec2(-0.112, 0.648) * page.size.y
+    for _ in 0..4 {
+      page.pass(600ms)
+      meadow = page.twin.meadow
+      expect page.tab.bounding_boxes(css(".tags .tag")).all(box => is_inside(box, window))
+      for parent, pronoun in ["She", "He"] {
+        bird = meadow.swallows[(page.twin.watched else panic("no nest is watched")) * 2 + parent]
+        if bird.errand is :at_nest(_) {
+          expect gap_to_tag(page, pronoun, lens) < page.size.y * 0.1
+          at_the_nest += 1
+        } else if meadow.field.confine(bird.flight.at, 3) == bird.flight.at {
+          gap = gap_to_tag(page, pronoun, page.pixel_of(bird.flight.at, bird.height))
+          expect gap < 2.5 * page.size.x / meadow.field.size.x
+          on_the_wing += 1
+        }
+      }
+    }
+  }
+
+  expect on_the_wing > 40 and at_the_nest > 0
 }
