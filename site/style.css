@@ -12,7 +12,7 @@ canvas { position: fixed; inset: 0; width: 100%; height: 100%; touch-action: non
 ul { margin: 0; padding: 0; list-style: none; }
 
 /* Words over the picture let the pointer through to it. */
-main > header, .signs, .notice, .caption {
+main > header, .signs, .notice, .caption, .tags {
   position: fixed;
   pointer-events: none;
   font-variant-numeric: lining-nums tabular-nums;
@@ -87,6 +87,17 @@ dialog, dialog p { color: var(--ink); }
 .caption h2 { margin: 0 0 0.2em; font-size: 1.05em; color: inherit; }
 .caption p { margin: 0; }
 .caption button { position: absolute; inset: 0.1em 0.1em auto auto; pointer-events: auto; }
+
+/* These have the colors of the rings that picture/close_up.stet paints. */
+.tag { display: inline-block; width: 2.4em; border-radius: 0.65em; line-height: 1.3; text-align: center; color: white; }
+.tag.mother { background: #c8147d; }
+.tag.father { background: #007d55; }
+
+/* A tag's square corner points at its bird. */
+.tags { inset: 0; font-size: clamp(0.72rem, 1.1vw, 1rem); }
+.tags .tag { position: absolute; top: max(0em, var(--y) - 1.3em); box-shadow: 0 0 0 1.5px var(--paper); }
+.tags .mother { left: max(0em, var(--x) - 2.4em); border-bottom-right-radius: 0; }
+.tags .father { left: min(var(--x), 100% - 2.4em); border-bottom-left-radius: 0; }
 
 /* The boards are too narrow for one line, and tall enough for two. */
 @media (max-aspect-ratio: 5/4) {

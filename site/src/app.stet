@@ -11,6 +11,11 @@ const hints = [
   "Press a nest to watch its parents hunt.",
 ]
 
+table Parent | pronoun: Str {
+  mother     | "She"
+  father     | "He"
+}
+
 var hint: Text? = none
 
 task show_hints {
@@ -46,6 +51,7 @@ view Page() {
       </ul>
       if latest.nest is some(nest) {
         <Caption nest={nest}/>
+        <Tags/>
       } else if @hint is some(hint) {
         <p class="notice" role="status">{hint}</p>
       }
@@ -81,6 +87,18 @@ view Caption(nest: NestReport) {
     >
       <Icon name={icons.x}/>
     </controls.TouchButton>
-    for position, line in nest.lines key position { <p>{line}</p> }
+    <p>{nest.brood}</p>
+    for k, errand in nest.errands key k { <p><Tag parent={Parent.all[k]}/>" {errand}."</p> }
   </aside>
 }
+
+// These follow the two birds around the picture, and match the ones in the caption.
+view Tags() {
+  <div class="tags" aria-hidden="true">
+    for k, place in ride.tag_places key k {
+      <Tag parent={Parent.all[k]} style.--x="{place.x * 100}%" style.--y="{place.y * 100}%"/>
+    }
+  </div>
+}
+
+view Tag(parent: Parent, ...b) {<b class="tag {parent.name}" ...>{parent.pronoun}</b>}

@@ -369,7 +369,9 @@ fn expect_words_of_twin(page: Viewer) {
   counts = [words.census.in_grass, words.census.in_air, words.census.in_beaks, words.census.eaten]
   expect page.tab.texts(css(".census b")) == counts.map(count => count.with_commas())
   expect page.tab.texts(css(".beakful")) == words.barns.filter_map(barn => barn.beakful?.words())
-  expect page.tab.texts(css(".caption p")) == (words.nest?.lines else [])
+  nest = words.nest else panic("no nest is watched")
+  expect page.tab.texts(css(".caption p"))
+    == [nest.brood, "She {nest.errands[0]}.", "He {nest.errands[1]}."]
   expect page.tab.count(css("header.after-dark")) == if words.is_dark { 1 } else { 0 }
 }
 

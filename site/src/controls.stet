@@ -109,7 +109,7 @@ pub view Help() {
         "The farther a swallow is from its barn, the more it gathers before it flies home. Ride near a barn and its chicks are fed sooner. Fledglings gather on the wires, and go south when those are full."
       </p>
       <p>
-        "Press a nest to watch its parents. The white rings are a bird's tightest turns, and the red one is where it expects its insect to be."
+        "Press a nest to watch its parents, who are marked She and He. The white rings are a bird's tightest turns, and the red one is where it expects its insect to be."
       </p>
       <shortcuts.Sheet commands={commands}/>
       <footer>

@@ -10,7 +10,9 @@ pub const barn_names: [Str; barn_count] = ["Red barn", "White barn", "Green barn
 
 pub data MeanBeakful { load: F64, meters: Int }
 pub data BarnReport { key id: BarnId, beakful: MeanBeakful?, fledged: Int }
-pub data NestReport { id: NestId, title: Text, lines: List<Text> }
+
+// `errands` has what its mother is doing, and then its father.
+pub data NestReport { id: NestId, title: Text, brood: Text, errands: List<Text> }
 
 pub data Report {
   step: Int,
@@ -50,15 +52,11 @@ fn mean_of(beakfuls: [Beakful]) -> MeanBeakful? {
 pub fn MeanBeakful.words(self) -> Text { "{@load.to_fixed(1)} a beakful, from {@meters} m" }
 
 fn NestReport.new(id: NestId, meadow: Meadow) -> NestReport {
-  [mother, father] = parents_of(id)
   NestReport {
     id,
     title: "{barn_names[barn_of(id)]}, nest {id % nests_per_barn + 1}",
-    lines: [
-      describe_brood(meadow.insects.nests[id].chicks),
-      "She {describe_errand(mother, meadow)}.",
-      "He {describe_errand(father, meadow)}.",
-    ],
+    brood: describe_brood(meadow.insects.nests[id].chicks),
+    errands: parents_of(id).map(parent => describe_errand(parent, meadow)),
   }
 }
 

@@ -61,8 +61,8 @@ test "each nest's caption is about its own barn, brood and parents" {
     for id in 0..108 {
       caption = Report(watched, id).nest else panic("it has no caption")
       expect caption.title == "{["Red", "White", "Green"][id / 36]} barn, nest {id % 36 + 1}"
-      expect caption.lines[0] == describe_brood(watched.insects.nests[id].chicks)
-      for parent, who in ["She", "He"] {
+      expect caption.brood == describe_brood(watched.insects.nests[id].chicks)
+      for parent in 0..2 {
         (bird, load) = (watched.swallows[id * 2 + parent], watched.insects.beaks[id * 2 + parent])
         meters = (bird.flight.at - watched.field.door(id / 36)).length().to_int_clamped()
         (errand, words) = match bird.errand {
@@ -73,7 +73,7 @@ test "each nest's caption is about its own barn, brood and parents" {
           :at_nest(none) => ("sitting", "sitting at the nest")
         }
 
-        expect caption.lines[parent + 1] == "{who} is {words}."
+        expect caption.errands[parent] == "is {words}"
         _ = errands.add(errand)
       }
     }

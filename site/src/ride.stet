@@ -15,6 +15,7 @@ const steps_per_report = 30
 
 pub var has_gpu: Bool? = none
 pub var latest: Report? = none
+pub var tag_places: List<Vec2> = []
 pub var is_paused = false
 pub var pointers = Pointers()
 
@@ -86,6 +87,7 @@ pub fn play(canvas: HTMLCanvasElement) {
     }
 
     refresh_report(world)
+    @tag_places = world.tag_places()
     world.draw(canvas)
   }
 }

@@ -3,6 +3,7 @@
 import browser
 import shading { Vec2 }
 import ./life/meadow { Meadow, steps_per_second }
+import ./picture/close_up
 import ./picture/flight_lines { FlightLines }
 import ./picture/lofts
 import ./picture/scene
@@ -72,6 +73,11 @@ fn World.lead(edit self, point: Vec2, is_urged: Bool) {
 pub fn World.step(edit self) {
   @meadow.step()
   @lines.extend(@meadow)
+}
+
+// Where to tag the watched nest's mother and father, if one is being watched.
+pub fn World.tag_places(self) -> List<Vec2> {
+  @watched.map(nest => close_up.tag_places(nest, @meadow, @layout.view())) else []
 }
 
 pub fn World.draw(self, canvas: HTMLCanvasElement) {

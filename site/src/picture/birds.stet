@@ -5,6 +5,7 @@ import graphics { RenderPass }
 import shading { Quad, Rgba, Vec2, sin, smoothstep, srgb, vec2, white }
 import ../life/flight { Flight }
 import ../life/meadow { Meadow }
+import ../life/swallow { Swallow }
 import ./stage { Stage, coverage, project }
 import ./strokes { Stroke, outside_line, outside_oval }
 
@@ -20,12 +21,15 @@ const half_span: F32 = 1.1
 pub data Bird { at: Vec2, forward: Vec2, stroke: F32, load: F32, height: F32 = 0, bank: F32 = 0 }
 
 pub fn on_the_wing(meadow: Meadow, time: F32) -> List<Bird> {
-  parents = meadow.swallows.filter(parent => parent.errand is not :at_nest(_)).map(parent => {
-    Bird(parent.flight, parent.height, meadow.insects.beaks[parent.id], time + F32(parent.id))
-  })
-
+  parents = meadow.swallows
+    .filter(parent => parent.errand is not :at_nest(_))
+    .map(parent => flying_parent(parent, meadow, time))
   young = meadow.fledglings.birds.filter(bird => not bird.is_sitting())
   parents + young.map(bird => Bird(bird.flight, bird.height, 0, time + F32(bird.perch)))
+}
+
+pub fn flying_parent(parent: Swallow, meadow: Meadow, time: F32) -> Bird {
+  Bird(parent.flight, parent.height, meadow.insects.beaks[parent.id], time + F32(parent.id))
 }
 
 // Swallows flap in bursts, and glide between them.

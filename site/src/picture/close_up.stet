@@ -1,11 +1,13 @@
-// The nest that's being watched: a large picture of it, and a diagram of what its parents are
-// thinking, drawn around them as they fly.
+// The nest that's being watched: a large picture of it, a mark on each of its parents, and a
+// diagram of what they're thinking, drawn around them as they fly.
 import gpu
 import graphics { RenderPass }
-import shading { Quad, Rgb, Rgba, Vec2, smoothstep, srgb, vec2 }
+import shading { Camera2d, Quad, Rgb, Rgba, Vec2, smoothstep, srgb, vec2 }
 import ../life/meadow { Meadow }
 import ../life/swallow { Swallow, hoof_height }
 import ../rules/colony { NestId, parents_of }
+import ./birds { Bird }
+import ./light
 import ./lofts
 import ./nests { Mount }
 import ./stage { Stage, coverage, meadow_bottom, project }
@@ -15,29 +17,21 @@ const chalk = srgb(0xfffaf0)
 const scarlet = srgb(0xd8201c)
 const backdrop = srgb(0x8a6846)
 
+// Hers and his. The page's styles give their tags the same colors.
+const parent_colors: [Rgb; 2] = [srgb(0xc8147d), srgb(0x007d55)]
+const mark_radius: F32 = 2.1
+
 // As a share of the window's height. The page's styles leave this much room for it.
 const lens_radius: F32 = 0.1
 
 data Ring { center: Vec2, radii: Vec2, color: Rgb, half_width: F32 = 0.07, is_filled: Bool = false }
 
 // This goes under the lofts, since a bird may fly behind them.
-pub fn draw_diagram(edit pass: RenderPass, nest: NestId, meadow: Meadow, stage: Stage) {
+pub fn draw_turns(edit pass: RenderPass, nest: NestId, meadow: Meadow, stage: Stage) {
   for parent in parents_of(nest) {
     bird = meadow.swallows[parent]
     if bird.errand is :at_nest(_) { continue }
     draw_rings(edit pass, tightest_turns(bird), stage)
-
-    meeting = project(bird.aim(meadow.insects) else continue, hoof_height)
-    strokes.draw(
-      edit pass,
-      [Stroke(project(bird.flight.at, bird.height), meeting, 0.04, 0.1, scarlet)],
-      stage,
-    )
-    draw_rings(
-      edit pass,
-      [Ring { center: meeting, radii: vec2(0.7, 0.7), color: scarlet, half_width: 0.1 }],
-      stage,
-    )
   }
 }
 
@@ -50,9 +44,89 @@ fn tightest_turns(bird: Swallow) -> List<Ring> {
   })
 }
 
+// Each parent on the wing is drawn again, larger and lit, on a pale disc in a ring of its color.
+// This goes over everything else.
+pub fn draw_marks(edit pass: RenderPass, nest: NestId, meadow: Meadow, stage: Stage) {
+  var rings = List<Ring>(), parents = List<Bird>()
+  for k, parent in parents_of(nest) {
+    if meadow.swallows[parent].errand is :at_nest(_) { continue }
+    center = mark_place(meadow.swallows[parent], stage.view)
+    bird = birds.flying_parent(meadow.swallows[parent], meadow, stage.time)
+    parents.push(Bird { ..bird, at: center, forward: bird.forward * 1.5 })
+    rings.push(Ring {
+      center,
+      radii: vec2(mark_radius, mark_radius),
+      color: parent_colors[k],
+      half_width: 0.3,
+    })
+  }
+
+  pass.draw_quads(
+    gpu.Buffer.of(rings),
+    :alpha,
+    ring => Quad.square(ring.center, mark_radius),
+    (pixel, ring) => chalk.with_alpha(
+      coverage((pixel.position_2d() - ring.center).length() - mark_radius, stage.pixel)
+    ),
+  )
+  draw_rings(edit pass, rings, stage)
+  for parent in parents_of(nest) { draw_aim(edit pass, meadow.swallows[parent], meadow, stage) }
+  birds.draw(edit pass, gpu.Buffer.of(parents), Stage { ..stage, light: light.indoors })
+}
+
+// This goes over the bird's disc, which would hide the last moments of a chase.
+fn draw_aim(edit pass: RenderPass, bird: Swallow, meadow: Meadow, stage: Stage) {
+  meeting = project(bird.aim(meadow.insects) else return, hoof_height)
+  if stage.in_window(meeting).y > meadow_bottom { return }
+  strokes.draw(
+    edit pass,
+    [Stroke(mark_place(bird, stage.view), meeting, 0.04, 0.1, scarlet)],
+    stage,
+  )
+  draw_rings(
+    edit pass,
+    [Ring { center: meeting, radii: vec2(0.7, 0.7), color: scarlet, half_width: 0.1 }],
+    stage,
+  )
+}
+
+// If a bird swings out of the picture, its mark waits at the edge.
+fn mark_place(bird: Swallow, view: Camera2d) -> Vec2 {
+  project(bird.flight.at, bird.height)
+    .max(view.top_left + mark_radius)
+    .min(near_right_corner(view) - mark_radius)
+}
+
+// Where the page pins the tags that say "She" and "He", from (0, 0) to (1, 1) across the window.
+// Hers leans left and his right, so that both can be read when the birds are together.
+pub fn tag_places(nest: NestId, meadow: Meadow, view: Camera2d) -> List<Vec2> {
+  List.filled_by(2, k => {
+    bird = meadow.swallows[parents_of(nest)[k]]
+    at = if bird.errand is :at_nest(feeding) {
+      in_lens(nest, view).above(bird.id, feeding)
+    } else {
+      mark_place(bird, view) + vec2(if k == 0 { -0.7 } else { 0.7 }, -0.7) * mark_radius
+    }
+
+    (at - view.top_left) / view.size
+  })
+}
+
+fn near_right_corner(view: Camera2d) -> Vec2 { view.top_left + vec2(1, meadow_bottom) * view.size }
+
+// Its center and its radius.
+fn lens(view: Camera2d) -> (Vec2, F32) {
+  radius = lens_radius * view.size.y
+  (near_right_corner(view) - radius * 1.12, radius)
+}
+
+fn in_lens(nest: NestId, view: Camera2d) -> Mount {
+  (center, radius) = lens(view)
+  Mount { nest, rim: center + vec2(0, radius * 0.2), scale: radius * 0.9 }
+}
+
 pub fn draw_lens(edit pass: RenderPass, nest: NestId, meadow: Meadow, stage: Stage) {
-  radius = lens_radius * stage.view.size.y
-  center = stage.view.top_left + vec2(1, meadow_bottom) * stage.view.size - radius * 1.12
+  (center, radius) = lens(stage.view)
   in_loft = lofts.mount_of(nest, stage.view)
   rings = [
     Ring { center, radii: vec2(radius, radius), color: chalk, half_width: 0.2, is_filled: true },
@@ -60,12 +134,7 @@ pub fn draw_lens(edit pass: RenderPass, nest: NestId, meadow: Meadow, stage: Sta
   ]
 
   draw_rings(edit pass, rings, stage)
-  nests.draw(
-    edit pass,
-    [Mount { nest, rim: center + vec2(0, radius * 0.2), scale: radius * 0.9 }],
-    meadow,
-    stage,
-  )
+  nests.draw(edit pass, [in_lens(nest, stage.view)], meadow, stage)
 }
 
 fn draw_rings(edit pass: RenderPass, rings: [Ring], stage: Stage) {

@@ -11,9 +11,19 @@ fn gap_to_tag(page: Viewer, pronoun: Str, pixel: Vec2) -> F32 {
   (pixel.max(corner).min(corner + vec2(F32(box.width), F32(box.height))) - pixel).length()
 }
 
-fn expect_first_pair_marked(page: Viewer) {
+fn watched_pair(page: Viewer) -> List<Swallow> {
+  nest = page.twin.watched else panic("no nest is watched")
+  page.twin.meadow.swallows[nest * 2..nest * 2 + 2]
+}
+
+fn is_in_the_thick(bird: Swallow, meadow: Meadow) -> Bool {
+  bird.errand is :chasing(_)
+    and meadow.swallows.count(other => (other.flight.at - bird.flight.at).length() < 10) > 10
+}
+
+fn expect_pair_marked(page: Viewer) {
   for id, pronoun in ["She", "He"] {
-    bird = page.twin.meadow.swallows[id]
+    bird = watched_pair(page)[id]
     pixel = page.pixel_of(bird.flight.at, bird.height)
     meter = page.size.x / page.twin.meadow.field.size.x
     ring = List.filled_by(12, k => pixel + direction(F32(k) * 0.52) * (2.1 * meter))
@@ -28,21 +38,26 @@ test "a still picture shows which bird is she and which is he, by day and by nig
   (width, height) = each((390, 780), (1280, 800))
   var page = Viewer(width, height)
   page.pass(25s)
-  page.press("n", :watch_next)
+  loop {
+    page.press("n", :watch_next)
+    if watched_pair(page).all(bird => is_in_the_thick(bird, page.twin.meadow)) { break }
+  }
+
   page.look()
-  expect_first_pair_marked(page)
+  expect_pair_marked(page)
   expect page.tab.texts(css(".tag.mother")) == ["She", "She"]  // One of each is in the caption.
   expect page.tab.texts(css(".tag.father")) == ["He", "He"]
 
   for _ in 0..7 { page.press("l", :later) }
   page.look()
   expect page.tab.count(css("header.after-dark")) == 1
-  expect_first_pair_marked(page)
+  expect_pair_marked(page)
 
+  pair = watched_pair(page).map(bird => bird.id)
   page.press("escape", :stop_watching)
   page.look()
   expect page.tab.count(css(".tag")) == 0
-  for bird in page.twin.meadow.swallows[..2] {
+  for bird in pair.map(id => page.twin.meadow.swallows[id]) {
     sides = [F32(-2.1), 2.1].map(x => page.pixel_of(bird.flight.at + vec2(x, 0), bird.height))
     expect page.percent(sides, c => is_magenta(c) or is_jade(c)) == 0
   }
@@ -61,7 +76,7 @@ test "each parent's tag is in the window, and stays with it on the wing and at t
       meadow = page.twin.meadow
       expect page.tab.bounding_boxes(css(".tags .tag")).all(box => is_inside(box, window))
       for parent, pronoun in ["She", "He"] {
-        bird = meadow.swallows[(page.twin.watched else panic("no nest is watched")) * 2 + parent]
+        bird = watched_pair(page)[parent]
         if bird.errand is :at_nest(_) {
           expect gap_to_tag(page, pronoun, lens) < page.size.y * 0.1
           at_the_nest += 1

@@ -142,11 +142,12 @@ fn draw_parents(edit pass: RenderPass, mounts: [Mount], meadow: Meadow, stage: S
 fn Mount.sitters(self, meadow: Meadow, time: F32) -> List<Stroke> {
   parents_of(@nest)
     .filter(parent => meadow.swallows[parent].errand is :at_nest(none))
-    .flat_map(parent => {
-      feet = @rim + vec2(facing(parent) * -0.87, 0) * @scale
-      birds.perched(feet, @scale * 0.62, facing(parent), time + F32(parent))
-    })
+    .flat_map(
+      parent => birds.perched(@perch(parent), @scale * 0.62, facing(parent), time + F32(parent))
+    )
 }
+
+fn Mount.perch(self, parent: SwallowId) -> Vec2 { @rim + vec2(facing(parent) * -0.87, 0) * @scale }
 
 fn facing(parent: SwallowId) -> F32 {
   if parent % 2 == 0 { 1 } else { -1 }
@@ -156,12 +157,23 @@ fn facing(parent: SwallowId) -> F32 {
 fn Mount.visitors(self, meadow: Meadow, time: F32) -> List<Bird> {
   parents_of(@nest).filter_map(parent => {
     :at_nest(some(seat)) = meadow.swallows[parent].errand else return none
-    heading = vec2(facing(parent) * 0.8, 0.6)
     Bird {
-      at: @rim + (vec2(seat_offset(seat), -0.3) - heading * 0.45) * @scale,
-      forward: heading * (@scale * 0.85),
+      at: @hovering_place(parent, seat),
+      forward: toward_chick(parent) * (@scale * 0.85),
       stroke: sin(time * 26 + F32(parent)),
       load: F32(meadow.insects.beaks[parent]),
     }
   })
+}
+
+fn toward_chick(parent: SwallowId) -> Vec2 { vec2(facing(parent) * 0.8, 0.6) }
+
+fn Mount.hovering_place(self, parent: SwallowId, seat: Seat) -> Vec2 {
+  @rim + (vec2(seat_offset(seat), -0.3) - toward_chick(parent) * 0.45) * @scale
+}
+
+// Just over a parent that's at this nest.
+pub fn Mount.above(self, parent: SwallowId, feeding: Seat?) -> Vec2 {
+  seat = feeding else return @perch(parent) - vec2(0, 0.58 * @scale)
+  @hovering_place(parent, seat) - vec2(0, 0.12 * @scale)
 }

@@ -42,9 +42,12 @@ pub fn draw(
     lines.draw(edit pass, watched, stage)
     midges.draw(edit pass, meadow.insects, stage)
     birds.draw(edit pass, flock, stage)
-    if watched is some(nest) { close_up.draw_diagram(edit pass, nest, meadow, stage) }
+    if watched is some(nest) { close_up.draw_turns(edit pass, nest, meadow, stage) }
     lofts.draw(edit pass, meadow, stage)
-    if watched is some(nest) { close_up.draw_lens(edit pass, nest, meadow, stage) }
+    if watched is some(nest) {
+      close_up.draw_lens(edit pass, nest, meadow, stage)
+      close_up.draw_marks(edit pass, nest, meadow, stage)
+    }
   })
 }
 
