@@ -20,6 +20,7 @@ fn Pointers.are_reins_held(self) -> Bool { @down.any((_, role) => role == :leadi
 
 pub fn Pointers.press(edit self, id: Int) {
   claim every other: Int { @has_reins(other) == (old self).has_reins(other) }
+  claim every other, role in old @down { @down.get(other) == role }
 
   if not @down.has(id) {
     @down[id] = if @are_reins_held() { :barred } else { :free }
@@ -29,7 +30,7 @@ pub fn Pointers.press(edit self, id: Int) {
 // Call this whenever a pointer is over the meadow.
 pub fn Pointers.offer_reins(edit self, id: Int) {
   claim @has_reins(id) == ((old @down).get(id) is some(:free) | some(:leading))
-  claim if (old self).are_reins_held() { identical(self, old self) }
+  claim if (old self).are_reins_held() or not @has_reins(id) { identical(self, old self) }
 
   if @down.get(id) != :free { return }
   for other, edit role in @down {
@@ -41,6 +42,8 @@ pub fn Pointers.lift(edit self, id: Int) {
   claim every other: Int {
     @has_reins(other) == (other != id and (old self).has_reins(other))
   }
+
+  claim every other, role in old @down { other == id or @down.get(other) == role }
 
   _ = @down.swap_remove(id)
 }
