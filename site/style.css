@@ -76,7 +76,7 @@ dialog, dialog p { color: var(--ink); }
 /* This stands beside the lens that picture/close_up.stet paints. */
 .caption {
   inset: auto 22.6vh 25.2% auto;
-  width: min(17.5em, 100vw - 23.6vh);
+  width: min(18.5em, 100vw - 23.6vh);
   padding: 0.5em 0.8em;
   border-radius: 0.6em;
   font-size: clamp(0.72rem, 1.1vw, 1rem);
@@ -90,6 +90,7 @@ dialog, dialog p { color: var(--ink); }
 
 /* These have the colors of the rings that picture/close_up.stet paints. */
 .tag { display: inline-block; width: 2.4em; border-radius: 0.65em; line-height: 1.3; text-align: center; color: white; }
+.caption .tag { width: 2.1em; }
 .tag.mother { background: #c8147d; }
 .tag.father { background: #007d55; }
 
