@@ -205,6 +205,20 @@ test "each sign shows its name, load, distance and fledglings whole, in a window
   }
 }
 
+test "no parent's wing lies across a sign" {
+  set_time_limit(12m)
+  var page = Viewer(844, 390)
+  page.pass(20s)
+
+  // The white barn's words are dark, and these birds have its top row of nests.
+  while page.twin.meadow.swallows[72..90].count(bird => bird.errand is :at_nest(some(_))) < 4 {
+    page.pass(100ms)
+  }
+
+  page.look()
+  expect page.percent(List.filled_by(90, k => vec2(F32(287 + k * 3), 310)), is_blue) == 0
+}
+
 test "pressing a nest shows it close up, with its parents' turns and what they're doing" {
   set_time_limit(12m)
   var page = Viewer(1440, 900)
