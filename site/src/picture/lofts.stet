@@ -51,16 +51,29 @@ pub fn nest_near(point: Vec2, view: Camera2d) -> NestId? {
 
 pub fn draw(edit pass: RenderPass, meadow: Meadow, stage: Stage) {
   lofts = List.filled_by(barn_count, barn => Loft(barn, stage.view))
+  draw_woodwork(edit pass, lofts, :wall, stage)
+  mounts = List.filled_by(nest_count, nest => lofts[barn_of(nest)].mount(nest))
+  nests.draw(edit pass, mounts, meadow, stage)
+
+  // A parent's wings go behind the sign, or they'd hide its words.
+  draw_woodwork(edit pass, lofts, :sign, stage)
+  dimming = white.mix(lamplight, stage.light.night).opaque()
+  pass.draw_quads(gpu.Buffer.of(lofts), :multiply, loft => loft.quad(), (_, _) => dimming)
+}
+
+type Woodwork = wall | sign
+
+fn draw_woodwork(edit pass: RenderPass, lofts: [Loft], part: Woodwork, stage: Stage) {
   pass.draw_quads(
     gpu.Buffer.of(lofts),
     :alpha,
-    loft => loft.quad(),
+    loft => if part == :sign { loft.sign_quad() } else { loft.quad() },
     (pixel, loft) => loft.color_at(pixel.position_2d() - loft.corner, stage.pixel).opaque(),
   )
-  mounts = List.filled_by(nest_count, nest => lofts[barn_of(nest)].mount(nest))
-  nests.draw(edit pass, mounts, meadow, stage)
-  dimming = white.mix(lamplight, stage.light.night).opaque()
-  pass.draw_quads(gpu.Buffer.of(lofts), :multiply, loft => loft.quad(), (_, _) => dimming)
+}
+
+fn Loft.sign_quad(self) -> Quad {
+  Quad.rectangle(@corner + vec2(@size.x, -@sign_height) / 2, vec2(@size.x, @sign_height), 0)
 }
 
 fn Loft.quad(self) -> Quad {
