@@ -1,4 +1,5 @@
 import shading { vec2 }
+import ./life/weather
 
 test "a pointer over the lofts chooses nests, and leaves the horse on its way" {
   var world = World(1.6)
@@ -184,4 +185,33 @@ test "the horse ends up under the pointer, however much sky the words need" {
   view = world.layout.view()
   expect world.layout.sky_share > 0.25
   expect (stage.project(world.meadow.horse.at, 0) - view.top_left - point * view.size).length() < 3
+}
+
+test "left alone, the sky grays at 41 seconds, and it rains from 51 to 111 and from 261 to 321" {
+  set_time_limit(5m)
+  var world = World(1.6), changes = List<(Int, weather.Weather)>()
+  for step in 1..=950 * steps_per_second {
+    before = world.meadow.weather()
+    world.step()
+    if world.meadow.weather() != before { changes.push((step, world.meadow.weather())) }
+  }
+
+  expect changes.size == 16
+  for shower, start in [51, 261, 651, 861] {
+    expect changes[shower * 4..shower * 4 + 4] == [
+      ((start - 10) * 60, :graying),
+      (start * 60, :rain(shower)),
+      ((start + 60) * 60, :rainbow(shower)),
+      ((start + 80) * 60, :fair),
+    ]
+  }
+}
+
+// These counts are from the program as it was before it had any weather.
+test "until the first drop falls, the hunt is just what it would be with no showers" {
+  var world = World(1.6)
+  for _ in 1..51 * steps_per_second { world.step() }
+  census = world.meadow.insects.census()
+  expect (census.in_grass, census.in_air, census.in_beaks, census.eaten)
+    == (35_034, 1529, 579, 2570)
 }

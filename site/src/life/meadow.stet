@@ -3,6 +3,7 @@ import random { Rng }
 import shading { vec2 }
 import ../rules/colony { barn_count, barn_of, nest_count, nest_of, nests_per_barn, swallow_count }
 import ../rules/nest { Nest, has_aged }
+import ./weather { Weather }
 import ./creepers { Creepers }
 import ./day
 import ./field { Field }
@@ -68,6 +69,8 @@ pub fn Meadow.reshape(edit self, field: Field) {
 pub fn Meadow.time_of_day(self) -> F32 {
   F32((@steps + day.start * steps_per_second) % (day.length * steps_per_second)) * step_seconds
 }
+
+pub fn Meadow.weather(self) -> Weather { Weather.at(day.start + @steps / steps_per_second) }
 
 // Only the clock moves, so nothing is fed or grows in that minute.
 pub fn Meadow.skip_a_minute(edit self) {
