@@ -1,6 +1,6 @@
 import shading { Vec2, direction, random, vec2 }
 import test_tabs { BoundingBox, css, open_tab, wait }
-import ./life/swallow { hoof_height }
+import ./life/midge { hoof_height }
 import ./viewer {
   Viewer, around, is_bay, is_blue, is_gold, is_green, is_mud, is_navy, is_red, is_sky_blue,
   is_trodden, is_white, is_inside, window_sizes,

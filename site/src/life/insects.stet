@@ -43,19 +43,32 @@ pub fn hatch_for_a_second(edit insects: Insects, field: Field, edit rng: Rng) {
 
 // One hoofbeat shakes the stems around it, and their insects go up as one cloud, off to the side.
 // A faster horse shakes more stems and throws the cloud farther.
-pub fn kick_up(edit insects: Insects, field: Field, horse: Horse, edit rng: Rng) {
+pub fn kick_up(
+  edit insects: Insects,
+  field: Field,
+  horse: Horse,
+  edit rng: Rng,
+  is_raining: Bool = false,
+) {
   (aside, _) = rng.float32_pair()
   cloud = horse.at + horse.heading.perpendicular() * ((aside - 0.5) * (9 + horse.speed))
   for _ in 0..(horse.speed * 20).to_int_clamped() {
     (x, y) = rng.normal32_pair()
     stem = field.confine(horse.at + vec2(x, y) * (1 + horse.speed * 0.09), 0)
-    insects.flush(field.patch_at(stem), Midge(stem, cloud, edit rng))
+    midge = if is_raining { Midge.in_rain(stem, edit rng) } else { Midge(stem, cloud, edit rng) }
+    insects.flush(field.patch_at(stem), midge)
   }
 }
 
-pub fn fly(edit insects: Insects, field: Field, seconds: F32) {
+pub fn fly(edit insects: Insects, field: Field, seconds: F32, is_raining: Bool = false) {
+  // Whatever the weather, an insect that leaves the air is in the grass.
+  claim insects.grass.sum() + insects.air.size == old insects.grass.sum() + old insects.air.size
+  claim insects.hatched == old insects.hatched
+  claim insects.beaks == old insects.beaks and insects.nests == old insects.nests
+
   insects.move_airborne((edit midge) => {
     if midge.is_tired() { midge.move_on() }
+    if is_raining { midge.feel_rain() }
     midge.step(field, seconds)
   })
 

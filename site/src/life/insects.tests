@@ -66,17 +66,25 @@ test "an insect that finds no room to land sets off again from down in the grass
 test "every insect rises from the grass and sinks back to it smoothly, however crowded it is" (
   seed: u8,
   stock: Stock,
+  dry_steps: u8,
+  is_showery: Bool,
 ) {
   var insects = kicked(0), rng = random.new(seed)
   for patch in 0..patch_count {
     for _ in insects.grass[patch]..stock { insects.hatch(patch) }
   }
 
-  kick_up(edit insects, meadow, Horse { at: vec2(60, 40), speed: 1 }, edit rng)
+  kick_up(
+    edit insects,
+    meadow,
+    Horse { at: vec2(60, 40), speed: 1 },
+    edit rng,
+    is_raining: is_showery and dry_steps == 0,
+  )
   expect insects.air.all((_, midge) => midge.height() == 0)
-  for _ in 0..25 * 60 {
+  for step in 0..25 * 60 {
     before = insects.air
-    fly(edit insects, meadow, 1.0 / 60.0)
+    fly(edit insects, meadow, 1.0 / 60.0, is_raining: is_showery and step >= Int(dry_steps) * 4)
     for id, midge in before {
       expect (insects.air.get(id)?.height() else 0).is_near(midge.height(), 0.06)
     }
@@ -93,4 +101,54 @@ test "insects hatch everywhere but in the barnyards" {
       [0, 1, 2].any(barn => (meadow.middle_of(patch) - meadow.yard(barn)).length() < 8.5)
     expect (stock == 0) == is_in_a_yard
   }
+}
+
+// Flies for three seconds, in which each insect has to land, or find no room and rise again.
+fn expect_all_try_to_land(edit insects: Insects, rainy_steps: Int) {
+  var yet_to_try = insects.air.keys()
+  expect yet_to_try.size > 100
+  for step in 0..180 {
+    fly(edit insects, meadow, 1.0 / 60.0, is_raining: step < rainy_steps)
+    yet_to_try.retain(id => insects.air.get(id) is some(midge) and not midge.is_tired())
+  }
+
+  expect yet_to_try.is_empty()
+}
+
+test "an insect that's up when the rain starts tries to land within three seconds" {
+  var insects = kicked(14, times: 5)
+  for _ in 0..each(0, 20, 300, 530) { fly(edit insects, meadow, 1.0 / 60.0) }
+  expect_all_try_to_land(edit insects, 180)
+}
+
+test "one that rises in the rain tries within three seconds too, even if the rain then stops" {
+  var insects = kicked(0), rng = random.new(1)
+  kick_up(edit insects, meadow, Horse { at: vec2(60, 40), speed: 14 }, edit rng, is_raining: true)
+  expect_all_try_to_land(edit insects, each(1, 180))
+}
+
+test "in the rain, insects stay half as high, and near the hooves that put them up" (seed: u8) {
+  var insects = kicked(0), rng = random.new(seed)
+  kick_up(edit insects, meadow, Horse { at: vec2(60, 40), speed: 7.5 }, edit rng, is_raining: true)
+  for _ in 0..110 {
+    fly(edit insects, meadow, 1.0 / 60.0, is_raining: true)
+    midges = insects.air.values()
+    expect midges.all(midge => midge.height() * midge.ceiling <= 0.6)
+    expect midges.count(midge => (midge.at - vec2(60, 40)).length() < 5) > midges.size * 8 / 10
+  }
+}
+
+test "one that finds no room in the rain tries elsewhere, until it has landed" {
+  var insects = kicked(0), rng = random.new(1)
+  place = vec2(30, 20)
+  for patch in 0..patch_count {
+    if (meadow.middle_of(patch) - place).length() > 3 { continue }
+    for _ in 0..patch_capacity { insects.hatch(patch) }
+  }
+
+  insects.flush(0, Midge.in_rain(place, edit rng))
+  for _ in 0..3 * 60 { fly(edit insects, meadow, 1.0 / 60.0, is_raining: true) }
+  expect insects.air.size == 1
+  for _ in 0..9 * 60 { fly(edit insects, meadow, 1.0 / 60.0, is_raining: true) }
+  expect insects.census().in_grass == insects.hatched
 }

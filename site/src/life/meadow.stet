@@ -72,6 +72,8 @@ pub fn Meadow.time_of_day(self) -> F32 {
 
 pub fn Meadow.weather(self) -> Weather { Weather.at(day.start + @steps / steps_per_second) }
 
+pub fn Meadow.is_raining(self) -> Bool { @weather() is :rain(_) }
+
 // Only the clock moves, so nothing is fed or grows in that minute.
 pub fn Meadow.skip_a_minute(edit self) {
   claim identical(self, Meadow { ..old self, steps: @steps })
@@ -92,10 +94,10 @@ pub fn Meadow.step(edit self) {
   @steps += 1
   @reins.step(@horse, @field, @insects, edit @rng, step_seconds)
   if @horse.step(@field, @reins.goal, @reins.is_urged, step_seconds) {
-    insects.kick_up(edit @insects, @field, @horse, edit @rng)
+    insects.kick_up(edit @insects, @field, @horse, edit @rng, is_raining: @is_raining())
   }
 
-  insects.fly(edit @insects, @field, step_seconds)
+  insects.fly(edit @insects, @field, step_seconds, is_raining: @is_raining())
   @step_swallows()
   @fledglings.step(@field, step_seconds)
   if @steps % steps_per_second == 0 { @pass_second() }

@@ -138,10 +138,15 @@ test "a horse that's left standing grazes for a while, and then the rider moves 
 
 test "left to herself, the rider keeps insects in the air, even as the window changes shape" {
   var meadow = Meadow(Field(1.8), each(1, 2))
+
+  // The first ride ends in a shower, and the second is all dry.
+  meadow.steps = each(0, 140) * steps_per_second
   for aspect in [F32(1.8), 0.45, 4, 1] {
     meadow.reshape(Field(aspect))
     run_for(edit meadow, 25)
-    expect meadow.insects.air.size > 300
+
+    // In the rain, an insect is only up for a fifth as long.
+    expect meadow.insects.air.size > if meadow.is_raining() { 60 } else { 300 }
     expect meadow.swallows.all(
       bird => (meadow.field.confine(bird.flight.at, 0) - bird.flight.at).length() < 30
     )
@@ -363,4 +368,41 @@ test "beakfuls of 3 from 10 m, 5 from 30 m and 10 from 83 m make 6.0 a beakful, 
 
 fn words_on_signs(meadow: Meadow) -> List<Text> {
   report.Report(meadow, none).barns.map(sign => sign.beakful?.words() else "")
+}
+
+// ## Showers
+
+fn run_until(edit meadow: Meadow, second: Int) {
+  while meadow.steps < (second - 90) * steps_per_second { meadow.step() }
+}
+
+// Leads the horse around an oval of 64 by 36 m, at a trot, for one step.
+fn step_around_oval(edit meadow: Meadow) {
+  (middle, radii) = (meadow.field.size * vec2(0.5, 0.6), vec2(32, 18))
+  around = ((meadow.horse.at - middle) / radii).normalize_or_zero()
+  meadow.reins.lead(middle + around.rotate(direction(0.6)) * radii * 1.08, false)
+  meadow.step()
+}
+
+test "20 seconds into a shower, a horse that's held still has under 50 insects in the air" {
+  set_time_limit(2m)
+  var meadow = Meadow(Field(1.94), each(1..=6))
+  is_led = each(true, false)
+  while not meadow.is_raining() {
+    if is_led { step_around_oval(edit meadow) } else { meadow.step() }
+  }
+
+  expect meadow.insects.air.size > 1000
+  stand_for(edit meadow, 20)
+  census = meadow.insects.census()
+  expect census.in_air < 50
+  expect census.in_grass + census.in_air + census.in_beaks + census.eaten == meadow.insects.hatched
+}
+
+test "three minutes' rest undoes a ride through a shower" {
+  set_time_limit(2m)
+  var meadow = Meadow(Field(1.94), 1)
+  for _ in 0..each(90, 120) * steps_per_second { step_around_oval(edit meadow) }
+  stand_for(edit meadow, 180)
+  creepers.expect_recovered(meadow.insects, meadow.creepers, meadow.field)
 }

@@ -7,8 +7,13 @@ import ./field { Field }
 
 const breeze: Vec2 = vec2(0.4, -0.1)
 
+// In meters, this is how high it dances in the dry and in the rain.
+pub const hoof_height: F32 = 1.2
+pub const skimming_height: F32 = 0.6
+
 // `cloud` is the middle of its dance. `whim` is the way that it feels like going, which turns by
-// `spin` radians a second. `age` and `stamina` are in seconds since it last rose.
+// `spin` radians a second. `age` and `stamina` are in seconds since it last rose. `ceiling` is only
+// for the picture.
 pub data Midge {
   at: Vec2,
   velocity: Vec2,
@@ -17,6 +22,7 @@ pub data Midge {
   spin: F32,
   stamina: F32,
   age: F32 = 0,
+  ceiling: F32 = hoof_height,
 }
 
 pub fn Midge.new(at: Vec2, cloud: Vec2, edit rng: Rng) -> Midge {
@@ -32,6 +38,15 @@ pub fn Midge.new(at: Vec2, cloud: Vec2, edit rng: Rng) -> Midge {
     stamina: 9 + stamina * 8,
   }
 }
+
+// In the rain it joins no cloud, and only flutters over the stem that it was shaken from.
+pub fn Midge.in_rain(at: Vec2, edit rng: Rng) -> Midge {
+  midge = Midge(at, at, edit rng)
+  Midge { ..midge, whim: midge.whim * 0.5, ceiling: skimming_height }
+}
+
+// Rain leaves it between 2 and 2.7 seconds to fly, so that a cloud doesn't drop all at once.
+pub fn Midge.feel_rain(edit self) { @stamina = min(@stamina, @age + 2 + @spin.abs() * 0.2) }
 
 pub fn Midge.step(edit self, field: Field, seconds: F32) {
   @age += seconds

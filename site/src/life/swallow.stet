@@ -12,10 +12,10 @@ import ./field { Field }
 import ./flight { Flight }
 import ./horse { Horse }
 import ./insects { Insects }
+import ./midge { hoof_height }
 
 // These are in meters, and meters a second.
 pub const door_height: F32 = 2.2
-pub const hoof_height: F32 = 1.2
 const sight: F32 = 24
 const beak_reach: F32 = 1
 const swoop_speed: F32 = 12.5

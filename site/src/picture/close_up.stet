@@ -4,7 +4,7 @@ import gpu
 import graphics { RenderPass }
 import shading { Camera2d, Quad, Rgb, Rgba, Vec2, smoothstep, srgb, vec2 }
 import ../life/meadow { Meadow }
-import ../life/swallow { Swallow, hoof_height }
+import ../life/swallow { Swallow }
 import ../rules/colony { NestId, parents_of }
 import ./birds { Bird }
 import ./light
@@ -76,7 +76,9 @@ pub fn draw_marks(edit pass: RenderPass, nest: NestId, meadow: Meadow, stage: St
 
 // This goes over the bird's disc, which would hide the last moments of a chase.
 fn draw_aim(edit pass: RenderPass, bird: Swallow, meadow: Meadow, stage: Stage) {
-  meeting = project(bird.aim(meadow.insects) else return, hoof_height)
+  :chasing(insect) = bird.errand else return
+  height = meadow.insects.air.get(insect)?.ceiling else return
+  meeting = project(bird.aim(meadow.insects) else return, height)
   if stage.in_window(meeting).y > meadow_bottom { return }
   strokes.draw(
     edit pass,

@@ -3,7 +3,6 @@ import gpu
 import graphics { RenderPass }
 import shading { Quad, Rgba, Vec2, mix, random, sin, smoothstep, srgb, vec2 }
 import ../life/insects { Insects }
-import ../life/swallow { hoof_height }
 import ../rules/food_chain { patch_capacity }
 import ./stage { Stage, project }
 
@@ -16,7 +15,7 @@ data Speck { at: Vec2, strength: F32, phase: F32 }
 pub fn draw(edit pass: RenderPass, insects: Insects, stage: Stage) {
   var specks = insects.air.map((_, midge) => {
     height = midge.height()
-    Speck { at: project(midge.at, height * hoof_height), strength: height, phase: midge.spin * 40 }
+    Speck { at: project(midge.at, height * midge.ceiling), strength: height, phase: midge.spin * 40 }
   })
 
   if stage.light.night > 0 { specks += glimmers(insects, stage) }
