@@ -128,6 +128,7 @@ fn Meadow.step_swallows(edit self) {
     horse: @horse,
     airborne: @insects.air.keys(),
     is_roosting_time: day.is_roosting_time(@time_of_day()),
+    is_raining: @is_raining(),
   }
 
   for stepped, edit bird in @swallows {

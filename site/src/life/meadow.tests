@@ -5,8 +5,14 @@ import ../rules/food_chain
 import ./midge
 
 // Trots in a ring beside the first barn, and shows `watch` each bird before and after each step.
-fn ride(seconds: Int, watch: fn(Swallow, Swallow, Insects), seed: Int = 1) -> Meadow {
+fn ride(
+  seconds: Int,
+  watch: fn(Swallow, Swallow, Insects),
+  seed: Int = 1,
+  in_rain: Bool = false,
+) -> Meadow {
   var meadow = Meadow(Field(1.8), seed)
+  if in_rain { meadow.skip_a_minute() }
   for step in 0..seconds * steps_per_second {
     before = meadow.swallows
     meadow.reins.lead(vec2(34, 46) + direction(F32(step) * 0.007) * (8 + F32(step) * 0.003), false)
@@ -108,7 +114,7 @@ test "in a real hunt, no bird picks an insect that's inside its tightest turn" {
       expect (midge.at - center).length() >= radius
       expect (meeting - center).length() >= radius
     }
-  })
+  }, in_rain: each(false, true))
 
   expect picks > 500 and good_guesses > picks * 9 / 10
 }
@@ -119,7 +125,7 @@ test "no bird on the wing stalls, or turns more tightly than its speed allows" {
     flown = (after.flight.at - before.flight.at).length()
     turned = before.flight.heading.cross(after.flight.heading).abs()
     expect flown > 0.05 and turned * after.flight.speed.powi(2) / 32 < flown * 1.001
-  })
+  }, in_rain: each(false, true))
 }
 
 fn run_for(edit meadow: Meadow, seconds: Int) {
@@ -405,4 +411,35 @@ test "three minutes' rest undoes a ride through a shower" {
   for _ in 0..each(90, 120) * steps_per_second { step_around_oval(edit meadow) }
   stand_for(edit meadow, 180)
   creepers.expect_recovered(meadow.insects, meadow.creepers, meadow.field)
+}
+
+test "in a shower's last 50 seconds, over half of the catches are within 12 m of a trotting horse" {
+  set_time_limit(5m)
+  (aspect, is_led) = each((1.94, true), (1.94, false), (0.6, false), (4.85, false))
+  var meadow = Meadow(Field(F32(aspect)), each(1..=3)), near = 0, far = 0, trotted: F32 = 0
+  for step in 1..120 * steps_per_second {
+    beaks = meadow.insects.beaks
+    if is_led { step_around_oval(edit meadow) } else { meadow.step() }
+    if step < 70 * steps_per_second { continue }
+    trotted += meadow.horse.speed / 60
+    for id, bird in meadow.swallows {
+      if meadow.insects.beaks[id] <= beaks[id] { continue }
+      if (bird.flight.at - meadow.horse.at).length() <= 12 { near += 1 } else { far += 1 }
+    }
+  }
+
+  expect 300 < trotted < 375 and near > far and near > 500
+}
+
+test "in the rain, the hunters keep up with the horse and skim the grass, and rise again after it" {
+  var meadow = Meadow(Field(1.94), 1)
+  for (second, is_wet) in [(140, false), (170, true), (190, true), (209, true), (230, false)] {
+    run_until(edit meadow, second)
+    hunters = meadow.swallows.filter(bird => bird.errand is :searching | :chasing(_))
+    expect (hunters.count(bird => bird.height < 0.9) > hunters.size / 2) == is_wet
+    if is_wet {
+      beside = hunters.count(bird => (bird.flight.at - meadow.horse.at).length() < 20)
+      expect beside > hunters.size / 2
+    }
+  }
 }

@@ -12,13 +12,14 @@ import ./field { Field }
 import ./flight { Flight }
 import ./horse { Horse }
 import ./insects { Insects }
-import ./midge { hoof_height }
+import ./midge { hoof_height, skimming_height }
 
 // These are in meters, and meters a second.
 pub const door_height: F32 = 2.2
 const sight: F32 = 24
 const beak_reach: F32 = 1
 const swoop_speed: F32 = 12.5
+const skim_speed: F32 = 11
 const cruise_speed: F32 = 16
 
 const insects_per_glance = 10
@@ -45,7 +46,13 @@ pub data Swallow {
 }
 
 // What all the swallows know at one moment.
-pub data Outlook { field: Field, horse: Horse, airborne: List<InsectId>, is_roosting_time: Bool }
+pub data Outlook {
+  field: Field,
+  horse: Horse,
+  airborne: List<InsectId>,
+  is_roosting_time: Bool,
+  is_raining: Bool,
+}
 
 pub fn Swallow.new(id: SwallowId, field: Field, edit rng: Rng) -> Swallow {
   (pace, delay) = rng.float32_pair()
@@ -186,11 +193,12 @@ fn Swallow.search(edit self, insects: Insects, outlook: Outlook, edit rng: Rng, 
     if picked is some(target) { @errand == :chasing(target.insect) }
   }
 
-  if (@waypoint - @flight.at).length() < 6 or not @flight.can_turn_to(@waypoint) {
-    @waypoint = promising_place(insects, outlook, edit rng)
+  if outlook.is_raining {
+    @keep_up_with(outlook.horse, outlook.field, seconds)
+  } else {
+    @roam(insects, outlook, edit rng, seconds)
   }
 
-  @fly_toward(@roundabout_way_to(@waypoint, outlook.field), cruise_speed, 2.6, seconds)
   if @pause > 0 { return }
   @pause = 0.2
 
@@ -203,6 +211,23 @@ fn Swallow.search(edit self, insects: Insects, outlook: Outlook, edit rng: Rng, 
   } else if @pick_target(insects, outlook, edit rng) is some(insect) {
     @errand = :chasing(insect)
   }
+}
+
+fn Swallow.roam(edit self, insects: Insects, outlook: Outlook, edit rng: Rng, seconds: F32) {
+  if (@waypoint - @flight.at).length() < 6 or not @flight.can_turn_to(@waypoint) {
+    @waypoint = promising_place(insects, outlook, edit rng)
+  }
+
+  @fly_toward(@roundabout_way_to(@waypoint, outlook.field), cruise_speed, 2.6, seconds)
+}
+
+// In the rain there are no clouds to make for. Each bird has its own place beside the horse, and
+// slows as it gets there, which tightens its turn.
+fn Swallow.keep_up_with(edit self, horse: Horse, field: Field, seconds: F32) {
+  aside = (4 + F32(@id % 7)) * (if @id % 4 < 2 { -1 } else { 1 })
+  @waypoint = field.confine(horse.at + vec2(horse.speed * 0.8, aside).rotate(horse.heading), 2)
+  speed = mix(skim_speed, cruise_speed, smoothstep(6, 20, (@waypoint - @flight.at).length()))
+  @fly_toward(@roundabout_way_to(@waypoint, field), speed, skimming_height, seconds)
 }
 
 // A cloud shows from much farther off than one insect does. With none in the air, anywhere will do.
@@ -250,7 +275,8 @@ fn Swallow.chase(
 ) {
   meeting = @aim(insects)
   is_on_course = meeting is some(place) and @flight.can_turn_to(place)
-  @fly_toward(meeting else (@flight.at + @flight.heading), swoop_speed, hoof_height, seconds)
+  height = if outlook.is_raining { skimming_height } else { hoof_height }
+  @fly_toward(meeting else (@flight.at + @flight.heading), swoop_speed, height, seconds)
 
   is_in_reach =
     insects.air.get(insect) is some(midge) and (midge.at - @flight.at).length() < beak_reach

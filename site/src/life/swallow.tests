@@ -7,6 +7,7 @@ const still_air = Outlook {
   horse: Horse { at: vec2(60, 40) },
   airborne: [],
   is_roosting_time: false,
+  is_raining: false,
 }
 
 // Each of these birds has `load` insects in its beak, and there are none left in the air.

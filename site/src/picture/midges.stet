@@ -15,7 +15,11 @@ data Speck { at: Vec2, strength: F32, phase: F32 }
 pub fn draw(edit pass: RenderPass, insects: Insects, stage: Stage) {
   var specks = insects.air.map((_, midge) => {
     height = midge.height()
-    Speck { at: project(midge.at, height * midge.ceiling), strength: height, phase: midge.spin * 40 }
+    Speck {
+      at: project(midge.at, height * midge.ceiling),
+      strength: height,
+      phase: midge.spin * 40,
+    }
   })
 
   if stage.light.night > 0 { specks += glimmers(insects, stage) }
