@@ -2,7 +2,9 @@
 import ./life/meadow { Beakful, Meadow }
 import ./picture/light { Light }
 import ./rules/beakful { wanted_load }
-import ./rules/colony { BarnId, NestId, SwallowId, barn_count, barn_of, nests_per_barn, parents_of }
+import ./rules/colony {
+  BarnId, NestId, SwallowId, barn_count, barn_of, nest_of, nests_per_barn, parents_of,
+}
 import ./rules/food_chain { Census }
 import ./rules/nest { Chick, full_growth }
 
@@ -69,10 +71,12 @@ fn describe_brood(chicks: [Chick]) -> Text {
 fn describe_errand(parent: SwallowId, meadow: Meadow) -> Text {
   (bird, load) = (meadow.swallows[parent], meadow.insects.beaks[parent])
   meters = bird.meters_from_home(meadow.field)
+  young = if meadow.insects.nests[nest_of(parent)].chicks.is_empty() { "eggs" } else { "chicks" }
   match bird.errand {
     :searching | :chasing(_) => "is {meters} m out, has {load} and wants {wanted_load(meters)}"
     :homing => "is flying home with {load}"
     :at_nest(some(_)) => "is feeding the hungriest"
+    :at_nest(none) if meadow.is_brooding(parent) => "is keeping the {young} dry"
     :at_nest(none) => "is sitting at the nest"
   }
 }

@@ -11,17 +11,25 @@ test "each barn's sign agrees with a tally of its beakfuls and its fledglings" {
   var watched = Meadow(Field(1.8), each(1..=3))
   var loads = List.filled(3, List<(Int, F64)>()), fledged = [0, 0, 0]
   var turned_at = List.filled(216, 0.0), have_differed = false, came_empty = 0
-  for _ in 0..70 * steps_per_second {
+  var was_worth_it = List.filled(216, false), cut_short = Set<Bool>()
+  for _ in 0..120 * steps_per_second {
     (birds, nests) = (watched.swallows, watched.insects.nests)
     watched.step()
     for id, bird in watched.swallows {
       if birds[id].errand is not :homing and bird.errand is :homing {
         turned_at[id] = F64((bird.flight.at - watched.field.door(id / 72)).length())
+        (meters, held) = (turned_at[id].to_int_clamped(), watched.insects.beaks[id])
+        was_worth_it[id] = held >= min(2 + meters / 9, 12)
+          or held * bird.seconds_since_catch.to_int_clamped() >= min(8 + meters / 2, 40)
       }
 
       has_arrived = birds[id].errand is not :at_nest(_) and bird.errand is :at_nest(_)
       load = watched.insects.beaks[id]
-      if has_arrived and load > 0 { loads[id / 72].push((load, turned_at[id])) }
+      if has_arrived and was_worth_it[id] { loads[id / 72].push((load, turned_at[id])) }
+      if has_arrived and load > 0 and not was_worth_it[id] {
+        _ = cut_short.add(watched.is_raining())
+      }
+
       if has_arrived and load == 0 { came_empty += 1 }
     }
 
@@ -42,14 +50,16 @@ test "each barn's sign agrees with a tally of its beakfuls and its fledglings" {
     // The barns move while some birds are on their way home.
     if watched.steps == 20 * steps_per_second { watched.reshape(Field(1.2)) }
 
-    // The ride ends at dusk, when some birds come home with nothing.
-    if watched.steps == 30 * steps_per_second {
-      for _ in 0..7 { watched.skip_a_minute() }
+    // The ride goes on through some rain, and ends at dusk, when some birds come home with nothing.
+    if watched.steps == 30 * steps_per_second { watched.skip_a_minute() }
+    if watched.steps == 110 * steps_per_second {
+      for _ in 0..5 { watched.skip_a_minute() }
     }
   }
 
   // Two signs that were swapped would have shown.
   expect have_differed and loads.all(all => all.size > 16) and came_empty > 0
+  expect cut_short.size == 2  // Some were cut short by rain, and some by dusk.
 }
 
 test "each nest's caption is about its own barn, brood and parents" {
@@ -94,8 +104,8 @@ test "a sign whose distance is much longer than another's shows a bigger beakful
   set_time_limit(2m)
   var watched = Meadow(Field(1.94), 1), comparisons = 0
 
-  // This stops short of dusk, when the birds bring home whatever they have.
-  for _ in 0..440 {
+  // Neither the day's showers nor its dusk may spoil the figures.
+  for _ in 0..510 {
     for _ in 0..steps_per_second { watched.step() }
     signs = Report(watched, none).barns.filter_map(sign => sign.beakful)
     for near in signs {

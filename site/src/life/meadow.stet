@@ -1,7 +1,9 @@
 // The whole living world, a step at a time. Nothing in this folder draws, or needs a GPU.
 import random { Rng }
 import shading { vec2 }
-import ../rules/colony { barn_count, barn_of, nest_count, nest_of, nests_per_barn, swallow_count }
+import ../rules/colony {
+  SwallowId, barn_count, barn_of, nest_count, nest_of, nests_per_barn, swallow_count,
+}
 import ../rules/nest { Nest, has_aged }
 import ./weather { Weather }
 import ./creepers { Creepers }
@@ -20,7 +22,7 @@ const beakfuls_remembered = 16
 // `meters` is how far its bird was from the door when it turned for home.
 pub data Beakful { load: Int, meters: F32 }
 
-// `latest_beakfuls` has the last few that came home to each barn.
+// `latest_beakfuls` has the last few that came home to each barn, and were worth the flight.
 pub type Meadow {
   pub readonly field: Field,
   pub readonly horse: Horse,
@@ -74,6 +76,11 @@ pub fn Meadow.weather(self) -> Weather { Weather.at(day.start + @steps / steps_p
 
 pub fn Meadow.is_raining(self) -> Bool { @weather() is :rain(_) }
 
+pub fn Meadow.is_brooding(self, id: SwallowId) -> Bool {
+  bird = @swallows[id]
+  bird.errand is :at_nest(none) and bird.is_needed_at_nest(@insects, @is_raining())
+}
+
 // Only the clock moves, so nothing is fed or grows in that minute.
 pub fn Meadow.skip_a_minute(edit self) {
   claim identical(self, Meadow { ..old self, steps: @steps })
@@ -91,6 +98,11 @@ pub fn Meadow.step(edit self) {
         and @insects.nests[nest_of(id)].chicks.size < (old @insects.nests)[nest_of(id)].chicks.size)
   }
 
+  // While it rains, a mother who is at her nest never leaves eggs or an unfeathered chick.
+  claim if @is_raining() {
+    mothers_have_stayed(old @swallows, @swallows, old @insects.nests)
+  }
+
   @steps += 1
   @reins.step(@horse, @field, @insects, edit @rng, step_seconds)
   if @horse.step(@field, @reins.goal, @reins.is_urged, step_seconds) {
@@ -103,12 +115,25 @@ pub fn Meadow.step(edit self) {
   if @steps % steps_per_second == 0 { @pass_second() }
 }
 
+spec fn mothers_have_stayed(before: [Swallow], after: [Swallow], nests: [Nest]) -> Bool {
+  every id, home in nests {
+    if before.get(id * 2)?.errand is some(:at_nest(_)) and home.needs_brooding() {
+      after.get(id * 2)?.errand is some(:at_nest(_))
+    }
+  }
+}
+
 fn Meadow.step_swallows(edit self) {
+  claim if @is_raining() {
+    mothers_have_stayed(old @swallows, @swallows, old @insects.nests)
+  }
+
   claim every id, bird in @swallows {
     @insects.beaks[id] >= (old @insects.beaks)[id] or bird.errand is :at_nest(some(_))
   }
 
-  // A barn only records a load and a distance that one of its own birds has just brought home.
+  // A barn only records a load and a distance that one of its own birds has just brought home,
+  // and only if that was worth the flight when the bird turned.
   claim every barn, beakfuls in @latest_beakfuls {
     every beakful in beakfuls {
       (any earlier in (old @latest_beakfuls)[barn] { identical(beakful, earlier) })
@@ -116,6 +141,7 @@ fn Meadow.step_swallows(edit self) {
           barn_of(nest_of(id)) == barn
             and (old @swallows)[id].errand is :homing
             and bird.errand is :at_nest(_)
+            and bird.had_enough
             and 0 < beakful.load
             and beakful.load == @insects.beaks[id]
             and identical(beakful.meters, bird.meters_at_turn)
@@ -140,7 +166,10 @@ fn Meadow.step_swallows(edit self) {
 
     was_homing = bird.errand is :homing
     bird.step(edit @insects, outlook, edit @rng, step_seconds)
-    if was_homing and bird.errand is :at_nest(_) and @insects.beaks[bird.id] > 0 {
+    if was_homing
+        and bird.errand is :at_nest(_)
+        and bird.had_enough
+        and @insects.beaks[bird.id] > 0 {
       edit beakfuls = @latest_beakfuls[barn_of(nest_of(bird.id))]
       beakfuls.insert(0, Beakful { load: @insects.beaks[bird.id], meters: bird.meters_at_turn })
       beakfuls.truncate(beakfuls_remembered)

@@ -2,6 +2,7 @@ import shading { Vec2, direction }
 import ../report
 import ../rules/colony { nest_of }
 import ../rules/food_chain
+import ../rules/nest
 import ./midge
 
 // Trots in a ring beside the first barn, and shows `watch` each bird before and after each step.
@@ -353,12 +354,13 @@ test "a parent moves off when its chick fledges, and then feeds the hungriest th
 }
 
 test "beakfuls of 3 from 10 m, 5 from 30 m and 10 from 83 m make 6.0 a beakful, from 41 m" {
-  // It's time to roost, so each of these birds turns for home at once.
+  // It's time to roost, so each of these birds turns for home at once. The last two are cut short.
   var meadow = Meadow(Field(1.8), 1)
   meadow.steps = 445 * steps_per_second
-  for (id, load, meters) in [(0, 3, 10), (2, 5, 30), (4, 10, 83), (6, 0, 100)] {
+  for (id, load, meters) in [(0, 3, 10), (2, 5, 30), (4, 10, 83), (6, 0, 100), (8, 2, 70)] {
     fill_beak(edit meadow, id, load)
     meadow.swallows[id].flight.at += vec2(F32(meters), 0)
+    meadow.swallows[id].seconds_since_catch = 4
     (meadow.swallows[id].errand, meadow.swallows[id].pause) = (:searching, 0)
   }
 
@@ -368,6 +370,7 @@ test "beakfuls of 3 from 10 m, 5 from 30 m and 10 from 83 m make 6.0 a beakful, 
     start = meadow.horse.at
     run_for(edit meadow, 20)
     expect meadow.swallows[6].errand is :at_nest(_) and meadow.horse.at != start
+    expect meadow.insects.nests[4].eaten == 2
     expect words_on_signs(meadow) == ["6.0 a beakful, from 41 m", "", ""]
   }
 }
@@ -435,11 +438,136 @@ test "in the rain, the hunters keep up with the horse and skim the grass, and ri
   var meadow = Meadow(Field(1.94), 1)
   for (second, is_wet) in [(140, false), (170, true), (190, true), (209, true), (230, false)] {
     run_until(edit meadow, second)
-    hunters = meadow.swallows.filter(bird => bird.errand is :searching | :chasing(_))
+    hunters = meadow.swallows.filter(is_hunting)
     expect (hunters.count(bird => bird.height < 0.9) > hunters.size / 2) == is_wet
     if is_wet {
       beside = hunters.count(bird => (bird.flight.at - meadow.horse.at).length() < 20)
       expect beside > hunters.size / 2
     }
   }
+}
+
+// It's this second of the first day, the horse is held still, and every nest is like this one.
+fn meadow_of(home: Nest, second: Int) -> Meadow {
+  var meadow = Meadow(Field(1.8), 1)
+  meadow.insects = food_chain.FoodChain.new(meadow.insects.grass, List.filled(nest_count, home))
+  meadow.steps = (second - 90) * steps_per_second
+  meadow.reins.lead(meadow.horse.at, true)
+  meadow
+}
+
+// The bird is 60 m out, has just caught the last of this load, and is about to look around.
+fn send_out(edit meadow: Meadow, id: Int, load: Int) {
+  fill_beak(edit meadow, id, load)
+  meadow.swallows[id].flight.at += vec2(60, 0)
+  (meadow.swallows[id].errand, meadow.swallows[id].pause) = (:searching, 0)
+}
+
+fn first_caption(meadow: Meadow) -> List<Text> {
+  report.Report(meadow, 0).nest?.errands else panic("it has no caption")
+}
+
+fn is_hunting(bird: Swallow) -> Bool { bird.errand is :searching | :chasing(_) }
+
+test "rain brings a mother home with three insects, to feed and brood, while her mate hunts on" {
+  var meadow = meadow_of(nest.brood_of([10, 11, 11, 12], hungers: [300, 2000, 100, 900]), 150)
+  for id in [0, 1] { send_out(edit meadow, id, 3) }
+  meadow.step()
+  expect meadow.swallows[0].errand == :homing and is_hunting(meadow.swallows[1])
+
+  // He's kept from looking around again, since he'd soon give up with nothing to catch.
+  meadow.swallows[1].pause = 12
+  run_for(edit meadow, 11)
+  expect words_on_signs(meadow) == ["", "", ""]
+  expect meadow.insects.nests[0].chicks.map(chick => chick.meals) == [0, 2, 0, 1]
+  expect first_caption(meadow)[0] == "is keeping the chicks dry"
+  expect is_hunting(meadow.swallows[1]) and meadow.insects.beaks[..2] == [0, 3]
+
+  // He still feeds them, and then goes out again.
+  run_until(edit meadow, 209)
+  expect meadow.insects.nests[0].eaten == 6 and is_hunting(meadow.swallows[1])
+  expect meadow.is_brooding(0)
+  run_until(edit meadow, 211)
+  expect is_hunting(meadow.swallows[0])
+}
+
+test "a mother's beakful goes on the sign if it was worth the flight anyway" {
+  (load, words) = each((7, ""), (8, "8.0 a beakful, from 60 m"))
+  var meadow = meadow_of(nest.brood_of([10, 11, 11, 12]), 150)
+  send_out(edit meadow, 0, load)
+  run_for(edit meadow, 14)
+  expect meadow.insects.nests[0].eaten == load and words_on_signs(meadow) == [words, "", ""]
+}
+
+test "a mother who has turned for home goes all the way, though the rain stops" {
+  var meadow = meadow_of(Nest(10), 209)
+  send_out(edit meadow, 0, each(0, 3))
+  meadow.step()
+  while meadow.swallows[0].errand == :homing { meadow.step() }
+  expect meadow.swallows[0].errand is :at_nest(_) and not meadow.is_raining()
+}
+
+test "a mother goes out in the rain once the father has fed her last unfeathered chick" {
+  var meadow = meadow_of(nest.brood_of([15, 16, 17, 17], hungers: [900, 200, 200, 200]), 150)
+  fill_beak(edit meadow, 1, 1)
+  meadow.swallows[1].pause = 10
+  run_for(edit meadow, 9)
+  expect meadow.is_brooding(0)
+  run_for(edit meadow, 2)
+  expect meadow.insects.nests[0].chicks.map(chick => chick.growth()) == [16, 16, 17, 17]
+  expect is_hunting(meadow.swallows[0]) and meadow.is_raining() and meadow.is_brooding(2)
+}
+
+test "a mother whose chicks are all feathered doesn't come home early" {
+  var meadow = meadow_of(Nest(16), 150)
+  send_out(edit meadow, 0, 3)
+  run_for(edit meadow, 3)
+  expect is_hunting(meadow.swallows[0])
+}
+
+test "when eggs hatch in the rain, he goes out and she stays" {
+  var meadow = meadow_of(nest.brood_of([]), 150)
+  run_for(edit meadow, 11)
+  expect first_caption(meadow) == ["is keeping the eggs dry", "is sitting at the nest"]
+  run_for(edit meadow, 2)
+  expect first_caption(meadow)[0] == "is keeping the chicks dry" and is_hunting(meadow.swallows[1])
+}
+
+test "a skip lands in the rain at once, and another lets the brooding mothers out" {
+  var meadow = Meadow(Field(1.94), 1)
+  run_until(edit meadow, 120)
+  before = meadow.insects
+  meadow.skip_a_minute()
+  expect meadow.is_raining() and meadow.insects == before
+
+  run_until(edit meadow, 185)
+  brooders = meadow.swallows.filter(bird => meadow.is_brooding(bird.id))
+  meadow.skip_a_minute()
+  expect meadow.weather() == :fair and brooders.size > 10
+  expect brooders.all(bird => not meadow.is_brooding(bird.id))
+
+  // Those with eggs sit on, as they do in any weather.
+  run_for(edit meadow, 1)
+  with_chicks = brooders.filter(bird => not before.nests[bird.id / 2].chicks.is_empty())
+  expect with_chicks.size > 10
+  expect with_chicks.all(bird => meadow.swallows[bird.id].errand is not :at_nest(_))
+}
+
+// Half a minute is twice what it takes to fly the longest meadow from end to end.
+test "in a real shower, no mother leaves young that need her, or is long in getting to them" {
+  set_time_limit(2m)
+  var meadow = Meadow(Field(each(0.6, 1.94, 4.85)), each(1, 2)), steps_away = List.filled(108, 0)
+  run_until(edit meadow, 150)
+  while meadow.is_raining() {
+    (birds, nests) = (meadow.swallows, meadow.insects.nests)
+    meadow.step()
+    for id, home in nests {
+      if not home.chicks.is_empty() and home.chicks.all(chick => chick.growth() >= 16) { continue }
+      if meadow.swallows[id * 2].errand is :at_nest(_) or not meadow.is_raining() { continue }
+      steps_away[id] += 1
+      expect birds[id * 2].errand is not :at_nest(_) and steps_away[id] < 30 * steps_per_second
+    }
+  }
+
+  expect steps_away.count(steps => steps > 0) > 20
 }

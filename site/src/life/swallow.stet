@@ -1,10 +1,10 @@
 // A parent swallow. It hunts until its beakful is worth the flight, takes it home, hands it over,
-// and sets out again.
+// and sets out again. In the rain, a mother goes home to her young and broods them.
 import math { tau }
 import random { Rng }
 import shading { Vec2, clamp, direction, mix, sin, smoothstep, vec2 }
 import ../rules/beakful
-import ../rules/colony { SwallowId, barn_of, nest_of }
+import ../rules/colony { SwallowId, barn_of, is_mother, nest_of }
 import ../rules/food_chain { InsectId, same_except }
 import ../rules/nest { Seat, hungriest_was_fed }
 import ../rules/targets { Prospect }
@@ -32,7 +32,8 @@ pub type Errand = searching | chasing(insect: InsectId) | homing | at_nest(feedi
 // While it's searching, it makes for `waypoint`. `pause` is how many seconds are left before it
 // looks around again, or hands over another mouthful. `pace` makes some birds quicker than others.
 // `height` is only for the picture, since the hunt takes place on a plane. `meters_at_turn` is how
-// far it was from its barn's door when it last turned for home.
+// far it was from its barn's door when it last turned for home, and `had_enough` is whether its
+// load was then worth the flight.
 pub data Swallow {
   id: SwallowId,
   flight: Flight,
@@ -43,6 +44,7 @@ pub data Swallow {
   height: F32 = door_height,
   seconds_since_catch: F32 = 0,
   meters_at_turn: F32 = 0,
+  had_enough: Bool = false,
 }
 
 // What all the swallows know at one moment.
@@ -68,17 +70,26 @@ pub fn Swallow.meters_from_home(self, field: Field) -> u16 {
 
 fn whole(amount: F32) -> u16 { u16(amount.to_int_clamped(0, 9999)) }
 
+pub fn Swallow.is_needed_at_nest(self, insects: Insects, is_raining: Bool) -> Bool {
+  is_raining and is_mother(@id) and insects.nests[nest_of(@id)].needs_brooding()
+}
+
 spec fn Swallow.is_at_own_door(self, field: Field) -> Bool {
   (field.door(barn_of(nest_of(@id))) - @flight.at).length() < 1
 }
 
 spec fn Swallow.should_go_home(self, insects: Insects, outlook: Outlook) -> Bool {
   outlook.is_roosting_time
-    or beakful.is_worth_the_flight(
-      insects.beaks[@id],
-      @meters_from_home(outlook.field),
-      whole(@seconds_since_catch),
-    )
+    or (outlook.is_raining and is_mother(@id) and insects.nests[nest_of(@id)].needs_brooding())
+    or @has_a_worthwhile_load(insects, outlook.field)
+}
+
+spec fn Swallow.has_a_worthwhile_load(self, insects: Insects, field: Field) -> Bool {
+  beakful.is_worth_the_flight(
+    insects.beaks[@id],
+    @meters_from_home(field),
+    whole(@seconds_since_catch),
+  )
 }
 
 spec fn is_outside_turn(insect: InsectId, insects: Insects, flight: Flight) -> Bool {
@@ -132,11 +143,29 @@ pub fn Swallow.step(
         and @should_go_home(insects, outlook))
   }
 
-  // It notes the straight distance to its own door as it turns for home, and at no other time.
+  // Once it has turned, it goes all the way, even if the rain stops.
+  claim if old @errand == :homing { @errand is :homing | :at_nest(_) }
+
+  // A bird with nothing to hand over sets out when its pause is up, unless it's time to roost, or
+  // it has eggs, or it's a mother whose chicks need brooding in the rain. It never does otherwise.
+  claim if (old @errand) is :at_nest(_) {
+    (@errand is not :at_nest(_))
+      == (not (old @pause - seconds > 0)
+        and (old insects.beaks)[@id] == 0
+        and not outlook.is_roosting_time
+        and not (old insects.nests)[own].chicks.is_empty()
+        and not (outlook.is_raining
+          and is_mother(@id)
+          and (old insects.nests)[own].needs_brooding()))
+  }
+
+  // As it turns for home, and at no other time, it notes the straight distance to its own door, and
+  // whether its load is worth the flight.
   claim if @errand == :homing and old @errand != :homing {
     identical(@meters_at_turn, (outlook.field.door(barn_of(own)) - @flight.at).length())
+      and @had_enough == @has_a_worthwhile_load(insects, outlook.field)
   } else {
-    identical(@meters_at_turn, old @meters_at_turn)
+    identical(@meters_at_turn, old @meters_at_turn) and @had_enough == old @had_enough
   }
 
   // The only way to the nest is to fly home to the door of its barn.
@@ -205,8 +234,8 @@ fn Swallow.search(edit self, insects: Insects, outlook: Outlook, edit rng: Rng, 
   distance = @meters_from_home(outlook.field)
   has_enough =
     beakful.is_worth_the_flight(insects.beaks[@id], distance, whole(@seconds_since_catch))
-  if has_enough or outlook.is_roosting_time {
-    @errand = :homing
+  if has_enough or outlook.is_roosting_time or @is_needed_at_nest(insects, outlook.is_raining) {
+    (@errand, @had_enough) = (:homing, has_enough)
     @meters_at_turn = (@home(outlook.field) - @flight.at).length()
   } else if @pick_target(insects, outlook, edit rng) is some(insect) {
     @errand = :chasing(insect)
@@ -330,7 +359,7 @@ fn Swallow.tend_nest(edit self, edit insects: Insects, outlook: Outlook, edit rn
   @errand = :at_nest(fed)
 
   has_eggs = insects.nests[nest_of(@id)].chicks.is_empty()
-  if fed is not none or has_eggs { return }
+  if fed is not none or has_eggs or @is_needed_at_nest(insects, outlook.is_raining) { return }
 
   // Each bird dozes for its own while, so they don't all leave in the same instant at dawn.
   if outlook.is_roosting_time { @pause = F32(rng.float()) * 9 } else { @set_out(edit rng) }

@@ -17,4 +17,11 @@ pub fn nest_of(swallow: SwallowId) -> NestId {
   swallow / 2
 }
 
+// She's the first of the two.
+pub fn is_mother(swallow: SwallowId) -> Bool {
+  claim result == (swallow == parents_of(nest_of(swallow))[0])
+
+  swallow % 2 == 0
+}
+
 pub fn barn_of(nest: NestId) -> BarnId { nest / nests_per_barn }

@@ -2,6 +2,7 @@
 
 pub const brood_size = 4
 pub const full_growth = 40
+pub const feathered_growth = 16
 pub const seconds_to_hatch = 12
 
 // A chick's place in the nest, from the left.
@@ -79,6 +80,14 @@ pub fn Nest.feed(edit self) -> Seat {
 }
 
 pub fn Nest.has_a_chick_in(self, seat: Seat) -> Bool { @chicks.any(chick => chick.seat == seat) }
+
+// Eggs and unfeathered chicks can't be left out in the rain.
+pub fn Nest.needs_brooding(self) -> Bool {
+  claim result
+    == (@chicks.size == 0 or any chick in @chicks { chick.head_start + chick.meals < 16 })
+
+  @chicks.is_empty() or @chicks.any(chick => chick.growth() < feathered_growth)
+}
 
 pub spec fn Nest.has_a_grown_chick(self) -> Bool {
   any chick in @chicks { chick.head_start + chick.meals >= full_growth }

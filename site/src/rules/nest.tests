@@ -37,3 +37,19 @@ test "a chick keeps its seat when those to its left have flown" {
   var nest = Nest { chicks: [Chick { seat: 2, hunger: 60 }, Chick { seat: 3, hunger: 100 }] }
   expect List.filled_by(2, _ => nest.feed()) == [3, 2]
 }
+
+// The chicks have grown by this much, and are as hungry as this.
+pub fn brood_of(growths: [Size], hungers: [Size] = [200, 200, 200, 200]) -> Nest {
+  Nest {
+    chicks: List.filled_by(growths.size, seat => Chick {
+      seat,
+      hunger: hungers[seat],
+      head_start: growths[seat],
+    }),
+  }
+}
+
+test "eggs need brooding, and so does a chick until it has grown by 16" {
+  expect brood_of([]).needs_brooding() and brood_of([39, 39, 39, 15]).needs_brooding()
+  expect not brood_of([16, 16, 16, 16]).needs_brooding() and not brood_of([40]).needs_brooding()
+}
