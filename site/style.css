@@ -12,7 +12,7 @@ canvas { position: fixed; inset: 0; width: 100%; height: 100%; touch-action: non
 ul { margin: 0; padding: 0; list-style: none; }
 
 /* Words over the picture let the pointer through to it. */
-main > header, .signs, .notice, .caption, .tags {
+main > header, .signs, .captions, .tags {
   position: fixed;
   pointer-events: none;
   font-variant-numeric: lining-nums tabular-nums;
@@ -62,10 +62,12 @@ dialog, dialog p { color: var(--ink); }
 .signs li:nth-child(2) { color: var(--ink); }
 .signs h2 { margin: 0 auto 0 0; font-size: 1.1em; line-height: inherit; }
 
+/* A notice goes beside a nest's caption if there's room, and otherwise above it and the lens. */
+.captions { inset: auto 0 25.2%; display: flex; flex-wrap: wrap; justify-content: end; align-items: end; gap: 0 1rem; }
+
 .notice {
-  inset: auto 1rem 26%;
-  width: fit-content;
-  margin: 0 auto;
+  max-width: calc(100vw - 2rem);
+  margin: 0 auto 0.8vh;
   padding: 0.35rem 1rem;
   border-radius: 1.1rem;
   text-align: center;
@@ -74,8 +76,10 @@ dialog, dialog p { color: var(--ink); }
 }
 
 /* This stands beside the lens that picture/close_up.stet paints. */
+.beside-lens { display: flex; align-items: end; min-height: 21.4vh; margin-right: 22.6vh; }
+
 .caption {
-  inset: auto 22.6vh 25.2% auto;
+  position: relative;
   width: min(18.5em, 100vw - 23.6vh);
   padding: 0.5em 0.8em;
   border-radius: 0.6em;

@@ -44,17 +44,20 @@ view Page() {
       <controls.Buttons/>
     </header>
     if ride.has_gpu == false {
-      <p class="notice" role="alert">"This page needs WebGPU."</p>
+      <div class="captions"><p class="notice" role="alert">"This page needs WebGPU."</p></div>
     } else if ride.latest is some(latest) {
       <ul class="signs" aria-label="Barns">
         for barn in latest.barns { <Sign barn={barn}/> }
       </ul>
-      if latest.nest is some(nest) {
-        <Caption nest={nest}/>
-        <Tags/>
-      } else if @hint is some(hint) {
-        <p class="notice" role="status">{hint}</p>
-      }
+      <div class="captions">
+        if latest.weather_notice is some(notice) {
+          <p class="notice" role="status">{notice}</p>
+        } else if latest.nest is none and @hint is some(hint) {
+          <p class="notice" role="status">{hint}</p>
+        }
+        if latest.nest is some(nest) { <div class="beside-lens"><Caption nest={nest}/></div> }
+      </div>
+      if latest.nest is not none { <Tags/> }
     }
     <controls.Help/>
   </main>

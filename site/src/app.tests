@@ -447,3 +447,66 @@ test "the words and buttons are above the wires in a window of any size" {
   page.pass(100ms)
   page.expect_same_ride()
 }
+
+test "a hint comes as the sky grays, and the tally stays with the rainbow while the ride is paused" {
+  set_time_limit(12m)
+  var page = Viewer()
+  page.pass(40s)
+  expect page.tab.count(css(".notice")) == 0
+  page.pass(1s)
+  expect page.tab.is_visible("Rain is coming. Keep the horse moving through fresh grass.")
+  page.pass(10s)
+  expect page.tab.count(css(".notice")) == 0
+
+  page.pass(5s)
+  page.press("l", :later)
+  page.tab.press("p")
+  wait(30s)
+  caught = page.twin.meadow.tally.caught_in(0)
+  expect caught > 100
+  expect page.tab.texts(css(".notice")) == ["The swallows caught {caught} in that shower."]
+
+  // The pointer leads the horse right through it.
+  page.tab.press("p")
+  box = page.tab.bounding_box(css(".notice"))
+  page.point_at(vec2(F32(box.x + box.width / 2), F32(box.y + box.height / 2)), is_pressed: true)
+  page.pass(14s)
+  page.expect_same_ride()
+  expect page.tab.count(css(".notice")) == 1
+  page.pass(1s)
+  expect page.tab.count(css(".notice")) == 0
+
+  page.tab.pointer_up()
+  page.tab.click("Help")
+  expect page.tab.has_text(css("dialog"), "Twice a day it rains.")
+}
+
+test "the tally is whole, and clear of a watched nest's caption and lens, in a window of any size" {
+  set_time_limit(12m)
+  tab = Viewer().tab
+  tab.press("l")
+  wait(30s)
+  for _ in 0..4 { tab.press("l") }
+  tab.press("n")
+  tab.press("p")
+  wait(100ms)
+  expect tab.has_text(css(".notice"), "The swallows caught 0 in that shower. Your best is 1,")
+  for (width, height) in window_sizes {
+    tab.resize(width, height)
+    wait(100ms)
+    (across, down) = (F64(width), F64(height))
+    above_lofts = BoundingBox { x: 0, y: 0, width: across, height: down * 0.76 }
+    lens = BoundingBox {
+      x: across - down * 0.212,
+      y: down * 0.548,
+      width: down * 0.2,
+      height: down * 0.2,
+    }
+
+    boxes = tab.bounding_boxes(css("main > header, .notice, .caption")) + [lens]
+    expect boxes.size == 4
+    for k, box in boxes {
+      expect is_inside(box, above_lofts) and not boxes[..k].any(other => other.overlaps(box))
+    }
+  }
+}

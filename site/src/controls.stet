@@ -109,6 +109,9 @@ pub view Help() {
         "The farther a swallow is from its barn, the more it gathers before it flies home. Ride near a barn and its chicks are fed sooner. Fledglings gather on the wires, and go south when those are full."
       </p>
       <p>
+        "Twice a day it rains. Insects then only rise at the hooves, so keep the horse moving through fresh grass, while mothers go home to keep eggs and unfeathered chicks dry. The rainbow brings a tally of the catch."
+      </p>
+      <p>
         "Press a nest to watch its parents, who are marked She and He. The white rings are a bird's tightest turns, and the red one is where it expects its insect to be."
       </p>
       <shortcuts.Sheet commands={commands}/>

@@ -7,6 +7,7 @@ import ./rules/colony {
 }
 import ./rules/food_chain { Census }
 import ./rules/nest { Chick, full_growth }
+import ./rules/tally { Score }
 
 pub const barn_names: [Str; barn_count] = ["Red barn", "White barn", "Green barn"]
 
@@ -22,6 +23,7 @@ pub data Report {
   census: Census,
   barns: List<BarnReport>,
   nest: NestReport?,
+  weather_notice: Text?,
 }
 
 pub fn Report.new(meadow: Meadow, watched: NestId?) -> Report {
@@ -37,7 +39,21 @@ pub fn Report.new(meadow: Meadow, watched: NestId?) -> Report {
     census: meadow.insects.census(),
     barns,
     nest: watched.map(id => NestReport(id, meadow)),
+    weather_notice: weather_notice(meadow),
   }
+}
+
+fn weather_notice(meadow: Meadow) -> Text? {
+  match meadow.weather() {
+    :graying => "Rain is coming. Keep the horse moving through fresh grass."
+    :rainbow(shower) => describe_score(meadow.tally.score(shower))
+    :fair | :rain(_) => none
+  }
+}
+
+fn describe_score(score: Score) -> Text {
+  caught = "The swallows caught {score.caught.with_commas()} in that shower."
+  score.best.map(best => "{caught} Your best is {best.with_commas()}.") else caught
 }
 
 fn mean_of(beakfuls: [Beakful]) -> MeanBeakful? {

@@ -118,3 +118,20 @@ test "a sign whose distance is much longer than another's shows a bigger beakful
 
   expect comparisons > 500
 }
+
+fn words_after(showers: [Int]) -> Text {
+  var visit = tally.Tally()
+  for shower, caught in showers {
+    for part in [caught / 3, caught - caught / 3] { visit.count(shower, part) }
+  }
+
+  describe_score(visit.score(showers.size - 1))
+}
+
+test words_after {
+  [1412]               => "The swallows caught 1,412 in that shower."
+  [1412, 900]          => "The swallows caught 900 in that shower. Your best is 1,412."
+  [1412, 900, 1650]    => "The swallows caught 1,650 in that shower."
+  [1412, 1650, 900, 0] => "The swallows caught 0 in that shower. Your best is 1,650."
+  [1412, 1412]         => "The swallows caught 1,412 in that shower."
+}

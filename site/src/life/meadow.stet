@@ -6,6 +6,7 @@ import ../rules/colony {
 }
 import ../rules/nest { Nest, has_aged }
 import ./weather { Weather }
+import ../rules/tally { ShowerId, Tally }
 import ./creepers { Creepers }
 import ./day
 import ./field { Field }
@@ -32,6 +33,7 @@ pub type Meadow {
   pub readonly swallows: List<Swallow>,
   pub readonly fledglings: Fledglings = Fledglings(),
   pub readonly latest_beakfuls: List<List<Beakful>> = List.filled(barn_count, List<Beakful>()),
+  pub readonly tally: Tally = Tally(),
   pub readonly steps: Int = 0,
   rng: Rng,
 }
@@ -103,6 +105,13 @@ pub fn Meadow.step(edit self) {
     mothers_have_stayed(old @swallows, @swallows, old @insects.nests)
   }
 
+  // Each catch that's made while it rains is counted for that shower, and nothing else is.
+  claim every shower: ShowerId {
+    @tally.caught_in(shower)
+      == (old @tally).caught_in(shower)
+        + (if @weather() == :rain(shower) { taken(@insects) - taken(old @insects) } else { 0 })
+  }
+
   @steps += 1
   @reins.step(@horse, @field, @insects, edit @rng, step_seconds)
   if @horse.step(@field, @reins.goal, @reins.is_urged, step_seconds) {
@@ -110,9 +119,16 @@ pub fn Meadow.step(edit self) {
   }
 
   insects.fly(edit @insects, @field, step_seconds, is_raining: @is_raining())
+  airborne = @insects.air.size
   @step_swallows()
+  if @weather() is :rain(shower) { @tally.count(shower, airborne - @insects.air.size) }
   @fledglings.step(@field, step_seconds)
   if @steps % steps_per_second == 0 { @pass_second() }
+}
+
+// All that have ever been caught are in a beak, or eaten.
+spec fn taken(insects: Insects) -> Int {
+  insects.beaks.sum() + insects.nests.sum(home => home.eaten)
 }
 
 spec fn mothers_have_stayed(before: [Swallow], after: [Swallow], nests: [Nest]) -> Bool {

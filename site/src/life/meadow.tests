@@ -571,3 +571,64 @@ test "in a real shower, no mother leaves young that need her, or is long in gett
 
   expect steps_away.count(steps => steps > 0) > 20
 }
+
+fn notice(meadow: Meadow) -> Text? { report.Report(meadow, none).weather_notice }
+
+// Takes a step, in which the bird catches the only insect that's in the air.
+fn catch_one(edit meadow: Meadow, id: Int) {
+  place = meadow.swallows[id].flight.at + vec2(0, 0.5)
+  meadow.insects.flush(0, midge.Midge(place, place, edit meadow.rng))
+  meadow.swallows[id].errand = :chasing(meadow.insects.air.keys()[0])
+  meadow.step()
+  expect meadow.insects.beaks[id] == 1
+}
+
+test "the tally counts what's caught while it rains, whenever it's delivered" {
+  (step, counted) = each((150 * 60 - 1, 0), (150 * 60, 1), (210 * 60 - 1, 1), (210 * 60, 0))
+  var meadow = meadow_of(Nest(20), 90)
+  meadow.steps = step - 1 - 90 * 60
+  catch_one(edit meadow, 1)
+  meadow.swallows[1].errand = :homing
+  run_until(edit meadow, 229)
+  expect meadow.insects.nests[0].eaten == 1
+  expect notice(meadow) == "The swallows caught {counted} in that shower."
+}
+
+test "each shower's tally agrees with a count of the beaks, and only shows under its rainbow" {
+  set_time_limit(2m)
+  var meadow = Meadow(Field(1.94), 1), caught = [0, 0, 0]
+  for second in 90..840 {
+    // The second shower finds the horse standing for half of its minute.
+    if second == 390 { meadow.reins.lead(meadow.horse.at, true) }
+    if second == 420 { meadow.reins.stop_urging() }
+    words = caught.map(count => "The swallows caught {count.with_commas()} in that shower.")
+    expect notice(meadow) == match second {
+      140..=149 | 350..=359 | 740..=749 =>
+        some("Rain is coming. Keep the horse moving through fresh grass.")
+      210..=229 => words[0]
+      420..=439 => "{words[1]} Your best is {caught[0].with_commas()}."
+      810..=829 => words[2]
+        + (if caught[0] > caught[2] { " Your best is {caught[0].with_commas()}." } else { "" })
+      else => none
+    }
+
+    for step in second * 60 + 1..=second * 60 + 60 {
+      beaks = meadow.insects.beaks
+      meadow.step()
+      shower =
+        [150, 360, 750].find_where(start => start * 60 <= step < (start + 60) * 60) else continue
+      for id, load in meadow.insects.beaks { caught[shower] += max(load - beaks[id], 0) }
+    }
+  }
+
+  expect caught.all(count => count > 500)
+}
+
+test "a shower that's skipped has no catches, and one that's cut short can still be the best" {
+  var meadow = meadow_of(Nest(20), 185)
+  catch_one(edit meadow, 1)
+  meadow.skip_a_minute()
+  expect notice(meadow) is none
+  for _ in 0..3 { meadow.skip_a_minute() }
+  expect notice(meadow) == "The swallows caught 0 in that shower. Your best is 1."
+}

@@ -1,5 +1,6 @@
 // The weather, which depends on nothing but the clock. Times are in whole seconds since the first
 // day's sunrise.
+import ../rules/tally { ShowerId }
 import ./day
 
 // Each day's showers begin this long after its sunrise.
@@ -7,9 +8,6 @@ pub const shower_starts = [150, 360]
 pub const seconds_of_graying = 10
 pub const seconds_of_rain = 60
 pub const seconds_of_rainbow = 20
-
-// Showers are numbered in order, from the first day's first.
-pub type ShowerId = Int
 
 pub type Weather = fair | graying | rain(ShowerId) | rainbow(ShowerId)
 
