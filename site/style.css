@@ -41,7 +41,8 @@ h1, .signs h2 { color: inherit; }
 .buttons { display: flex; pointer-events: auto; }
 .buttons button { color: inherit; }
 
-dialog { background: var(--paper); }
+/* Any narrower, and the help would be too tall for a laptop. */
+dialog { width: 42rem; max-width: calc(100vw - 2rem); background: var(--paper); }
 dialog, dialog p { color: var(--ink); }
 
 /* These lie on the boards that picture/lofts.stet paints. */

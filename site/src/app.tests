@@ -1,5 +1,5 @@
 import shading { Vec2, direction, random, vec2 }
-import test_tabs { BoundingBox, css, open_tab, wait }
+import test_tabs { BoundingBox, TestColor, css, open_tab, wait }
 import ./life/midge { hoof_height }
 import ./viewer {
   Viewer, around, is_bay, is_blue, is_gold, is_green, is_mud, is_navy, is_red, is_sky_blue,
@@ -509,4 +509,41 @@ test "the tally is whole, and clear of a watched nest's caption and lens, in a w
       expect is_inside(box, above_lofts) and not boxes[..k].any(other => other.overlaps(box))
     }
   }
+}
+
+fn is_gray(c: TestColor) -> Bool { 110 < c.r <= c.b < c.r + 35 }
+fn is_bow_green(c: TestColor) -> Bool { c.g > c.r + 25 and c.g > c.b + 10 }
+
+// The pixels of a row that crosses the sky, this many meters up.
+fn across_the_sky(page: Viewer, height: F32) -> List<Vec2> {
+  List.filled_by(120, k => vec2(page.size.x * F32(k) / 120, page.pixel_of(Vec2.zero(), height).y))
+}
+
+test "rain falls from a gray sky, insects show through it, and a rainbow stands after it" {
+  set_time_limit(12m)
+  var page = Viewer(1280, 800)
+  page.press("l", :later)
+  page.pass(8s)
+  page.look()
+  expect page.percent(across_the_sky(page, 11), is_gray) > 90
+  expect page.percent(across_the_sky(page, 10), is_bow_green) == 0
+
+  // Nothing but rain is pale in this stretch of the grass, which has no daisies.
+  grass = List.filled_by(150, k => vec2(F32(900 + k), 500))
+  expect 0 < page.percent(grass, c => c.b > 130) < 25
+  meadow = page.twin.meadow
+  birds = meadow.swallows.map(bird => page.pixel_of(bird.flight.at, bird.height))
+  in_plain_view = meadow.insects.air.values()
+    .filter(midge => midge.height() > 0.95 and (midge.at - meadow.horse.at).length() > 4)
+    .map(midge => page.pixel_of(midge.at, 0.6))
+    .filter(pixel => birds.all(bird => (bird - pixel).length() > 12))
+  expect page.percent(in_plain_view[..12], is_white) > 90
+
+  page.pass(47s)
+  page.look()
+  expect page.percent(across_the_sky(page, 10), is_bow_green) > 1
+  expect page.percent(grass, c => c.b > 130) == 0
+  page.pass(16s)
+  page.look()
+  expect page.percent(across_the_sky(page, 10), is_bow_green) == 0
 }

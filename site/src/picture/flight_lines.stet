@@ -71,9 +71,12 @@ fn edge_of_line(here: Point, before: Point, corner: Int, weight: F32, stage: Sta
   across = (F32(corner % 2) * 2 - 1) * (half_width + stage.pixel)
   at = here.at + (here.at - before.at).normalize_or_zero().perpendicular() * across
   color = stage.light.on(fresh_ink.mix(faded_ink, age), 1)
+
+  // In a shower the birds crowd together, and lines of full length would be one blue mat.
+  fading = smoothstep(1 - stage.light.haze * 0.45, 0.1, age)
   (
     stage.view.project(at),
-    Ink { across, half_width, color, strength: smoothstep(1, 0.1, age) * stage.veil(at) },
+    Ink { across, half_width, color, strength: fading * stage.veil(at) },
   )
 }
 

@@ -1,10 +1,11 @@
-// The light that everything outdoors is seen by, from dawn to night.
+// The light that everything outdoors is seen by, from dawn to night, and rain or shine.
 import math { pi }
 import shading { Rgb, Vec2, cos, rgb, sin, smoothstep, srgb, vec2 }
 import ../life/day
+import ../life/weather { seconds_of_graying, seconds_of_rain, seconds_of_rainbow, shower_starts }
 
 // `sun_at` runs from -1 to 1 across the sky, and from 0 on the horizon to 1 at the top. `shadow` is
-// how far across the picture each meter of height throws its shadow. `night` runs from 0 to 1.
+// how far across the picture each meter of height throws its shadow. The last five run from 0 to 1.
 pub data Light {
   sun: Rgb,
   shade: Rgb,
@@ -13,6 +14,10 @@ pub data Light {
   sun_at: Vec2,
   shadow: Vec2,
   night: F32,
+  cloud: F32 = 0,
+  haze: F32 = 0,
+  rain: F32 = 0,
+  rainbow: F32 = 0,
 }
 
 table Hour  | second: F32 | sun: Rgb              | shade: Rgb             | zenith: u32 | horizon: u32 {
@@ -29,9 +34,36 @@ table Hour  | second: F32 | sun: Rgb              | shade: Rgb             | zen
 }
 
 // A bird in a loft is lit like this at any hour, as its chicks are.
-pub const indoors = Light(Hour.noon.second)
+pub const indoors = Light.clear(Hour.noon.second)
 
+// Under cloud, the light comes softly from the whole sky.
+const gray_shade = rgb(0.53, 0.64, 0.92)
+const gray_zenith = srgb(0x8591a3)
+const gray_horizon = srgb(0xb9c2c9)
+
+// The sun comes out as the rain stops, and the cloud lingers behind the rainbow.
 pub fn Light.new(second: F32) -> Light {
+  start = shower_starts.last_where(next => F32(next - seconds_of_graying) <= second)
+    else return Light.clear(second)
+  (since, after) = (second - F32(start), second - F32(start + seconds_of_rain))
+  graying = smoothstep(-F32(seconds_of_graying), 0, since)
+  gloom = graying * smoothstep(13, 0, after)
+  cloud = graying * smoothstep(F32(seconds_of_rainbow), 0, after)
+  clear = Light.clear(second)
+  Light {
+    ..clear,
+    sun: clear.sun * (1 - gloom * 0.75),
+    shade: clear.shade.mix(gray_shade, gloom),
+    zenith: clear.zenith.mix(gray_zenith, cloud),
+    horizon: clear.horizon.mix(gray_horizon, cloud),
+    cloud,
+    haze: gloom,
+    rain: smoothstep(0, 0.5, since) * smoothstep(0, -1, after),
+    rainbow: smoothstep(0, 1, after) * smoothstep(0, -2, after - F32(seconds_of_rainbow)),
+  }
+}
+
+fn Light.clear(second: F32) -> Light {
   before = Hour.all.last_where(hour => hour.second <= second) else Hour.dawn
   after = Hour.all.first_where(hour => hour.second > second) else panic("the day is over")
   blend = smoothstep(before.second, after.second, second)
@@ -51,7 +83,8 @@ pub fn Light.new(second: F32) -> Light {
 
 // How a surface of this color looks when `exposure` of the sunlight reaches it.
 pub fn Light.on(self, color: Rgb, exposure: F32) -> Rgb {
-  lit = color * (@shade + @sun * exposure)
+  // Rain hangs a thin gray veil before everything.
+  lit = (color * (@shade + @sun * exposure)).mix(@horizon, @haze * 0.022)
 
   // In the dark, colors fade to a blue gray.
   lit.mix(rgb(0.045, 0.09, 0.17) * (color.r + color.g), @night * 0.75)

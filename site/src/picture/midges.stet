@@ -49,6 +49,6 @@ fn glimmers(insects: Insects, stage: Stage) -> List<Speck> {
 fn Speck.paint(self, from_middle: F32, stage: Stage) -> Rgba {
   body = smoothstep(0.85 + sin(stage.time * 9 + @phase) * 0.15, 0.35, from_middle)
   halo = smoothstep(4, 0, from_middle).powi(2) * stage.light.night * 0.07
-  color = (stage.light.on(wings, 1) * 1.15).mix(glow, stage.light.night)
+  color = (stage.light.on(wings, 1) * (1.15 + stage.light.cloud * 0.2)).mix(glow, stage.light.night)
   color.with_alpha(max(body, halo) * @strength * stage.veil(@at))
 }

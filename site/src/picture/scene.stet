@@ -13,6 +13,7 @@ import ./grass { Sward }
 import ./light { Light }
 import ./lofts
 import ./midges
+import ./rain
 import ./rider
 import ./sky
 import ./stage { Stage, coverage }
@@ -39,6 +40,7 @@ pub fn draw(
 
     strokes.draw(edit pass, wires.sitters(meadow.fledglings.birds, stage.time), stage)
     draw_standing(edit pass, meadow, sward, stage)
+    rain.draw(edit pass, stage)
     lines.draw(edit pass, watched, stage)
     midges.draw(edit pass, meadow.insects, stage)
     birds.draw(edit pass, flock, stage)

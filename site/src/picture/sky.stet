@@ -1,5 +1,5 @@
 // All that's beyond the meadow: the sky, the hills and the hedge.
-import shading { Rgb, Vec2, exp, floor, fract, noise, saturate, smoothstep, srgb, vec2 }
+import shading { Rgb, Vec2, exp, floor, fract, noise, rgb, saturate, smoothstep, srgb, vec2 }
 import ./stage { Stage, coverage }
 import ./wires
 
@@ -19,7 +19,8 @@ pub fn color_at(at: Vec2, stage: Stage) -> Rgb {
   distance = open_sky(at, stage)
     .mix(light.on(far_hills, 0.5).mix(light.horizon, 0.4), coverage(up - ridge, stage.pixel))
     .mix(farmland.mix(light.horizon, 0.2), coverage(up - downs, stage.pixel))
-  wires.over(distance, at, stage)
+    .mix(light.horizon, light.rain * 0.45 * coverage(up - ridge, stage.pixel))
+  wires.over(under_rainbow(distance, at, stage), at, stage)
     .mix(hedge_color(at, stage), coverage(up - hedge_height(at), stage.pixel * 1.5))
 }
 
@@ -30,12 +31,36 @@ fn open_sky(at: Vec2, stage: Stage) -> Rgb {
   from_sun = (at - sun).length()
   glare = exp(-from_sun * 0.11) * 0.45 + smoothstep(1.7, 1.4, from_sun) * 1.6
   clear = light.horizon.mix(light.zenith, smoothstep(0.15, 1.1, altitude))
-    + light.sun * glare
+    + light.sun * (glare * (1 - light.cloud))
     + moonlight * (moon_and_stars(at, stage) * light.night)
 
   drift = vec2(at.x * 0.045 - stage.time * 0.006, at.y * 0.3)
   cloud = noise(drift) * 0.6 + noise(drift * 2.7) * 0.28 + noise(drift * 7.1) * 0.12
   clear.mix(light.horizon + light.sun * 0.15, smoothstep(0.52, 0.78, cloud) * 0.7)
+    * (1 - smoothstep(0.55, 0.25, cloud) * light.cloud * 0.25)
+}
+
+// It stands behind the hedge, away from the sun, and is as tall as the sky allows. A fainter bow
+// outside it has its colors the other way around.
+fn under_rainbow(behind: Rgb, at: Vec2, stage: Stage) -> Rgb {
+  (width, height) = (stage.view.size.x, stage.view.top_left.y * -0.74)
+  half_span = min(width * 0.36, height * 3)
+  radius = (half_span * half_span + height * height) / (2 * height)
+  center = vec2(width * (0.5 - stage.light.sun_at.x * 0.15), radius - height)
+  outward = ((at - center).length() - radius) / (height * 0.13 + 0.4) + 0.5
+  strength = stage.light.rainbow * (0.55 + smoothstep(0, height * -0.5, at.y) * 0.25)
+  (behind + smoothstep(0, -0.8, outward) * smoothstep(-5, -0.8, outward) * strength * 0.12)
+    .mix(spectrum(outward), smoothstep(1.25, 0.6, outward.abs()) * strength)
+    .mix(spectrum(3.6 - outward), smoothstep(1.25, 0.4, (3.6 - outward).abs()) * strength * 0.16)
+}
+
+// From violet at -1 to red at 1.
+fn spectrum(band: F32) -> Rgb {
+  rgb(0.5, 0.3, 0.95)
+    .mix(rgb(0.15, 0.55, 1), smoothstep(-0.8, -0.4, band))
+    .mix(rgb(0.25, 0.9, 0.35), smoothstep(-0.4, -0.05, band))
+    .mix(rgb(1, 0.9, 0.2), smoothstep(-0.05, 0.3, band))
+    .mix(rgb(1, 0.22, 0.2), smoothstep(0.3, 0.75, band))
 }
 
 fn moon_and_stars(at: Vec2, stage: Stage) -> F32 {
