@@ -42,7 +42,8 @@ pub fn hatch_for_a_second(edit insects: Insects, field: Field, edit rng: Rng) {
 }
 
 // One hoofbeat shakes the stems around it, and their insects go up as one cloud, off to the side.
-// A faster horse shakes more stems and throws the cloud farther.
+// A faster horse shakes more stems and throws the cloud farther. In the rain they only hop ahead
+// and aside, which keeps them beside the horse for most of their short flight.
 pub fn kick_up(
   edit insects: Insects,
   field: Field,
@@ -52,10 +53,16 @@ pub fn kick_up(
 ) {
   (aside, _) = rng.float32_pair()
   cloud = horse.at + horse.heading.perpendicular() * ((aside - 0.5) * (9 + horse.speed))
+  hop = horse.heading * (horse.speed * 0.55) + (cloud - horse.at) * 0.45
   for _ in 0..(horse.speed * 20).to_int_clamped() {
     (x, y) = rng.normal32_pair()
     stem = field.confine(horse.at + vec2(x, y) * (1 + horse.speed * 0.09), 0)
-    midge = if is_raining { Midge.in_rain(stem, edit rng) } else { Midge(stem, cloud, edit rng) }
+    midge = if is_raining {
+      Midge.in_rain(stem, hop, edit rng)
+    } else {
+      Midge(stem, cloud, edit rng)
+    }
+
     insects.flush(field.patch_at(stem), midge)
   }
 }

@@ -127,14 +127,18 @@ test "one that rises in the rain tries within three seconds too, even if the rai
   expect_all_try_to_land(edit insects, each(1, 180))
 }
 
-test "in the rain, insects stay half as high, and near the hooves that put them up" (seed: u8) {
+test "in the rain, insects stay half as high, and keep by the hooves of a horse that trots on" (
+  seed: u8,
+) {
   var insects = kicked(0), rng = random.new(seed)
   kick_up(edit insects, meadow, Horse { at: vec2(60, 40), speed: 7.5 }, edit rng, is_raining: true)
-  for _ in 0..110 {
+  for step in 0..70 {
     fly(edit insects, meadow, 1.0 / 60.0, is_raining: true)
     midges = insects.air.values()
     expect midges.all(midge => midge.height() * midge.ceiling <= 0.6)
-    expect midges.count(midge => (midge.at - vec2(60, 40)).length() < 5) > midges.size * 8 / 10
+    hooves = vec2(60 + F32(step) / 60 * 7.5, 40)
+    expect midges.all(midge => (midge.at - hooves).length() < 16)
+    expect midges.count(midge => (midge.at - hooves).length() < 10) > midges.size * 8 / 10
   }
 }
 
@@ -146,7 +150,7 @@ test "one that finds no room in the rain tries elsewhere, until it has landed" {
     for _ in 0..patch_capacity { insects.hatch(patch) }
   }
 
-  insects.flush(0, Midge.in_rain(place, edit rng))
+  insects.flush(0, Midge.in_rain(place, Vec2.zero(), edit rng))
   for _ in 0..3 * 60 { fly(edit insects, meadow, 1.0 / 60.0, is_raining: true) }
   expect insects.air.size == 1
   for _ in 0..9 * 60 { fly(edit insects, meadow, 1.0 / 60.0, is_raining: true) }

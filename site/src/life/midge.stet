@@ -39,9 +39,9 @@ pub fn Midge.new(at: Vec2, cloud: Vec2, edit rng: Rng) -> Midge {
   }
 }
 
-// In the rain it joins no cloud, and only flutters over the stem that it was shaken from.
-pub fn Midge.in_rain(at: Vec2, edit rng: Rng) -> Midge {
-  midge = Midge(at, at, edit rng)
+// In the rain it joins no cloud, and only makes a short hop from its stem.
+pub fn Midge.in_rain(at: Vec2, hop: Vec2, edit rng: Rng) -> Midge {
+  midge = Midge(at, at + hop, edit rng)
   Midge { ..midge, whim: midge.whim * 0.5, ceiling: skimming_height }
 }
 

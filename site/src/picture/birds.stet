@@ -2,7 +2,7 @@
 // beak, and its wings reach almost to 1 on each side.
 import gpu
 import graphics { RenderPass }
-import shading { Quad, Rgba, Vec2, sin, smoothstep, srgb, vec2, white }
+import shading { Quad, Rgba, Vec2, mix, sin, smoothstep, srgb, vec2, white }
 import ../life/flight { Flight }
 import ../life/meadow { Meadow }
 import ../life/swallow { Swallow }
@@ -96,7 +96,10 @@ fn Bird.paint(self, at: Vec2, stage: Stage) -> Rgba {
     .mix(cream, belly)
     .mix(rust, smoothstep(0.3, 0.38, at.x))
     .mix(cream, ball)
-  stage.light.on(plumage, 1).with_alpha(max(coverage(@outside(at) - pixel * 0.2, pixel), ball))
+
+  // In a shower, so many cross the horse that they have to thin out there, as their lines do.
+  strength = mix(1, stage.veil(@at), stage.light.haze)
+  stage.light.on(plumage, 1).with_alpha(max(coverage(@outside(at) - pixel * 0.2, pixel), ball) * strength)
 }
 
 // A sitting bird is seen from the side, and faces right if `facing` is 1 or left if it's -1. Now
