@@ -99,7 +99,8 @@ fn Bird.paint(self, at: Vec2, stage: Stage) -> Rgba {
 
   // In a shower, so many cross the horse that they have to thin out there, as their lines do.
   strength = mix(1, stage.veil(@at), stage.light.haze)
-  stage.light.on(plumage, 1).with_alpha(max(coverage(@outside(at) - pixel * 0.2, pixel), ball) * strength)
+  stage.light.on(plumage, 1)
+    .with_alpha(max(coverage(@outside(at) - pixel * 0.2, pixel), ball) * strength)
 }
 
 // A sitting bird is seen from the side, and faces right if `facing` is 1 or left if it's -1. Now
@@ -118,12 +119,55 @@ pub fn perched(feet: Vec2, scale: F32, facing: F32, time: F32) -> List<Stroke> {
     Stroke(eye, eye + vec2(0.005, 0), 0.022, 0.022, cream),
   ]
 
+  placed(parts, feet, scale, facing)
+}
+
+fn placed(parts: [Stroke], origin: Vec2, scale: F32, facing: F32) -> List<Stroke> {
   size = vec2(facing, 1) * scale
   parts.map(part => Stroke {
-    from: feet + part.from * size,
-    to: feet + part.to * size,
+    from: origin + part.from * size,
+    to: origin + part.to * size,
     from_radius: part.from_radius * scale,
     to_radius: part.to_radius * scale,
     color: part.color,
   })
+}
+
+// A brooding mother is seen from the front, and measured as her nest is. This much of her is behind
+// the chicks: her breast, and the long feathers that hang from her wings.
+pub fn brooding_body(rim: Vec2, scale: F32) -> List<Stroke> {
+  feathers = List.filled_by(6, k => {
+    out = F32(k) * 0.15
+    Stroke(
+      vec2(0.06 + out * 0.85, -0.42),
+      vec2(0.06 + out, 0),
+      0.1,
+      0.09,
+      navy.mix(steel_blue, F32(k % 2) * 0.15),
+    )
+  })
+
+  placed(feathers, rim, scale, -1)
+    + placed(feathers + [Stroke(vec2(0, -0.4), vec2(0, -0.3), 0.18, 0.12, cream)], rim, scale, 1)
+}
+
+// Her wings make a roof over them, which rises and falls as she breathes.
+pub fn brooding_wings(rim: Vec2, scale: F32, time: F32) -> List<Stroke> {
+  (head, wrist) = (vec2(0, -0.6), vec2(0.7, -0.43 + sin(time * 1.7) * 0.012))
+  wing = [
+    Stroke(wrist + vec2(0.05, 0.05), vec2(0.92, 0.2), 0.065, 0.015, navy.mix(steel_blue, 0.3)),
+    Stroke(wrist, vec2(1.02, 0.04), 0.095, 0.015, navy.mix(steel_blue, 0.6)),
+    Stroke(vec2(0.2, -0.5), wrist, 0.11, 0.09, steel_blue),
+  ]
+
+  face = [
+    Stroke(head, head + vec2(0, 0.03), 0.165, 0.175, navy.mix(steel_blue, 0.6)),
+    Stroke(head + vec2(0, 0.08), head + vec2(0, 0.11), 0.1, 0.095, rust),
+    Stroke(head, head + vec2(0, 0.07), 0.04, 0.008, navy * 0.3),
+  ]
+    + [F32(-0.085), 0.085].map(
+      x => Stroke(head + vec2(x, -0.04), head + vec2(x, -0.035), 0.02, 0.02, cream)
+    )
+
+  placed(wing, rim, scale, -1) + placed(wing + face, rim, scale, 1)
 }

@@ -1,6 +1,6 @@
 import shading { direction }
-import test_tabs { BoundingBox, css }
-import ../viewer { Viewer, is_inside, is_jade, is_magenta, window_sizes }
+import test_tabs { BoundingBox, css, wait }
+import ../viewer { Viewer, is_inside, is_jade, is_magenta, is_navy, window_sizes }
 
 with test_tabs
 
@@ -90,4 +90,49 @@ test "each parent's tag is in the window, and stays with it on the wing and at t
   }
 
   expect on_the_wing > 40 and at_the_nest > 0
+}
+
+// The pixel that shows a place on the nest in the lens.
+fn in_close_up(page: Viewer, at: Vec2) -> Vec2 {
+  view = page.twin.layout.view()
+  mount = in_lens(0, view)
+  (mount.rim + at * mount.scale - view.top_left) / view.size * page.size
+}
+
+test "a brooding mother spreads her wings in the rows and the close-up, and her chicks peep out" {
+  set_time_limit(12m)
+  var page = Viewer(1440, 900)
+  page.press("l", :later)
+  page.pass(20s)
+  loop {
+    page.press("n", :watch_next)
+    pair = watched_pair(page)
+    if page.twin.meadow.is_brooding(pair[0].id) and pair[1].errand is :chasing(_) { break }
+  }
+
+  page.look()
+  meadow = page.twin.meadow
+  expect page.tab.texts(css(".caption p"))[1] == "She is keeping the chicks dry."
+  wings = [vec2(-0.6, -0.45), vec2(-0.3, -0.49), vec2(0.3, -0.49), vec2(0.6, -0.45)]
+  expect page.percent(wings.map(at => in_close_up(page, at)), is_navy) == 100
+  bills = [F32(-0.63), -0.21, 0.21, 0.63].map(x => in_close_up(page, vec2(x, -0.1)))
+  expect page.percent(bills, c => c.r > 200 and c.b < 130) == 100
+
+  // In the rows, these nests have young chicks, and no father in the way.
+  young = List.filled_by(108, id => id).filter(id => {
+    meadow.insects.nests[id].needs_brooding()
+      and meadow.swallows[id * 2 + 1].errand is not :at_nest(_)
+  })
+
+  brooded = young.filter(id => meadow.is_brooding(id * 2))
+  in_rows = brooded.flat_map(id => wings.map(at => page.pixel_on_nest(id, at)))
+  expect brooded.size > 10 and page.percent(in_rows, is_navy) == 100
+
+  // A skip ends the rain. She's still at the nest in this frame, but only sitting.
+  page.tab.press("p")
+  page.tab.press("l")
+  page.tab.set_gpu_drawing(true)
+  wait(100ms)
+  expect page.tab.texts(css(".caption p"))[1] == "She is sitting at the nest."
+  expect page.percent(wings[1..].map(at => in_close_up(page, at)), is_navy) == 0
 }

@@ -74,10 +74,7 @@ fn edge_of_line(here: Point, before: Point, corner: Int, weight: F32, stage: Sta
 
   // In a shower the birds crowd together, and lines of full length would be one blue mat.
   fading = smoothstep(1 - stage.light.haze * 0.45, 0.1, age)
-  (
-    stage.view.project(at),
-    Ink { across, half_width, color, strength: fading * stage.veil(at) },
-  )
+  (stage.view.project(at), Ink { across, half_width, color, strength: fading * stage.veil(at) })
 }
 
 // This works out how much of the pixel the line overlaps, so one that's thinner looks fainter.

@@ -30,8 +30,17 @@ data Nestling { head: Vec2, radius: F32, tilt: F32, age: F32, gape: F32, waking:
 data Cup { rim: Vec2, scale: F32, seed: F32, has_eggs: Bool }
 
 pub fn draw(edit pass: RenderPass, mounts: [Mount], meadow: Meadow, stage: Stage) {
+  indoors = Stage { ..stage, light: light.indoors }
+  brooded = mounts.filter(mount => mount.is_brooded(meadow))
+  strokes.draw(
+    edit pass,
+    brooded.flat_map(mount => birds.brooding_body(mount.rim, mount.scale)),
+    indoors,
+  )
+
   nestlings = mounts.flat_map(mount => {
-    meadow.insects.nests[mount.nest].chicks.map(chick => mount.nestling(chick, stage))
+    is_brooded = mount.is_brooded(meadow)
+    meadow.insects.nests[mount.nest].chicks.map(chick => mount.nestling(chick, is_brooded, stage))
   })
 
   pass.draw_quads(
@@ -49,20 +58,28 @@ pub fn draw(edit pass: RenderPass, mounts: [Mount], meadow: Meadow, stage: Stage
     cup => Quad.square(cup.rim, cup.scale),
     (pixel, cup) => cup.paint(pixel.uv * 2 - 1, stage.pixel / cup.scale),
   )
-  draw_parents(edit pass, mounts, meadow, Stage { ..stage, light: light.indoors })
+  draw_parents(edit pass, mounts, meadow, indoors)
 }
+
+fn Mount.is_brooded(self, meadow: Meadow) -> Bool { meadow.is_brooding(parents_of(@nest)[0]) }
 
 // ## Chicks
 
 fn seat_offset(seat: Seat) -> F32 { (F32(seat) - F32(brood_size - 1) / 2) * 0.42 }
 
 // The hungrier a chick is, the higher it stretches and the wider it gapes, until it falls asleep.
-fn Mount.nestling(self, chick: Chick, stage: Stage) -> Nestling {
+// Under its mother's wings, it only peeps over the rim.
+fn Mount.nestling(self, chick: Chick, is_brooded: Bool, stage: Stage) -> Nestling {
   age = saturate(F32(chick.growth()) / F32(full_growth))
   waking = 1 - stage.light.night
   begging = smoothstep(70, 190, F32(chick.hunger)) * waking
   wobble = sin(stage.time * (3 + F32(chick.seat) * 0.7) + F32(@nest * 5 + chick.seat))
-  stretch = mix(0.09, 0.32, age) + begging * (0.1 + wobble * 0.02)
+  stretch = if is_brooded {
+    0.09 + begging * (0.04 + wobble * 0.02)
+  } else {
+    mix(0.09, 0.32, age) + begging * (0.1 + wobble * 0.02)
+  }
+
   Nestling {
     head: @rim + vec2(seat_offset(chick.seat), -stretch) * @scale,
     radius: mix(0.15, 0.25, age) * @scale,
@@ -138,13 +155,16 @@ fn draw_parents(edit pass: RenderPass, mounts: [Mount], meadow: Meadow, stage: S
   birds.draw(edit pass, gpu.Buffer.of(visitors), stage)
 }
 
-// A parent that's home with nothing to hand over sits on its own end of the rim.
+// A parent that's home with nothing to hand over sits on its own end of the rim, unless it's
+// brooding.
 fn Mount.sitters(self, meadow: Meadow, time: F32) -> List<Stroke> {
   parents_of(@nest)
     .filter(parent => meadow.swallows[parent].errand is :at_nest(none))
-    .flat_map(
-      parent => birds.perched(@perch(parent), @scale * 0.62, facing(parent), time + F32(parent))
-    )
+    .flat_map(parent => if meadow.is_brooding(parent) {
+      birds.brooding_wings(@rim, @scale, time + F32(parent))
+    } else {
+      birds.perched(@perch(parent), @scale * 0.62, facing(parent), time + F32(parent))
+    })
 }
 
 fn Mount.perch(self, parent: SwallowId) -> Vec2 { @rim + vec2(facing(parent) * -0.87, 0) * @scale }
