@@ -99,7 +99,12 @@ view Caption(nest: NestReport) {
 view Tags() {
   <div class="tags" aria-hidden="true">
     for k, place in ride.tag_places key k {
-      <Tag parent={Parent.all[k]} style.--x="{place.x * 100}%" style.--y="{place.y * 100}%"/>
+      <Tag
+        parent={Parent.all[k]}
+        class.in-lens={place.is_in_lens}
+        style.--x="{place.at.x * 100}%"
+        style.--y="{place.at.y * 100}%"
+      />
     }
   </div>
 }

@@ -242,9 +242,9 @@ test "pressing a nest shows it close up, with its parents' turns and what they'r
 
   // The lens has the nest's wall, and above it a row of four hungry chicks.
   expect page.percent(around(vec2(1339, 612), 8), is_mud) > 80
-  for x in [F32(1288), 1322, 1356, 1390] {
+  for x in [F32(1296), 1325, 1354, 1382] {
     expect page.percent(
-      List.filled_by(10, k => vec2(x, F32(562 + k * 3))),
+      List.filled_by(10, k => vec2(x, 568 + F32(k) * 2.5)),
       c => c.r > 230 and c.b < 100,
     ) > 20
   }

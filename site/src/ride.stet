@@ -5,6 +5,7 @@ import graphics
 import page
 import shading { Vec2, vec2 }
 import ./life/meadow { steps_per_second }
+import ./picture/close_up { TagPlace }
 import ./picture/stage { meadow_bottom }
 import ./pointers { Pointers }
 import ./report { Report }
@@ -15,7 +16,7 @@ const steps_per_report = 30
 
 pub var has_gpu: Bool? = none
 pub var latest: Report? = none
-pub var tag_places: List<Vec2> = []
+pub var tag_places: List<TagPlace> = []
 pub var is_paused = false
 pub var pointers = Pointers()
 

@@ -3,7 +3,7 @@
 import browser
 import shading { Vec2 }
 import ./life/meadow { Meadow, steps_per_second }
-import ./picture/close_up
+import ./picture/close_up { TagPlace }
 import ./picture/flight_lines { FlightLines }
 import ./picture/lofts
 import ./picture/scene
@@ -76,7 +76,7 @@ pub fn World.step(edit self) {
 }
 
 // Where to tag the watched nest's mother and father, if one is being watched.
-pub fn World.tag_places(self) -> List<Vec2> {
+pub fn World.tag_places(self) -> List<TagPlace> {
   @watched.map(nest => close_up.tag_places(nest, @meadow, @layout.view())) else []
 }
 

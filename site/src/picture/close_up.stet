@@ -1,7 +1,7 @@
 // The nest that's being watched: a large picture of it, a mark on each of its parents, and a
 // diagram of what they're thinking, drawn around them as they fly.
 import gpu
-import graphics { RenderPass }
+import graphics { Frame, RenderPass, Texture }
 import shading { Camera2d, Quad, Rgb, Rgba, Vec2, smoothstep, srgb, vec2 }
 import ../life/meadow { Meadow }
 import ../life/swallow { Swallow }
@@ -24,7 +24,7 @@ const mark_radius: F32 = 2.1
 // As a share of the window's height. The page's styles leave this much room for it.
 const lens_radius: F32 = 0.1
 
-data Ring { center: Vec2, radii: Vec2, color: Rgb, half_width: F32 = 0.07, is_filled: Bool = false }
+data Ring { center: Vec2, radii: Vec2, color: Rgb, half_width: F32 = 0.07 }
 
 // This goes under the lofts, since a bird may fly behind them.
 pub fn draw_turns(edit pass: RenderPass, nest: NestId, meadow: Meadow, stage: Stage) {
@@ -99,18 +99,23 @@ fn mark_place(bird: Swallow, view: Camera2d) -> Vec2 {
     .min(near_right_corner(view) - mark_radius)
 }
 
-// Where the page pins the tags that say "She" and "He", from (0, 0) to (1, 1) across the window.
-// Hers leans left and his right, so that both can be read when the birds are together.
-pub fn tag_places(nest: NestId, meadow: Meadow, view: Camera2d) -> List<Vec2> {
+// Where the page pins a tag that says "She" or "He", from (0, 0) to (1, 1) across the window.
+pub data TagPlace { at: Vec2, is_in_lens: Bool }
+
+// Hers leans left and his right, so that both can be read when the birds are together. In the lens
+// they're on the nest's wall, where they hide no bird.
+pub fn tag_places(nest: NestId, meadow: Meadow, view: Camera2d) -> List<TagPlace> {
+  (center, radius) = lens(view)
   List.filled_by(2, k => {
     bird = meadow.swallows[parents_of(nest)[k]]
-    at = if bird.errand is :at_nest(feeding) {
-      in_lens(nest, view).above(bird.id, feeding)
+    (is_in_lens, side) = (bird.errand is :at_nest(_), F32(k * 2 - 1))
+    at = if is_in_lens {
+      center + vec2(side * 0.36, 0.5) * radius
     } else {
-      mark_place(bird, view) + vec2(if k == 0 { -0.7 } else { 0.7 }, -0.7) * mark_radius
+      mark_place(bird, view) + vec2(side, -1) * 0.7 * mark_radius
     }
 
-    (at - view.top_left) / view.size
+    TagPlace { at: (at - view.top_left) / view.size, is_in_lens }
   })
 }
 
@@ -124,19 +129,40 @@ fn lens(view: Camera2d) -> (Vec2, F32) {
 
 fn in_lens(nest: NestId, view: Camera2d) -> Mount {
   (center, radius) = lens(view)
-  Mount { nest, rim: center + vec2(0, radius * 0.2), scale: radius * 0.9 }
+  Mount { nest, rim: center + vec2(0, radius * 0.2), scale: radius * 0.76 }
 }
 
-pub fn draw_lens(edit pass: RenderPass, nest: NestId, meadow: Meadow, stage: Stage) {
+// The nest is drawn apart, on a square that's then cut round, so that nothing can cross the rim.
+pub fn render_lens(edit frame: Frame, nest: NestId, meadow: Meadow, stage: Stage) -> Texture {
   (center, radius) = lens(stage.view)
+
+  // It has twice the window's pixels each way, since the two don't line up.
+  side = (radius * 4 / stage.pixel).to_int_clamped(1, 2048)
+  frame.render_to_texture(side, side, backdrop.opaque(), (edit pass) => {
+    pass.camera = Camera2d { top_left: center - radius, size: vec2(radius, radius) * 2 }
+    pass.fill(pixel => backdrop * (1 - smoothstep(0.2, 1.1, (pixel.uv * 2 - 1).length()) * 0.65))
+    nests.draw(edit pass, [in_lens(nest, stage.view)], meadow, stage)
+  })
+}
+
+pub fn draw_lens(edit pass: RenderPass, nest: NestId, picture: Texture, stage: Stage) {
+  (center, radius) = lens(stage.view)
+  pass.draw_quads(
+    gpu.Buffer.of([center]),
+    :alpha,
+    middle => Quad.square(middle, radius),
+    (pixel, middle) => picture.sample(pixel.uv)
+      .rgb()
+      .with_alpha(coverage((pixel.position_2d() - middle).length() - radius, stage.pixel)),
+  )
+
   in_loft = lofts.mount_of(nest, stage.view)
   rings = [
-    Ring { center, radii: vec2(radius, radius), color: chalk, half_width: 0.2, is_filled: true },
+    Ring { center, radii: vec2(radius, radius), color: chalk, half_width: 0.2 },
     Ring { center: in_loft.rim, radii: vec2(1.15, 0.85) * in_loft.scale, color: chalk },
   ]
 
   draw_rings(edit pass, rings, stage)
-  nests.draw(edit pass, [in_lens(nest, stage.view)], meadow, stage)
 }
 
 fn draw_rings(edit pass: RenderPass, rings: [Ring], stage: Stage) {
@@ -150,7 +176,5 @@ fn draw_rings(edit pass: RenderPass, rings: [Ring], stage: Stage) {
 
 fn Ring.paint(self, at: Vec2, pixel: F32) -> Rgba {
   outward = ((at - @center) / @radii).length()
-  line = coverage((outward - 1).abs() * @radii.x - @half_width, pixel)
-  if not @is_filled or outward > 1 { return @color.with_alpha(line) }
-  (backdrop * (1 - smoothstep(0.2, 1.1, outward) * 0.65)).mix(@color, line).opaque()
+  @color.with_alpha(coverage((outward - 1).abs() * @radii.x - @half_width, pixel))
 }

@@ -1,6 +1,6 @@
 import shading { direction }
 import test_tabs { BoundingBox, css, wait }
-import ../viewer { Viewer, is_inside, is_jade, is_magenta, is_navy, window_sizes }
+import ../viewer { Viewer, is_inside, is_jade, is_magenta, is_navy, is_white, window_sizes }
 
 with test_tabs
 
@@ -70,7 +70,6 @@ test "each parent's tag is in the window, and stays with it on the wing and at t
     page.resize(width, height)
     page.press("n", :watch_next)
     window = BoundingBox { x: 0, y: 0, width: F64(width), height: F64(height) }
-    lens = vec2(page.size.x, 0) + vec2(-0.112, 0.648) * page.size.y
     for _ in 0..4 {
       page.pass(600ms)
       meadow = page.twin.meadow
@@ -78,7 +77,7 @@ test "each parent's tag is in the window, and stays with it on the wing and at t
       for parent, pronoun in ["She", "He"] {
         bird = watched_pair(page)[parent]
         if bird.errand is :at_nest(_) {
-          expect gap_to_tag(page, pronoun, lens) < page.size.y * 0.1
+          expect gap_to_tag(page, pronoun, lens_center(page)) < page.size.y * 0.1
           at_the_nest += 1
         } else if meadow.field.confine(bird.flight.at, 3) == bird.flight.at {
           gap = gap_to_tag(page, pronoun, page.pixel_of(bird.flight.at, bird.height))
@@ -135,4 +134,61 @@ test "a brooding mother spreads her wings in the rows and the close-up, and her 
   wait(100ms)
   expect page.tab.texts(css(".caption p"))[1] == "She is sitting at the nest."
   expect page.percent(wings[1..].map(at => in_close_up(page, at)), is_navy) == 0
+}
+
+fn lens_center(page: Viewer) -> Vec2 { vec2(page.size.x, 0) + vec2(-0.112, 0.648) * page.size.y }
+
+fn expect_nothing_through_rim(page: Viewer) {
+  rim = List.filled_by(90, k => lens_center(page) + direction(F32(k) * 0.07) * page.size.y * 0.1)
+  expect page.percent(rim, is_white) == 100
+}
+
+test "no wing or tail crosses the close-up's rim, whether a parent is feeding or sitting" {
+  set_time_limit(12m)
+  var page = Viewer(1280, 800)
+  page.pass(20s)
+
+  // Each reaches farthest when it feeds the chick at its own end.
+  for (parent, seat) in [(0, 0), (1, 3)] {
+    var feeder: Swallow? = none
+    while feeder is none {
+      page.pass(100ms)
+      feeder = page.twin.meadow.swallows.first_where(
+        bird => bird.id % 2 == parent and bird.errand == :at_nest(seat) and bird.pause > 0.15
+      )
+    }
+
+    while page.twin.watched != feeder.map(bird => bird.id / 2) { page.press("n", :watch_next) }
+    page.look()
+    expect_nothing_through_rim(page)
+    back = in_close_up(page, vec2(F32(parent * 2 - 1) * 0.99, -0.57))
+    expect page.percent([back], is_navy) == 100
+  }
+
+  for _ in 0..7 { page.press("l", :later) }
+  page.pass(20s)
+  page.look()
+  expect watched_pair(page).all(bird => bird.errand == :at_nest(none))
+  expect_nothing_through_rim(page)
+}
+
+test "at night both tags are inside the close-up's rim, and apart, in a window of any size" {
+  set_time_limit(12m)
+  var page = Viewer()
+  for _ in 0..7 { page.press("l", :later) }
+  page.press("n", :watch_next)
+  page.pass(35s)
+  for (width, height) in window_sizes {
+    page.resize(width, height)
+    page.pass(100ms)
+    boxes = page.tab.bounding_boxes(css(".tags .tag"))
+    expect boxes.size == 2 and boxes[0].x + boxes[0].width < boxes[1].x
+    for box in boxes {
+      // A tag's ends are round.
+      for x in [box.x + box.height / 2, box.x + box.width - box.height / 2] {
+        end = vec2(F32(x), F32(box.y + box.height / 2))
+        expect (end - lens_center(page)).length() + F32(box.height / 2) < page.size.y * 0.095
+      }
+    }
+  }
 }

@@ -191,9 +191,3 @@ fn toward_chick(parent: SwallowId) -> Vec2 { vec2(facing(parent) * 0.8, 0.6) }
 fn Mount.hovering_place(self, parent: SwallowId, seat: Seat) -> Vec2 {
   @rim + (vec2(seat_offset(seat), -0.3) - toward_chick(parent) * 0.45) * @scale
 }
-
-// Just over a parent that's at this nest.
-pub fn Mount.above(self, parent: SwallowId, feeding: Seat?) -> Vec2 {
-  seat = feeding else return @perch(parent) - vec2(0, 0.58 * @scale)
-  @hovering_place(parent, seat) - vec2(0, 0.12 * @scale)
-}

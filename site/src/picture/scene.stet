@@ -31,6 +31,7 @@ pub fn draw(
   stage = set_stage(meadow, view, frame.width)
   flock = gpu.Buffer.of(birds.on_the_wing(meadow, stage.time))
   sward = Sward(meadow, cast_shadows(edit frame, meadow, flock, stage))
+  lens = watched.map(nest => close_up.render_lens(edit frame, nest, meadow, stage))
   frame.render_to_screen(black, (edit pass) => {
     pass.camera = stage.view
     pass.fill(pixel => {
@@ -46,8 +47,8 @@ pub fn draw(
     birds.draw(edit pass, flock, stage)
     if watched is some(nest) { close_up.draw_turns(edit pass, nest, meadow, stage) }
     lofts.draw(edit pass, meadow, stage)
-    if watched is some(nest) {
-      close_up.draw_lens(edit pass, nest, meadow, stage)
+    if watched is some(nest) and lens is some(picture) {
+      close_up.draw_lens(edit pass, nest, picture, stage)
       close_up.draw_marks(edit pass, nest, meadow, stage)
     }
   })
