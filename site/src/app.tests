@@ -547,3 +547,16 @@ test "rain falls from a gray sky, insects show through it, and a rainbow stands 
   page.look()
   expect page.percent(across_the_sky(page, 10), is_bow_green) == 0
 }
+
+test "left alone for 25 seconds, the horse is at the left edge, and is whole" {
+  set_time_limit(12m)
+  var page = Viewer(1280, 800)
+  page.pass(25s)
+  page.look()
+  horse = page.twin.meadow.horse
+  expect horse.at.x < 1.5
+  top = page.pixel_of(horse.at, 8).y
+  edge = List.filled_by(45, k => vec2(0, top + F32(k * 2)))
+  expect page.percent(edge, c => is_bay(c) or is_red(c)) == 0
+  expect page.percent(edge.map(pixel => pixel + vec2(34, 0)), c => is_bay(c) or is_red(c)) > 25
+}

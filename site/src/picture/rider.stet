@@ -2,6 +2,7 @@
 // a real horse's meters, as so far forward, to the right and up.
 import math { tau }
 import shading { Rgb, Vec2, Vec3, cos, direction, mix, sin, smoothstep, srgb, tanh, vec2, vec3 }
+import ../life/field { Field }
 import ../life/horse { Horse, canter_speed, trot_speed }
 import ./stage { Stage, project }
 import ./strokes { Stroke }
@@ -34,6 +35,13 @@ table Leg    | forward: F32 | side: F32 | at_trot: F32 | at_canter: F32 {
   right_fore | 0.5          | 0.18      | 0            | 0.35
   left_hind  | -0.55        | -0.2      | 0            | 0
   right_hind | -0.55        | 0.2       | 0.5          | 0.82
+}
+
+// The horse can ride to within a meter of the meadow's edge, but its figure is much longer than
+// that. So there it's shown just far enough in to be whole.
+pub fn in_frame(horse: Horse, field: Field) -> Horse {
+  margin = vec2(mix(2.4, 5.1, horse.heading.x.abs()), 2.4)
+  Horse { ..horse, at: horse.at.min(field.size - margin).max(vec2(margin.x, 0)) }
 }
 
 // The viewer looks down from the near side, so what's nearer or higher is drawn later.

@@ -1,5 +1,4 @@
 import shading { Camera2d }
-import ../life/field { Field }
 import ./light { Light }
 
 fn drawn(horse: Horse, time: F32 = 0) -> List<Stroke> {
@@ -45,4 +44,33 @@ test "the horse's face is in front of its rider as it comes, and behind her as i
     drawn(Horse { at: Vec2.zero(), heading: vec2(0, way), speed: 7.5 }).map(stroke => stroke.color)
   (some(head), some(rider)) = (colors.find(face), colors.find(jacket)) else panic("one isn't drawn")
   expect (head > rider) == (way > 0)
+}
+
+test "in any corner of any meadow, horse and rider are whole, whichever way they face" (
+  shape: u8,
+  turn: u8,
+  pace: u8,
+  stride: u8,
+  time: u8,
+) {
+  layout = stage.Layout(0.33 + F32(shape) / 69, 0)
+  (field, view, speed) = (layout.field, layout.view(), F32(pace % 15))
+  for corner in [vec2(0, 0), vec2(0, 1), vec2(1, 0), vec2(1, 1)] {
+    horse = Horse {
+      at: field.confine(corner * field.size, 1),
+      heading: direction(F32(turn) / 256 * tau),
+      speed,
+      strides: F64(stride) / 256,
+      grazing: if speed < 2 { F32(time % 5) / 4 } else { 0 },
+    }
+
+    (low, high) = bounds(drawn(in_frame(horse, field), F32(time)))
+    expect low.x > 0 and high.x < view.size.x
+    expect low.y > view.top_left.y and high.y < view.top_left.y + view.size.y * 0.76
+  }
+}
+
+test "away from the edges, the horse is shown just where it is" {
+  horse = Horse { at: each(vec2(5.2, 1), vec2(60, 40)) }
+  expect in_frame(horse, Field(2)) == horse
 }
