@@ -51,6 +51,10 @@ pub fn kick_up(
   edit rng: Rng,
   is_raining: Bool = false,
 ) {
+  // Whatever the weather, an insect that leaves the grass is in the air.
+  claim insects.grass.sum() + insects.air.size == old insects.grass.sum() + old insects.air.size
+  claim insects.hatched == old insects.hatched
+
   (aside, _) = rng.float32_pair()
   cloud = horse.at + horse.heading.perpendicular() * ((aside - 0.5) * (9 + horse.speed))
   hop = horse.heading * (horse.speed * 0.55) + (cloud - horse.at) * 0.45

@@ -34,7 +34,7 @@ pub type Meadow {
   pub readonly fledglings: Fledglings = Fledglings(),
   pub readonly latest_beakfuls: List<List<Beakful>> = List.filled(barn_count, List<Beakful>()),
   pub readonly tally: Tally = Tally(),
-  pub readonly steps: Int = 0,
+  pub readonly steps: Size = 0,
   rng: Rng,
 }
   // Each beak belongs to just one bird.
@@ -76,7 +76,12 @@ pub fn Meadow.time_of_day(self) -> F32 {
 
 pub fn Meadow.weather(self) -> Weather { Weather.at(day.start + @steps / steps_per_second) }
 
-pub fn Meadow.is_raining(self) -> Bool { @weather() is :rain(_) }
+pub fn Meadow.is_raining(self) -> Bool {
+  spec today = (@steps + 90 * 60) % (600 * 60)
+  claim result == (150 * 60 <= today < 210 * 60 or 360 * 60 <= today < 420 * 60)
+
+  @weather() is :rain(_)
+}
 
 pub fn Meadow.is_brooding(self, id: SwallowId) -> Bool {
   bird = @swallows[id]
@@ -178,6 +183,15 @@ fn Meadow.step_swallows(edit self) {
     invariant every id, other in @swallows {
       @insects.beaks[id] >= (old @insects.beaks)[id]
         or (id < stepped and other.errand is :at_nest(some(_)))
+    }
+
+    // A mother has her turn before her mate, so she finds her nest as it was.
+    invariant every id, home in old @insects.nests {
+      if stepped <= id * 2 {
+        @insects.nests[id] == home
+      } else if outlook.is_raining and home.needs_brooding() {
+        (old @swallows)[id * 2].errand is not :at_nest(_) or @swallows[id * 2].errand is :at_nest(_)
+      }
     }
 
     was_homing = bird.errand is :homing
