@@ -43,6 +43,9 @@ h1, .signs h2 { color: inherit; }
 
 /* Any narrower, and the help would be too tall for a laptop. */
 dialog { width: 42rem; max-width: calc(100vw - 2rem); background: var(--paper); }
+
+/* The button has the focus, so a help that had to scroll to show it would open at its end. */
+dialog footer { position: sticky; bottom: 0; background: var(--paper); }
 dialog, dialog p { color: var(--ink); }
 
 /* These lie on the boards that picture/lofts.stet paints. */

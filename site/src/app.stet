@@ -49,6 +49,7 @@ view Page() {
       <ul class="signs" aria-label="Barns">
         for barn in latest.barns { <Sign barn={barn}/> }
       </ul>
+      if latest.nest is not none { <Tags/> }
       <div class="captions">
         if latest.weather_notice is some(notice) {
           <p class="notice" role="status">{notice}</p>
@@ -57,7 +58,6 @@ view Page() {
         }
         if latest.nest is some(nest) { <div class="beside-lens"><Caption nest={nest}/></div> }
       </div>
-      if latest.nest is not none { <Tags/> }
     }
     <controls.Help/>
   </main>

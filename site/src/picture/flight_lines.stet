@@ -67,12 +67,13 @@ pub fn FlightLines.draw(self, edit pass: RenderPass, watched: NestId?, stage: St
 // The corners go back along a line in pairs, left and right.
 fn edge_of_line(here: Point, before: Point, corner: Int, weight: F32, stage: Stage) -> (Vec4, Ink) {
   age = F32(corner / 2) / F32(points_per_line - 1)
-  half_width = (0.04 + here.load * 0.035) * weight
+  half_width = (0.04 + here.load * 0.035) * weight * (1 + stage.light.haze * 0.35)
   across = (F32(corner % 2) * 2 - 1) * (half_width + stage.pixel)
   at = here.at + (here.at - before.at).normalize_or_zero().perpendicular() * across
   color = stage.light.on(fresh_ink.mix(faded_ink, age), 1)
 
-  // In a shower the birds crowd together, and lines of full length would be one blue mat.
+  // In a shower the birds crowd together, and lines of full length would be one blue mat. So
+  // they're shorter, and a little bolder to show in the soft light.
   fading = smoothstep(1 - stage.light.haze * 0.45, 0.1, age)
   (stage.view.project(at), Ink { across, half_width, color, strength: fading * stage.veil(at) })
 }

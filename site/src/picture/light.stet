@@ -38,7 +38,7 @@ pub const indoors = Light.clear(Hour.noon.second)
 
 // Under cloud, the light comes softly from the whole sky.
 const gray_shade = rgb(0.53, 0.64, 0.92)
-const gray_zenith = srgb(0x8591a3)
+const gray_zenith = srgb(0x929eae)
 const gray_horizon = srgb(0xb9c2c9)
 
 // The sun comes out as the rain stops, and the cloud lingers behind the rainbow.

@@ -40,10 +40,10 @@ fn open_sky(at: Vec2, stage: Stage) -> Rgb {
     * (1 - smoothstep(0.55, 0.25, cloud) * light.cloud * 0.25)
 }
 
-// It stands behind the hedge, away from the sun, and is as tall as the sky allows. A fainter bow
-// outside it has its colors the other way around.
+// It stands behind the hedge, away from the sun, and under a phone's two rows of words. A fainter
+// bow outside it has its colors the other way around.
 fn under_rainbow(behind: Rgb, at: Vec2, stage: Stage) -> Rgb {
-  (width, height) = (stage.view.size.x, stage.view.top_left.y * -0.74)
+  (width, height) = (stage.view.size.x, min(stage.view.top_left.y * -0.74, 15.5))
   half_span = min(width * 0.36, height * 3)
   radius = (half_span * half_span + height * height) / (2 * height)
   center = vec2(width * (0.5 - stage.light.sun_at.x * 0.15), radius - height)
