@@ -129,7 +129,7 @@ fn lens(view: Camera2d) -> (Vec2, F32) {
 
 fn in_lens(nest: NestId, view: Camera2d) -> Mount {
   (center, radius) = lens(view)
-  Mount { nest, rim: center + vec2(0, radius * 0.2), scale: radius * 0.76 }
+  Mount { nest, rim: center + vec2(0, radius * 0.2), scale: radius * 0.76, is_in_lens: true }
 }
 
 // The nest is drawn apart, on a square that's then cut round, so that nothing can cross the rim.

@@ -148,7 +148,7 @@ test "no wing or tail crosses the close-up's rim, whether a parent is feeding or
   var page = Viewer(1280, 800)
   page.pass(20s)
 
-  // Each reaches farthest when it feeds the chick at its own end.
+  // Each would reach farthest when it feeds the chick at its own end, if it didn't turn inward.
   for (parent, seat) in [(0, 0), (1, 3)] {
     var feeder: Swallow? = none
     while feeder is none {
@@ -161,7 +161,7 @@ test "no wing or tail crosses the close-up's rim, whether a parent is feeding or
     while page.twin.watched != feeder.map(bird => bird.id / 2) { page.press("n", :watch_next) }
     page.look()
     expect_nothing_through_rim(page)
-    back = in_close_up(page, vec2(F32(parent * 2 - 1) * 0.99, -0.57))
+    back = in_close_up(page, vec2(F32(parent * 2 - 1) * 0.27, -0.57))
     expect page.percent([back], is_navy) == 100
   }
 

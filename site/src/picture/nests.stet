@@ -21,7 +21,7 @@ const bill = srgb(0xffe55c)
 const throat = srgb(0xf0701c)
 
 // Where a nest is drawn. `scale` is its half width in the picture.
-pub data Mount { nest: NestId, rim: Vec2, scale: F32 }
+pub data Mount { nest: NestId, rim: Vec2, scale: F32, is_in_lens: Bool = false }
 
 // A chick is measured from the middle of its head, whose radius is 1. `age`, `gape` and `waking`
 // run from 0 to 1.
@@ -177,17 +177,15 @@ fn facing(parent: SwallowId) -> F32 {
 fn Mount.visitors(self, meadow: Meadow, time: F32) -> List<Bird> {
   parents_of(@nest).filter_map(parent => {
     :at_nest(some(seat)) = meadow.swallows[parent].errand else return none
+
+    // In the lens, it leans out from the middle, which leaves room for its wings and tail.
+    side = if @is_in_lens { F32(1).copysign(seat_offset(seat)) } else { facing(parent) }
+    toward_chick = vec2(side * 0.8, 0.6)
     Bird {
-      at: @hovering_place(parent, seat),
-      forward: toward_chick(parent) * (@scale * 0.85),
+      at: @rim + (vec2(seat_offset(seat), -0.3) - toward_chick * 0.45) * @scale,
+      forward: toward_chick * (@scale * 0.85),
       stroke: sin(time * 26 + F32(parent)),
       load: F32(meadow.insects.beaks[parent]),
     }
   })
-}
-
-fn toward_chick(parent: SwallowId) -> Vec2 { vec2(facing(parent) * 0.8, 0.6) }
-
-fn Mount.hovering_place(self, parent: SwallowId, seat: Seat) -> Vec2 {
-  @rim + (vec2(seat_offset(seat), -0.3) - toward_chick(parent) * 0.45) * @scale
 }
