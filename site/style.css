@@ -45,7 +45,7 @@ h1, .signs h2 { color: inherit; }
 dialog { width: 42rem; max-width: calc(100vw - 2rem); background: var(--paper); }
 
 /* The button has the focus, so a help that had to scroll to show it would open at its end. */
-dialog footer { position: sticky; bottom: 0; background: var(--paper); }
+dialog footer { position: sticky; bottom: 0; background: var(--paper); box-shadow: 0 0.5rem 0 1rem var(--paper); }
 dialog, dialog p { color: var(--ink); }
 
 /* These lie on the boards that picture/lofts.stet paints. */
