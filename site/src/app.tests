@@ -124,6 +124,9 @@ test "each barn's loft has rows of nests, with hungry chicks gaping in them" {
 test "after a minute there are chicks of every age, and those that have fledged sit on the wires" {
   set_time_limit(12m)
   var page = Viewer(1440, 900)
+
+  // This skips the shower, whose drops would cross the fledglings, and whose mothers hide chicks.
+  for _ in 0..2 { page.press("l", :later) }
   page.pass(1m)
   page.look()
   perched = page.twin.meadow.fledglings.birds.filter(bird => bird.is_sitting())
@@ -528,16 +531,18 @@ test "rain falls from a gray sky, insects show through it, and a rainbow stands 
   expect page.percent(across_the_sky(page, 11), is_gray) > 90
   expect page.percent(across_the_sky(page, 10), is_bow_green) == 0
 
-  // Nothing but rain is pale in this stretch of the grass, which has no daisies.
-  grass = List.filled_by(150, k => vec2(F32(900 + k), 500))
+  // Nothing but rain is pale in this stretch of the grass, which has no daisies or flight lines.
+  grass = List.filled_by(150, k => vec2(F32(1030 + k), 545))
   expect 0 < page.percent(grass, c => c.b > 130) < 25
+
+  // Even in the thick of the flock, these all show, unless they're faint for crossing the horse.
   meadow = page.twin.meadow
-  birds = meadow.swallows.map(bird => page.pixel_of(bird.flight.at, bird.height))
-  in_plain_view = meadow.insects.air.values()
-    .filter(midge => midge.height() > 0.95 and (midge.at - meadow.horse.at).length() > 4)
+  middle = page.pixel_of(meadow.horse.at, 4.4)
+  risen = meadow.insects.air.values()
+    .filter(midge => midge.height() > 0.95)
     .map(midge => page.pixel_of(midge.at, 0.6))
-    .filter(pixel => birds.all(bird => (bird - pixel).length() > 12))
-  expect page.percent(in_plain_view[..12], is_white) > 90
+    .filter(pixel => (pixel - middle).length() > 46)
+  expect page.percent(risen[..30], is_white) > 90
 
   page.pass(47s)
   page.look()

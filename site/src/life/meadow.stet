@@ -5,7 +5,6 @@ import ../rules/colony {
   SwallowId, barn_count, barn_of, nest_count, nest_of, nests_per_barn, swallow_count,
 }
 import ../rules/nest { Nest, has_aged }
-import ./weather { Weather }
 import ../rules/tally { ShowerId, Tally }
 import ./creepers { Creepers }
 import ./day
@@ -15,6 +14,7 @@ import ./horse { Horse }
 import ./insects { Insects }
 import ./reins { Reins }
 import ./swallow { Outlook, Swallow }
+import ./weather { Weather }
 
 pub const steps_per_second = 60
 const step_seconds: F32 = 1.0 / 60.0

@@ -44,8 +44,12 @@ pub fn draw(
     draw_standing(edit pass, meadow, sward, stage)
     rain.draw(edit pass, stage)
     lines.draw(edit pass, watched, stage)
-    midges.draw(edit pass, meadow.insects, stage)
+
+    // In the rain, the flock is so thick over the insects that they have to go in front of it.
+    if not meadow.is_raining() { midges.draw(edit pass, meadow.insects, stage) }
     birds.draw(edit pass, flock, stage)
+    if meadow.is_raining() { midges.draw(edit pass, meadow.insects, stage) }
+
     if watched is some(nest) { close_up.draw_turns(edit pass, nest, meadow, stage) }
     lofts.draw(edit pass, meadow, stage)
     if watched is some(nest) and lens is some(picture) {
