@@ -90,6 +90,7 @@ fn describe_errand(parent: SwallowId, meadow: Meadow) -> Text {
   young = if meadow.insects.nests[nest_of(parent)].chicks.is_empty() { "eggs" } else { "chicks" }
   match bird.errand {
     :searching | :chasing(_) => "is {meters} m out, has {load} and wants {wanted_load(meters)}"
+    :with_horse => "is flying with the horse"
     :homing => "is flying home with {load}"
     :at_nest(some(_)) => "is feeding the hungriest"
     :at_nest(none) if meadow.is_brooding(parent) => "is keeping the {young} dry"

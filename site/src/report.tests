@@ -78,6 +78,7 @@ test "each nest's caption is about its own barn, brood and parents" {
         (errand, words) = match bird.errand {
           :searching | :chasing(_) =>
             ("hunting", "{meters} m out, has {load} and wants {min(2 + meters / 9, 12)}")
+          :with_horse => panic("nobody has whistled")
           :homing => ("homing", "flying home with {load}")
           :at_nest(some(_)) => ("feeding", "feeding the hungriest")
           :at_nest(none) => ("sitting", "sitting at the nest")

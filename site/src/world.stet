@@ -25,6 +25,7 @@ pub type Request =
   | canter(direction: Vec2)
   | watch_next
   | stop_watching
+  | whistle
   | later
 
 pub type World {
@@ -55,15 +56,21 @@ pub fn World.respond(edit self, request: Request) {
   match request {
     :point(point, _) if point.y > meadow_bottom => @meadow.reins.stop_urging()
     :point(point, is_pressed) => @lead(point, is_pressed)
-    :press(point) if point.y > meadow_bottom => @watched = lofts.nest_near(point, @layout.view())
+    :press(point) if point.y > meadow_bottom => @watch(lofts.nest_near(point, @layout.view()))
     :press(point) => @lead(point, true)
     :let_go => @meadow.reins.stop_urging()
     :ride(direction) => @meadow.reins.send(@meadow.horse.at + direction * key_reach, false)
     :canter(direction) => @meadow.reins.send(@meadow.horse.at + direction * key_reach, true)
-    :watch_next => @watched = @watched.map(nest => (nest + 1) % nest_count) else 0
-    :stop_watching => @watched = none
+    :watch_next => @watch(@watched.map(nest => (nest + 1) % nest_count) else 0)
+    :stop_watching => @watch(none)
+    :whistle => if @watched is some(nest) { @meadow.whistle(nest) }
     :later => @meadow.skip_a_minute()
   }
+}
+
+fn World.watch(edit self, nest: NestId?) {
+  if nest != @watched { @meadow.end_call() }
+  @watched = nest
 }
 
 fn World.lead(edit self, point: Vec2, is_urged: Bool) {

@@ -215,3 +215,68 @@ test "until the first drop falls, the hunt is just what it would be with no show
   expect (census.in_grass, census.in_air, census.in_beaks, census.eaten)
     == (35_034, 1529, 579, 2570)
 }
+
+// These counts are from the program as it was before it had a whistle.
+test "a day's ride with no whistle is just what it was, though a nest is watched" {
+  set_time_limit(2m)
+  var world = World(1.6)
+  world.respond(:watch_next)
+  run_for(edit world, 600)
+  census = world.meadow.insects.census()
+  expect (census.in_grass, census.in_air, census.in_beaks, census.eaten)
+    == (33_878, 2722, 665, 26_844)
+}
+
+test "a whistle with no nest watched does nothing" {
+  var world = World(1.6), quiet = World(1.6)
+  world.respond(:whistle)
+  expect world.meadow.last_whistle is none
+  run_for(edit world, 30)
+  run_for(edit quiet, 30)
+  expect world.meadow.insects.census() == quiet.meadow.insects.census()
+}
+
+// It's second 240, and the first nest's parents have just been whistled for.
+fn after_whistling() -> World {
+  var world = World(1.6)
+  for request in [Request.later, :later, :watch_next] { world.respond(request) }
+  run_for(edit world, 21)
+  world.respond(:whistle)
+  world
+}
+
+fn with_horse(world: World) -> List<Int> {
+  world.meadow.swallows.filter(bird => bird.errand == :with_horse).map(bird => bird.id)
+}
+
+test "a second whistle starts the 20 seconds afresh" {
+  var world = after_whistling()
+  run_for(edit world, 10)
+  world.respond(:whistle)
+  for _ in 1..20 * steps_per_second { world.step() }
+  expect with_horse(world) == [0, 1]
+  world.step()
+  expect with_horse(world) == [] and world.meadow.time_of_day().is_near(270, 0.001)
+}
+
+test "another nest, a closed caption or a skip ends the call for good" {
+  var world = after_whistling()
+  run_for(edit world, 5)
+  expect with_horse(world) != []
+  world.respond(each(Request.watch_next, :press(vec2(0.9, 0.9)), :stop_watching, :later))
+  for step in 0..15 * steps_per_second {
+    if step == 5 * steps_per_second { world.respond(:press(vec2(0.005, 0.77))) }
+    world.step()
+    expect with_horse(world) == []
+  }
+
+  expect world.watched == 0
+}
+
+test "the call goes on if the same nest is pressed again, or the window changes shape" {
+  var world = after_whistling()
+  world.respond(:press(vec2(0.005, 0.77)))
+  world.resize(0.5)
+  run_for(edit world, 19)
+  expect with_horse(world) == [0, 1]
+}

@@ -2,7 +2,7 @@
 import random { Rng }
 import shading { vec2 }
 import ../rules/colony {
-  SwallowId, barn_count, barn_of, nest_count, nest_of, nests_per_barn, swallow_count,
+  NestId, SwallowId, barn_count, barn_of, nest_count, nest_of, nests_per_barn, swallow_count,
 }
 import ../rules/nest { Nest, has_aged }
 import ../rules/tally { ShowerId, Tally }
@@ -19,9 +19,13 @@ import ./weather { Weather }
 pub const steps_per_second = 60
 const step_seconds: F32 = 1.0 / 60.0
 const beakfuls_remembered = 16
+const steps_per_call = 20 * steps_per_second
 
 // `meters` is how far its bird was from the door when it turned for home.
 pub data Beakful { load: Int, meters: F32 }
+
+// `nest` is none if it called nobody, or if its call has been cut short.
+pub data Whistle { step: Size, nest: NestId? }
 
 // `latest_beakfuls` has the last few that came home to each barn, and were worth the flight.
 pub type Meadow {
@@ -34,6 +38,7 @@ pub type Meadow {
   pub readonly fledglings: Fledglings = Fledglings(),
   pub readonly latest_beakfuls: List<List<Beakful>> = List.filled(barn_count, List<Beakful>()),
   pub readonly tally: Tally = Tally(),
+  pub readonly last_whistle: Whistle? = none,
   pub readonly steps: Size = 0,
   rng: Rng,
 }
@@ -81,6 +86,24 @@ pub fn Meadow.is_raining(self) -> Bool {
   claim result == (150 * 60 <= today < 210 * 60 or 360 * 60 <= today < 420 * 60)
 
   @weather() is :rain(_)
+}
+
+fn Meadow.is_roosting_time(self) -> Bool { day.is_roosting_time(@time_of_day()) }
+
+// The nest whose parents are being called. A call goes by the clock, so a skip runs it out.
+pub fn Meadow.called_nest(self) -> NestId? {
+  whistle = try @last_whistle
+  if @steps - whistle.step >= steps_per_call or @is_roosting_time() { return none }
+  whistle.nest
+}
+
+// A whistle that's blown just before sunrise mustn't call anyone after it.
+pub fn Meadow.whistle(edit self, nest: NestId) {
+  @last_whistle = Whistle { step: @steps, nest: if @is_roosting_time() { none } else { nest } }
+}
+
+pub fn Meadow.end_call(edit self) {
+  if edit @last_whistle is some(whistle) { whistle.nest = none }
 }
 
 pub fn Meadow.is_brooding(self, id: SwallowId) -> Bool {
@@ -174,8 +197,9 @@ fn Meadow.step_swallows(edit self) {
     field: @field,
     horse: @horse,
     airborne: @insects.air.keys(),
-    is_roosting_time: day.is_roosting_time(@time_of_day()),
+    is_roosting_time: @is_roosting_time(),
     is_raining: @is_raining(),
+    called_nest: @called_nest(),
   }
 
   for stepped, edit bird in @swallows {

@@ -1,10 +1,11 @@
 // A parent swallow. It hunts until its beakful is worth the flight, takes it home, hands it over,
-// and sets out again. In the rain, a mother goes home to her young and broods them.
+// and sets out again. In the rain, a mother goes home to her young and broods them. A whistle
+// calls it over to fly with the horse.
 import math { tau }
 import random { Rng }
 import shading { Vec2, clamp, direction, mix, sin, smoothstep, vec2 }
 import ../rules/beakful
-import ../rules/colony { SwallowId, barn_of, is_mother, nest_of }
+import ../rules/colony { NestId, SwallowId, barn_of, is_mother, nest_of }
 import ../rules/food_chain { InsectId, same_except }
 import ../rules/nest { Seat, hungriest_was_fed }
 import ../rules/targets { Prospect }
@@ -27,7 +28,12 @@ const chance_of_a_catch = 0.9
 const chance_of_following = 0.15
 const seconds_per_mouthful: F32 = 0.4
 
-pub type Errand = searching | chasing(insect: InsectId) | homing | at_nest(feeding: Seat?)
+pub type Errand =
+  | searching
+  | chasing(insect: InsectId)
+  | with_horse
+  | homing
+  | at_nest(feeding: Seat?)
 
 // While it's searching, it makes for `waypoint`. `pause` is how many seconds are left before it
 // looks around again, or hands over another mouthful. `pace` makes some birds quicker than others.
@@ -54,6 +60,7 @@ pub data Outlook {
   airborne: List<InsectId>,
   is_roosting_time: Bool,
   is_raining: Bool,
+  called_nest: NestId? = none,
 }
 
 pub fn Swallow.new(id: SwallowId, field: Field, edit rng: Rng) -> Swallow {
@@ -72,6 +79,11 @@ fn whole(amount: F32) -> u16 { u16(amount.to_int_clamped(0, 9999)) }
 
 pub fn Swallow.is_needed_at_nest(self, insects: Insects, is_raining: Bool) -> Bool {
   is_raining and is_mother(@id) and insects.nests[nest_of(@id)].needs_brooding()
+}
+
+// A mother whose young need her in the rain takes no notice of a whistle.
+fn Swallow.is_called(self, insects: Insects, outlook: Outlook) -> Bool {
+  outlook.called_nest == nest_of(@id) and not @is_needed_at_nest(insects, outlook.is_raining)
 }
 
 spec fn Swallow.is_at_own_door(self, field: Field) -> Bool {
@@ -190,9 +202,11 @@ pub fn Swallow.step(
 
   @pause -= seconds
   @seconds_since_catch += seconds
+  if @errand is :searching | :chasing(_) and @is_called(insects, outlook) { @errand = :with_horse }
   match @errand {
     :searching => @search(insects, outlook, edit rng, seconds)
     :chasing(insect) => @chase(insect, edit insects, outlook, edit rng, seconds)
+    :with_horse => @fly_with_horse(insects, outlook, seconds)
     :homing => @fly_home(outlook.field, seconds)
     :at_nest(_) => @tend_nest(edit insects, outlook, edit rng)
   }
@@ -340,6 +354,26 @@ fn Swallow.follow_through(edit self, outlook: Outlook, edit rng: Rng) {
   @errand = :searching
 }
 
+// ## Answering a whistle
+
+// Once it's let go, it looks around at once.
+fn Swallow.fly_with_horse(edit self, insects: Insects, outlook: Outlook, seconds: F32) {
+  @waypoint = outlook.field.confine(@way_beside(outlook.horse), 2)
+
+  // It comes straight, since the horse may be trotting off. It eases up as it draws level, and
+  // while it's facing away, or its turn would carry it wide.
+  ahead = @flight.heading.dot(@waypoint - @flight.at)
+  @fly_toward(@waypoint, clamp(2 + ahead * 1.6, 6, cruise_speed), skimming_height, seconds)
+  if not @is_called(insects, outlook) { (@errand, @pause) = (:searching, 0) }
+}
+
+// She keeps to the horse's left, and he to its right. If it's too slow for that, they circle it.
+fn Swallow.way_beside(self, horse: Horse) -> Vec2 {
+  side: F32 = if is_mother(@id) { -1 } else { 1 }
+  if horse.speed > 5 { return horse.at + vec2(horse.speed * 0.5, side * 5).rotate(horse.heading) }
+  horse.at + (@flight.at - horse.at).normalize_or_zero().rotate(direction(side * 0.6)) * 8
+}
+
 // ## Going home
 
 // It slows as it nears the door, which tightens its turn enough to get in.
@@ -353,6 +387,15 @@ fn Swallow.fly_home(edit self, field: Field, seconds: F32) {
 
 fn Swallow.tend_nest(edit self, edit insects: Insects, outlook: Outlook, edit rng: Rng) {
   @flight.at = @home(outlook.field)
+
+  // A called bird that's only sitting doesn't wait out its pause, which may be a long doze.
+  is_called = @is_called(insects, outlook)
+  if is_called and insects.beaks[@id] == 0 and (@errand == :at_nest(none) or not (@pause > 0)) {
+    @set_out(edit rng)
+    @errand = :with_horse
+    return
+  }
+
   if @pause > 0 { return }
   @pause = seconds_per_mouthful
   fed = insects.deliver(@id)
