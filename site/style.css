@@ -94,7 +94,11 @@ dialog, dialog p { color: var(--ink); }
 
 .caption h2 { margin: 0 0 0.2em; font-size: 1.05em; color: inherit; }
 .caption p { margin: 0; }
-.caption button { position: absolute; inset: 0.1em 0.1em auto auto; pointer-events: auto; }
+.caption button { pointer-events: auto; }
+.caption .icon { position: absolute; inset: 0.1em 0.1em auto auto; }
+
+/* The caption grows upward, so down here the button stays put as the words change. */
+.caption .whistle { display: flex; margin-top: 0.4em; font-size: 1em; color: var(--paper); background: var(--ink); }
 
 /* These have the colors of the rings that picture/close_up.stet paints. */
 .tag { display: inline-block; width: 2.4em; border-radius: 0.65em; line-height: 1.3; text-align: center; color: white; }

@@ -565,3 +565,23 @@ test "left alone for 25 seconds, the horse is at the left edge, and is whole" {
   expect page.percent(edge, c => is_bay(c) or is_red(c)) == 0
   expect page.percent(edge.map(pixel => pixel + vec2(34, 0)), c => is_bay(c) or is_red(c)) > 25
 }
+
+test "a caption's words and buttons are whole, and clear of each other and the lens, in any window" {
+  set_time_limit(12m)
+  var page = viewer.watching_at_second_240()
+  if each(false, true) { page.press("w", :whistle) }
+  page.pass(10s)
+  page.tab.press("p")
+  for (width, height) in window_sizes {
+    page.tab.resize(width, height)
+    wait(100ms)
+    (across, down) = (F64(width), F64(height))
+    beside_lens = BoundingBox { x: 0, y: 0, width: across - down * 0.215, height: down * 0.76 }
+    caption = page.tab.bounding_box(css(".caption"))
+    parts = page.tab.bounding_boxes(css(".caption > *"))
+    whistle = page.tab.bounding_box("Whistle")
+    expect is_inside(caption, beside_lens) and parts.all(part => is_inside(part, caption))
+    expect parts.count(part => part.overlaps(whistle)) == 1 and whistle.height >= 24
+    expect not page.tab.overflows_horizontally(css(".caption, .caption > *"))
+  }
+}

@@ -13,7 +13,7 @@ table Way | direction: Vec2 {
   nearer  | vec2(0, 1)
 }
 
-type Control = ride(Way) | canter(Way) | next_nest | stop_watching | later | pause | help
+type Control = ride(Way) | canter(Way) | next_nest | whistle | stop_watching | later | pause | help
 
 const commands: List<Command<Control>> = [
   Command { id: :ride(:left), label: "Ride left", keys: "left" },
@@ -21,6 +21,7 @@ const commands: List<Command<Control>> = [
   Command { id: :ride(:away), label: "Ride away", keys: "up" },
   Command { id: :ride(:nearer), label: "Ride nearer", keys: "down" },
   Command { id: :next_nest, label: "Watch the next nest", keys: "n" },
+  Command { id: :whistle, label: "Whistle for the watched pair", keys: "w" },
   Command { id: :stop_watching, label: "Stop watching", keys: "escape" },
   Command { id: :later, label: "Later in the day", keys: "l" },
   Command { id: :pause, label: "Pause", keys: "p" },
@@ -50,6 +51,7 @@ fn operate(control: Control) {
     :ride(way) => ride.ask(:ride(way.direction))
     :canter(way) => ride.ask(:canter(way.direction))
     :next_nest => ride.ask(:watch_next)
+    :whistle => ride.ask(:whistle)
     :stop_watching => ride.ask(:stop_watching)
     :later => ride.ask(:later)
     :pause => ride.toggle_pause()
@@ -112,7 +114,7 @@ pub view Help() {
         "Twice a day it rains. Insects then only rise at the hooves, so keep the horse moving through fresh grass, while mothers go home to keep eggs and unfeathered chicks dry. The rainbow brings a tally of the catch."
       </p>
       <p>
-        "Press a nest to watch its parents, who are marked She and He. The white rings are a bird's tightest turns, and the red one is where it expects its insect to be."
+        "Press a nest to watch its parents, who are marked She and He. The white rings are a bird's tightest turns, and the red one is where it expects its insect to be. Whistle to call them to the horse for 20 seconds. A trip home comes first, and so do roosting and keeping the young dry."
       </p>
       <shortcuts.Sheet commands={commands}/>
       <footer>

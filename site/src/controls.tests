@@ -1,5 +1,5 @@
 import test_tabs { css, open_tab, wait }
-import ./viewer { Viewer }
+import ./viewer { Viewer, watching_at_second_240 }
 import ./world { Request }
 
 with test_tabs
@@ -51,4 +51,41 @@ test "an arrow key that's held goes on riding" {
   // It set off 32 m from the green barn, and one press only takes it 25 m.
   page.expect_same_ride()
   expect (page.twin.meadow.horse.at - page.twin.meadow.field.door(2)).length() >= 71
+}
+
+test "W calls the pair for 20 seconds, however long it's held, and a pause stills them" {
+  set_time_limit(12m)
+  var page = watching_at_second_240()
+  page.tab.key_down("w")
+  page.twin.respond(:whistle)
+  page.pass(5s)
+  page.tab.key_repeat("w")
+  page.tab.key_up("w")
+  page.tab.press("p")
+  wait(1m)
+  page.tab.press("p")
+  page.pass(14500ms)
+  expect page.tab.texts(css(".caption p"))[1..]
+    == ["She is flying with the horse.", "He is flying with the horse."]
+  page.pass(500ms)
+  expect page.called() == 0
+  page.expect_same_ride()
+
+  page.tab.press("?")
+  expect page.tab.has_text(css("dialog"), "Whistle to call them to the horse for 20 seconds.")
+  expect page.tab.has_text(css("dialog"), "Whistle for the watched pair")
+}
+
+test "the Whistle button calls the pair, and the keys go on working once it has gone" {
+  set_time_limit(12m)
+  var page = watching_at_second_240()
+  page.tab.click("Whistle")
+  page.pass(15s)
+  expect page.called() == 2
+  page.tab.press("escape")
+  page.pass(500ms)
+  expect not page.tab.is_visible("Whistle")
+  page.tab.press("n")
+  page.pass(500ms)
+  expect page.tab.is_visible("Whistle") and page.called() == 0
 }

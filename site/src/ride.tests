@@ -1,5 +1,5 @@
 import test_tabs { css }
-import ./viewer { Viewer }
+import ./viewer { Viewer, watching_at_second_240 }
 
 with test_tabs
 
@@ -99,4 +99,22 @@ test "a second finger presses each button once, and the canter goes on" {
   page.tab.press_in("Pause", "enter")
   page.tab.tap("Resume")
   expect page.tab.is_visible("Pause")
+}
+
+test "a second finger whistles once, as it lands, and the horse keeps its course and pace" {
+  set_time_limit(12m)
+  (width, height) = each((390, 780), (844, 390))
+  var page = watching_at_second_240(width, height)
+  page.tab.finger_down(css("canvas"), 20, 170)
+  page.twin.respond(:press(vec2(20, 170) / page.size))
+  page.tab.finger_down("Whistle", 12, 12, finger: 2)
+  page.twin.respond(:whistle)
+  expect_pace(edit page, true)
+  page.tab.finger_up(finger: 2)
+  expect_pace(edit page, true)
+  page.pass(17500ms)
+  expect page.called() == 2
+  page.pass(500ms)
+  expect page.called() == 0
+  page.expect_same_ride()
 }

@@ -70,6 +70,20 @@ pub fn Viewer.expect_same_ride(self) {
   expect @tab.texts(css(".census b")) == counts.map(count => count.with_commas())
 }
 
+// It's second 240, and the first nest is being watched.
+pub fn watching_at_second_240(width: Int = 960, height: Int = 600) -> Viewer {
+  var page = Viewer(width, height)
+  for _ in 0..2 { page.press("l", :later) }
+  page.press("n", :watch_next)
+  page.pass(21s)
+  page
+}
+
+// How many of the watched pair the caption has with the horse.
+pub fn Viewer.called(self) -> Int {
+  @tab.texts(css(".caption p")).count(line => line.ends_with("e is flying with the horse."))
+}
+
 // The pixel that shows a place in the meadow.
 pub fn Viewer.pixel_of(self, ground: Vec2, height: F32) -> Vec2 {
   view = @twin.layout.view()

@@ -370,7 +370,10 @@ fn Swallow.fly_with_horse(edit self, insects: Insects, outlook: Outlook, seconds
 // She keeps to the horse's left, and he to its right. If it's too slow for that, they circle it.
 fn Swallow.way_beside(self, horse: Horse) -> Vec2 {
   side: F32 = if is_mother(@id) { -1 } else { 1 }
-  if horse.speed > 5 { return horse.at + vec2(horse.speed * 0.5, side * 5).rotate(horse.heading) }
+  if horse.speed > 5 {
+    return horse.at + vec2(horse.speed * 0.5, side * 5).rotate(horse.heading)
+  }
+
   horse.at + (@flight.at - horse.at).normalize_or_zero().rotate(direction(side * 0.6)) * 8
 }
 
