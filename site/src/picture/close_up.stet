@@ -3,7 +3,7 @@
 import gpu
 import graphics { Frame, RenderPass, Texture }
 import shading { Camera2d, Quad, Rgb, Rgba, Vec2, smoothstep, srgb, vec2 }
-import ../life/meadow { Meadow }
+import ../life/meadow { Meadow, steps_per_second }
 import ../life/swallow { Swallow }
 import ../rules/colony { NestId, parents_of }
 import ./birds { Bird }
@@ -24,7 +24,24 @@ const mark_radius: F32 = 2.1
 // As a share of the window's height. The page's styles leave this much room for it.
 const lens_radius: F32 = 0.1
 
-data Ring { center: Vec2, radii: Vec2, color: Rgb, half_width: F32 = 0.07 }
+data Ring { center: Vec2, radii: Vec2, color: Rgb, half_width: F32 = 0.07, strength: F32 = 1 }
+
+// A whistle's ring spreads from the rider's head for a second and a half. It starts out large
+// enough to show on a paused page.
+pub fn draw_whistle(edit pass: RenderPass, meadow: Meadow, stage: Stage) {
+  whistle = meadow.last_whistle else return
+  spread = F32(meadow.steps - whistle.step) / (1.5 * F32(steps_per_second))
+  if spread >= 1 { return }
+  ring = Ring {
+    center: project(stage.horse_at, 7),
+    radii: vec2(1, 1) * (2 + spread * 20),
+    color: chalk,
+    half_width: 0.2,
+    strength: 0.6 * (1 - spread),
+  }
+
+  draw_rings(edit pass, [ring], stage)
+}
 
 // This goes under the lofts, since a bird may fly behind them.
 pub fn draw_turns(edit pass: RenderPass, nest: NestId, meadow: Meadow, stage: Stage) {
@@ -176,5 +193,5 @@ fn draw_rings(edit pass: RenderPass, rings: [Ring], stage: Stage) {
 
 fn Ring.paint(self, at: Vec2, pixel: F32) -> Rgba {
   outward = ((at - @center) / @radii).length()
-  @color.with_alpha(coverage((outward - 1).abs() * @radii.x - @half_width, pixel))
+  @color.with_alpha(coverage((outward - 1).abs() * @radii.x - @half_width, pixel) * @strength)
 }

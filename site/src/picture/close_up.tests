@@ -192,3 +192,35 @@ test "at night both tags are inside the close-up's rim, and apart, in a window o
     }
   }
 }
+
+// How much of a circle around the rider's head is paler than the grass.
+fn pale_around_rider(page: Viewer, meters: F32) -> Int {
+  head = page.pixel_of(page.twin.meadow.horse.at, 7)
+  radius = meters * page.size.x / page.twin.meadow.field.size.x
+  page.percent(List.filled_by(30, k => head + direction(F32(k) * 0.21) * radius), c => c.b > 130)
+}
+
+test "a whistle's ring spreads from the rider and fades, and there's none with no nest watched" {
+  set_time_limit(12m)
+  var page = Viewer()
+
+  // Insects and flight lines are pale too, so the horse stands until the crowd has gone.
+  page.point_at(vec2(600, 350), is_pressed: true)
+  page.pass(30s)
+  page.press("w", :whistle)
+  page.pass(200ms)
+  page.look()
+  expect pale_around_rider(page, 6) < 30
+
+  page.press("n", :watch_next)
+  page.press("w", :whistle)
+  page.pass(200ms)
+  page.look()
+  expect pale_around_rider(page, 6) > 90 and pale_around_rider(page, 10) < 30
+  page.pass(200ms)
+  page.look()
+  expect pale_around_rider(page, 6) < 30 and pale_around_rider(page, 10) > 90
+  page.pass(800ms)
+  page.look()
+  expect pale_around_rider(page, 22) < 30
+}
