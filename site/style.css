@@ -79,8 +79,8 @@ dialog, dialog p { color: var(--ink); }
   background: #fff6e2dd;
 }
 
-/* This stands beside the lens that picture/close_up.stet paints. */
-.beside-lens { display: flex; align-items: end; min-height: 21.4vh; margin-right: 22.6vh; }
+/* This stands beside the lens that picture/close_up.stet paints, and keeps a notice off the marks that wait above it. */
+.beside-lens { display: flex; align-items: end; min-height: calc(25vh + 1rem); margin-right: 22.6vh; }
 
 .caption {
   position: relative;
@@ -109,8 +109,8 @@ dialog, dialog p { color: var(--ink); }
 /* A tag's square corner points at its bird. */
 .tags { inset: 0; font-size: clamp(0.72rem, 1.1vw, 1rem); }
 .tags .tag { position: absolute; top: max(0em, var(--y) - 1.3em); box-shadow: 0 0 0 1.5px var(--paper); }
-.tags .mother { left: max(0.4em, var(--x) - 2.4em); border-bottom-right-radius: 0; }
-.tags .father { left: min(var(--x), 100% - 2.8em); border-bottom-left-radius: 0; }
+.tags .leans-left { left: max(0.4em, var(--x) - 2.4em); border-bottom-right-radius: 0; }
+.tags .leans-right { left: min(var(--x), var(--limit) - 2.8em); border-bottom-left-radius: 0; }
 
 /* In the lens, a tag is centered on its place, and shrinks with the lens so as to stay inside. */
 .tags .in-lens { inset: var(--y) auto auto var(--x); translate: -50% -50%; width: 2.1em; border-radius: 0.65em; font-size: min(1em, 2.9vh); }

@@ -104,9 +104,12 @@ view Tags() {
     for k, place in ride.tag_places key k {
       <Tag
         parent={Parent.all[k]}
+        class.leans-left={place.leans_left}
+        class.leans-right={not place.leans_left}
         class.in-lens={place.is_in_lens}
         style.--x="{place.at.x * 100}%"
         style.--y="{place.at.y * 100}%"
+        style.--limit="{place.limit * 100}%"
       />
     }
   </div>

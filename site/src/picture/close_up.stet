@@ -20,9 +20,14 @@ const backdrop = srgb(0x8a6846)
 // Hers and his. The page's styles give their tags the same colors.
 const parent_colors: [Rgb; 2] = [srgb(0xc8147d), srgb(0x007d55)]
 const mark_radius: F32 = 2.1
+const mark_half_width: F32 = 0.3
+const mark_reach = mark_radius + mark_half_width
 
 // As a share of the window's height. The page's styles leave this much room for it.
 const lens_radius: F32 = 0.1
+
+// Marks and tags keep this many meters from the middle of its rim.
+const lens_margin: F32 = 0.5
 
 data Ring { center: Vec2, radii: Vec2, color: Rgb, half_width: F32 = 0.07, strength: F32 = 1 }
 
@@ -62,7 +67,7 @@ fn tightest_turns(bird: Swallow) -> List<Ring> {
 }
 
 // Each parent on the wing is drawn again, larger and lit, on a pale disc in a ring of its color.
-// This goes over everything else.
+// This goes over everything but the lens.
 pub fn draw_marks(edit pass: RenderPass, nest: NestId, meadow: Meadow, stage: Stage) {
   var rings = List<Ring>(), parents = List<Bird>()
   for k, parent in parents_of(nest) {
@@ -74,7 +79,7 @@ pub fn draw_marks(edit pass: RenderPass, nest: NestId, meadow: Meadow, stage: St
       center,
       radii: vec2(mark_radius, mark_radius),
       color: parent_colors[k],
-      half_width: 0.3,
+      half_width: mark_half_width,
     })
   }
 
@@ -110,29 +115,59 @@ fn draw_aim(edit pass: RenderPass, bird: Swallow, meadow: Meadow, stage: Stage) 
 }
 
 // If a bird swings out of the picture, its mark waits at the edge.
-fn mark_place(bird: Swallow, view: Camera2d) -> Vec2 {
+fn place_in_picture(bird: Swallow, view: Camera2d) -> Vec2 {
   project(bird.flight.at, bird.height)
-    .max(view.top_left + mark_radius)
-    .min(near_right_corner(view) - mark_radius)
+    .max(view.top_left + mark_reach)
+    .min(near_right_corner(view) - mark_reach)
 }
 
-// Where the page pins a tag that says "She" or "He", from (0, 0) to (1, 1) across the window.
-pub data TagPlace { at: Vec2, is_in_lens: Bool }
+// If it flies behind the lens, its mark waits above the rim, since the caption is on the left. Past
+// the top it stays level, or a tag could lean back over the rim.
+fn mark_place(bird: Swallow, view: Camera2d) -> Vec2 {
+  (at, (center, radius)) = (place_in_picture(bird, view), lens(view))
+  rise = half_chord(radius + lens_margin + mark_reach, max(center.x - at.x, 0)) else return at
+  vec2(at.x, min(at.y, center.y - rise))
+}
 
-// Hers leans left and his right, so that both can be read when the birds are together. In the lens
-// they're on the nest's wall, where they hide no bird.
+// Marks that wait at the rim are side by side, where a tag that leaned inward would hide the other.
+fn are_tags_swapped(her: Swallow, him: Swallow, view: Camera2d) -> Bool {
+  her.flight.at.x > him.flight.at.x
+    and [her, him].all(bird => bird.errand is not :at_nest(_))
+    and [her, him].any(bird => mark_place(bird, view) != place_in_picture(bird, view))
+}
+
+// Half of what a circle covers of a line that's `offset` from its center, if the two meet.
+fn half_chord(radius: F32, offset: F32) -> F32? {
+  if offset < radius { (radius * radius - offset * offset).sqrt() } else { none }
+}
+
+// A tag that stands on this place has to end at the lens if it's beside that, or else at the edge.
+fn right_limit(foot: Vec2, view: Camera2d) -> F32 {
+  (center, radius) = lens(view)
+  half_chord(radius + lens_margin, max(center.y - foot.y, 0)).map(half => center.x - half)
+    else near_right_corner(view).x
+}
+
+// Where the page pins a tag that says "She" or "He", from (0, 0) to (1, 1) across the window. On
+// the wing, it mustn't reach farther right than `limit`.
+pub data TagPlace { at: Vec2, leans_left: Bool, limit: F32, is_in_lens: Bool }
+
+// Hers usually leans left and his right, so that both can be read when the birds are together. In
+// the lens they're on the nest's wall, where they hide no bird.
 pub fn tag_places(nest: NestId, meadow: Meadow, view: Camera2d) -> List<TagPlace> {
   (center, radius) = lens(view)
+  pair = parents_of(nest).map(parent => meadow.swallows[parent])
   List.filled_by(2, k => {
-    bird = meadow.swallows[parents_of(nest)[k]]
-    (is_in_lens, side) = (bird.errand is :at_nest(_), F32(k * 2 - 1))
+    (bird, leans_left) = (pair[k], (k == 0) != are_tags_swapped(pair[0], pair[1], view))
+    (is_in_lens, side) = (bird.errand is :at_nest(_), if leans_left { F32(-1) } else { 1 })
     at = if is_in_lens {
       center + vec2(side * 0.36, 0.5) * radius
     } else {
       mark_place(bird, view) + vec2(side, -1) * 0.7 * mark_radius
     }
 
-    TagPlace { at: (at - view.top_left) / view.size, is_in_lens }
+    limit = (right_limit(at, view) - view.top_left.x) / view.size.x
+    TagPlace { at: (at - view.top_left) / view.size, leans_left, limit, is_in_lens }
   })
 }
 

@@ -1,6 +1,9 @@
 import shading { direction }
 import test_tabs { BoundingBox, css, wait }
-import ../viewer { Viewer, is_inside, is_jade, is_magenta, is_navy, is_white, window_sizes }
+import ../viewer {
+  Viewer, watching_at_second_240, is_inside, is_jade, is_magenta, is_navy, is_white, window_sizes,
+}
+import ../life/flight
 
 with test_tabs
 
@@ -79,6 +82,8 @@ test "each parent's tag is in the window, and stays with it on the wing and at t
         if bird.errand is :at_nest(_) {
           expect gap_to_tag(page, pronoun, lens_center(page)) < page.size.y * 0.1
           at_the_nest += 1
+        } else if is_by_the_lens(page, bird) {
+          expect_tags_off_lens(page, [pronoun])
         } else if meadow.field.confine(bird.flight.at, 3) == bird.flight.at {
           gap = gap_to_tag(page, pronoun, page.pixel_of(bird.flight.at, bird.height))
           expect gap < 2.5 * page.size.x / meadow.field.size.x
@@ -223,4 +228,104 @@ test "a whistle's ring spreads from the rider and fades, and there's none with n
   page.pass(800ms)
   page.look()
   expect pale_around_rider(page, 22) < 30
+}
+
+// Whether it's within 3 m of the lens's corner of the meadow.
+fn is_by_the_lens(page: Viewer, bird: Swallow) -> Bool {
+  offset = (lens_center(page) - page.pixel_of(bird.flight.at, bird.height)).max(Vec2.zero())
+  offset.length() < page.size.y * 0.1 + 3 * page.size.x / page.twin.meadow.field.size.x
+}
+
+fn expect_tags_off_lens(page: Viewer, pronouns: [Str]) {
+  window = BoundingBox { x: 0, y: 0, width: F64(page.size.x), height: F64(page.size.y) }
+  for pronoun in pronouns {
+    expect gap_to_tag(page, pronoun, lens_center(page)) > page.size.y * 0.1 + 1.5
+    expect is_inside(page.tab.bounding_box(css(".tags .tag", text: pronoun)), window)
+  }
+}
+
+// The pixels around a parent's ring.
+fn ring_of(page: Viewer, bird: Swallow, meters: F32) -> List<Vec2> {
+  view = page.twin.layout.view()
+  List.filled_by(24, k => {
+    (mark_place(bird, view) + direction(F32(k) * 0.262) * meters - view.top_left) / view.size
+      * page.size
+  })
+}
+
+test "wherever a bird flies, its mark is whole and off the lens, and only moves if it has to" {
+  (width, height) = each(window_sizes)
+  layout = stage.Layout(F32(width) / F32(height), each(0, 0.2))
+  (view, bird) = (layout.view(), Meadow(layout.field, 1).swallows[0])
+  center = view.top_left + vec2(view.size.x - view.size.y * 0.112, view.size.y * 0.648)
+  for k in 0..120 * 120 {
+    at = (vec2(F32(k % 120), F32(k / 120)) / 100 - 0.1) * layout.field.size
+    mark = mark_place(Swallow { ..bird, flight: flight.Flight { ..bird.flight, at } }, view)
+    expect (mark - center).length() > view.size.y * 0.1 + 2.6
+    expect mark.max(view.top_left + 2.39).min(view.top_left + view.size - 2.39) == mark
+
+    shown = project(at, bird.height)
+    if layout.field.confine(at, 3) != at { continue }
+    expect mark.x == shown.x
+    if (center - shown).max(Vec2.zero()).length() > view.size.y * 0.1 + 3 { expect mark == shown }
+  }
+}
+
+test "parents who hunt behind the close-up are marked outside it, and clear of the words" {
+  set_time_limit(12m)
+  var page = Viewer(390, 780)
+  page.press("l", :later)
+  page.press("n", :watch_next)
+  page.pass(57900ms)
+  page.look()
+  expect_tags_off_lens(page, ["She", "He"])
+  expect_nothing_through_rim(page)
+  words = page.tab.bounding_boxes(css(".notice, .caption"))
+  expect words.size == 2
+  for k, bird in watched_pair(page) {
+    expect (page.pixel_of(bird.flight.at, bird.height) - lens_center(page)).length() < 78
+    ring = ring_of(page, bird, 2.1)
+    expect page.percent(ring, c => if k == 0 { is_magenta(c) } else { is_jade(c) }) > 60
+    expect ring.all(pixel => gap_to_tag(page, ["He", "She"][k], pixel) > 0)
+    for pixel in ring {
+      dot = BoundingBox { x: F64(pixel.x), y: F64(pixel.y), width: 1, height: 1 }
+      expect not words.any(box => box.overlaps(dot))
+    }
+  }
+
+  for tag in page.tab.bounding_boxes(css(".tags .tag")) {
+    expect not words.any(box => box.overlaps(tag))
+  }
+}
+
+test "through a whole call behind the close-up, both marks and tags are off it, and in the window" {
+  set_time_limit(12m)
+
+  // The horse is behind its middle, its left side or its far corner.
+  (width, height, offset) = each(
+    (390, 780, vec2(0, 0)),
+    (390, 780, vec2(0.1, 0.1)),
+    (844, 290, vec2(-0.1, 0)),
+    (1280, 800, vec2(-0.08, -0.03)),
+  )
+  var page = Viewer(width, height), flown_behind = 0
+  for _ in 0..2 { page.press("l", :later) }
+  page.press("n", :watch_next)
+  page.point_at(lens_center(page) + offset * page.size.y, is_pressed: true)
+  page.pass(21s)
+  page.press("w", :whistle)
+  for _ in 0..100 {
+    page.pass(200ms)
+    for k, bird in watched_pair(page) {
+      if bird.errand is :at_nest(_) { continue }
+      if is_by_the_lens(page, bird) { flown_behind += 1 }
+      expect_tags_off_lens(page, [["She", "He"][k]])
+      for pixel in ring_of(page, bird, 2.39) {
+        expect (pixel - lens_center(page)).length() > page.size.y * 0.1
+        expect pixel.max(Vec2.zero()).min(page.size) == pixel
+      }
+    }
+  }
+
+  expect flown_behind > 40
 }

@@ -54,8 +54,8 @@ pub fn draw(
     if watched is some(nest) { close_up.draw_turns(edit pass, nest, meadow, stage) }
     lofts.draw(edit pass, meadow, stage)
     if watched is some(nest) and lens is some(picture) {
-      close_up.draw_lens(edit pass, nest, picture, stage)
       close_up.draw_marks(edit pass, nest, meadow, stage)
+      close_up.draw_lens(edit pass, nest, picture, stage)
     }
   })
 }
