@@ -34,6 +34,8 @@ pub type World {
   pub readonly watched: NestId? = none,
   lines: FlightLines,
 }
+  // A call is only ever for the nest that's being watched.
+  claim if @meadow.last_whistle?.nest is some(called) { @watched == called }
 
 // `aspect` is the window's width over its height, and `headroom` is the share of its height that
 // the page's words take up at the top.

@@ -44,6 +44,7 @@ pub type Meadow {
 }
   // Each beak belongs to just one bird.
   claim @swallows.size == swallow_count and every id, bird in @swallows { bird.id == id }
+  claim if @last_whistle is some(whistle) { whistle.step <= @steps }
   // No parent feeds an empty seat.
   claim every id, bird in @swallows {
     if bird.errand is :at_nest(some(seat)) { @insects.nests[nest_of(id)].has_a_chick_in(seat) }
@@ -88,10 +89,22 @@ pub fn Meadow.is_raining(self) -> Bool {
   @weather() is :rain(_)
 }
 
-fn Meadow.is_roosting_time(self) -> Bool { day.is_roosting_time(@time_of_day()) }
+fn Meadow.is_roosting_time(self) -> Bool {
+  claim result == ((@steps + 90 * 60) % (600 * 60) >= 532 * 60)
+
+  day.is_roosting_time(@time_of_day())
+}
 
 // The nest whose parents are being called. A call goes by the clock, so a skip runs it out.
 pub fn Meadow.called_nest(self) -> NestId? {
+  claim if @last_whistle is some(latest)
+      and @steps < latest.step + 20 * 60
+      and not @is_roosting_time() {
+    result == latest.nest
+  } else {
+    result is none
+  }
+
   whistle = try @last_whistle
   if @steps - whistle.step >= steps_per_call or @is_roosting_time() { return none }
   whistle.nest
@@ -99,10 +112,17 @@ pub fn Meadow.called_nest(self) -> NestId? {
 
 // A whistle that's blown just before sunrise mustn't call anyone after it.
 pub fn Meadow.whistle(edit self, nest: NestId) {
+  claim identical(self, Meadow { ..old self, last_whistle: @last_whistle })
+  claim @last_whistle?.step == @steps
+  claim if @is_roosting_time() { @last_whistle?.nest is none } else { @called_nest() == nest }
+
   @last_whistle = Whistle { step: @steps, nest: if @is_roosting_time() { none } else { nest } }
 }
 
 pub fn Meadow.end_call(edit self) {
+  claim identical(self, Meadow { ..old self, last_whistle: @last_whistle })
+  claim @last_whistle?.nest is none
+
   if edit @last_whistle is some(whistle) { whistle.nest = none }
 }
 
@@ -114,6 +134,7 @@ pub fn Meadow.is_brooding(self, id: SwallowId) -> Bool {
 // Only the clock moves, so nothing is fed or grows in that minute.
 pub fn Meadow.skip_a_minute(edit self) {
   claim identical(self, Meadow { ..old self, steps: @steps })
+  claim @called_nest() is none
 
   @steps += 60 * steps_per_second
 }
@@ -132,6 +153,9 @@ pub fn Meadow.step(edit self) {
   claim if @is_raining() {
     mothers_have_stayed(old @swallows, @swallows, old @insects.nests)
   }
+
+  // Only the called nest's parents fly with the horse, and their loads stay as they were.
+  claim only_called_birds_are_with_horse(old self, self) and @last_whistle == old @last_whistle
 
   // Each catch that's made while it rains is counted for that shower, and nothing else is.
   claim every shower: ShowerId {
@@ -159,6 +183,14 @@ spec fn taken(insects: Insects) -> Int {
   insects.beaks.sum() + insects.nests.sum(home => home.eaten)
 }
 
+spec fn only_called_birds_are_with_horse(before: Meadow, after: Meadow) -> Bool {
+  every id, bird in after.swallows {
+    if bird.errand == :with_horse {
+      after.called_nest() == nest_of(id) and after.insects.beaks[id] == before.insects.beaks[id]
+    }
+  }
+}
+
 spec fn mothers_have_stayed(before: [Swallow], after: [Swallow], nests: [Nest]) -> Bool {
   every id, home in nests {
     if before.get(id * 2)?.errand is some(:at_nest(_)) and home.needs_brooding() {
@@ -168,6 +200,7 @@ spec fn mothers_have_stayed(before: [Swallow], after: [Swallow], nests: [Nest]) 
 }
 
 fn Meadow.step_swallows(edit self) {
+  claim only_called_birds_are_with_horse(old self, self)
   claim if @is_raining() {
     mothers_have_stayed(old @swallows, @swallows, old @insects.nests)
   }
@@ -215,6 +248,14 @@ fn Meadow.step_swallows(edit self) {
         @insects.nests[id] == home
       } else if outlook.is_raining and home.needs_brooding() {
         (old @swallows)[id * 2].errand is not :at_nest(_) or @swallows[id * 2].errand is :at_nest(_)
+      }
+    }
+
+    // A bird's load is as it was until its turn, and stays so if it's with the horse.
+    invariant every id, other in @swallows {
+      if stepped <= id or other.errand == :with_horse {
+        @insects.beaks[id] == (old @insects.beaks)[id]
+          and (stepped <= id or outlook.called_nest == nest_of(id))
       }
     }
 

@@ -147,10 +147,25 @@ pub fn Swallow.step(
     identical(@seconds_since_catch, old @seconds_since_catch + seconds)
   }
 
+  // A whistle is for one nest's parents, but not for a mother whose young need her in the rain.
+  spec is_wanted = outlook.called_nest == own
+    and not (outlook.is_raining
+      and is_mother(old @id)
+      and (old insects.nests)[own].needs_brooding())
+
+  // A called bird is with the horse unless it's on its way home or still there, and no other is.
+  claim (@errand == :with_horse)
+    == (is_wanted and old @errand != :homing and @errand is not :at_nest(_))
+
+  // It catches nothing and keeps its load. Once it's let go, it's due to look around.
+  claim if @errand == :with_horse or old @errand == :with_horse { identical(insects, old insects) }
+  claim if old @errand == :with_horse and not is_wanted { @errand == :searching and @pause == 0 }
+
   // Whenever it looks around, it turns for home if it should, and it never does otherwise.
   claim if old @errand != :homing {
     (@errand == :homing)
       == (old @errand == :searching
+        and not is_wanted
         and not (old @pause - seconds > 0)
         and @should_go_home(insects, outlook))
   }
@@ -159,8 +174,9 @@ pub fn Swallow.step(
   claim if old @errand == :homing { @errand is :homing | :at_nest(_) }
 
   // A bird with nothing to hand over sets out when its pause is up, unless it's time to roost, or
-  // it has eggs, or it's a mother whose chicks need brooding in the rain. It never does otherwise.
-  claim if (old @errand) is :at_nest(_) {
+  // it has eggs, or it's a mother whose chicks need brooding in the rain. It never does otherwise,
+  // unless it's called.
+  claim if (old @errand) is :at_nest(_) and not is_wanted {
     (@errand is not :at_nest(_))
       == (not (old @pause - seconds > 0)
         and (old insects.beaks)[@id] == 0
@@ -169,6 +185,13 @@ pub fn Swallow.step(
         and not (outlook.is_raining
           and is_mother(@id)
           and (old insects.nests)[own].needs_brooding()))
+  }
+
+  // A called bird with nothing to hand over comes out, even off its eggs. It only waits to finish
+  // its last mouthful.
+  claim if (old @errand) is :at_nest(feeding) and is_wanted {
+    (@errand is not :at_nest(_))
+      == ((old insects.beaks)[@id] == 0 and (feeding is none or not (old @pause - seconds > 0)))
   }
 
   // As it turns for home, and at no other time, it notes the straight distance to its own door, and
