@@ -53,6 +53,20 @@ test "an arrow key that's held goes on riding" {
   expect (page.twin.meadow.horse.at - page.twin.meadow.field.door(2)).length() >= 71
 }
 
+test "a held arrow rides on to the red barn after W is tapped, though it no longer repeats" {
+  set_time_limit(12m)
+  var page = Viewer()
+  page.press("n", :watch_next)
+  page.tab.key_down("left")
+  page.held = :ride(vec2(-1, 0))
+  page.pass(1s)
+  page.press("w", :whistle)
+  page.pass(10s)
+  page.expect_same_ride()
+  expect page.called() == 2
+  expect (page.twin.meadow.horse.at - page.twin.meadow.field.door(0)).length() < 25
+}
+
 test "W calls the pair for 20 seconds, however long it's held, and a pause stills them" {
   set_time_limit(12m)
   var page = watching_at_second_240()

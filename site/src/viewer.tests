@@ -13,7 +13,8 @@ pub const window_sizes = [
   (768, 1024), (1024, 768), (1280, 800), (1366, 650), (1920, 950), (1600, 400),
 ]
 
-pub data Viewer { tab: BrowserTab, twin: World, size: Vec2 }
+// `held` is what the arrows that are down should be asking for, which the twin hears at every step.
+pub data Viewer { tab: BrowserTab, twin: World, size: Vec2, held: Request? = none }
 
 // Drawing in software is slow, so it's off except in `look`.
 pub fn Viewer.new(width: Int = 960, height: Int = 600) -> Viewer {
@@ -34,7 +35,10 @@ fn headroom(tab: BrowserTab, height: Int) -> F32 {
 
 pub fn Viewer.pass(edit self, time: Duration) {
   wait(time)
-  for _ in 0..time.ms() * 60 / 1000 { @twin.step() }
+  for _ in 0..time.ms() * 60 / 1000 {
+    if @held is some(request) { @twin.respond(request) }
+    @twin.step()
+  }
 }
 
 pub fn Viewer.look(edit self) {
