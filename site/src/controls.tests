@@ -1,3 +1,5 @@
+import random
+import shading { vec2 }
 import test_tabs { css, open_tab, wait }
 import ./viewer { Viewer, watching_at_second_240 }
 import ./world { Request }
@@ -39,11 +41,10 @@ test "an arrow key that's held goes on riding" {
   set_time_limit(12m)
   var page = Viewer()
   is_shifted = each(false, true)
-  request: Request = if is_shifted { :canter(vec2(-1, 0)) } else { :ride(vec2(-1, 0)) }
+  page.held = if is_shifted { :canter(vec2(-1, 0)) } else { :ride(vec2(-1, 0)) }
   if is_shifted { page.tab.key_down("shift") }
   page.tab.key_down("left")
   for _ in 0..9 {
-    page.twin.respond(request)
     page.pass(1s)
     page.tab.key_repeat("left")
   }
@@ -65,6 +66,123 @@ test "a held arrow rides on to the red barn after W is tapped, though it no long
   page.expect_same_ride()
   expect page.called() == 2
   expect (page.twin.meadow.horse.at - page.twin.meadow.field.door(0)).length() < 25
+}
+
+const arrow_ways = [
+  ("left", vec2(-1, 0)), ("right", vec2(1, 0)), ("up", vec2(0, -1)), ("down", vec2(0, 1)),
+]
+
+// The keys that a test is holding. The arrows are in the order that they went down.
+data Hand { arrows: List<Int> = [], has_shift: Bool = false }
+
+fn Hand.request(self) -> Request? {
+  way = arrow_ways[try @arrows.last()].1
+  if @has_shift { Request.canter(way) } else { :ride(way) }
+}
+
+fn Hand.toggle_arrow(edit self, edit page: Viewer, arrow: Int) {
+  if @arrows.has(arrow) {
+    page.tab.key_up(arrow_ways[arrow].0)
+    @arrows.retain(other => other != arrow)
+  } else {
+    page.tab.key_down(arrow_ways[arrow].0)
+    @arrows.push(arrow)
+  }
+
+  page.held = @request()
+}
+
+fn Hand.toggle_shift(edit self, edit page: Viewer) {
+  if @has_shift { page.tab.key_up("shift") } else { page.tab.key_down("shift") }
+  @has_shift = not @has_shift
+  page.held = @request()
+}
+
+test "the latest arrow that's down rides, at Shift's pace, whatever else is done with the keys" {
+  set_time_limit(12m)
+  var page = Viewer(), hand = Hand {}, rng = random.new(each(1, 2))
+  for _ in 0..60 {
+    match rng.below(12) {
+      0..=4 => hand.toggle_arrow(edit page, hand.arrows.first() else rng.below(4))
+      5..=6 => hand.toggle_arrow(edit page, rng.below(4))
+      7 => hand.toggle_shift(edit page)
+      8 => if hand.arrows.last() is some(arrow) { page.tab.key_repeat(arrow_ways[arrow].0) }
+      9 => for key in ["p", "x", "p"] { page.tab.press(key) }
+      else => if not hand.has_shift {
+        (key, request) = [
+          ("n", Request.watch_next),
+          ("w", :whistle),
+          ("l", :later),
+          ("escape", :stop_watching),
+        ][rng.below(4)]
+        page.press(key, request)
+      }
+    }
+
+    page.pass(500ms)
+    page.expect_same_ride()
+  }
+}
+
+test "of two arrows the later leads, Shift sets the pace, and the horse stops once they're let go" {
+  set_time_limit(12m)
+  var page = Viewer(), hand = Hand {}
+  hand.toggle_arrow(edit page, 0)
+  page.pass(2s)
+  hand.toggle_arrow(edit page, 2)
+  page.pass(2s)
+  expect page.twin.meadow.horse.heading.y < -0.9
+  hand.toggle_arrow(edit page, 2)
+  page.pass(2s)
+  expect page.twin.meadow.horse.heading.x < -0.9
+  for speed in [F32(14), 7.5] {
+    hand.toggle_shift(edit page)
+    page.pass(1500ms)
+    expect page.twin.meadow.horse.speed.is_near(speed, 0.5)
+  }
+
+  hand.toggle_arrow(edit page, 0)
+  expect_to_stop(edit page)
+}
+
+fn expect_to_stop(edit page: Viewer) {
+  start = page.twin.meadow.horse.at
+  page.held = none
+  page.pass(9s)
+  page.expect_same_ride()
+  horse = page.twin.meadow.horse
+  expect horse.speed < 0.1 and 20 < (horse.at - start).length() < 26
+}
+
+type Absence = help | other_window | context_menu | command_key | control_key
+
+test "no arrow is left stuck, wherever it's let go" {
+  set_time_limit(12m)
+  var page = Viewer(), hand = Hand {}
+  for arrow in [2, 0] { hand.toggle_arrow(edit page, arrow) }
+  page.pass(1s)
+
+  // Where there's no `key_up`, it's because the browser would send none.
+  match each(Absence.all) {
+    :help => {
+      page.tab.click("Help")
+      page.tab.key_repeat("left")
+      page.tab.click("Ride on")
+    }
+    :other_window => {
+      page.tab.hide()
+      page.tab.show()
+    }
+    :context_menu => page.tab.right_click("Pause")
+    :command_key => page.tab.press("meta")
+    :control_key => for key in ["up", "left"] {
+      page.tab.key_down("ctrl")
+      page.tab.key_up(key)
+      page.tab.key_up("ctrl")
+    }
+  }
+
+  expect_to_stop(edit page)
 }
 
 test "W calls the pair for 20 seconds, however long it's held, and a pause stills them" {
