@@ -28,7 +28,7 @@ task show_hints {
 }
 
 view Page() {
-  <main class="light" on.keydown={controls.hear(event)}>
+  <main class="light" on.keydown={controls.hear(event)} on.keyup={ride.release_key(event)}>
     <canvas
       role="img"
       aria-label="A rider in a golden meadow, with swallows hunting around the horse, and rows of nests below."

@@ -1,19 +1,12 @@
 // The buttons and keys, and the dialog that explains them.
 import icons { Icon }
-import shading { Vec2, vec2 }
 import widgets/dialog
 import widgets/shortcuts { Command }
 import widgets/tooltips
+import ./arrows { Way }
 import ./ride
 
-table Way | direction: Vec2 {
-  left    | vec2(-1, 0)
-  right   | vec2(1, 0)
-  away    | vec2(0, -1)
-  nearer  | vec2(0, 1)
-}
-
-type Control = ride(Way) | canter(Way) | next_nest | whistle | stop_watching | later | pause | help
+type Control = ride(Way) | next_nest | whistle | stop_watching | later | pause | help
 
 const commands: List<Command<Control>> = [
   Command { id: :ride(:left), label: "Ride left", keys: "left" },
@@ -30,32 +23,38 @@ const commands: List<Command<Control>> = [
 
 // The help gives these one sentence, since four more rows would make it too tall for a laptop.
 const canters: List<Command<Control>> = [
-  Command { id: :canter(:left), label: "Canter left", keys: "shift+left" },
-  Command { id: :canter(:right), label: "Canter right", keys: "shift+right" },
-  Command { id: :canter(:away), label: "Canter away", keys: "shift+up" },
-  Command { id: :canter(:nearer), label: "Canter nearer", keys: "shift+down" },
+  Command { id: :ride(:left), label: "Canter left", keys: "shift+left" },
+  Command { id: :ride(:right), label: "Canter right", keys: "shift+right" },
+  Command { id: :ride(:away), label: "Canter away", keys: "shift+up" },
+  Command { id: :ride(:nearer), label: "Canter nearer", keys: "shift+down" },
 ]
 
 var listener = shortcuts.Listener()
 var shows_help = false
 
 pub fn hear(key: KeyEvent) {
+  // An arrow may repeat once more before the help has taken the focus.
+  if @shows_help { return }
+  ride.note_shift(key)
   control = @listener.press(key, commands + canters) else return
+  if control is :ride(way) { ride.hold_arrow(key, way) }
 
   // If the rest repeated, a held key would flicker the pause, or flash between day and night.
-  if not key.repeat or control is :ride(_) | :canter(_) | :next_nest { operate(control) }
+  if not key.repeat or control is :ride(_) | :next_nest { operate(control) }
 }
 
 fn operate(control: Control) {
   match control {
-    :ride(way) => ride.ask(:ride(way.direction))
-    :canter(way) => ride.ask(:canter(way.direction))
+    :ride(way) => ride.ask(ride.stretch(way))
     :next_nest => ride.ask(:watch_next)
     :whistle => ride.ask(:whistle)
     :stop_watching => ride.ask(:stop_watching)
     :later => ride.ask(:later)
     :pause => ride.toggle_pause()
-    :help => @shows_help = true
+    :help => {
+      @shows_help = true
+      ride.drop_arrows()
+    }
   }
 }
 

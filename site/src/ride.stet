@@ -4,6 +4,7 @@ import gpu
 import graphics
 import page
 import shading { Vec2, vec2 }
+import ./arrows { Arrows, Way }
 import ./life/meadow { steps_per_second }
 import ./picture/close_up { TagPlace }
 import ./picture/stage { meadow_bottom }
@@ -19,6 +20,8 @@ pub var latest: Report? = none
 pub var tag_places: List<TagPlace> = []
 pub var is_paused = false
 pub var pointers = Pointers()
+var arrows = Arrows()
+var is_shift_down = false
 
 // These have been made since the last frame.
 var requests: List<Request> = []
@@ -55,6 +58,36 @@ fn point_of(event: PointerEvent) -> Vec2 {
   vec2(F32(event.x / max(event.width, 1.0)), F32(event.y / max(event.height, 1.0)))
 }
 
+pub fn note_shift(event: KeyEvent) { @is_shift_down = event.shift }
+
+pub fn hold_arrow(event: KeyEvent, way: Way) { @arrows.press(name_of(event), way) }
+
+pub fn release_key(event: KeyEvent) {
+  note_shift(event)
+  @arrows.lift(name_of(event))
+
+  // A Mac doesn't report the keys that are let go while Command is down.
+  if event.key == "Meta" { drop_arrows() }
+}
+
+pub fn drop_arrows() { @arrows = Arrows() }
+
+// A key that's let go in another window, or in the browser's menu, is never reported.
+task drop_arrows_on_leaving {
+  loop {
+    await Window.wait_for(["blur", "visibilitychange", "contextmenu"])
+    drop_arrows()
+  }
+}
+
+// A keyboard on the screen may give no code.
+fn name_of(event: KeyEvent) -> Text { if event.code.is_empty() { event.key } else { event.code } }
+
+// An arrow asks for this as it goes down, and then at every step for as long as it leads.
+pub fn stretch(way: Way) -> Request {
+  if @is_shift_down { :canter(way.direction) } else { :ride(way.direction) }
+}
+
 // A browser may take its GPU away, as after a long sleep, and then have none for a while.
 task find_gpu {
   loop {
@@ -83,7 +116,11 @@ pub fn play(canvas: HTMLCanvasElement) {
 
     world.resize(fit(canvas), headroom())
     while steps_due >= 1 {
-      if not @is_paused { world.step() }
+      if not @is_paused {
+        if @arrows.leader() is some(way) { world.respond(stretch(way)) }
+        world.step()
+      }
+
       steps_due -= 1
     }
 
