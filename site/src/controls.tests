@@ -185,6 +185,44 @@ test "no arrow is left stuck, wherever it's let go" {
   expect_to_stop(edit page)
 }
 
+test "W, P, N, L, Escape and ? all work in a canter by key, and W and P don't repeat there" {
+  set_time_limit(12m)
+  var page = Viewer(1280, 800), hand = Hand {}
+  page.pass(20s)
+  page.press("n", :watch_next)
+  hand.toggle_shift(edit page)
+  hand.toggle_arrow(edit page, 1)
+  page.tab.key_down("w")
+  page.twin.respond(:whistle)
+  page.pass(1s)
+  expect page.called() == 2
+  page.pass(19s)
+  page.tab.key_repeat("w")
+  page.tab.key_up("w")
+  page.pass(500ms)
+  expect page.called() == 0
+
+  for label in ["Resume", "Pause"] {
+    page.tab.key_down("p")
+    page.tab.key_repeat("p")
+    page.tab.key_up("p")
+    expect page.tab.is_visible(label)
+  }
+
+  page.press("n", :watch_next)
+  page.press("l", :later)
+  page.pass(500ms)
+  page.expect_same_ride()
+  expect page.tab.texts(css(".caption h2")) == ["Red barn, nest 2"]
+  page.press("escape", :stop_watching)
+  page.pass(500ms)
+  expect page.tab.count(css(".caption")) == 0
+  page.tab.press("?")
+  expect page.tab.count(css("dialog")) == 1
+  page.tab.press("escape")
+  expect page.tab.count(css("dialog")) == 0
+}
+
 test "W calls the pair for 20 seconds, however long it's held, and a pause stills them" {
   set_time_limit(12m)
   var page = watching_at_second_240()
