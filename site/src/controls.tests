@@ -108,7 +108,7 @@ test "the latest arrow that's down rides, at Shift's pace, whatever else is done
       7 => hand.toggle_shift(edit page)
       8 => if hand.arrows.last() is some(arrow) { page.tab.key_repeat(arrow_ways[arrow].0) }
       9 => for key in ["p", "x", "p"] { page.tab.press(key) }
-      else => if not hand.has_shift {
+      else => {
         (key, request) = [
           ("n", Request.watch_next),
           ("w", :whistle),
@@ -183,6 +183,25 @@ test "no arrow is left stuck, wherever it's let go" {
   }
 
   expect_to_stop(edit page)
+}
+
+// What the page says after each of its keys in turn, apart from the arrows.
+fn screens_after_keys(has_shift: Bool) -> List<Text> {
+  tab = Viewer().tab
+  if has_shift { tab.key_down("shift") }
+  screens = commands.filter(command => command.id is not :ride(_)).map(command => {
+    tab.press(command.keys)
+    wait(1s)
+    tab.screen()
+  })
+
+  tab.close()
+  screens
+}
+
+test "each key does with Shift just what it does without" {
+  set_time_limit(12m)
+  expect screens_after_keys(true) == screens_after_keys(false)
 }
 
 test "W, P, N, L, Escape and ? all work in a canter by key, and W and P don't repeat there" {
