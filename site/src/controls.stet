@@ -21,22 +21,16 @@ const commands: List<Command<Control>> = [
   Command { id: :help, label: "Help", keys: "?" },
 ]
 
-// The help gives these one sentence, since four more rows would make it too tall for a laptop.
-const canters: List<Command<Control>> = [
-  Command { id: :ride(:left), label: "Canter left", keys: "shift+left" },
-  Command { id: :ride(:right), label: "Canter right", keys: "shift+right" },
-  Command { id: :ride(:away), label: "Canter away", keys: "shift+up" },
-  Command { id: :ride(:nearer), label: "Canter nearer", keys: "shift+down" },
-]
-
 var listener = shortcuts.Listener()
 var shows_help = false
 
 pub fn hear(key: KeyEvent) {
   // An arrow may repeat once more before the help has taken the focus.
   if @shows_help { return }
+
+  // Shift only sets the pace, so it makes no other shortcut of a key.
   ride.note_shift(key)
-  control = @listener.press(key, commands + canters) else return
+  control = @listener.press(KeyEvent { ..key, shift: false }, commands) else return
   if control is :ride(way) { ride.hold_arrow(key, way) }
 
   // If the rest repeated, a held key would flicker the pause, or flash between day and night.
