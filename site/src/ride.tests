@@ -118,3 +118,22 @@ test "a second finger whistles once, as it lands, and the horse keeps its course
   expect page.called() == 0
   page.expect_same_ride()
 }
+
+// A place on the caption that isn't a button. The pointer goes through it to the canvas.
+fn on_caption(page: Viewer, inset: Int) -> Vec2 {
+  box = page.tab.bounding_box(css(".caption"))
+  vec2(F32(box.x + box.width).floor(), F32(box.y + box.height).floor()) - F32(8 + inset)
+}
+
+test "clicking Whistle doesn't leave the horse standing behind the caption" {
+  set_time_limit(12m)
+  var page = watching_at_second_240(1280, 800)
+  for pixel in [vec2(600, 400), on_caption(page, 20)] { page.point_at(pixel) }
+  page.tab.click("Whistle")
+  page.pass(15s)
+  expect page.called() == 2
+
+  // The pair are beside the horse.
+  caption = page.tab.bounding_box(css(".caption"))
+  expect not page.tab.bounding_boxes(css(".tags .tag")).any(tag => tag.overlaps(caption))
+}
