@@ -1,5 +1,7 @@
+import random
 import test_tabs { css }
 import ./viewer { Viewer, watching_at_second_240 }
+import ./world { Request }
 
 with test_tabs
 
@@ -125,15 +127,94 @@ fn on_caption(page: Viewer, inset: Int) -> Vec2 {
   vec2(F32(box.x + box.width).floor(), F32(box.y + box.height).floor()) - F32(8 + inset)
 }
 
+fn click_whistle(edit page: Viewer) {
+  page.tab.click("Whistle")
+  for request in [Request.whistle, :wander] { page.twin.respond(request) }
+}
+
 test "clicking Whistle doesn't leave the horse standing behind the caption" {
   set_time_limit(12m)
   var page = watching_at_second_240(1280, 800)
   for pixel in [vec2(600, 400), on_caption(page, 20)] { page.point_at(pixel) }
-  page.tab.click("Whistle")
-  page.pass(15s)
+  click_whistle(edit page)
+  for second in 0..15 {
+    nudge = on_caption(page, second)
+    page.tab.point_at(css("canvas"), F64(nudge.x), F64(nudge.y))
+    page.pass(1s)
+  }
+
+  page.expect_same_ride()
   expect page.called() == 2
 
   // The pair are beside the horse.
   caption = page.tab.bounding_box(css(".caption"))
   expect not page.tab.bounding_boxes(css(".tags .tag")).any(tag => tag.overlaps(caption))
+
+  page.point_at(vec2(300, 300))
+  page.pass(15s)
+  page.expect_same_ride()
+  horse = page.twin.meadow.horse
+  expect horse.speed < 0.1 and (page.pixel_of(horse.at, 0) - vec2(300, 300)).length() < 30
+}
+
+test "a click on Whistle, and no other whistle, frees the rider until the mouse is on open meadow" {
+  set_time_limit(12m)
+  var page = Viewer(), rng = random.new(each(1, 2)), is_resting = false, has_finger = false
+  page.press("n", :watch_next)
+  page.pass(500ms)
+  for _ in 0..60 {
+    in_the_open = vec2(F32(20 + rng.below(500)), F32(150 + rng.below(280)))
+    match rng.below(12) {
+      0..=1 => {
+        page.tab.click("Whistle")
+        page.twin.respond(:whistle)
+        if not has_finger { page.twin.respond(:wander) }
+        is_resting = true
+      }
+      2..=4 => {
+        pixel = on_caption(page, rng.below(20))
+        page.tab.point_at(css("canvas"), F64(pixel.x), F64(pixel.y))
+        if not has_finger and not is_resting { page.twin.respond(:point(pixel / page.size, false)) }
+
+        // This is a click that misses the button.
+        if is_resting and rng.chance(0.5) {
+          page.tab.pointer_down()
+          page.tab.pointer_up()
+        }
+      }
+      5 => {
+        page.tab.point_at(css("canvas"), F64(in_the_open.x), F64(in_the_open.y))
+        if not has_finger { page.twin.respond(:point(in_the_open / page.size, false)) }
+        is_resting = false
+      }
+      6 => {
+        page.tab.point_at(css("canvas"), F64(in_the_open.x), 550)
+        if not has_finger { page.twin.respond(:let_go) }
+      }
+      7 => page.press("left", :ride(vec2(-1, 0)))
+      8 => {
+        if rng.chance(0.5) { page.tab.press("w") } else { page.tab.press_in("Whistle", "enter") }
+        page.twin.respond(:whistle)
+      }
+      9 => {
+        tap_with_second_finger(page, "Whistle")
+        page.twin.respond(:whistle)
+      }
+      else => {
+        if has_finger {
+          page.tab.finger_up()
+          page.twin.respond(:let_go)
+        } else {
+          pixel = if rng.chance(0.5) { in_the_open } else { on_caption(page, 0) }
+          page.tab.finger_down(css("canvas"), F64(pixel.x), F64(pixel.y))
+          page.twin.respond(:press(pixel / page.size))
+        }
+
+        has_finger = not has_finger
+      }
+    }
+
+    page.pass(500ms)
+    page.expect_same_ride()
+  }
 }

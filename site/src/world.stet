@@ -23,6 +23,7 @@ pub type Request =
   | let_go
   | ride(direction: Vec2)
   | canter(direction: Vec2)
+  | wander
   | watch_next
   | stop_watching
   | whistle
@@ -63,6 +64,7 @@ pub fn World.respond(edit self, request: Request) {
     :let_go => @meadow.reins.stop_urging()
     :ride(direction) => @meadow.reins.send(@meadow.horse.at + direction * key_reach, false)
     :canter(direction) => @meadow.reins.send(@meadow.horse.at + direction * key_reach, true)
+    :wander => @meadow.reins.let_wander(@meadow.horse)
     :watch_next => @watch(@watched.map(nest => (nest + 1) % nest_count) else 0)
     :stop_watching => @watch(none)
     :whistle => if @watched is some(nest) { @meadow.whistle(nest) }

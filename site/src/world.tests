@@ -149,6 +149,19 @@ test "the rider takes over after a canter, unless the pointer is still held down
   expect world.meadow.reins.is_wandering and 1 < world.meadow.horse.speed < 7.6
 }
 
+test "a rider who's left to wander sets off at once, and never stops to graze" {
+  set_time_limit(2m)
+  var world = World(1.6)
+  world.respond(:press(vec2(each(0, 0.1, 0.4, 0.7, 1), each(0.2, 0.45, 0.62, 0.75))))
+  run_for(edit world, 10)
+  world.respond(:wander)
+  run_for(edit world, 1)
+  for _ in 0..19 * steps_per_second {
+    world.step()
+    expect world.meadow.horse.speed > 1 and not world.meadow.reins.is_urged
+  }
+}
+
 // A line lasts three seconds. Between two of its points, the quickest bird flies 0.6 m, and one
 // that's coming home takes the last meter to its door all at once.
 fn expect_only_flown_lines(edit world: World, seconds: Int) {

@@ -30,6 +30,9 @@ pub fn Reins.send(edit self, goal: Vec2, is_urged: Bool) {
   self = Reins { goal, is_urged, is_wandering: false }
 }
 
+// As far as she's concerned the horse has arrived, so she picks her own way at the next step.
+pub fn Reins.let_wander(edit self, horse: Horse) { self = Reins(horse.at) }
+
 pub fn Reins.move_goal(edit self, goal: Vec2) { @goal = goal }
 
 pub fn Reins.stop_urging(edit self) { (@is_urged, @is_held) = (false, false) }
