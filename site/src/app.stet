@@ -92,7 +92,7 @@ view Caption(nest: NestReport) {
     </controls.TouchButton>
     <p>{nest.brood}</p>
     for k, errand in nest.errands key k { <p><Tag parent={Parent.all[k]}/>" {errand}."</p> }
-    <controls.TouchButton class="small whistle" on.press={ride.ask(:whistle)}>
+    <controls.TouchButton class="small whistle" on.press={ride.whistle(value)}>
       "Whistle"
     </controls.TouchButton>
   </aside>

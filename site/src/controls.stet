@@ -75,18 +75,22 @@ view Button(control: Control, label: Str, children: view()) {
 }
 
 // A browser may make no click of a tap while another finger is down, so such a tap acts at once.
-pub view TouchButton(children: view(), on.press, ...button) {
+// `on.press` is given the mouse's id, if it was a mouse that clicked.
+pub view TouchButton(children: view(), on.press: Int?, ...button) {
   var has_acted = false
+  var mouse: Int? = none
 
   <button
     ...
     on.pointerdown={
+      // Not every browser's click says what made it.
+      @mouse = if event.touch or event.pen { none } else { event.id }
       @has_acted = event.touch and ride.pointers.are_any_down()
-      if @has_acted { on.press() }
+      if @has_acted { on.press(none) }
     }
     on.click={
       is_by_key = event.click_count == 0
-      if is_by_key or not @has_acted { on.press() }
+      if is_by_key { on.press(none) } else if not @has_acted { on.press(@mouse) }
     }
   >
     children()

@@ -16,7 +16,7 @@ pub fn Pointers.are_any_down(self) -> Bool { not @down.is_empty() }
 
 pub fn Pointers.has_reins(self, id: Int) -> Bool { @down.get(id) == :leading }
 
-fn Pointers.are_reins_held(self) -> Bool { @down.any((_, role) => role == :leading) }
+pub fn Pointers.are_reins_held(self) -> Bool { @down.any((_, role) => role == :leading) }
 
 pub fn Pointers.press(edit self, id: Int) {
   claim every other: Int { @has_reins(other) == (old self).has_reins(other) }

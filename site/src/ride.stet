@@ -23,6 +23,9 @@ pub var pointers = Pointers()
 var arrows = Arrows()
 var is_shift_down = false
 
+// This mouse has clicked Whistle, and hasn't been on the meadow outside the caption since.
+var resting_mouse: Int? = none
+
 // These have been made since the last frame.
 var requests: List<Request> = []
 
@@ -30,8 +33,26 @@ pub fn ask(request: Request) { @requests.push(request) }
 
 pub fn toggle_pause() { @is_paused = not @is_paused }
 
+// A mouse leads the horse on its way to the button, and would leave it behind the caption.
+pub fn whistle(mouse: Int?) {
+  ask(:whistle)
+  if mouse is none { return }
+  @resting_mouse = mouse
+  if not @pointers.are_reins_held() { ask(:wander) }
+}
+
+// Ends a mouse's rest if it has come out on the open meadow, and returns whether to ignore it.
+fn rests_on_caption(event: PointerEvent) -> Bool {
+  if @resting_mouse != event.id or not is_on_meadow(event) { return false }
+  tip = page.Rect { x: event.client_x, y: event.client_y, width: 1, height: 1 }
+  if page.rect(".caption") is some(caption) and caption.overlaps(tip) { return true }
+  @resting_mouse = none
+  false
+}
+
 // A mouse leads the horse even with its button up, unless a finger is down.
 pub fn follow(event: PointerEvent) {
+  if rests_on_caption(event) { return }
   if is_on_meadow(event) { @pointers.offer_reins(event.id) }
   if @pointers.has_reins(event.id) {
     ask(:point(point_of(event), true))
@@ -43,6 +64,7 @@ pub fn follow(event: PointerEvent) {
 pub fn press(event: PointerEvent) {
   if event.button != 0 { return }
   @pointers.press(event.id)
+  if rests_on_caption(event) { return }
   if is_on_meadow(event) { @pointers.offer_reins(event.id) }
   if @pointers.has_reins(event.id) or not is_on_meadow(event) { ask(:press(point_of(event))) }
 }
@@ -81,7 +103,9 @@ task drop_arrows_on_leaving {
 }
 
 // A keyboard on the screen may give no code.
-fn name_of(event: KeyEvent) -> Text { if event.code.is_empty() { event.key } else { event.code } }
+fn name_of(event: KeyEvent) -> Text {
+  if event.code.is_empty() { event.key } else { event.code }
+}
 
 // An arrow asks for this as it goes down, and then at every step for as long as it leads.
 pub fn stretch(way: Way) -> Request {
