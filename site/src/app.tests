@@ -451,6 +451,27 @@ test "the words and buttons are above the wires in a window of any size" {
   page.expect_same_ride()
 }
 
+// How much of a small window's meadow the flight lines and their birds cover.
+fn blue_over_meadow(page: Viewer) -> Int {
+  pixels = List.filled_by(300, k => vec2(F32(20 + k % 20 * 16), F32(180 + k / 20 * 14)))
+  page.percent(pixels, c => c.b > 110 and c.r < 200)
+}
+
+test "at 353x520, the meadow stays put and keeps its lines as the thousandth insect is eaten" {
+  set_time_limit(12m)
+  var page = Viewer(353, 520)
+  page.pass(19800ms)
+  page.look()
+  (header, lines) = (page.tab.bounding_box(css("main > header")), blue_over_meadow(page))
+  page.pass(100ms)
+  page.look()
+  expect blue_over_meadow(page) >= lines * 3 / 4
+  page.pass(1900ms)
+  expect page.twin.meadow.insects.census().eaten > 1000
+  expect page.tab.bounding_box(css("main > header")) == header
+  page.expect_same_ride()
+}
+
 test "a hint comes as the sky grays, and the tally stays with the rainbow while the ride is paused" {
   set_time_limit(12m)
   var page = Viewer()
