@@ -1,5 +1,5 @@
 import shading { Vec2, direction, random, vec2 }
-import test_tabs { BoundingBox, TestColor, css, open_tab, wait }
+import test_tabs { BoundingBox, BrowserTab, TestColor, css, open_tab, wait }
 import ./life/midge { hoof_height }
 import ./viewer {
   Viewer, around, is_bay, is_blue, is_gold, is_green, is_mud, is_navy, is_red, is_sky_blue,
@@ -470,6 +470,62 @@ test "at 353x520, the meadow stays put and keeps its lines as the thousandth ins
   expect page.twin.meadow.insects.census().eaten > 1000
   expect page.tab.bounding_box(css("main > header")) == header
   page.expect_same_ride()
+}
+
+// Small phones, and windows on each side of the widths at which the styles change.
+const tight_sizes = [
+  (280, 500), (344, 500), (353, 520), (360, 640), (375, 553), (479, 700), (480, 700), (740, 740),
+  (741, 740), (840, 1400), (841, 1400),
+]
+
+// The picture's layout depends on nothing but the window's shape and the bottom of the header.
+fn header_bottoms(tab: BrowserTab) -> List<F64> {
+  (List.filled_by(30, k => (300 + k * 4, 560)) + tight_sizes + window_sizes).map(
+    ((width, height)) => {
+      tab.resize(width, height)
+      header = tab.bounding_box(css("main > header"))
+      header.y + header.height
+    }
+  )
+}
+
+test "the words leave the meadow the same room in any window, whatever they say" {
+  set_time_limit(12m)
+  with_no_counts = header_bottoms(open_tab("/"))
+  tab = Viewer().tab
+  for key in ["n", "l", "?"] {
+    wait(12s)
+    tab.press("p")
+    tab.press(key)
+    expect header_bottoms(tab) == with_no_counts
+    tab.press("p")
+  }
+}
+
+// A million takes six hours to eat, so this works out how wide each row would be by then.
+test "the longest counts have room, whole and above the wires, in any window" {
+  set_time_limit(12m)
+  var page = Viewer()
+  longest = ["36,000", "3,000", "1,200", "1,000,000"]
+  for (width, height) in tight_sizes[..] + window_sizes {
+    page.resize(width, height)
+    page.pass(100ms)
+    expect_words_above_wires(page)
+    (figures, counts) =
+      (page.tab.texts(css(".census b")), page.tab.bounding_boxes(css(".census li")))
+
+    // The first has five digits, and a comma that's half as wide.
+    digit = page.tab.bounding_boxes(css(".census b"))[0].width / 5.5
+    for count in counts {
+      row = [0, 1, 2, 3].filter(k => counts[k].y == count.y)
+      (first, last) = (counts[row[0]], counts[row[row.size - 1]])
+      growth = F64(row.sum(k => longest[k].size - figures[k].size)) * digit
+      taken = page.tab.bounding_boxes(css("h1, .buttons"))
+        .filter(box => box.y + box.height > count.y)
+        .sum(box => box.width + 16)
+      expect last.x + last.width - first.x + growth <= F64(width - 32) - taken
+    }
+  }
 }
 
 test "a hint comes as the sky grays, and the tally stays with the rainbow while the ride is paused" {
