@@ -32,10 +32,20 @@ main > header {
 
 main > header.after-dark { color: var(--paper); }
 
-h1 { margin: 0; font-size: clamp(1rem, 2.7vh, 1.6rem); font-style: italic; font-weight: 400; }
+h1 { justify-self: start; margin: 0; font-size: clamp(1rem, 2.7vh, 1.6rem); font-style: italic; font-weight: 400; }
 h1, .signs h2 { color: inherit; }
 
-.census { display: flex; flex-wrap: wrap; gap: 0 1.1em; font-size: clamp(0.68rem, 1.1vw, 1rem); }
+/* Its height is fixed, so counts that have to wrap in a very wide font still move nothing else. */
+.census {
+  display: flex;
+  flex-wrap: wrap;
+  align-content: center;
+  gap: 0 1.1em;
+  height: 1rem;
+  font-size: clamp(0.68rem, 1.1vw, 1rem);
+  line-height: 1.2;
+}
+
 .census li { margin: 0; }
 
 .buttons { display: flex; pointer-events: auto; }
@@ -122,7 +132,13 @@ dialog, dialog p { color: var(--ink); }
 }
 
 @media (max-width: 740px), (max-width: 840px) and (orientation: portrait) {
-  main > header { grid-template: auto minmax(1rem, auto) / 1fr auto; }
+  main > header { grid-template: auto 1rem / 1fr auto; }
   h1 { font-size: min(5vw, 1.3rem); }
   .census { grid-area: 2 / span 2; }
+}
+
+/* The longest counts wouldn't fit on one row, so there are always two. */
+@media (max-width: 29.99rem) {
+  main > header { grid-template-rows: auto 1.75rem; }
+  .census { display: grid; grid-template-columns: auto auto; justify-content: start; }
 }
