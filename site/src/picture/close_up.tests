@@ -1,7 +1,8 @@
 import shading { direction }
-import test_tabs { BoundingBox, css, wait }
+import test_tabs { BoundingBox, TestColor, css, wait }
 import ../viewer {
-  Viewer, watching_at_second_240, is_inside, is_jade, is_magenta, is_navy, is_white, window_sizes,
+  Viewer, watching_at_second_240, is_bay, is_inside, is_jade, is_red, is_magenta, is_navy, is_white,
+  window_sizes,
 }
 import ../life/flight
 
@@ -328,4 +329,36 @@ test "through a whole call behind the close-up, both marks and tags are off it, 
   }
 
   expect flown_behind > 40
+}
+
+// The page's tags lie over its canvas, so a pixel that's under one doesn't show.
+fn percent_showing(page: Viewer, pixels: [Vec2], is_wanted: fn(TestColor) -> Bool) -> Int {
+  tags = page.tab.bounding_boxes(css(".tags .tag"))
+  pixels.count(pixel => {
+    dot = BoundingBox { x: F64(pixel.x), y: F64(pixel.y), width: 1, height: 1 }
+    not tags.any(tag => tag.overlaps(dot)) and page.percent([pixel], is_wanted) == 100
+  }) * 100 / pixels.size
+}
+
+test "a called father hides neither horse nor rider as they trot across the window" {
+  set_time_limit(12m)
+  var page = Viewer(1280, 800)
+  page.press("n", :watch_next)
+  page.point_at(vec2(1250, 250))
+  page.pass(12s)
+  page.press("w", :whistle)
+  page.pass(3s)
+  page.point_at(vec2(20, 380))
+  page.pass(2s)
+  for _ in 0..4 {
+    page.pass(2900ms)
+    page.look()
+    horse = page.twin.meadow.horse
+    along = [(F32(3.3), F32(4.9)), (2.2, 4.5), (1.4, 3.6), (0.8, 3.3), (-1, 3.5), (-1.6, 3.8)]
+    head_and_body = along.map(((ahead, up)) => page.pixel_of(horse.at + horse.heading * ahead, up))
+    expect percent_showing(page, head_and_body, c => is_bay(c) or is_red(c)) > 60
+    coat = [F32(5.3), 5.6, 5.9, 6.2].map(up => page.pixel_of(horse.at + horse.heading * 0.2, up))
+    expect percent_showing(page, coat, is_red) >= 75
+    expect page.called() == 2
+  }
 }
