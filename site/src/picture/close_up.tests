@@ -5,6 +5,7 @@ import ../viewer {
   window_sizes,
 }
 import ../life/flight
+import ./rider
 
 with test_tabs
 
@@ -360,5 +361,94 @@ test "a called father hides neither horse nor rider as they trot across the wind
     coat = [F32(5.3), 5.6, 5.9, 6.2].map(up => page.pixel_of(horse.at + horse.heading * 0.2, up))
     expect percent_showing(page, coat, is_red) >= 75
     expect page.called() == 2
+  }
+}
+
+fn figure_of(page: Viewer) -> List<Stroke> {
+  (meadow, view) = (page.twin.meadow, page.twin.layout.view())
+  horse = rider.in_frame(meadow.horse, meadow.field)
+  rider.figure(horse, Stage {
+    view,
+    field: meadow.field,
+    horse_at: horse.at,
+    pixel: 0.1,
+    time: F32(meadow.steps) / 60,
+    light: light.indoors,
+  })
+}
+
+fn to_pixel(page: Viewer, at: Vec2) -> Vec2 {
+  view = page.twin.layout.view()
+  (at - view.top_left) / view.size * page.size
+}
+
+fn expect_tags_off_horse(page: Viewer) {
+  meter = page.size.x / page.twin.meadow.field.size.x
+  tags = page.tab.bounding_boxes(css(".tags .tag"))
+  expect tags.size == 2
+  for stroke in figure_of(page) {
+    for (end, radius) in [(stroke.from, stroke.from_radius), (stroke.to, stroke.to_radius)] {
+      (corner, side) = (to_pixel(page, end - radius), F64(radius * 2 * meter))
+      joint = BoundingBox { x: F64(corner.x), y: F64(corner.y), width: side, height: side }
+      expect not tags.any(tag => tag.overlaps(joint))
+    }
+  }
+}
+
+// This looks at the middle of each of the figure's stout parts, unless it's pale like a mark.
+fn expect_marks_off_horse(edit page: Viewer) {
+  page.look()
+  figure = figure_of(page)
+  middles = figure
+    .filter(stroke => stroke.from_radius > 0.38)
+    .map(stroke => stroke.from.mix(stroke.to, 0.5))
+    .filter(at => figure.all(stroke => stroke.color.b < 0.5 or stroke.outside(at) > 0.3))
+  expect middles.size >= 4
+  pixels = middles.map(at => to_pixel(page, at))
+  expect page.percent(pixels, c => is_white(c) or is_jade(c) or is_magenta(c)) < 15
+}
+
+test "no mark or tag hides horse or rider, whichever way they face, in a call or out of one" {
+  set_time_limit(12m)
+  (width, height) = each((960, 600), (390, 780), (844, 390))
+  var page = Viewer(width, height)
+  page.press("n", :watch_next)
+  page.point_at(vec2(0.25, 0.36) * page.size)
+  page.pass(9s)
+
+  // It trots to the right, toward us, to the left and away, and then stands.
+  for goal in [
+    vec2(0.6, 0.36), vec2(0.6, 0.53), vec2(0.25, 0.53), vec2(0.25, 0.36), vec2(0.25, 0.36),
+  ] {
+    page.press("w", :whistle)
+    page.point_at(goal * page.size)
+    for k in 0..25 {
+      if k == 15 { expect_marks_off_horse(edit page) } else { page.pass(200ms) }
+      expect_tags_off_horse(page)
+    }
+
+    expect page.called() == 2
+  }
+
+  // Then each pair is watched that has a hunter about to cross it.
+  page.point_at(vec2(0.6, 0.45) * page.size)
+  for _ in 0..3 {
+    var crosser: Swallow? = none
+    while crosser is none {
+      page.pass(200ms)
+      expect_tags_off_horse(page)
+      meadow = page.twin.meadow
+      crosser = meadow.swallows.first_where(bird => {
+        soon = project(bird.flight.at + bird.flight.heading * bird.flight.speed * 0.1, bird.height)
+        bird.errand is :chasing(_) and (soon - project(meadow.horse.at, 4)).length() < 1.2
+      })
+    }
+
+    nest = crosser.map(bird => bird.id / 2) else panic("none is crossing")
+    page.point_at(page.pixel_on_nest(nest, Vec2.zero()), is_pressed: true)
+    page.tab.pointer_up()
+    expect page.twin.watched == nest
+    expect_marks_off_horse(edit page)
+    expect_tags_off_horse(page)
   }
 }
