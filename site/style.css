@@ -116,14 +116,19 @@ dialog, dialog p { color: var(--ink); }
 .tag.mother { background: #c8147d; }
 .tag.father { background: #007d55; }
 
+/* The ruler is a tag's size, which ride.stet has to know before there's a tag to measure. */
+.tags, .tag-ruler { font-size: clamp(0.72rem, 1.1vw, 1rem); }
+.tag-ruler { position: fixed; width: 2.4em; height: 1.3em; visibility: hidden; }
+
 /* A tag's square corner points at its bird. */
-.tags { inset: 0; font-size: clamp(0.72rem, 1.1vw, 1rem); }
-.tags .tag { position: absolute; top: max(0em, var(--y) - 1.3em); box-shadow: 0 0 0 1.5px var(--paper); }
-.tags .leans-left { left: max(0.4em, var(--x) - 2.4em); border-bottom-right-radius: 0; }
-.tags .leans-right { left: min(var(--x), var(--limit) - 2.8em); border-bottom-left-radius: 0; }
+.tags { inset: 0; }
+.tags .tag { position: absolute; inset: var(--y) auto auto var(--x); box-shadow: 0 0 0 1.5px var(--paper); border-bottom-left-radius: 0; }
+.tags .leans-left { border-radius: 0.65em 0.65em 0; }
+.tags .hangs { border-radius: 0 0.65em 0.65em; }
+.tags .hangs.leans-left { border-radius: 0.65em 0 0.65em 0.65em; }
 
 /* In the lens, a tag is centered on its place, and shrinks with the lens so as to stay inside. */
-.tags .in-lens { inset: var(--y) auto auto var(--x); translate: -50% -50%; width: 2.1em; border-radius: 0.65em; font-size: min(1em, 2.9vh); }
+.tags .in-lens { translate: -50% -50%; width: 2.1em; border-radius: 0.65em; font-size: min(1em, 2.9vh); }
 
 /* The boards are too narrow for one line, and tall enough for two. */
 @media (max-aspect-ratio: 5/4) {

@@ -59,6 +59,7 @@ view Page() {
         if latest.nest is some(nest) { <div class="beside-lens"><Caption nest={nest}/></div> }
       </div>
     }
+    <div class="tag-ruler"></div>
     <controls.Help/>
   </main>
 }
@@ -105,11 +106,10 @@ view Tags() {
       <Tag
         parent={Parent.all[k]}
         class.leans-left={place.leans_left}
-        class.leans-right={not place.leans_left}
+        class.hangs={place.hangs}
         class.in-lens={place.is_in_lens}
         style.--x="{place.at.x * 100}%"
         style.--y="{place.at.y * 100}%"
-        style.--limit="{place.limit * 100}%"
       />
     }
   </div>

@@ -3,10 +3,10 @@
 import shading { Vec2, vec2 }
 
 pub table Way | direction: Vec2 {
-  left    | vec2(-1, 0)
-  right   | vec2(1, 0)
-  away    | vec2(0, -1)
-  nearer  | vec2(0, 1)
+  left        | vec2(-1, 0)
+  right       | vec2(1, 0)
+  away        | vec2(0, -1)
+  nearer      | vec2(0, 1)
 }
 
 // `key` names the key itself and not what it means, which Shift changes on a number pad.

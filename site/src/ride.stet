@@ -149,7 +149,7 @@ pub fn play(canvas: HTMLCanvasElement) {
     }
 
     refresh_report(world)
-    @tag_places = world.tag_places()
+    @tag_places = world.tag_places(tag_size())
     world.draw(canvas)
   }
 }
@@ -174,4 +174,11 @@ fn headroom() -> F32 {
   (some(header), some(canvas)) =
     (page.rect("main > header"), page.rect("canvas")) else panic("the page isn't drawn")
   F32((header.y + header.height) / max(canvas.height, 1.0))
+}
+
+// The share of the canvas's width and height that a flying parent's tag takes up.
+fn tag_size() -> Vec2 {
+  (some(tag), some(canvas)) =
+    (page.rect(".tag-ruler"), page.rect("canvas")) else panic("the page isn't drawn")
+  vec2(F32(tag.width / max(canvas.width, 1.0)), F32(tag.height / max(canvas.height, 1.0)))
 }

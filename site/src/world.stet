@@ -86,9 +86,10 @@ pub fn World.step(edit self) {
   @lines.extend(@meadow)
 }
 
-// Where to tag the watched nest's mother and father, if one is being watched.
-pub fn World.tag_places(self) -> List<TagPlace> {
-  @watched.map(nest => close_up.tag_places(nest, @meadow, @layout.view())) else []
+// Where to tag the watched nest's mother and father, if one is being watched. `tag_size` is the
+// share of the window that a tag takes up.
+pub fn World.tag_places(self, tag_size: Vec2) -> List<TagPlace> {
+  @watched.map(nest => close_up.tag_places(nest, @meadow, @layout.view(), tag_size)) else []
 }
 
 pub fn World.draw(self, canvas: HTMLCanvasElement) {

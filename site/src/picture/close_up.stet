@@ -2,7 +2,8 @@
 // diagram of what they're thinking, drawn around them as they fly.
 import gpu
 import graphics { Frame, RenderPass, Texture }
-import shading { Camera2d, Quad, Rgb, Rgba, Vec2, smoothstep, srgb, vec2 }
+import shading { Camera2d, Quad, Rgb, Rgba, Vec2, mix, smoothstep, srgb, vec2 }
+import ../life/horse { Horse }
 import ../life/meadow { Meadow, steps_per_second }
 import ../life/swallow { Swallow }
 import ../rules/colony { NestId, parents_of }
@@ -10,7 +11,8 @@ import ./birds { Bird }
 import ./light
 import ./lofts
 import ./nests { Mount }
-import ./stage { Stage, coverage, meadow_bottom, project }
+import ./rider
+import ./stage { Area, Stage, coverage, meadow_bottom, project }
 import ./strokes { Stroke }
 
 const chalk = srgb(0xfffaf0)
@@ -53,28 +55,30 @@ pub fn draw_turns(edit pass: RenderPass, nest: NestId, meadow: Meadow, stage: St
   for parent in parents_of(nest) {
     bird = meadow.swallows[parent]
     if bird.errand is :at_nest(_) { continue }
-    draw_rings(edit pass, tightest_turns(bird), stage)
+    draw_rings(edit pass, tightest_turns(bird, rider.shown(meadow)), stage)
   }
 }
 
-fn tightest_turns(bird: Swallow) -> List<Ring> {
+fn tightest_turns(bird: Swallow, horse: Horse) -> List<Ring> {
   radius = bird.flight.tightest_turn()
   [-radius, radius].map(side => Ring {
-    center: project(bird.flight.at + bird.flight.heading.perpendicular() * side, bird.height),
+    center: place_by_horse(bird, horse) + project(bird.flight.heading.perpendicular() * side, 0),
     radii: project(vec2(radius, radius), 0),
     color: chalk,
   })
 }
 
 // Each parent on the wing is drawn again, larger and lit, on a pale disc in a ring of its color.
-// This goes over everything but the lens.
+// This goes over everything but the lens, and the horse and rider.
 pub fn draw_marks(edit pass: RenderPass, nest: NestId, meadow: Meadow, stage: Stage) {
-  var rings = List<Ring>(), parents = List<Bird>()
+  horse = rider.shown(meadow)
+  var rings = List<Ring>(), parents = List<Bird>(), outlines = List<Stroke>()
   for k, parent in parents_of(nest) {
     if meadow.swallows[parent].errand is :at_nest(_) { continue }
-    center = mark_place(meadow.swallows[parent], stage.view)
+    center = mark_place(meadow.swallows[parent], horse, stage.view)
     bird = birds.flying_parent(meadow.swallows[parent], meadow, stage.time)
     parents.push(Bird { ..bird, at: center, forward: bird.forward * 1.5 })
+    outlines.push(Stroke(bird.at, center, mark_reach, mark_reach, chalk))
     rings.push(Ring {
       center,
       radii: vec2(mark_radius, mark_radius),
@@ -94,6 +98,10 @@ pub fn draw_marks(edit pass: RenderPass, nest: NestId, meadow: Meadow, stage: St
   draw_rings(edit pass, rings, stage)
   for parent in parents_of(nest) { draw_aim(edit pass, meadow.swallows[parent], meadow, stage) }
   birds.draw(edit pass, gpu.Buffer.of(parents), Stage { ..stage, light: light.indoors })
+
+  // They're drawn again in front of each mark and its bird. Elsewhere they stay in the grass.
+  figure = rider.figure(horse, stage)
+  for outline in outlines { strokes.draw_inside(edit pass, figure, outline, stage) }
 }
 
 // This goes over the bird's disc, which would hide the last moments of a chase.
@@ -104,7 +112,7 @@ fn draw_aim(edit pass: RenderPass, bird: Swallow, meadow: Meadow, stage: Stage) 
   if stage.in_window(meeting).y > meadow_bottom { return }
   strokes.draw(
     edit pass,
-    [Stroke(mark_place(bird, stage.view), meeting, 0.04, 0.1, scarlet)],
+    [Stroke(mark_place(bird, rider.shown(meadow), stage.view), meeting, 0.04, 0.1, scarlet)],
     stage,
   )
   draw_rings(
@@ -114,26 +122,36 @@ fn draw_aim(edit pass: RenderPass, bird: Swallow, meadow: Meadow, stage: Stage) 
   )
 }
 
+// A hunter is only behind the horse for a moment, but a called bird may stay on its far side. So
+// that one's mark and turns rise over the rider, and do so smoothly as the bird comes around.
+fn place_by_horse(bird: Swallow, horse: Horse) -> Vec2 {
+  (at, area) = (project(bird.flight.at, bird.height), rider.area(horse))
+  if bird.errand != :with_horse { return at }
+  aside = (at.x - horse.at.x).abs() - area.size.x / 2
+  rise = smoothstep(mark_reach, 0, aside) * smoothstep(0, 2.5, horse.at.y - bird.flight.at.y)
+  vec2(at.x, mix(at.y, min(at.y, area.top_left.y - mark_reach), rise))
+}
+
 // If a bird swings out of the picture, its mark waits at the edge.
-fn place_in_picture(bird: Swallow, view: Camera2d) -> Vec2 {
-  project(bird.flight.at, bird.height)
+fn place_in_picture(bird: Swallow, horse: Horse, view: Camera2d) -> Vec2 {
+  place_by_horse(bird, horse)
     .max(view.top_left + mark_reach)
     .min(near_right_corner(view) - mark_reach)
 }
 
 // If it flies behind the lens, its mark waits above the rim, since the caption is on the left. Past
 // the top it stays level, or a tag could lean back over the rim.
-fn mark_place(bird: Swallow, view: Camera2d) -> Vec2 {
-  (at, (center, radius)) = (place_in_picture(bird, view), lens(view))
+fn mark_place(bird: Swallow, horse: Horse, view: Camera2d) -> Vec2 {
+  (at, (center, radius)) = (place_in_picture(bird, horse, view), lens(view))
   rise = half_chord(radius + lens_margin + mark_reach, max(center.x - at.x, 0)) else return at
   vec2(at.x, min(at.y, center.y - rise))
 }
 
 // Marks that wait at the rim are side by side, where a tag that leaned inward would hide the other.
-fn are_tags_swapped(her: Swallow, him: Swallow, view: Camera2d) -> Bool {
+fn are_tags_swapped(her: Swallow, him: Swallow, horse: Horse, view: Camera2d) -> Bool {
   her.flight.at.x > him.flight.at.x
     and [her, him].all(bird => bird.errand is not :at_nest(_))
-    and [her, him].any(bird => mark_place(bird, view) != place_in_picture(bird, view))
+    and [her, him].any(bird => mark_place(bird, horse, view) != place_in_picture(bird, horse, view))
 }
 
 // Half of what a circle covers of a line that's `offset` from its center, if the two meet.
@@ -141,34 +159,91 @@ fn half_chord(radius: F32, offset: F32) -> F32? {
   if offset < radius { (radius * radius - offset * offset).sqrt() } else { none }
 }
 
-// A tag that stands on this place has to end at the lens if it's beside that, or else at the edge.
-fn right_limit(foot: Vec2, view: Camera2d) -> F32 {
+// A tag that comes down this far has to end at the lens if it's beside that, or else at the edge.
+fn right_limit(bottom: F32, view: Camera2d) -> F32 {
   (center, radius) = lens(view)
-  half_chord(radius + lens_margin, max(center.y - foot.y, 0)).map(half => center.x - half)
+  half_chord(radius + lens_margin, max(center.y - bottom, 0)).map(half => center.x - half)
     else near_right_corner(view).x
 }
 
-// Where the page pins a tag that says "She" or "He", from (0, 0) to (1, 1) across the window. On
-// the wing, it mustn't reach farther right than `limit`.
-pub data TagPlace { at: Vec2, leans_left: Bool, limit: F32, is_in_lens: Bool }
+// The tag of a bird on the wing. `corner` says which of its mark's it's on, as (-1, -1) does for
+// the top left.
+data Tag { area: Area, corner: Vec2 }
+
+fn Tag.new(mark: Vec2, corner: Vec2, size: Vec2) -> Tag {
+  foot = mark + corner * 0.7 * mark_radius
+  Tag { area: Area { top_left: foot.min(foot + corner * size), size }, corner }
+}
+
+fn Tag.at(self, top_left: Vec2) -> Tag { Tag { ..self, area: Area { ..@area, top_left } } }
+
+// It's moved as far as it takes to be on the meadow or the sky, and off the lens.
+fn Tag.in_picture(self, view: Camera2d) -> Tag {
+  (size, gap) = (@area.size, vec2(@area.size.x / 6, 0))
+  limit = vec2(right_limit(@area.top_left.y + size.y, view), near_right_corner(view).y)
+  @at(@area.top_left.min(limit - size - gap).max(view.top_left + gap))
+}
+
+// A tag that would lie on the horse takes another corner of its mark, or else the nearest free
+// place beside the horse or above the rider. It keeps off the bird in its mark, and the `other`
+// tag.
+fn Tag.off_horse(self, mark: Vec2, horse: Area, other: Area?, view: Camera2d) -> Tag {
+  if not @area.overlaps(horse) { return self }
+  (size, at) = (@area.size, @area.top_left)
+  corners = [vec2(-1, 1), vec2(1, -1), vec2(-1, -1)].map(flip => Tag(mark, @corner * flip, size))
+  clearance = size.y * 0.15
+  around = [
+    Tag { ..self, corner: vec2(-1, -1) }.at(vec2(horse.top_left.x - size.x - clearance, at.y)),
+    Tag { ..self, corner: vec2(1, -1) }.at(vec2(horse.top_left.x + horse.size.x + clearance, at.y)),
+    @at(vec2(at.x, horse.top_left.y - size.y - clearance)),
+  ]
+
+  free = (corners[..] + around).map(tag => tag.in_picture(view)).filter(tag => {
+    not tag.area.overlaps(horse) and other?.overlaps(tag.area) != true and tag.area.gap_to(mark) > 1
+  })
+
+  // There's always room in the sky.
+  free.min_by(tag => max(tag.area.gap_to(mark), mark_radius))
+    else @at(vec2(at.x, horse.top_left.y - (size.y + clearance) * 2)).in_picture(view)
+}
+
+// Where the page pins a tag that says "She" or "He", from (0, 0) to (1, 1) across the window. `at`
+// is its top left corner on the wing, and its middle in the lens.
+pub data TagPlace { at: Vec2, leans_left: Bool, hangs: Bool, is_in_lens: Bool }
 
 // Hers usually leans left and his right, so that both can be read when the birds are together. In
-// the lens they're on the nest's wall, where they hide no bird.
-pub fn tag_places(nest: NestId, meadow: Meadow, view: Camera2d) -> List<TagPlace> {
-  (center, radius) = lens(view)
+// the lens they're on the nest's wall, where they hide no bird. `tag_size` is the share of the
+// window that one on the wing takes up.
+pub fn tag_places(nest: NestId, meadow: Meadow, view: Camera2d, tag_size: Vec2) -> List<TagPlace> {
   pair = parents_of(nest).map(parent => meadow.swallows[parent])
+  (center, radius) = lens(view)
+  tags = flying_tags(pair, rider.shown(meadow), view, tag_size * view.size)
   List.filled_by(2, k => {
-    (bird, leans_left) = (pair[k], (k == 0) != are_tags_swapped(pair[0], pair[1], view))
-    (is_in_lens, side) = (bird.errand is :at_nest(_), if leans_left { F32(-1) } else { 1 })
-    at = if is_in_lens {
-      center + vec2(side * 0.36, 0.5) * radius
-    } else {
-      mark_place(bird, view) + vec2(side, -1) * 0.7 * mark_radius
+    corner = tags[k]?.corner else vec2(F32(k * 2 - 1), -1)
+    at = tags[k]?.area.top_left else (center + vec2(corner.x * 0.36, 0.5) * radius)
+    TagPlace {
+      at: (at - view.top_left) / view.size,
+      leans_left: corner.x < 0,
+      hangs: corner.y > 0,
+      is_in_lens: tags[k] is none,
     }
-
-    limit = (right_limit(at, view) - view.top_left.x) / view.size.x
-    TagPlace { at: (at - view.top_left) / view.size, leans_left, limit, is_in_lens }
   })
+}
+
+// There's none for a bird that's at the nest.
+fn flying_tags(pair: [Swallow], horse: Horse, view: Camera2d, size: Vec2) -> List<Tag?> {
+  marks = pair.map(bird => mark_place(bird, horse, view))
+  var tags: List<Tag?> = List.filled_by(2, k => {
+    if pair[k].errand is :at_nest(_) { return none }
+    leans_left = (k == 0) != are_tags_swapped(pair[0], pair[1], horse, view)
+    Tag(marks[k], vec2(if leans_left { -1 } else { 1 }, -1), size).in_picture(view)
+  })
+
+  for k in 0..2 {
+    tags[k] = tags[k]?.off_horse(marks[k], rider.area(horse), tags[1 - k]?.area, view)
+  }
+
+  tags
 }
 
 fn near_right_corner(view: Camera2d) -> Vec2 { view.top_left + vec2(1, meadow_bottom) * view.size }

@@ -5,7 +5,6 @@ import ../viewer {
   window_sizes,
 }
 import ../life/flight
-import ./rider
 
 with test_tabs
 
@@ -88,7 +87,10 @@ test "each parent's tag is in the window, and stays with it on the wing and at t
           expect_tags_off_lens(page, [pronoun])
         } else if meadow.field.confine(bird.flight.at, 3) == bird.flight.at {
           gap = gap_to_tag(page, pronoun, page.pixel_of(bird.flight.at, bird.height))
-          expect gap < 2.5 * page.size.x / meadow.field.size.x
+
+          // By the horse, a tag may step aside.
+          meters: F32 = if (bird.flight.at - meadow.horse.at).length() < 12 { 11 } else { 2.5 }
+          expect gap < meters * page.size.x / meadow.field.size.x
           on_the_wing += 1
         }
       }
@@ -250,8 +252,10 @@ fn expect_tags_off_lens(page: Viewer, pronouns: [Str]) {
 fn ring_of(page: Viewer, bird: Swallow, meters: F32) -> List<Vec2> {
   view = page.twin.layout.view()
   List.filled_by(24, k => {
-    (mark_place(bird, view) + direction(F32(k) * 0.262) * meters - view.top_left) / view.size
-      * page.size
+    (
+      mark_place(bird, rider.shown(page.twin.meadow), view) + direction(F32(k) * 0.262) * meters
+        - view.top_left
+    ) / view.size * page.size
   })
 }
 
@@ -259,10 +263,11 @@ test "wherever a bird flies, its mark is whole and off the lens, and only moves 
   (width, height) = each(window_sizes)
   layout = stage.Layout(F32(width) / F32(height), each(0, 0.2))
   (view, bird) = (layout.view(), Meadow(layout.field, 1).swallows[0])
+  horse = Horse { at: layout.field.size / 2 }
   center = view.top_left + vec2(view.size.x - view.size.y * 0.112, view.size.y * 0.648)
   for k in 0..120 * 120 {
     at = (vec2(F32(k % 120), F32(k / 120)) / 100 - 0.1) * layout.field.size
-    mark = mark_place(Swallow { ..bird, flight: flight.Flight { ..bird.flight, at } }, view)
+    mark = mark_place(Swallow { ..bird, flight: flight.Flight { ..bird.flight, at } }, horse, view)
     expect (mark - center).length() > view.size.y * 0.1 + 2.6
     expect mark.max(view.top_left + 2.39).min(view.top_left + view.size - 2.39) == mark
 
@@ -450,5 +455,73 @@ test "no mark or tag hides horse or rider, whichever way they face, in a call or
     expect page.twin.watched == nest
     expect_marks_off_horse(edit page)
     expect_tags_off_horse(page)
+  }
+}
+
+// Where a bird is from the horse, up to 13 m each way.
+data Escort { x: i8, y: i8, is_called: Bool }
+
+test "wherever horse and birds are, the tags are off it and the lens, in view, and by their marks" (
+  window: u8,
+  turn: u8,
+  escorts: [Escort; 2],
+) {
+  (width, height) = window_sizes[window % 14]
+  layout = stage.Layout(F32(width) / F32(height), 30 / F32(height))
+  (field, view, any_bird) = (layout.field, layout.view(), Meadow(layout.field, 1).swallows[0])
+  size = vec2(2.4, 1.3) * (F32(width) * 0.011).clamp(11.52, 16) * view.size.x / F32(width)
+  for k in 0..21 * 21 {
+    at = field.confine(vec2(F32(k % 21), F32(k / 21)) / 20 * field.size, 1)
+    horse = rider.in_frame(Horse { at, heading: direction(F32(turn) / 40) }, field)
+    pair = escorts[..].map(escort => Swallow {
+      ..any_bird,
+      flight: flight.Flight { ..any_bird.flight, at: at + vec2(F32(escort.x), F32(escort.y)) / 10 },
+      errand: if escort.is_called { :with_horse } else { :searching },
+    })
+
+    for id, tag in flying_tags(pair, horse, view, size) {
+      area = tag?.area else panic("it has no tag")
+      expect not area.overlaps(rider.area(horse))
+      expect area.gap_to(lens(view).0) > view.size.y * 0.1
+      expect area.top_left.max(view.top_left).min(view.top_left + view.size * vec2(1, 0.761) - size)
+        == area.top_left
+      mark = mark_place(pair[id], horse, view)
+      expect 0 < area.gap_to(mark) < 16
+        or field.confine(pair[id].flight.at, 9) != pair[id].flight.at
+    }
+  }
+}
+
+test "a called pair's marks and tags are whole and apart, whichever way the horse trots" {
+  (view, heading) = (stage.Layout(1.6, 0).view(), direction(F32(each(0..48)) / 48 * 6.283))
+  meadow = Meadow(stage.Layout(1.6, 0).field, 1)
+  horse = Horse { at: meadow.field.size / 2, heading }
+  pair = [F32(-5), 5][..].map(side => Swallow {
+    ..meadow.swallows[0],
+    flight: flight.Flight {
+      ..meadow.swallows[0].flight,
+      at: horse.at + vec2(1, side).rotate(heading),
+    },
+    height: 1,
+    errand: :with_horse,
+  })
+
+  // A tag is this many meters on a phone.
+  [some(hers), some(his)] =
+    flying_tags(pair, horse, view, vec2(5, 2.7)) else panic("one has no tag")
+  expect not hers.area.overlaps(his.area)
+  scene = Stage {
+    view,
+    field: meadow.field,
+    horse_at: horse.at,
+    pixel: 0.1,
+    time: 0,
+    light: light.indoors,
+  }
+
+  for bird in pair {
+    mark = mark_place(bird, horse, view)
+    expect rider.figure(horse, scene).all(stroke => stroke.outside(mark) > 1)
+    expect [hers, his].all(tag => tag.area.gap_to(mark) > 1)
   }
 }

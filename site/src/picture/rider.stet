@@ -4,7 +4,8 @@ import math { tau }
 import shading { Rgb, Vec2, Vec3, cos, direction, mix, sin, smoothstep, srgb, tanh, vec2, vec3 }
 import ../life/field { Field }
 import ../life/horse { Horse, canter_speed, trot_speed }
-import ./stage { Stage, project }
+import ../life/meadow { Meadow }
+import ./stage { Area, Stage, project }
 import ./strokes { Stroke }
 
 // Like the birds, the horse is drawn larger than life.
@@ -37,12 +38,26 @@ table Leg    | forward: F32 | side: F32 | at_trot: F32 | at_canter: F32 {
   right_hind | -0.55        | 0.2       | 0.5          | 0.82
 }
 
+// The figure is under this many meters tall.
+const tallest: F32 = 8.2
+
+// How far it reaches over the ground from the horse's place, each way.
+fn reach(horse: Horse) -> Vec2 { vec2(mix(2.4, 5.1, horse.heading.x.abs()), 2.4) }
+
+// This holds the whole figure, and doesn't change with its stride.
+pub fn area(horse: Horse) -> Area {
+  top_left = project(horse.at, tallest) - vec2(reach(horse).x, 0)
+  Area { top_left, size: project(horse.at + reach(horse), 0) - top_left }
+}
+
 // The horse can ride to within a meter of the meadow's edge, but its figure is much longer than
 // that. So there it's shown just far enough in to be whole.
 pub fn in_frame(horse: Horse, field: Field) -> Horse {
-  margin = vec2(mix(2.4, 5.1, horse.heading.x.abs()), 2.4)
+  margin = reach(horse)
   Horse { ..horse, at: horse.at.min(field.size - margin).max(vec2(margin.x, 0)) }
 }
+
+pub fn shown(meadow: Meadow) -> Horse { in_frame(meadow.horse, meadow.field) }
 
 // The viewer looks down from the near side, so what's nearer or higher is drawn later.
 pub fn figure(horse: Horse, stage: Stage) -> List<Stroke> {

@@ -67,6 +67,10 @@ test "in any corner of any meadow, horse and rider are whole, whichever way they
     (low, high) = bounds(drawn(in_frame(horse, field), F32(time)))
     expect low.x > 0 and high.x < view.size.x
     expect low.y > view.top_left.y and high.y < view.top_left.y + view.size.y * 0.76
+
+    // The tags rely on this.
+    held = area(in_frame(horse, field))
+    expect low.max(held.top_left) == low and high.min(held.top_left + held.size) == high
   }
 }
 

@@ -3,7 +3,6 @@ import browser
 import gpu
 import graphics { Frame, RenderPass, Texture }
 import shading { Camera2d, black, transparent, white }
-import ../life/horse { Horse }
 import ../life/meadow { Meadow, steps_per_second }
 import ../rules/colony { BarnId, NestId, barn_count }
 import ./barns { Barn, on_barn, outside_barn }
@@ -73,7 +72,7 @@ fn draw_standing(edit pass: RenderPass, meadow: Meadow, sward: Sward, stage: Sta
   for (depth, figure) in figures.sorted_by(pair => pair.0) {
     sward.draw(edit pass, replace(edit reached, depth), depth, stage)
     match figure {
-      :horse => strokes.draw(edit pass, rider.figure(shown_horse(meadow), stage), stage)
+      :horse => strokes.draw(edit pass, rider.figure(rider.shown(meadow), stage), stage)
       :barn(id) => Barn(id, stage).draw(edit pass, stage)
     }
   }
@@ -91,7 +90,7 @@ fn cast_shadows(
   frame.render_to_texture(640, 640, transparent, format: :r8, (edit pass) => {
     pass.camera = stage.view
     pass.draw_quads(
-      gpu.Buffer.of(rider.shadow(shown_horse(meadow), stage)),
+      gpu.Buffer.of(rider.shadow(rider.shown(meadow), stage)),
       :alpha,
       stroke => stroke.quad(0.3),
       (pixel, stroke) => white.with_alpha(coverage(stroke.outside(pixel.position_2d()), 0.3)),
@@ -106,13 +105,11 @@ fn cast_shadows(
   })
 }
 
-fn shown_horse(meadow: Meadow) -> Horse { rider.in_frame(meadow.horse, meadow.field) }
-
 fn set_stage(meadow: Meadow, view: Camera2d, pixels_across: Int) -> Stage {
   Stage {
     view,
     field: meadow.field,
-    horse_at: shown_horse(meadow).at,
+    horse_at: rider.shown(meadow).at,
     pixel: meadow.field.size.x / F32(pixels_across),
     time: F32(meadow.steps) / F32(steps_per_second),
     light: Light(meadow.time_of_day()),

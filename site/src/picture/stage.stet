@@ -22,6 +22,19 @@ const lantern = rgb(0.6, 0.6, 0.25)
 // What every shader needs to know about a frame. `pixel` is the size of one in the picture.
 pub data Stage { view: Camera2d, field: Field, horse_at: Vec2, pixel: F32, time: F32, light: Light }
 
+// A rectangle in the picture.
+pub data Area { top_left: Vec2, size: Vec2 }
+
+pub fn Area.overlaps(self, other: Area) -> Bool {
+  shared = (@top_left + @size).min(other.top_left + other.size) - @top_left.max(other.top_left)
+  shared.x > 0 and shared.y > 0
+}
+
+// This is 0 for a place that's inside it.
+pub fn Area.gap_to(self, at: Vec2) -> F32 {
+  (at.max(@top_left).min(@top_left + @size) - at).length()
+}
+
 pub data Layout { field: Field, sky_share: F32 }
 
 // Fills a window of this width over height. In a mere slit, the picture is stretched to fit.

@@ -1,7 +1,7 @@
 // A tapered line with round ends, from which the horse and other figures are put together.
 import gpu
 import graphics { RenderPass }
-import shading { Quad, Rgb, Rgba, Vec2, mix, saturate, smoothstep, vec2 }
+import shading { Quad, Rgb, Rgba, Vec2, mix, saturate, smoothstep, transparent, vec2 }
 import ./stage { Stage, coverage }
 
 pub data Stroke { from: Vec2, to: Vec2, from_radius: F32, to_radius: F32, color: Rgb }
@@ -16,6 +16,19 @@ pub fn draw(edit pass: RenderPass, strokes: [Stroke], stage: Stage) {
     :alpha,
     stroke => stroke.quad(stage.pixel),
     (pixel, stroke) => stroke.paint(pixel.position_2d(), stage),
+  )
+}
+
+// The same, but only the part that's inside `outline`.
+pub fn draw_inside(edit pass: RenderPass, strokes: [Stroke], outline: Stroke, stage: Stage) {
+  pass.draw_quads(
+    gpu.Buffer.of(strokes),
+    :alpha,
+    stroke => stroke.quad(stage.pixel),
+    (pixel, stroke) => {
+      at = pixel.position_2d()
+      if outline.outside(at) < stage.pixel { stroke.paint(at, stage) } else { transparent }
+    },
   )
 }
 
