@@ -240,6 +240,16 @@ test "a day's ride with no whistle is just what it was, though a nest is watched
     == (33_878, 2722, 665, 26_844)
 }
 
+// The header is 30.8 pixels tall there.
+test "at 1280x800, five minutes that nobody touches end with the counts that the owner saw" {
+  set_time_limit(2m)
+  var world = World(1.6, 30.8 / 800)
+  run_for(edit world, 300)
+  census = world.meadow.insects.census()
+  expect (census.in_grass, census.in_air, census.in_beaks, census.eaten)
+    == (36_342, 352, 639, 14_660)
+}
+
 test "a whistle with no nest watched does nothing" {
   var world = World(1.6), quiet = World(1.6)
   world.respond(:whistle)
