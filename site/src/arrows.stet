@@ -34,7 +34,7 @@ pub fn Arrows.press(edit self, key: Str, way: Way) {
 }
 
 pub fn Arrows.lift(edit self, key: Str) {
-  claim not @is_down(key)
+  claim not @is_down(key) and every arrow in @down { (old @down).has(arrow) }
   claim every arrow in old @down { arrow.key == key or @down.has(arrow) }
   claim if (old @down).last() is some(latest) and latest.key != key { @leader() == latest.way }
 
