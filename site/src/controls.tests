@@ -1,7 +1,7 @@
 import random
 import shading { vec2 }
 import test_tabs { css, open_tab, wait }
-import ./viewer { Viewer, watching_at_second_240 }
+import ./viewer { Viewer, counts_on, errands_on, watching_at_second_240 }
 import ./world { Request }
 
 with test_tabs
@@ -277,4 +277,51 @@ test "the Whistle button calls the pair, and the keys go on working once it has 
   page.tab.press("n")
   page.pass(500ms)
   expect page.tab.is_visible("Whistle") and page.called() == 0
+}
+
+test "a whistle in a pause waits, and has its 20 seconds once the ride goes on" {
+  set_time_limit(12m)
+  tab = watching_at_second_240().tab
+  for key in ["p", "w"] { tab.press(key) }
+  wait(30s)
+  expect errands_on(tab)
+    == ["She is 19 m out, has 2 and wants 4.", "He is 31 m out, has 1 and wants 5."]
+  tab.press("p")
+  wait(19500ms)
+  expect errands_on(tab) == ["She is flying with the horse.", "He is flying with the horse."]
+  wait(500ms)
+  expect errands_on(tab)
+    == ["She is 36 m out, has 2 and wants 6.", "He is 45 m out, has 1 and wants 7."]
+}
+
+test "an arrow that's let go in a pause doesn't stick, and the ride is as if there were no pause" {
+  set_time_limit(12m)
+  (tab, pauses) = (Viewer().tab, each(true, false))
+  tab.key_down("left")
+  wait(2s)
+  if pauses {
+    tab.press("p")
+    wait(1s)
+  }
+
+  tab.key_up("left")
+  if pauses { tab.press("p") }
+  wait(8s)
+  expect counts_on(tab) == ["35,645", "884", "839", "208"]
+}
+
+test "a held arrow outranks the mouse, and the ride is as if that hadn't been touched" {
+  set_time_limit(12m)
+  (tab, uses_mouse) = (Viewer().tab, each(true, false))
+  tab.key_down("left")
+  wait(1s)
+  if uses_mouse {
+    tab.point_at(css("canvas"), 900, 200)
+    tab.pointer_down()
+  }
+
+  wait(2s)
+  if uses_mouse { tab.point_at(css("canvas"), 900, 400) }
+  wait(3s)
+  expect counts_on(tab) == ["34,879", "1,868", "674", "85"]
 }

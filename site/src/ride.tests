@@ -1,6 +1,6 @@
 import random
-import test_tabs { css }
-import ./viewer { Viewer, watching_at_second_240 }
+import test_tabs { css, wait }
+import ./viewer { Viewer, counts_on, watching_at_second_240 }
 import ./world { Request }
 
 with test_tabs
@@ -217,4 +217,28 @@ test "a click on Whistle, and no other whistle, frees the rider until the mouse 
     page.pass(500ms)
     page.expect_same_ride()
   }
+}
+
+test "a press on a nest can be dragged out to lead the horse, and the nest is still watched" {
+  set_time_limit(12m)
+  tab = Viewer().tab
+  tab.point_at(css("canvas"), 480, 530)
+  tab.pointer_down()
+  wait(1s)
+  tab.point_at(css("canvas"), 100, 200)
+  wait(4s)
+  expect tab.texts(css(".caption h2")) == ["White barn, nest 14"]
+  expect counts_on(tab) == ["34,405", "2,410", "634", "63"]
+}
+
+test "a hidden tab waits" {
+  set_time_limit(12m)
+  tab = Viewer().tab
+  wait(10s)
+  expect counts_on(tab) == ["34,376", "2,218", "763", "237"]
+  tab.hide()
+  wait(1m)
+  tab.show()
+  wait(500ms)
+  expect counts_on(tab) == ["34,265", "2,308", "747", "274"]
 }

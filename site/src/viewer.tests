@@ -66,6 +66,12 @@ pub fn Viewer.press(edit self, key: Str, request: Request) {
   @twin.respond(request)
 }
 
+// What the page counts in the grass, in the air, in beaks and eaten.
+pub fn counts_on(tab: BrowserTab) -> List<Text> { tab.texts(css(".census b")) }
+
+// What the caption says that the watched pair are doing.
+pub fn errands_on(tab: BrowserTab) -> List<Text> { tab.texts(css(".caption p"))[1..] }
+
 // A horse that had gone another way, or at another pace, would have put up different insects. The
 // page only counts them on each half second.
 pub fn Viewer.expect_same_ride(self) {

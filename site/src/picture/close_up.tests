@@ -2,7 +2,7 @@ import shading { direction }
 import test_tabs { BoundingBox, TestColor, css, wait }
 import ../viewer {
   Viewer, watching_at_second_240, is_bay, is_inside, is_jade, is_red, is_magenta, is_navy, is_white,
-  window_sizes,
+  window_sizes, counts_on, errands_on,
 }
 import ../life/flight
 
@@ -524,4 +524,39 @@ test "a called pair's marks and tags are whole and apart, whichever way the hors
     expect rider.figure(horse, scene).all(stroke => stroke.outside(mark) > 1)
     expect [hers, his].all(tag => tag.area.gap_to(mark) > 1)
   }
+}
+
+test "a whistle at night makes its ring, and calls nobody" {
+  set_time_limit(12m)
+  var page = Viewer(1280, 800)
+  for _ in 0..7 { page.press("l", :later) }
+  page.press("n", :watch_next)
+  page.pass(40s)
+  page.press("w", :whistle)
+  page.pass(400ms)
+  page.look()
+  expect pale_around_rider(page, 8.67) > 90 and pale_around_rider(page, 12) < 30
+  page.pass(2s)
+  expect errands_on(page.tab) == ["She is sitting at the nest.", "He is sitting at the nest."]
+  expect counts_on(page.tab) == ["34,767", "2,708", "0", "1,265"]
+}
+
+// Hers and his are each within a pixel of these top left corners.
+fn expect_tags_at(tab: test_tabs.BrowserTab, corners: [(F64, F64); 2]) {
+  boxes = tab.bounding_boxes(css(".tags .tag"))
+  expect tab.texts(css(".tags .tag")) == ["She", "He"]
+  for k, (x, y) in corners { expect boxes[k].x.is_near(x, 1) and boxes[k].y.is_near(y, 1) }
+}
+
+test "a called pair's tags lean apart above the close-up, and then go on each side of the horse" {
+  set_time_limit(12m)
+  tab = watching_at_second_240(390, 780).tab
+  tab.point_at(css("canvas"), 300, 500)
+  wait(4s)
+  tab.press("w")
+  wait(6s)
+  expect_tags_at(tab, [(329, 387), (233, 393)])
+  tab.point_at(css("canvas"), 60, 250)
+  wait(6s)
+  expect_tags_at(tab, [(118, 359), (212, 293)])
 }
