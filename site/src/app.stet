@@ -4,6 +4,7 @@ import icons { Icon }
 import ./controls
 import ./report { BarnReport, NestReport, barn_names }
 import ./ride
+import ./rules/colony { Parent }
 import ./rules/food_chain { Census }
 
 const hints = [
@@ -11,9 +12,9 @@ const hints = [
   "Press a nest to watch its parents hunt.",
 ]
 
-table Parent | pronoun: Str {
-  mother     | "She"
-  father     | "He"
+table pronoun(parent: Parent) -> Str {
+  :mother => "She"
+  :father => "He"
 }
 
 var hint: Text? = none
@@ -92,7 +93,7 @@ view Caption(nest: NestReport) {
       <Icon name={icons.x}/>
     </controls.TouchButton>
     <p>{nest.brood}</p>
-    for k, errand in nest.errands key k { <p><Tag parent={Parent.all[k]}/>" {errand}."</p> }
+    for parent in Parent.all { <p><Tag parent={parent}/>" {nest.errand_of(parent)}."</p> }
     <controls.TouchButton class="small whistle" on.press={ride.whistle(value)}>
       "Whistle"
     </controls.TouchButton>
@@ -115,4 +116,4 @@ view Tags() {
   </div>
 }
 
-view Tag(parent: Parent, ...b) {<b class="tag {parent.name}" ...>{parent.pronoun}</b>}
+view Tag(parent: Parent, ...b) {<b class="tag {parent.name}" ...>{pronoun(parent)}</b>}

@@ -3,7 +3,7 @@ import ./life/meadow { Beakful, Meadow }
 import ./picture/light { Light }
 import ./rules/beakful { wanted_load }
 import ./rules/colony {
-  BarnId, NestId, SwallowId, barn_count, barn_of, nest_of, nests_per_barn, parents_of,
+  BarnId, NestId, Parent, SwallowId, barn_count, barn_of, nest_of, nests_per_barn, parents_of,
 }
 import ./rules/food_chain { Census }
 import ./rules/nest { Chick, full_growth }
@@ -74,9 +74,11 @@ fn NestReport.new(id: NestId, meadow: Meadow) -> NestReport {
     id,
     title: "{barn_names[barn_of(id)]}, nest {id % nests_per_barn + 1}",
     brood: describe_brood(meadow.insects.nests[id].chicks),
-    errands: parents_of(id).map(parent => describe_errand(parent, meadow)),
+    errands: parents_of(id).map(swallow => describe_errand(swallow, meadow)),
   }
 }
+
+pub fn NestReport.errand_of(self, parent: Parent) -> Str { @errands[Int(parent)] }
 
 fn describe_brood(chicks: [Chick]) -> Text {
   if chicks.is_empty() { return "New eggs are about to hatch." }
@@ -84,16 +86,16 @@ fn describe_brood(chicks: [Chick]) -> Text {
   "{chicks.size.with_noun("chick", "chicks")}, {to_go.with_noun("insect", "insects")} from flying."
 }
 
-fn describe_errand(parent: SwallowId, meadow: Meadow) -> Text {
-  (bird, load) = (meadow.swallows[parent], meadow.insects.beaks[parent])
+fn describe_errand(id: SwallowId, meadow: Meadow) -> Text {
+  (bird, load) = (meadow.swallows[id], meadow.insects.beaks[id])
   meters = bird.meters_from_home(meadow.field)
-  young = if meadow.insects.nests[nest_of(parent)].chicks.is_empty() { "eggs" } else { "chicks" }
+  young = if meadow.insects.nests[nest_of(id)].chicks.is_empty() { "eggs" } else { "chicks" }
   match bird.errand {
     :searching | :chasing(_) => "is {meters} m out, has {load} and wants {wanted_load(meters)}"
     :with_horse => "is flying with the horse"
     :homing => "is flying home with {load}"
     :at_nest(some(_)) => "is feeding the hungriest"
-    :at_nest(none) if meadow.is_brooding(parent) => "is keeping the {young} dry"
+    :at_nest(none) if meadow.is_brooding(id) => "is keeping the {young} dry"
     :at_nest(none) => "is sitting at the nest"
   }
 }

@@ -5,7 +5,7 @@ import math { tau }
 import random { Rng }
 import shading { Vec2, clamp, direction, mix, sin, smoothstep, vec2 }
 import ../rules/beakful
-import ../rules/colony { NestId, SwallowId, barn_of, is_mother, nest_of }
+import ../rules/colony { NestId, SwallowId, barn_of, nest_of, role_of }
 import ../rules/food_chain { InsectId, same_except }
 import ../rules/nest { Seat, hungriest_was_fed }
 import ../rules/targets { Prospect }
@@ -78,7 +78,7 @@ pub fn Swallow.meters_from_home(self, field: Field) -> u16 {
 fn whole(amount: F32) -> u16 { u16(amount.to_int_clamped(0, 9999)) }
 
 pub fn Swallow.is_needed_at_nest(self, insects: Insects, is_raining: Bool) -> Bool {
-  is_raining and is_mother(@id) and insects.nests[nest_of(@id)].needs_brooding()
+  is_raining and role_of(@id) == :mother and insects.nests[nest_of(@id)].needs_brooding()
 }
 
 // A mother whose young need her in the rain takes no notice of a whistle.
@@ -92,7 +92,9 @@ spec fn Swallow.is_at_own_door(self, field: Field) -> Bool {
 
 spec fn Swallow.should_go_home(self, insects: Insects, outlook: Outlook) -> Bool {
   outlook.is_roosting_time
-    or (outlook.is_raining and is_mother(@id) and insects.nests[nest_of(@id)].needs_brooding())
+    or (outlook.is_raining
+      and role_of(@id) == :mother
+      and insects.nests[nest_of(@id)].needs_brooding())
     or @has_a_worthwhile_load(insects, outlook.field)
 }
 
@@ -150,7 +152,7 @@ pub fn Swallow.step(
   // A whistle is for one nest's parents, but not for a mother whose young need her in the rain.
   spec is_wanted = outlook.called_nest == own
     and not (outlook.is_raining
-      and is_mother(old @id)
+      and role_of(old @id) == :mother
       and (old insects.nests)[own].needs_brooding())
 
   // A called bird is with the horse unless it's on its way home or still there, and no other is.
@@ -183,7 +185,7 @@ pub fn Swallow.step(
         and not outlook.is_roosting_time
         and not (old insects.nests)[own].chicks.is_empty()
         and not (outlook.is_raining
-          and is_mother(@id)
+          and role_of(@id) == :mother
           and (old insects.nests)[own].needs_brooding()))
   }
 
@@ -392,7 +394,7 @@ fn Swallow.fly_with_horse(edit self, insects: Insects, outlook: Outlook, seconds
 
 // She keeps to the horse's left, and he to its right. If it's too slow for that, they circle it.
 fn Swallow.way_beside(self, horse: Horse) -> Vec2 {
-  side: F32 = if is_mother(@id) { -1 } else { 1 }
+  side = role_of(@id).side
   if horse.speed > 5 {
     return horse.at + vec2(horse.speed * 0.5, side * 5).rotate(horse.heading)
   }

@@ -6,7 +6,7 @@ import shading {
   Quad, Rgb, Rgba, Vec2, floor, fract, mix, noise, saturate, sin, smoothstep, srgb, vec2,
 }
 import ../life/meadow { Meadow }
-import ../rules/colony { NestId, SwallowId, parents_of }
+import ../rules/colony { NestId, Parent }
 import ../rules/nest { Chick, Seat, brood_size, full_growth }
 import ./birds { Bird, cream, navy, rust, steel_blue }
 import ./light
@@ -61,7 +61,7 @@ pub fn draw(edit pass: RenderPass, mounts: [Mount], meadow: Meadow, stage: Stage
   draw_parents(edit pass, mounts, meadow, indoors)
 }
 
-fn Mount.is_brooded(self, meadow: Meadow) -> Bool { meadow.is_brooding(parents_of(@nest)[0]) }
+fn Mount.is_brooded(self, meadow: Meadow) -> Bool { meadow.is_brooding(Parent.mother.id_in(@nest)) }
 
 // ## Chicks
 
@@ -158,25 +158,24 @@ fn draw_parents(edit pass: RenderPass, mounts: [Mount], meadow: Meadow, stage: S
 // A parent that's home with nothing to hand over sits on its own end of the rim, unless it's
 // brooding.
 fn Mount.sitters(self, meadow: Meadow, time: F32) -> List<Stroke> {
-  parents_of(@nest)
-    .filter(parent => meadow.swallows[parent].errand is :at_nest(none))
-    .flat_map(parent => if meadow.is_brooding(parent) {
-      birds.brooding_wings(@rim, @scale, time + F32(parent))
-    } else {
-      birds.perched(@perch(parent), @scale * 0.62, facing(parent), time + F32(parent))
-    })
+  idle = Parent.all.filter(parent => meadow.swallows[parent.id_in(@nest)].errand is :at_nest(none))
+  idle.flat_map(parent => {
+    id = parent.id_in(@nest)
+    if meadow.is_brooding(id) { return birds.brooding_wings(@rim, @scale, time + F32(id)) }
+    birds.perched(@perch(parent), @scale * 0.62, facing(parent), time + F32(id))
+  })
 }
 
-fn Mount.perch(self, parent: SwallowId) -> Vec2 { @rim + vec2(facing(parent) * -0.87, 0) * @scale }
+fn Mount.perch(self, parent: Parent) -> Vec2 { @rim + vec2(parent.side * 0.87, 0) * @scale }
 
-fn facing(parent: SwallowId) -> F32 {
-  if parent % 2 == 0 { 1 } else { -1 }
-}
+// Each looks in toward the other's end.
+fn facing(parent: Parent) -> F32 { -parent.side }
 
 // A parent hovers over the chick that it's feeding.
 fn Mount.visitors(self, meadow: Meadow, time: F32) -> List<Bird> {
-  parents_of(@nest).filter_map(parent => {
-    :at_nest(some(seat)) = meadow.swallows[parent].errand else return none
+  Parent.all.filter_map(parent => {
+    id = parent.id_in(@nest)
+    :at_nest(some(seat)) = meadow.swallows[id].errand else return none
 
     // In the lens, it leans out from the middle, which leaves room for its wings and tail.
     side = if @is_in_lens { F32(1).copysign(seat_offset(seat)) } else { facing(parent) }
@@ -184,8 +183,8 @@ fn Mount.visitors(self, meadow: Meadow, time: F32) -> List<Bird> {
     Bird {
       at: @rim + (vec2(seat_offset(seat), -0.3) - toward_chick * 0.45) * @scale,
       forward: toward_chick * (@scale * 0.85),
-      stroke: sin(time * 26 + F32(parent)),
-      load: F32(meadow.insects.beaks[parent]),
+      stroke: sin(time * 26 + F32(id)),
+      load: F32(meadow.insects.beaks[id]),
     }
   })
 }
