@@ -2,9 +2,9 @@
 // diagram of what they're thinking, drawn around them as they fly.
 import gpu
 import graphics { Frame, RenderPass, Texture }
-import shading { Camera2d, Quad, Rgb, Rgba, Vec2, mix, smoothstep, srgb, vec2 }
+import shading { Camera2d, Quad, Rgb, Vec2, mix, smoothstep, srgb, vec2 }
 import ../life/horse { Horse }
-import ../life/meadow { Meadow, steps_per_second }
+import ../life/meadow { Meadow }
 import ../life/swallow { Swallow }
 import ../rules/colony { NestId, parents_of }
 import ./birds { Bird }
@@ -12,10 +12,10 @@ import ./light
 import ./lofts
 import ./nests { Mount }
 import ./rider
+import ./rings { Ring, chalk }
 import ./stage { Area, Stage, coverage, meadow_bottom, project }
 import ./strokes { Stroke }
 
-const chalk = srgb(0xfffaf0)
 const scarlet = srgb(0xd8201c)
 const backdrop = srgb(0x8a6846)
 
@@ -31,31 +31,12 @@ const lens_radius: F32 = 0.1
 // Marks and tags keep this many meters from the middle of its rim.
 const lens_margin: F32 = 0.5
 
-data Ring { center: Vec2, radii: Vec2, color: Rgb, half_width: F32 = 0.07, strength: F32 = 1 }
-
-// A whistle's ring spreads from the rider's head for a second and a half. It starts out large
-// enough to show on a paused page.
-pub fn draw_whistle(edit pass: RenderPass, meadow: Meadow, stage: Stage) {
-  whistle = meadow.last_whistle else return
-  spread = F32(meadow.steps - whistle.step) / (1.5 * F32(steps_per_second))
-  if spread >= 1 { return }
-  ring = Ring {
-    center: project(stage.horse_at, 7),
-    radii: vec2(1, 1) * (2 + spread * 20),
-    color: chalk,
-    half_width: 0.2,
-    strength: 0.6 * (1 - spread),
-  }
-
-  draw_rings(edit pass, [ring], stage)
-}
-
 // This goes under the lofts, since a bird may fly behind them.
 pub fn draw_turns(edit pass: RenderPass, nest: NestId, meadow: Meadow, stage: Stage) {
   for parent in parents_of(nest) {
     bird = meadow.swallows[parent]
     if bird.errand is :at_nest(_) { continue }
-    draw_rings(edit pass, tightest_turns(bird, rider.shown(meadow)), stage)
+    rings.draw(edit pass, tightest_turns(bird, rider.shown(meadow)), stage)
   }
 }
 
@@ -72,14 +53,14 @@ fn tightest_turns(bird: Swallow, horse: Horse) -> List<Ring> {
 // This goes over everything but the lens, and the horse and rider.
 pub fn draw_marks(edit pass: RenderPass, nest: NestId, meadow: Meadow, stage: Stage) {
   horse = rider.shown(meadow)
-  var rings = List<Ring>(), parents = List<Bird>(), outlines = List<Stroke>()
+  var rims = List<Ring>(), parents = List<Bird>(), outlines = List<Stroke>()
   for k, parent in parents_of(nest) {
     if meadow.swallows[parent].errand is :at_nest(_) { continue }
     center = mark_place(meadow.swallows[parent], horse, stage.view)
     bird = birds.flying_parent(meadow.swallows[parent], meadow, stage.time)
     parents.push(Bird { ..bird, at: center, forward: bird.forward * 1.5 })
     outlines.push(Stroke(bird.at, center, mark_reach, mark_reach, chalk))
-    rings.push(Ring {
+    rims.push(Ring {
       center,
       radii: vec2(mark_radius, mark_radius),
       color: parent_colors[k],
@@ -88,14 +69,14 @@ pub fn draw_marks(edit pass: RenderPass, nest: NestId, meadow: Meadow, stage: St
   }
 
   pass.draw_quads(
-    gpu.Buffer.of(rings),
+    gpu.Buffer.of(rims),
     :alpha,
     ring => Quad.square(ring.center, mark_radius),
     (pixel, ring) => chalk.with_alpha(
       coverage((pixel.position_2d() - ring.center).length() - mark_radius, stage.pixel)
     ),
   )
-  draw_rings(edit pass, rings, stage)
+  rings.draw(edit pass, rims, stage)
   for parent in parents_of(nest) { draw_aim(edit pass, meadow.swallows[parent], meadow, stage) }
   birds.draw(edit pass, gpu.Buffer.of(parents), Stage { ..stage, light: light.indoors })
 
@@ -115,7 +96,7 @@ fn draw_aim(edit pass: RenderPass, bird: Swallow, meadow: Meadow, stage: Stage) 
     [Stroke(mark_place(bird, rider.shown(meadow), stage.view), meeting, 0.04, 0.1, scarlet)],
     stage,
   )
-  draw_rings(
+  rings.draw(
     edit pass,
     [Ring { center: meeting, radii: vec2(0.7, 0.7), color: scarlet, half_width: 0.1 }],
     stage,
@@ -284,24 +265,10 @@ pub fn draw_lens(edit pass: RenderPass, nest: NestId, picture: Texture, stage: S
   )
 
   in_loft = lofts.mount_of(nest, stage.view)
-  rings = [
+  rims = [
     Ring { center, radii: vec2(radius, radius), color: chalk, half_width: 0.2 },
     Ring { center: in_loft.rim, radii: vec2(1.15, 0.85) * in_loft.scale, color: chalk },
   ]
 
-  draw_rings(edit pass, rings, stage)
-}
-
-fn draw_rings(edit pass: RenderPass, rings: [Ring], stage: Stage) {
-  pass.draw_quads(
-    gpu.Buffer.of(rings),
-    :alpha,
-    ring => Quad.rectangle(ring.center, (ring.radii + ring.half_width + stage.pixel) * 2, 0),
-    (pixel, ring) => ring.paint(pixel.position_2d(), stage.pixel),
-  )
-}
-
-fn Ring.paint(self, at: Vec2, pixel: F32) -> Rgba {
-  outward = ((at - @center) / @radii).length()
-  @color.with_alpha(coverage((outward - 1).abs() * @radii.x - @half_width, pixel) * @strength)
+  rings.draw(edit pass, rims, stage)
 }

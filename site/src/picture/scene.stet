@@ -18,6 +18,7 @@ import ./rider
 import ./sky
 import ./stage { Stage, coverage }
 import ./strokes
+import ./whistle
 import ./wires
 
 pub fn draw(
@@ -49,7 +50,7 @@ pub fn draw(
     birds.draw(edit pass, flock, stage)
     if meadow.is_raining() { midges.draw(edit pass, meadow.insects, stage) }
 
-    close_up.draw_whistle(edit pass, meadow, stage)
+    whistle.draw(edit pass, meadow, stage)
     if watched is some(nest) { close_up.draw_turns(edit pass, nest, meadow, stage) }
     lofts.draw(edit pass, meadow, stage)
     if watched is some(nest) and lens is some(picture) {
