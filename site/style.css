@@ -110,7 +110,7 @@ dialog, dialog p { color: var(--ink); }
 /* The caption grows upward, so down here the button stays put as the words change. */
 .caption .whistle { display: flex; margin-top: 0.4em; font-size: 1em; color: var(--paper); background: var(--ink); }
 
-/* These have the colors of the rings that picture/close_up.stet paints. */
+/* These have the colors of the rings that picture/marks.stet paints. */
 .tag { display: inline-block; width: 2.4em; border-radius: 0.65em; line-height: 1.3; text-align: center; color: white; }
 .caption .tag { width: 2.1em; }
 .tag.mother { background: #c8147d; }

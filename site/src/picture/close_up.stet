@@ -2,150 +2,25 @@
 // diagram of what they're thinking, drawn around them as they fly.
 import gpu
 import graphics { Frame, RenderPass, Texture }
-import shading { Camera2d, Quad, Rgb, Vec2, mix, smoothstep, srgb, vec2 }
+import shading { Camera2d, Quad, Vec2, smoothstep, srgb, vec2 }
 import ../life/horse { Horse }
 import ../life/meadow { Meadow }
 import ../life/swallow { Swallow }
 import ../rules/colony { NestId, parents_of }
-import ./birds { Bird }
-import ./light
 import ./lofts
+import ./marks { Mark, mark_radius }
 import ./nests { Mount }
 import ./rider
 import ./rings { Ring, chalk }
-import ./stage { Area, Stage, coverage, meadow_bottom, project }
-import ./strokes { Stroke }
+import ./stage { Area, Stage, coverage, near_right_corner }
 
-const scarlet = srgb(0xd8201c)
 const backdrop = srgb(0x8a6846)
-
-// Hers and his. The page's styles give their tags the same colors.
-const parent_colors: [Rgb; 2] = [srgb(0xc8147d), srgb(0x007d55)]
-const mark_radius: F32 = 2.1
-const mark_half_width: F32 = 0.3
-const mark_reach = mark_radius + mark_half_width
 
 // As a share of the window's height. The page's styles leave this much room for it.
 const lens_radius: F32 = 0.1
 
 // Marks and tags keep this many meters from the middle of its rim.
 const lens_margin: F32 = 0.5
-
-// This goes under the lofts, since a bird may fly behind them.
-pub fn draw_turns(edit pass: RenderPass, nest: NestId, meadow: Meadow, stage: Stage) {
-  for parent in parents_of(nest) {
-    bird = meadow.swallows[parent]
-    if bird.errand is :at_nest(_) { continue }
-    rings.draw(edit pass, tightest_turns(bird, rider.shown(meadow)), stage)
-  }
-}
-
-fn tightest_turns(bird: Swallow, horse: Horse) -> List<Ring> {
-  radius = bird.flight.tightest_turn()
-  [-radius, radius].map(side => Ring {
-    center: place_by_horse(bird, horse) + project(bird.flight.heading.perpendicular() * side, 0),
-    radii: project(vec2(radius, radius), 0),
-    color: chalk,
-  })
-}
-
-// Each parent on the wing is drawn again, larger and lit, on a pale disc in a ring of its color.
-// This goes over everything but the lens, and the horse and rider.
-pub fn draw_marks(edit pass: RenderPass, nest: NestId, meadow: Meadow, stage: Stage) {
-  horse = rider.shown(meadow)
-  var rims = List<Ring>(), parents = List<Bird>(), outlines = List<Stroke>()
-  for k, parent in parents_of(nest) {
-    if meadow.swallows[parent].errand is :at_nest(_) { continue }
-    center = mark_place(meadow.swallows[parent], horse, stage.view)
-    bird = birds.flying_parent(meadow.swallows[parent], meadow, stage.time)
-    parents.push(Bird { ..bird, at: center, forward: bird.forward * 1.5 })
-    outlines.push(Stroke(bird.at, center, mark_reach, mark_reach, chalk))
-    rims.push(Ring {
-      center,
-      radii: vec2(mark_radius, mark_radius),
-      color: parent_colors[k],
-      half_width: mark_half_width,
-    })
-  }
-
-  pass.draw_quads(
-    gpu.Buffer.of(rims),
-    :alpha,
-    ring => Quad.square(ring.center, mark_radius),
-    (pixel, ring) => chalk.with_alpha(
-      coverage((pixel.position_2d() - ring.center).length() - mark_radius, stage.pixel)
-    ),
-  )
-  rings.draw(edit pass, rims, stage)
-  for parent in parents_of(nest) { draw_aim(edit pass, meadow.swallows[parent], meadow, stage) }
-  birds.draw(edit pass, gpu.Buffer.of(parents), Stage { ..stage, light: light.indoors })
-
-  // They're drawn again in front of each mark and its bird. Elsewhere they stay in the grass.
-  figure = rider.figure(horse, stage)
-  for outline in outlines { strokes.draw_inside(edit pass, figure, outline, stage) }
-}
-
-// This goes over the bird's disc, which would hide the last moments of a chase.
-fn draw_aim(edit pass: RenderPass, bird: Swallow, meadow: Meadow, stage: Stage) {
-  :chasing(insect) = bird.errand else return
-  height = meadow.insects.air.get(insect)?.ceiling else return
-  meeting = project(bird.aim(meadow.insects) else return, height)
-  if stage.in_window(meeting).y > meadow_bottom { return }
-  strokes.draw(
-    edit pass,
-    [Stroke(mark_place(bird, rider.shown(meadow), stage.view), meeting, 0.04, 0.1, scarlet)],
-    stage,
-  )
-  rings.draw(
-    edit pass,
-    [Ring { center: meeting, radii: vec2(0.7, 0.7), color: scarlet, half_width: 0.1 }],
-    stage,
-  )
-}
-
-// A hunter is only behind the horse for a moment, but a called bird may stay on its far side. So
-// that one's mark and turns rise over the rider, and do so smoothly as the bird comes around.
-fn place_by_horse(bird: Swallow, horse: Horse) -> Vec2 {
-  (at, area) = (project(bird.flight.at, bird.height), rider.area(horse))
-  if bird.errand != :with_horse { return at }
-  aside = (at.x - horse.at.x).abs() - area.size.x / 2
-  rise = smoothstep(mark_reach, 0, aside) * smoothstep(0, 2.5, horse.at.y - bird.flight.at.y)
-  vec2(at.x, mix(at.y, min(at.y, area.top_left.y - mark_reach), rise))
-}
-
-// If a bird swings out of the picture, its mark waits at the edge.
-fn place_in_picture(bird: Swallow, horse: Horse, view: Camera2d) -> Vec2 {
-  place_by_horse(bird, horse)
-    .max(view.top_left + mark_reach)
-    .min(near_right_corner(view) - mark_reach)
-}
-
-// If it flies behind the lens, its mark waits above the rim, since the caption is on the left. Past
-// the top it stays level, or a tag could lean back over the rim.
-fn mark_place(bird: Swallow, horse: Horse, view: Camera2d) -> Vec2 {
-  (at, (center, radius)) = (place_in_picture(bird, horse, view), lens(view))
-  rise = half_chord(radius + lens_margin + mark_reach, max(center.x - at.x, 0)) else return at
-  vec2(at.x, min(at.y, center.y - rise))
-}
-
-// Marks that wait at the rim are side by side, where a tag that leaned inward would hide the other.
-fn are_tags_swapped(her: Swallow, him: Swallow, horse: Horse, view: Camera2d) -> Bool {
-  her.flight.at.x > him.flight.at.x
-    and [her, him].all(bird => bird.errand is not :at_nest(_))
-    and [her, him].any(bird => mark_place(bird, horse, view) != place_in_picture(bird, horse, view))
-}
-
-// Half of what a circle covers of a line that's `offset` from its center, if the two meet.
-fn half_chord(radius: F32, offset: F32) -> F32? {
-  if offset < radius { (radius * radius - offset * offset).sqrt() } else { none }
-}
-
-// A tag that comes down this far has to end at the lens if it's beside that, or else at the edge.
-fn right_limit(bottom: F32, view: Camera2d) -> F32 {
-  (center, radius) = lens(view)
-  half_chord(radius + lens_margin, max(center.y - bottom, 0)).map(half => center.x - half)
-    else near_right_corner(view).x
-}
 
 // The tag of a bird on the wing. `corner` says which of its mark's it's on, as (-1, -1) does for
 // the top left.
@@ -213,26 +88,49 @@ pub fn tag_places(nest: NestId, meadow: Meadow, view: Camera2d, tag_size: Vec2) 
 
 // There's none for a bird that's at the nest.
 fn flying_tags(pair: [Swallow], horse: Horse, view: Camera2d, size: Vec2) -> List<Tag?> {
-  marks = pair.map(bird => mark_place(bird, horse, view))
+  marked = pair.map(bird => Mark(bird, horse, view))
+  are_swapped = pair[0].flight.at.x > pair[1].flight.at.x
+    and pair.all(bird => bird.errand is not :at_nest(_))
+    and marked.any(mark => mark.waits_at_lens)
   var tags: List<Tag?> = List.filled_by(2, k => {
     if pair[k].errand is :at_nest(_) { return none }
-    leans_left = (k == 0) != are_tags_swapped(pair[0], pair[1], horse, view)
-    Tag(marks[k], vec2(if leans_left { -1 } else { 1 }, -1), size).in_picture(view)
+    leans_left = (k == 0) != are_swapped
+    Tag(marked[k].center, vec2(if leans_left { -1 } else { 1 }, -1), size).in_picture(view)
   })
 
   for k in 0..2 {
-    tags[k] = tags[k]?.off_horse(marks[k], rider.area(horse), tags[1 - k]?.area, view)
+    tags[k] = tags[k]?.off_horse(marked[k].center, rider.area(horse), tags[1 - k]?.area, view)
   }
 
   tags
 }
 
-fn near_right_corner(view: Camera2d) -> Vec2 { view.top_left + vec2(1, meadow_bottom) * view.size }
-
-// Its center and its radius.
-fn lens(view: Camera2d) -> (Vec2, F32) {
+// Its center and its radius. It's in the meadow's near right corner.
+pub fn lens(view: Camera2d) -> (Vec2, F32) {
   radius = lens_radius * view.size.y
   (near_right_corner(view) - radius * 1.12, radius)
+}
+
+// Something that reaches this far each way from `at`, and would lie on the lens, is lifted to above
+// the rim, since the caption is on the left. Past the top it stays level, or a tag could lean back
+// over the rim.
+pub fn lift_over_lens(at: Vec2, reach: F32, view: Camera2d) -> Vec2 {
+  (center, radius) = lens(view)
+  rise = half_chord(radius + lens_margin + reach, max(center.x - at.x, 0)) else return at
+  vec2(at.x, min(at.y, center.y - rise))
+}
+
+// Something that comes down this far has to end at the lens if it's beside that, or else at the
+// window's edge.
+pub fn right_limit(bottom: F32, view: Camera2d) -> F32 {
+  (center, radius) = lens(view)
+  half_chord(radius + lens_margin, max(center.y - bottom, 0)).map(half => center.x - half)
+    else near_right_corner(view).x
+}
+
+// Half of what a circle covers of a line that's `offset` from its center, if the two meet.
+fn half_chord(radius: F32, offset: F32) -> F32? {
+  if offset < radius { (radius * radius - offset * offset).sqrt() } else { none }
 }
 
 fn in_lens(nest: NestId, view: Camera2d) -> Mount {

@@ -5,6 +5,9 @@ import ../viewer {
   window_sizes, counts_on, errands_on,
 }
 import ../life/flight
+import ./light
+import ./stage { project }
+import ./strokes { Stroke }
 
 with test_tabs
 
@@ -253,7 +256,7 @@ fn ring_of(page: Viewer, bird: Swallow, meters: F32) -> List<Vec2> {
   view = page.twin.layout.view()
   List.filled_by(24, k => {
     (
-      mark_place(bird, rider.shown(page.twin.meadow), view) + direction(F32(k) * 0.262) * meters
+      Mark(bird, rider.shown(page.twin.meadow), view).center + direction(F32(k) * 0.262) * meters
         - view.top_left
     ) / view.size * page.size
   })
@@ -267,7 +270,7 @@ test "wherever a bird flies, its mark is whole and off the lens, and only moves 
   center = view.top_left + vec2(view.size.x - view.size.y * 0.112, view.size.y * 0.648)
   for k in 0..120 * 120 {
     at = (vec2(F32(k % 120), F32(k / 120)) / 100 - 0.1) * layout.field.size
-    mark = mark_place(Swallow { ..bird, flight: flight.Flight { ..bird.flight, at } }, horse, view)
+    mark = Mark(Swallow { ..bird, flight: flight.Flight { ..bird.flight, at } }, horse, view).center
     expect (mark - center).length() > view.size.y * 0.1 + 2.6
     expect mark.max(view.top_left + 2.39).min(view.top_left + view.size - 2.39) == mark
 
@@ -485,7 +488,7 @@ test "wherever horse and birds are, the tags are off it and the lens, in view, a
       expect area.gap_to(lens(view).0) > view.size.y * 0.1
       expect area.top_left.max(view.top_left).min(view.top_left + view.size * vec2(1, 0.761) - size)
         == area.top_left
-      mark = mark_place(pair[id], horse, view)
+      mark = Mark(pair[id], horse, view).center
       expect 0 < area.gap_to(mark) < 16
         or field.confine(pair[id].flight.at, 9) != pair[id].flight.at
     }
@@ -520,7 +523,7 @@ test "a called pair's marks and tags are whole and apart, whichever way the hors
   }
 
   for bird in pair {
-    mark = mark_place(bird, horse, view)
+    mark = Mark(bird, horse, view).center
     expect rider.figure(horse, scene).all(stroke => stroke.outside(mark) > 1)
     expect [hers, his].all(tag => tag.area.gap_to(mark) > 1)
   }

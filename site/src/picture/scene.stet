@@ -8,10 +8,12 @@ import ../rules/colony { BarnId, NestId, barn_count }
 import ./barns { Barn, on_barn, outside_barn }
 import ./birds { Bird }
 import ./close_up
+import ./diagram
 import ./flight_lines { FlightLines }
 import ./grass { Sward }
 import ./light { Light }
 import ./lofts
+import ./marks { Mark, marks_of }
 import ./midges
 import ./rain
 import ./rider
@@ -33,6 +35,7 @@ pub fn draw(
   flock = gpu.Buffer.of(birds.on_the_wing(meadow, stage.time))
   sward = Sward(meadow, cast_shadows(edit frame, meadow, flock, stage))
   lens = watched.map(nest => close_up.render_lens(edit frame, nest, meadow, stage))
+  marked = watched.map(nest => marks_of(nest, meadow, view)) else []
   frame.render_to_screen(black, (edit pass) => {
     pass.camera = stage.view
     pass.fill(pixel => {
@@ -51,13 +54,23 @@ pub fn draw(
     if meadow.is_raining() { midges.draw(edit pass, meadow.insects, stage) }
 
     whistle.draw(edit pass, meadow, stage)
-    if watched is some(nest) { close_up.draw_turns(edit pass, nest, meadow, stage) }
+
+    // The turns go under the lofts, since a bird may fly behind them.
+    for mark in marked { diagram.draw_turns(edit pass, mark, stage) }
     lofts.draw(edit pass, meadow, stage)
     if watched is some(nest) and lens is some(picture) {
-      close_up.draw_marks(edit pass, nest, meadow, stage)
+      draw_marks(edit pass, marked, meadow, stage)
       close_up.draw_lens(edit pass, nest, picture, stage)
     }
   })
+}
+
+// An aim goes over its bird's disc, which would hide the last moments of a chase.
+fn draw_marks(edit pass: RenderPass, marked: [Mark], meadow: Meadow, stage: Stage) {
+  marks.draw_discs(edit pass, marked, stage)
+  for mark in marked { diagram.draw_aim(edit pass, mark, meadow.insects, stage) }
+  marks.draw_birds(edit pass, marked, meadow, stage)
+  marks.draw_horse_in_front(edit pass, marked, meadow, stage)
 }
 
 type Figure = horse | barn(BarnId)

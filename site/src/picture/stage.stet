@@ -66,6 +66,11 @@ pub fn project(ground: Vec2, height: F32) -> Vec2 {
 
 pub fn ground_at(at: Vec2) -> Vec2 { vec2(at.x, at.y / foreshortening) }
 
+// Where the meadow ends in the picture, at the window's right edge and the top of the lofts.
+pub fn near_right_corner(view: Camera2d) -> Vec2 {
+  view.top_left + vec2(1, meadow_bottom) * view.size
+}
+
 pub fn Stage.in_window(self, at: Vec2) -> Vec2 { (at - @view.top_left) / @view.size }
 
 // At night the rider lights a lantern, which warms the horse and the grass around it.
