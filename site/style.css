@@ -122,7 +122,7 @@ dialog, dialog p { color: var(--ink); }
 
 /* A tag's square corner points at its bird. */
 .tags { inset: 0; }
-.tags .tag { position: absolute; inset: var(--y) auto auto var(--x); box-shadow: 0 0 0 1.5px var(--paper); border-bottom-left-radius: 0; }
+.tags .tag { position: absolute; box-shadow: 0 0 0 1.5px var(--paper); border-bottom-left-radius: 0; }
 .tags .leans-left { border-radius: 0.65em 0.65em 0; }
 .tags .hangs { border-radius: 0 0.65em 0.65em; }
 .tags .hangs.leans-left { border-radius: 0.65em 0 0.65em 0.65em; }

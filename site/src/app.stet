@@ -103,15 +103,22 @@ view Caption(nest: NestReport) {
 // These follow the two birds around the picture, and match the ones in the caption.
 view Tags() {
   <div class="tags" aria-hidden="true">
-    for k, place in ride.tag_places key k {
-      <Tag
-        parent={Parent.all[k]}
-        class.leans-left={place.leans_left}
-        class.hangs={place.hangs}
-        class.in-lens={place.is_in_lens}
-        style.--x="{place.at.x * 100}%"
-        style.--y="{place.at.y * 100}%"
-      />
+    for tag in ride.parent_tags {
+      match tag.place {
+        :on_the_wing(top_left, corner) => <Tag
+          parent={tag.parent}
+          class.leans-left={corner.leans_left}
+          class.hangs={corner.hangs}
+          style.left="{top_left.x * 100}%"
+          style.top="{top_left.y * 100}%"
+        />
+        :in_lens(middle) => <Tag
+          parent={tag.parent}
+          class="in-lens"
+          style.left="{middle.x * 100}%"
+          style.top="{middle.y * 100}%"
+        />
+      }
     }
   </div>
 }

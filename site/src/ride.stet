@@ -6,8 +6,8 @@ import page
 import shading { Vec2, vec2 }
 import ./arrows { Arrows, Way }
 import ./life/meadow { steps_per_second }
-import ./picture/close_up { TagPlace }
 import ./picture/stage { meadow_bottom }
+import ./picture/tags { Tag }
 import ./pointers { Pointers }
 import ./report { Report }
 import ./world { Request, World }
@@ -17,7 +17,7 @@ const steps_per_report = 30
 
 pub var has_gpu: Bool? = none
 pub var latest: Report? = none
-pub var tag_places: List<TagPlace> = []
+pub var parent_tags: List<Tag> = []
 pub var is_paused = false
 pub var pointers = Pointers()
 var arrows = Arrows()
@@ -149,7 +149,7 @@ pub fn play(canvas: HTMLCanvasElement) {
     }
 
     refresh_report(world)
-    @tag_places = world.tag_places(tag_size())
+    @parent_tags = world.tags(tag_size())
     world.draw(canvas)
   }
 }

@@ -3,11 +3,11 @@
 import browser
 import shading { Vec2 }
 import ./life/meadow { Meadow, steps_per_second }
-import ./picture/close_up { TagPlace }
 import ./picture/flight_lines { FlightLines }
 import ./picture/lofts
 import ./picture/scene
 import ./picture/stage { Layout, meadow_bottom }
+import ./picture/tags { Tag, tags_of }
 import ./rules/colony { NestId, nest_count }
 
 // The ride has been going on for this long when the page opens, so the first picture is a busy one.
@@ -86,10 +86,10 @@ pub fn World.step(edit self) {
   @lines.extend(@meadow)
 }
 
-// Where to tag the watched nest's mother and father, if one is being watched. `tag_size` is the
+// The tags of the watched nest's mother and father, if one is being watched. `tag_size` is the
 // share of the window that a tag takes up.
-pub fn World.tag_places(self, tag_size: Vec2) -> List<TagPlace> {
-  @watched.map(nest => close_up.tag_places(nest, @meadow, @layout.view(), tag_size)) else []
+pub fn World.tags(self, tag_size: Vec2) -> List<Tag> {
+  @watched.map(nest => tags_of(nest, @meadow, @layout.view(), tag_size)) else []
 }
 
 pub fn World.draw(self, canvas: HTMLCanvasElement) {

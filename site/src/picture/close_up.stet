@@ -1,18 +1,13 @@
-// The nest that's being watched: a large picture of it, a mark on each of its parents, and a
-// diagram of what they're thinking, drawn around them as they fly.
+// The close-up of the nest that's being watched, which is seen through a round lens.
 import gpu
 import graphics { Frame, RenderPass, Texture }
 import shading { Camera2d, Quad, Vec2, smoothstep, srgb, vec2 }
-import ../life/horse { Horse }
 import ../life/meadow { Meadow }
-import ../life/swallow { Swallow }
-import ../rules/colony { NestId, parents_of }
+import ../rules/colony { NestId }
 import ./lofts
-import ./marks { Mark, mark_radius }
 import ./nests { Mount }
-import ./rider
 import ./rings { Ring, chalk }
-import ./stage { Area, Stage, coverage, near_right_corner }
+import ./stage { Stage, coverage, near_right_corner }
 
 const backdrop = srgb(0x8a6846)
 
@@ -21,89 +16,6 @@ const lens_radius: F32 = 0.1
 
 // Marks and tags keep this many meters from the middle of its rim.
 const lens_margin: F32 = 0.5
-
-// The tag of a bird on the wing. `corner` says which of its mark's it's on, as (-1, -1) does for
-// the top left.
-data Tag { area: Area, corner: Vec2 }
-
-fn Tag.new(mark: Vec2, corner: Vec2, size: Vec2) -> Tag {
-  foot = mark + corner * 0.7 * mark_radius
-  Tag { area: Area { top_left: foot.min(foot + corner * size), size }, corner }
-}
-
-fn Tag.at(self, top_left: Vec2) -> Tag { Tag { ..self, area: Area { ..@area, top_left } } }
-
-// It's moved as far as it takes to be on the meadow or the sky, and off the lens.
-fn Tag.in_picture(self, view: Camera2d) -> Tag {
-  (size, gap) = (@area.size, vec2(@area.size.x / 6, 0))
-  limit = vec2(right_limit(@area.top_left.y + size.y, view), near_right_corner(view).y)
-  @at(@area.top_left.min(limit - size - gap).max(view.top_left + gap))
-}
-
-// A tag that would lie on the horse takes another corner of its mark, or else the nearest free
-// place beside the horse or above the rider. It keeps off the bird in its mark, and the `other`
-// tag.
-fn Tag.off_horse(self, mark: Vec2, horse: Area, other: Area?, view: Camera2d) -> Tag {
-  if not @area.overlaps(horse) { return self }
-  (size, at) = (@area.size, @area.top_left)
-  corners = [vec2(-1, 1), vec2(1, -1), vec2(-1, -1)].map(flip => Tag(mark, @corner * flip, size))
-  clearance = size.y * 0.15
-  around = [
-    Tag { ..self, corner: vec2(-1, -1) }.at(vec2(horse.top_left.x - size.x - clearance, at.y)),
-    Tag { ..self, corner: vec2(1, -1) }.at(vec2(horse.top_left.x + horse.size.x + clearance, at.y)),
-    @at(vec2(at.x, horse.top_left.y - size.y - clearance)),
-  ]
-
-  free = (corners[..] + around).map(tag => tag.in_picture(view)).filter(tag => {
-    not tag.area.overlaps(horse) and other?.overlaps(tag.area) != true and tag.area.gap_to(mark) > 1
-  })
-
-  // There's always room in the sky.
-  free.min_by(tag => max(tag.area.gap_to(mark), mark_radius))
-    else @at(vec2(at.x, horse.top_left.y - (size.y + clearance) * 2)).in_picture(view)
-}
-
-// Where the page pins a tag that says "She" or "He", from (0, 0) to (1, 1) across the window. `at`
-// is its top left corner on the wing, and its middle in the lens.
-pub data TagPlace { at: Vec2, leans_left: Bool, hangs: Bool, is_in_lens: Bool }
-
-// Hers usually leans left and his right, so that both can be read when the birds are together. In
-// the lens they're on the nest's wall, where they hide no bird. `tag_size` is the share of the
-// window that one on the wing takes up.
-pub fn tag_places(nest: NestId, meadow: Meadow, view: Camera2d, tag_size: Vec2) -> List<TagPlace> {
-  pair = parents_of(nest).map(parent => meadow.swallows[parent])
-  (center, radius) = lens(view)
-  tags = flying_tags(pair, rider.shown(meadow), view, tag_size * view.size)
-  List.filled_by(2, k => {
-    corner = tags[k]?.corner else vec2(F32(k * 2 - 1), -1)
-    at = tags[k]?.area.top_left else (center + vec2(corner.x * 0.36, 0.5) * radius)
-    TagPlace {
-      at: (at - view.top_left) / view.size,
-      leans_left: corner.x < 0,
-      hangs: corner.y > 0,
-      is_in_lens: tags[k] is none,
-    }
-  })
-}
-
-// There's none for a bird that's at the nest.
-fn flying_tags(pair: [Swallow], horse: Horse, view: Camera2d, size: Vec2) -> List<Tag?> {
-  marked = pair.map(bird => Mark(bird, horse, view))
-  are_swapped = pair[0].flight.at.x > pair[1].flight.at.x
-    and pair.all(bird => bird.errand is not :at_nest(_))
-    and marked.any(mark => mark.waits_at_lens)
-  var tags: List<Tag?> = List.filled_by(2, k => {
-    if pair[k].errand is :at_nest(_) { return none }
-    leans_left = (k == 0) != are_swapped
-    Tag(marked[k].center, vec2(if leans_left { -1 } else { 1 }, -1), size).in_picture(view)
-  })
-
-  for k in 0..2 {
-    tags[k] = tags[k]?.off_horse(marked[k].center, rider.area(horse), tags[1 - k]?.area, view)
-  }
-
-  tags
-}
 
 // Its center and its radius. It's in the meadow's near right corner.
 pub fn lens(view: Camera2d) -> (Vec2, F32) {

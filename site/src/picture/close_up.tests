@@ -5,7 +5,11 @@ import ../viewer {
   window_sizes, counts_on, errands_on,
 }
 import ../life/flight
+import ../life/horse { Horse }
+import ../life/swallow { Swallow }
 import ./light
+import ./marks { Mark }
+import ./rider
 import ./stage { project }
 import ./strokes { Stroke }
 
@@ -458,74 +462,6 @@ test "no mark or tag hides horse or rider, whichever way they face, in a call or
     expect page.twin.watched == nest
     expect_marks_off_horse(edit page)
     expect_tags_off_horse(page)
-  }
-}
-
-// Where a bird is from the horse, up to 13 m each way.
-data Escort { x: i8, y: i8, is_called: Bool }
-
-test "wherever horse and birds are, the tags are off it and the lens, in view, and by their marks" (
-  window: u8,
-  turn: u8,
-  escorts: [Escort; 2],
-) {
-  (width, height) = window_sizes[window % 14]
-  layout = stage.Layout(F32(width) / F32(height), 30 / F32(height))
-  (field, view, any_bird) = (layout.field, layout.view(), Meadow(layout.field, 1).swallows[0])
-  size = vec2(2.4, 1.3) * (F32(width) * 0.011).clamp(11.52, 16) * view.size.x / F32(width)
-  for k in 0..21 * 21 {
-    at = field.confine(vec2(F32(k % 21), F32(k / 21)) / 20 * field.size, 1)
-    horse = rider.in_frame(Horse { at, heading: direction(F32(turn) / 40) }, field)
-    pair = escorts[..].map(escort => Swallow {
-      ..any_bird,
-      flight: flight.Flight { ..any_bird.flight, at: at + vec2(F32(escort.x), F32(escort.y)) / 10 },
-      errand: if escort.is_called { :with_horse } else { :searching },
-    })
-
-    for id, tag in flying_tags(pair, horse, view, size) {
-      area = tag?.area else panic("it has no tag")
-      expect not area.overlaps(rider.area(horse))
-      expect area.gap_to(lens(view).0) > view.size.y * 0.1
-      expect area.top_left.max(view.top_left).min(view.top_left + view.size * vec2(1, 0.761) - size)
-        == area.top_left
-      mark = Mark(pair[id], horse, view).center
-      expect 0 < area.gap_to(mark) < 16
-        or field.confine(pair[id].flight.at, 9) != pair[id].flight.at
-    }
-  }
-}
-
-test "a called pair's marks and tags are whole and apart, whichever way the horse trots" {
-  (view, heading) = (stage.Layout(1.6, 0).view(), direction(F32(each(0..48)) / 48 * 6.283))
-  meadow = Meadow(stage.Layout(1.6, 0).field, 1)
-  horse = Horse { at: meadow.field.size / 2, heading }
-  pair = [F32(-5), 5][..].map(side => Swallow {
-    ..meadow.swallows[0],
-    flight: flight.Flight {
-      ..meadow.swallows[0].flight,
-      at: horse.at + vec2(1, side).rotate(heading),
-    },
-    height: 1,
-    errand: :with_horse,
-  })
-
-  // A tag is this many meters on a phone.
-  [some(hers), some(his)] =
-    flying_tags(pair, horse, view, vec2(5, 2.7)) else panic("one has no tag")
-  expect not hers.area.overlaps(his.area)
-  scene = Stage {
-    view,
-    field: meadow.field,
-    horse_at: horse.at,
-    pixel: 0.1,
-    time: 0,
-    light: light.indoors,
-  }
-
-  for bird in pair {
-    mark = Mark(bird, horse, view).center
-    expect rider.figure(horse, scene).all(stroke => stroke.outside(mark) > 1)
-    expect [hers, his].all(tag => tag.area.gap_to(mark) > 1)
   }
 }
 

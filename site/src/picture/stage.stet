@@ -71,7 +71,10 @@ pub fn near_right_corner(view: Camera2d) -> Vec2 {
   view.top_left + vec2(1, meadow_bottom) * view.size
 }
 
-pub fn Stage.in_window(self, at: Vec2) -> Vec2 { (at - @view.top_left) / @view.size }
+// The point in the window that shows a place in the picture.
+pub fn point_in_window(at: Vec2, view: Camera2d) -> Vec2 { (at - view.top_left) / view.size }
+
+pub fn Stage.in_window(self, at: Vec2) -> Vec2 { point_in_window(at, @view) }
 
 // At night the rider lights a lantern, which warms the horse and the grass around it.
 pub fn Stage.light_on(self, color: Rgb, exposure: F32, at: Vec2) -> Rgb {
