@@ -1,5 +1,6 @@
 import shading { Vec2, direction, random, vec2 }
 import test_tabs { BoundingBox, BrowserTab, TestColor, css, open_tab, wait }
+import ./life/horse { Pace }
 import ./life/midge { hoof_height }
 import ./viewer {
   Viewer, around, is_bay, is_blue, is_gold, is_green, is_mud, is_navy, is_red, is_sky_blue,
@@ -292,7 +293,7 @@ test "the keys ride and choose nests, in a window that's been made as narrow as 
   var page = Viewer()
   page.resize(390, 780)
   before = page.twin.meadow.horse.at
-  page.press("left", :ride(vec2(-1, 0)))
+  page.press("left", :ride(vec2(-1, 0), :trot))
   for _ in 0..2 { page.press("n", :watch_next) }
   page.pass(8s)
   page.look()
@@ -314,7 +315,7 @@ test "each arrow key rides its own way" {
   for (arrow, way) in [
     ("up", vec2(0, -1)), ("right", vec2(1, 0)), ("down", vec2(0, 1)), ("left", vec2(-1, 0)),
   ] {
-    page.press(arrow, :ride(way))
+    page.press(arrow, :ride(way, :trot))
     page.pass(3s)
     page.expect_same_ride()
   }
@@ -324,7 +325,7 @@ test "the horse canters with Shift and an arrow key" {
   set_time_limit(12m)
   var page = Viewer()
   for _ in 0..14 {
-    page.press("shift+left", :canter(vec2(-1, 0)))
+    page.press("shift+left", :ride(vec2(-1, 0), :canter))
     page.pass(500ms)
   }
 
@@ -336,14 +337,14 @@ test "the horse canters with Shift and an arrow key" {
 test "the keys ride every way at either pace, just as a pointer 25 m off would" {
   set_time_limit(12m)
   var page = Viewer(), led = world.World(1.6)
-  (modifier, is_pressed) = each(("", false), ("shift+", true))
+  (modifier, pace) = each(("", Pace.trot), ("shift+", Pace.canter))
   for (arrow, way) in [
     ("up", vec2(0, -1)), ("left", vec2(-1, 0)), ("down", vec2(0, 1)), ("right", vec2(1, 0)),
   ] {
     pointer = page.pixel_of(page.twin.meadow.horse.at + way * 25, 0) / page.size
-    led.respond(:point(pointer, is_pressed))
+    led.respond(:lead(pointer, pace))
     for _ in 0..180 { led.step() }
-    page.press(modifier + arrow, if is_pressed { :canter(way) } else { :ride(way) })
+    page.press(modifier + arrow, :ride(way, pace))
     page.pass(3s)
     page.expect_same_ride()
     expect (page.twin.meadow.horse.at - led.meadow.horse.at).length() < 0.1

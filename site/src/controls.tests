@@ -1,6 +1,7 @@
 import random
 import shading { vec2 }
 import test_tabs { css, open_tab, wait }
+import ./life/horse { Pace }
 import ./viewer { Viewer, counts_on, errands_on, watching_at_second_240 }
 import ./world { Request }
 
@@ -40,9 +41,9 @@ test "a key that's held acts only once, unless it rides or steps along the nests
 test "an arrow key that's held goes on riding" {
   set_time_limit(12m)
   var page = Viewer()
-  is_shifted = each(false, true)
-  page.held = if is_shifted { :canter(vec2(-1, 0)) } else { :ride(vec2(-1, 0)) }
-  if is_shifted { page.tab.key_down("shift") }
+  pace = each(Pace.all)
+  page.held = :ride(vec2(-1, 0), pace)
+  if pace == :canter { page.tab.key_down("shift") }
   page.tab.key_down("left")
   for _ in 0..9 {
     page.pass(1s)
@@ -59,7 +60,7 @@ test "a held arrow rides on to the red barn after W is tapped, though it no long
   var page = Viewer()
   page.press("n", :watch_next)
   page.tab.key_down("left")
-  page.held = :ride(vec2(-1, 0))
+  page.held = :ride(vec2(-1, 0), :trot)
   page.pass(1s)
   page.press("w", :whistle)
   page.pass(10s)
@@ -77,7 +78,7 @@ data Hand { arrows: List<Int> = [], has_shift: Bool = false }
 
 fn Hand.request(self) -> Request? {
   way = arrow_ways[try @arrows.last()].1
-  if @has_shift { Request.canter(way) } else { :ride(way) }
+  Request.ride(way, if @has_shift { :canter } else { :trot })
 }
 
 fn Hand.toggle_arrow(edit self, edit page: Viewer, arrow: Int) {

@@ -5,6 +5,7 @@ import graphics
 import page
 import shading { Vec2, vec2 }
 import ./arrows { Arrows, Way }
+import ./life/horse { Pace }
 import ./life/meadow { steps_per_second }
 import ./picture/stage { meadow_bottom }
 import ./picture/tags { Tag }
@@ -55,10 +56,15 @@ pub fn follow(event: PointerEvent) {
   if rests_on_caption(event) { return }
   if is_on_meadow(event) { @pointers.offer_reins(event.id) }
   if @pointers.has_reins(event.id) {
-    ask(:point(point_of(event), true))
+    lead(event, :canter)
   } else if not @pointers.are_any_down() {
-    ask(:point(point_of(event), false))
+    lead(event, :trot)
   }
+}
+
+// A pointer that's over the lofts leaves the horse on its way.
+fn lead(event: PointerEvent, pace: Pace) {
+  ask(if is_on_meadow(event) { :lead(point_of(event), pace) } else { :let_go })
 }
 
 pub fn press(event: PointerEvent) {
@@ -66,7 +72,11 @@ pub fn press(event: PointerEvent) {
   @pointers.press(event.id)
   if rests_on_caption(event) { return }
   if is_on_meadow(event) { @pointers.offer_reins(event.id) }
-  if @pointers.has_reins(event.id) or not is_on_meadow(event) { ask(:press(point_of(event))) }
+  if not is_on_meadow(event) {
+    ask(:watch_nest_at(point_of(event)))
+  } else if @pointers.has_reins(event.id) {
+    lead(event, :canter)
+  }
 }
 
 pub fn release(event: PointerEvent) {
@@ -109,7 +119,7 @@ fn name_of(event: KeyEvent) -> Text {
 
 // An arrow asks for this as it goes down, and then at every step for as long as it leads.
 pub fn stretch(way: Way) -> Request {
-  if @is_shift_down { :canter(way.direction) } else { :ride(way.direction) }
+  :ride(way.direction, if @is_shift_down { :canter } else { :trot })
 }
 
 // A browser may take its GPU away, as after a long sleep, and then have none for a while.

@@ -10,14 +10,14 @@ with test_tabs
 fn cantering() -> Viewer {
   var page = Viewer(390, 780)
   page.tab.finger_down(css("canvas"), 20, 170)
-  page.twin.respond(:press(vec2(20, 170) / page.size))
+  page.twin.respond(:lead(vec2(20, 170) / page.size, :canter))
   page
 }
 
-fn expect_pace(edit page: Viewer, is_urged: Bool) {
+fn expect_pace(edit page: Viewer, pace: Pace) {
   page.pass(1s)
   page.expect_same_ride()
-  expect page.twin.meadow.reins.is_urged == is_urged and page.twin.meadow.horse.speed > 2
+  expect page.twin.meadow.reins.pace == pace and page.twin.meadow.horse.speed > 2
 }
 
 test "a second finger presses a nest, and is ignored on the meadow, while the first one canters" {
@@ -25,23 +25,23 @@ test "a second finger presses a nest, and is ignored on the meadow, while the fi
   var page = cantering()
   page.tab.finger_down(css("canvas"), 10, 635, finger: 2)
   page.tab.finger_up(finger: 2)
-  expect_pace(edit page, true)
+  expect_pace(edit page, :canter)
   expect page.tab.texts(css(".caption h2")) == ["Red barn, nest 1"]
 
   page.tab.finger_down(css("canvas"), 350, 400, finger: 2)
   page.tab.finger_move(css("canvas"), 100, 450, finger: 2)
-  expect_pace(edit page, true)
+  expect_pace(edit page, :canter)
 
   // It doesn't inherit the reins, but can have them once it has lifted.
   page.tab.finger_up()
   page.twin.respond(:let_go)
   page.tab.finger_move(css("canvas"), 380, 300, finger: 2)
-  expect_pace(edit page, false)
+  expect_pace(edit page, :trot)
   page.tab.finger_up(finger: 2)
-  expect_pace(edit page, false)
+  expect_pace(edit page, :trot)
   page.tab.finger_down(css("canvas"), 380, 200, finger: 2)
-  page.twin.respond(:press(vec2(380, 200) / page.size))
-  expect_pace(edit page, true)
+  page.twin.respond(:lead(vec2(380, 200) / page.size, :canter))
+  expect_pace(edit page, :canter)
 }
 
 test "a finger that's resting on a nest leaves the reins to the first one on the meadow" {
@@ -50,23 +50,44 @@ test "a finger that's resting on a nest leaves the reins to the first one on the
   page.tab.finger_down(css("canvas"), 10, 635)
   page.tab.finger_down(css("canvas"), 200, 300, finger: 2)
   page.tab.finger_move(css("canvas"), 20, 170, finger: 2)
-  page.twin.respond(:press(vec2(20, 170) / page.size))
+  page.twin.respond(:lead(vec2(20, 170) / page.size, :canter))
   page.tab.finger_move(css("canvas"), 300, 400)
   page.tab.finger_up()
   page.tab.point_at(css("canvas"), 300, 300)
-  for _ in 0..2 { expect_pace(edit page, true) }
+  for _ in 0..2 { expect_pace(edit page, :canter) }
+}
+
+test "a pointer over the lofts leaves the horse on its way at a trot, and a press chooses a nest" {
+  set_time_limit(12m)
+  var page = Viewer()
+  page.point_at(vec2(100, 200), is_pressed: true)
+  expect_pace(edit page, :canter)
+  goal = page.twin.meadow.reins.goal
+
+  // It's dragged there with its button down, and then moves with it up.
+  page.point_at(vec2(900, 590))
+  expect_pace(edit page, :trot)
+  page.tab.pointer_up()
+  page.point_at(vec2(950, 594))
+  expect_pace(edit page, :trot)
+  expect page.tab.count(css(".caption")) == 0
+
+  page.point_at(vec2(950, 594), is_pressed: true)
+  expect_pace(edit page, :trot)
+  expect page.tab.texts(css(".caption h2")) == ["Green barn, nest 36"]
+  expect page.twin.meadow.reins.goal == goal
 }
 
 test "a canceled touch ends the canter, leaves the horse on its way, and frees the reins" {
   set_time_limit(12m)
   var page = cantering()
   page.tab.finger_down(css("canvas"), 350, 400, finger: 2)
-  expect_pace(edit page, true)
+  expect_pace(edit page, :canter)
   page.tab.cancel_touch()
   page.twin.respond(:let_go)
-  expect_pace(edit page, false)
+  expect_pace(edit page, :trot)
   page.point_at(vec2(380, 200))
-  expect_pace(edit page, false)
+  expect_pace(edit page, :trot)
 }
 
 fn tap_with_second_finger(page: Viewer, label: Str) {
@@ -82,10 +103,10 @@ test "a second finger presses each button once, and the canter goes on" {
   tap_with_second_finger(page, "Later in the day")
   page.twin.respond(:later)
   page.tab.press("n")
-  expect_pace(edit page, true)
+  expect_pace(edit page, :canter)
   tap_with_second_finger(page, "Stop watching")
   tap_with_second_finger(page, "Help")
-  expect_pace(edit page, true)
+  expect_pace(edit page, :canter)
   expect page.tab.count(css(".caption")) == 0 and page.tab.count(css("dialog")) == 1
   tap_with_second_finger(page, "Ride on")
   expect page.tab.count(css("dialog")) == 0
@@ -95,7 +116,7 @@ test "a second finger presses each button once, and the canter goes on" {
   page.tab.finger_up()
   page.twin.respond(:let_go)
   page.tab.tap("Ride on")
-  expect_pace(edit page, false)
+  expect_pace(edit page, :trot)
 
   // The buttons still work by key, and by a finger on its own.
   page.tab.press_in("Pause", "enter")
@@ -108,12 +129,12 @@ test "a second finger whistles once, as it lands, and the horse keeps its course
   (width, height) = each((390, 780), (844, 390))
   var page = watching_at_second_240(width, height)
   page.tab.finger_down(css("canvas"), 20, 170)
-  page.twin.respond(:press(vec2(20, 170) / page.size))
+  page.twin.respond(:lead(vec2(20, 170) / page.size, :canter))
   page.tab.finger_down("Whistle", 12, 12, finger: 2)
   page.twin.respond(:whistle)
-  expect_pace(edit page, true)
+  expect_pace(edit page, :canter)
   page.tab.finger_up(finger: 2)
-  expect_pace(edit page, true)
+  expect_pace(edit page, :canter)
   page.pass(17500ms)
   expect page.called() == 2
   page.pass(500ms)
@@ -174,7 +195,7 @@ test "a click on Whistle, and no other whistle, frees the rider until the mouse 
       2..=4 => {
         pixel = on_caption(page, rng.below(20))
         page.tab.point_at(css("canvas"), F64(pixel.x), F64(pixel.y))
-        if not has_finger and not is_resting { page.twin.respond(:point(pixel / page.size, false)) }
+        if not has_finger and not is_resting { page.twin.respond(:lead(pixel / page.size, :trot)) }
 
         // This is a click that misses the button.
         if is_resting and rng.chance(0.5) {
@@ -184,14 +205,14 @@ test "a click on Whistle, and no other whistle, frees the rider until the mouse 
       }
       5 => {
         page.tab.point_at(css("canvas"), F64(in_the_open.x), F64(in_the_open.y))
-        if not has_finger { page.twin.respond(:point(in_the_open / page.size, false)) }
+        if not has_finger { page.twin.respond(:lead(in_the_open / page.size, :trot)) }
         is_resting = false
       }
       6 => {
         page.tab.point_at(css("canvas"), F64(in_the_open.x), 550)
         if not has_finger { page.twin.respond(:let_go) }
       }
-      7 => page.press("left", :ride(vec2(-1, 0)))
+      7 => page.press("left", :ride(vec2(-1, 0), :trot))
       8 => {
         if rng.chance(0.5) { page.tab.press("w") } else { page.tab.press_in("Whistle", "enter") }
         page.twin.respond(:whistle)
@@ -207,7 +228,7 @@ test "a click on Whistle, and no other whistle, frees the rider until the mouse 
         } else {
           pixel = if rng.chance(0.5) { in_the_open } else { on_caption(page, 0) }
           page.tab.finger_down(css("canvas"), F64(pixel.x), F64(pixel.y))
-          page.twin.respond(:press(pixel / page.size))
+          page.twin.respond(:lead(pixel / page.size, :canter))
         }
 
         has_finger = not has_finger

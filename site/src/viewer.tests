@@ -56,8 +56,14 @@ pub fn Viewer.resize(edit self, width: Int, height: Int) {
 pub fn Viewer.point_at(edit self, pixel: Vec2, is_pressed: Bool = false) {
   @tab.point_at(css("canvas"), F64(pixel.x), F64(pixel.y))
   if is_pressed { @tab.pointer_down() }
-  @twin.respond(:point(pixel / @size, false))
-  if is_pressed { @twin.respond(:press(pixel / @size)) }
+
+  // The lofts take up the window from 76% of the way down.
+  point = pixel / @size
+  is_on_meadow = point.y <= 0.76
+  @twin.respond(if is_on_meadow { :lead(point, :trot) } else { :let_go })
+  if is_pressed {
+    @twin.respond(if is_on_meadow { :lead(point, :canter) } else { :watch_nest_at(point) })
+  }
 }
 
 // Presses a key, which should have the same effect as the request.

@@ -2,11 +2,12 @@
 // points that run from (0, 0) to (1, 1) across the window.
 import browser
 import shading { Vec2 }
+import ./life/horse { Pace }
 import ./life/meadow { Meadow, steps_per_second }
 import ./picture/flight_lines { FlightLines }
 import ./picture/lofts
 import ./picture/scene
-import ./picture/stage { Layout, meadow_bottom }
+import ./picture/stage { Layout }
 import ./picture/tags { Tag, tags_of }
 import ./rules/colony { NestId, nest_count }
 
@@ -16,14 +17,13 @@ const head_start_seconds = 9
 // A key sends the horse this many meters.
 const key_reach: F32 = 25
 
-// What a person can ask for.
+// What a person can ask for. A pointer leads the horse to a point, and an arrow rides a stretch.
 pub type Request =
-  | point(Vec2, is_pressed: Bool)
-  | press(Vec2)
+  | lead(point: Vec2, pace: Pace)
   | let_go
-  | ride(direction: Vec2)
-  | canter(direction: Vec2)
+  | ride(direction: Vec2, pace: Pace)
   | wander
+  | watch_nest_at(point: Vec2)
   | watch_next
   | stop_watching
   | whistle
@@ -57,14 +57,11 @@ pub fn World.resize(edit self, aspect: F32, headroom: F32 = 0) {
 
 pub fn World.respond(edit self, request: Request) {
   match request {
-    :point(point, _) if point.y > meadow_bottom => @meadow.reins.stop_urging()
-    :point(point, is_pressed) => @lead(point, is_pressed)
-    :press(point) if point.y > meadow_bottom => @watch(lofts.nest_near(point, @layout.view()))
-    :press(point) => @lead(point, true)
-    :let_go => @meadow.reins.stop_urging()
-    :ride(direction) => @meadow.reins.send(@meadow.horse.at + direction * key_reach, false)
-    :canter(direction) => @meadow.reins.send(@meadow.horse.at + direction * key_reach, true)
+    :lead(point, pace) => @meadow.reins.lead(@layout.ground_under(point), pace)
+    :let_go => @meadow.reins.let_go()
+    :ride(direction, pace) => @meadow.reins.send(@meadow.horse.at + direction * key_reach, pace)
     :wander => @meadow.reins.let_wander(@meadow.horse)
+    :watch_nest_at(point) => @watch(lofts.nest_near(point, @layout.view()))
     :watch_next => @watch(@watched.map(nest => (nest + 1) % nest_count) else 0)
     :stop_watching => @watch(none)
     :whistle => if @watched is some(nest) { @meadow.whistle(nest) }
@@ -75,10 +72,6 @@ pub fn World.respond(edit self, request: Request) {
 fn World.watch(edit self, nest: NestId?) {
   if nest != @watched { @meadow.end_call() }
   @watched = nest
-}
-
-fn World.lead(edit self, point: Vec2, is_urged: Bool) {
-  @meadow.reins.lead(@layout.ground_under(point), is_urged)
 }
 
 pub fn World.step(edit self) {

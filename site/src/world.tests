@@ -1,16 +1,16 @@
 import shading { vec2 }
 import ./life/weather
 
-test "a pointer over the lofts chooses nests, and leaves the horse on its way" {
+test "letting go and choosing a nest both leave the horse on its way" {
   var world = World(1.6)
-  world.respond(:press(vec2(0.5, 0.48)))
+  world.respond(:lead(vec2(0.5, 0.48), :canter))
   expect (world.meadow.reins.goal - world.meadow.field.size / 2).length() < 0.01
-  expect world.meadow.reins.is_urged and world.watched is none
+  expect world.meadow.reins.pace == :canter and world.watched is none
 
-  world.respond(:point(vec2(0.99, 0.99), false))
-  world.respond(:press(vec2(0.99, 0.99)))
+  world.respond(:let_go)
+  world.respond(:watch_nest_at(vec2(0.99, 0.99)))
   expect (world.meadow.reins.goal - world.meadow.field.size / 2).length() < 0.01
-  expect not world.meadow.reins.is_urged and world.watched == 107
+  expect world.meadow.reins.pace == :trot and world.watched == 107
   world.respond(:watch_next)
   expect world.watched == 0
 }
@@ -19,7 +19,10 @@ type Whim = drag(x: i8, y: i8) | resize(width: u8, height: u8) | later
 
 fn indulge(edit world: World, whim: Whim) {
   match whim {
-    :drag(x, y) => world.respond(:press(vec2(F32(x), F32(y)) / 64))
+    :drag(x, y) => {
+      point = vec2(F32(x), F32(y)) / 64
+      world.respond(if point.y <= 0.76 { :lead(point, :canter) } else { :watch_nest_at(point) })
+    }
     :resize(width, height) => world.resize(F32(width) / F32(max(height, 1)))
     :later => world.respond(:later)
   }
@@ -46,13 +49,13 @@ fn run_for(edit world: World, seconds: Int) {
 
 test "the horse trots after the pointer, canters while it's held down, and stops under it" {
   var world = World(1.6)
-  world.respond(:point(vec2(0.1, 0.34), false))
+  world.respond(:lead(vec2(0.1, 0.34), :trot))
   run_for(edit world, 5)
   expect world.meadow.horse.speed.is_near(7.5, 0.3)
   run_for(edit world, 12)
   expect (world.meadow.horse.at - world.meadow.field.size * vec2(0.1, 0.25)).length() < 3
 
-  world.respond(:point(vec2(0.9, 0.704), true))
+  world.respond(:lead(vec2(0.9, 0.704), :canter))
   run_for(edit world, 6)
   expect world.meadow.horse.speed.is_near(14, 0.3)
   run_for(edit world, 10)
@@ -63,7 +66,7 @@ test "the horse rides the way that it's asked to" {
   var world = World(1.6)
   way = each(vec2(-1, 0), vec2(1, 0), vec2(0, -1), vec2(0, 1))
   start = world.meadow.horse.at
-  world.respond(:ride(way))
+  world.respond(:ride(way, :trot))
   run_for(edit world, 9)
   moved = world.meadow.horse.at - start
   expect moved.dot(way) > 15 and moved.cross(way).abs() < 3
@@ -72,9 +75,9 @@ test "the horse rides the way that it's asked to" {
 test "the lofts run from the red barn to the green, and a nest is watched until that's stopped" {
   var world = World(each(0.5, 1.6, 3))
   for barn in 0..3 {
-    world.respond(:press(vec2(F32(barn) / 3 + 0.005, 0.77)))
+    world.respond(:watch_nest_at(vec2(F32(barn) / 3 + 0.005, 0.77)))
     expect world.watched == barn * 36
-    world.respond(:press(vec2(F32(barn + 1) / 3 - 0.005, 0.999)))
+    world.respond(:watch_nest_at(vec2(F32(barn + 1) / 3 - 0.005, 0.999)))
     expect world.watched == barn * 36 + 35
   }
 
@@ -105,7 +108,7 @@ test "the meadow takes a new window's shape, and keeps its insects and the horse
 
 test "a horse that's standing where it was led stays there when a phone is turned upright" {
   var world = World(2)
-  world.respond(:point(vec2(0.6, 0.62), false))
+  world.respond(:lead(vec2(0.6, 0.62), :trot))
   run_for(edit world, 10)
   world.resize(0.5)
   run_for(edit world, 5)
@@ -120,7 +123,7 @@ test "the horse ends up under a pointer that's held still, however the window ch
   set_time_limit(5m)
   var world = World(1.6)
   share = vec2(F32(x), F32(y)) / 256
-  world.respond(:press(vec2(share.x, 0.2 + share.y * 0.56)))
+  world.respond(:lead(vec2(share.x, 0.2 + share.y * 0.56), :canter))
   for shape in shapes {
     run_for(edit world, 1)
     world.resize(0.33 + F32(shape) / 70)
@@ -133,18 +136,11 @@ test "the horse ends up under a pointer that's held still, however the window ch
 
 test "the rider takes over after a canter, unless the pointer is still held down" {
   var world = World(1.6)
-  world.respond(:press(vec2(0.5, 0.5)))
+  world.respond(:lead(vec2(0.5, 0.5), :canter))
   run_for(edit world, 30)
   expect not world.meadow.reins.is_wandering
 
-  world.respond(
-    each(
-      Request.canter(vec2(-1, 0)),
-      :point(vec2(0.5, 0.5), false),
-      :point(vec2(0.5, 0.9), false),
-      :let_go,
-    )
-  )
+  world.respond(each(Request.ride(vec2(-1, 0), :canter), :lead(vec2(0.5, 0.5), :trot), :let_go))
   run_for(edit world, 30)
   expect world.meadow.reins.is_wandering and 1 < world.meadow.horse.speed < 7.6
 }
@@ -152,13 +148,13 @@ test "the rider takes over after a canter, unless the pointer is still held down
 test "a rider who's left to wander sets off at once, and never stops to graze" {
   set_time_limit(2m)
   var world = World(1.6)
-  world.respond(:press(vec2(each(0, 0.1, 0.4, 0.7, 1), each(0.2, 0.45, 0.62, 0.75))))
+  world.respond(:lead(vec2(each(0, 0.1, 0.4, 0.7, 1), each(0.2, 0.45, 0.62, 0.75)), :canter))
   run_for(edit world, 10)
   world.respond(:wander)
   run_for(edit world, 1)
   for _ in 0..19 * steps_per_second {
     world.step()
-    expect world.meadow.horse.speed > 1 and not world.meadow.reins.is_urged
+    expect world.meadow.horse.speed > 1 and world.meadow.reins.pace == :trot
   }
 }
 
@@ -193,7 +189,7 @@ test "only flight leaves a line, whatever is done to the pointer, the window and
 test "the horse ends up under the pointer, however much sky the words need" {
   var world = World(each(2.16, 4), each(0.1, 1))
   point = vec2(0.6, 0.65)
-  world.respond(:press(point))
+  world.respond(:lead(point, :canter))
   run_for(edit world, 20)
   view = world.layout.view()
   expect world.layout.sky_share > 0.25
@@ -286,9 +282,9 @@ test "another nest, a closed caption or a skip ends the call for good" {
   var world = after_whistling()
   run_for(edit world, 5)
   expect with_horse(world) != []
-  world.respond(each(Request.watch_next, :press(vec2(0.9, 0.9)), :stop_watching, :later))
+  world.respond(each(Request.watch_next, :watch_nest_at(vec2(0.9, 0.9)), :stop_watching, :later))
   for step in 0..15 * steps_per_second {
-    if step == 5 * steps_per_second { world.respond(:press(vec2(0.005, 0.77))) }
+    if step == 5 * steps_per_second { world.respond(:watch_nest_at(vec2(0.005, 0.77))) }
     world.step()
     expect with_horse(world) == []
   }
@@ -298,7 +294,7 @@ test "another nest, a closed caption or a skip ends the call for good" {
 
 test "the call goes on if the same nest is pressed again, or the window changes shape" {
   var world = after_whistling()
-  world.respond(:press(vec2(0.005, 0.77)))
+  world.respond(:watch_nest_at(vec2(0.005, 0.77)))
   world.resize(0.5)
   run_for(edit world, 19)
   expect with_horse(world) == [0, 1]

@@ -3,9 +3,13 @@ import shading { Vec2, clamp, direction, mix, smoothstep, vec2 }
 import ../rules/colony { barn_count }
 import ./field { Field, yard_radius }
 
-pub const trot_speed: F32 = 7.5
-pub const canter_speed: F32 = 14
 const hoofbeats_per_stride = 2
+
+// How fast the horse is asked to go, in meters a second.
+pub table Pace | speed: F32 {
+  trot         | 7.5
+  canter       | 14
+}
 
 // `strides` counts those taken so far. `grazing` runs from 0 with its head up to 1 with it down.
 pub data Horse {
@@ -17,14 +21,14 @@ pub data Horse {
 }
 
 // Returns whether a hoof struck the ground.
-pub fn Horse.step(edit self, field: Field, lead: Vec2, is_urged: Bool, seconds: F32) -> Bool {
+pub fn Horse.step(edit self, field: Field, lead: Vec2, pace: Pace, seconds: F32) -> Bool {
   to_goal = field.within_reach(lead) - @at
   course = @around_yards(field, to_goal)
   off_course = @heading.cross(course).atan2(@heading.dot(course))
 
   // It pulls up in good time. It also slows for a sharp turn, or it would circle a goal beside it.
-  pace = clamp(to_goal.length() - 2, 0, if is_urged { canter_speed } else { trot_speed })
-  @speed = mix(@speed, pace * mix(1, 0.3, min(off_course.abs(), 1)), seconds * 2.6)
+  wanted_speed = clamp(to_goal.length() - 2, 0, pace.speed)
+  @speed = mix(@speed, wanted_speed * mix(1, 0.3, min(off_course.abs(), 1)), seconds * 2.6)
   turn = clamp(off_course * 3, -2, 2) * min(@speed * 0.6, 1)
   @heading = @heading.rotate(direction(turn * seconds)).normalize_or_zero()
   @at = field.confine(field.outside_yards(@at + @heading * (@speed * seconds)), 1)

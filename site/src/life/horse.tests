@@ -1,8 +1,8 @@
 // Returns how many times a hoof struck.
-fn ride(edit horse: Horse, meadow: Field, to: Vec2, seconds: Int, is_urged: Bool = false) -> Int {
+fn ride(edit horse: Horse, meadow: Field, to: Vec2, seconds: Int, pace: Pace = :trot) -> Int {
   var hoofbeats = 0
   for _ in 0..seconds * 30 {
-    if horse.step(meadow, to, is_urged, 1.0 / 30.0) { hoofbeats += 1 }
+    if horse.step(meadow, to, pace, 1.0 / 30.0) { hoofbeats += 1 }
   }
 
   hoofbeats
@@ -20,7 +20,7 @@ test "urging it on turns a trot into a canter" {
   var horse = Horse { at: vec2(30, 50) }
   _ = ride(edit horse, Field(1.8), vec2(115, 50), 3)
   expect horse.speed.is_near(7.5, 0.1)
-  _ = ride(edit horse, Field(1.8), vec2(115, 50), 3, is_urged: true)
+  _ = ride(edit horse, Field(1.8), vec2(115, 50), 3, pace: :canter)
   expect horse.speed.is_near(14, 0.1)
 }
 
@@ -39,6 +39,6 @@ test "it finds its way past each barn from every side, in a meadow of any shape"
 
 test "it pulls up from a canter without overshooting and turning back" {
   var horse = Horse { at: vec2(30, 50) }
-  _ = ride(edit horse, Field(1.8), vec2(90, 50), 12, is_urged: true)
+  _ = ride(edit horse, Field(1.8), vec2(90, 50), 12, pace: :canter)
   expect 87 < horse.at.x < 90 and horse.heading.x > 0.99
 }

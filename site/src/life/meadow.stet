@@ -166,7 +166,7 @@ pub fn Meadow.step(edit self) {
 
   @steps += 1
   @reins.step(@horse, @field, @insects, edit @rng, step_seconds)
-  if @horse.step(@field, @reins.goal, @reins.is_urged, step_seconds) {
+  if @horse.step(@field, @reins.goal, @reins.pace, step_seconds) {
     insects.kick_up(edit @insects, @field, @horse, edit @rng, is_raining: @is_raining())
   }
 

@@ -3,6 +3,7 @@ import ../report
 import ../rules/colony { nest_of }
 import ../rules/food_chain
 import ../rules/nest
+import ./horse { Pace }
 import ./midge
 import ./flight
 
@@ -17,7 +18,7 @@ fn ride(
   if in_rain { meadow.skip_a_minute() }
   for step in 0..seconds * steps_per_second {
     before = meadow.swallows
-    meadow.reins.lead(vec2(34, 46) + direction(F32(step) * 0.007) * (8 + F32(step) * 0.003), false)
+    meadow.reins.lead(vec2(34, 46) + direction(F32(step) * 0.007) * (8 + F32(step) * 0.003), :trot)
     meadow.step()
     for id, bird in meadow.swallows { watch(before[id], bird, meadow.insects) }
   }
@@ -62,7 +63,7 @@ fn trot_in_a_ring(
   var meadow = Meadow(field, seed), barns = List.filled(3, Catering {})
   for step in 0..seconds * steps_per_second {
     before = meadow.swallows
-    meadow.reins.lead(middle + direction(F32(step) / 60 * 7 / radius) * radius, false)
+    meadow.reins.lead(middle + direction(F32(step) / 60 * 7 / radius) * radius, :trot)
     meadow.step()
     for id, bird in meadow.swallows {
       barns[id / 72].steps_in_beaks += meadow.insects.beaks[id]
@@ -137,7 +138,7 @@ fn run_for(edit meadow: Meadow, seconds: Int) {
 test "a horse that's left standing grazes for a while, and then the rider moves it on" {
   var meadow = Meadow(Field(1.8), 1)
   start = meadow.horse.at
-  meadow.reins.lead(start, false)
+  meadow.reins.lead(start, :trot)
   run_for(edit meadow, 11)
   expect meadow.horse.at == start and meadow.insects.air.is_empty()
   run_for(edit meadow, 6)
@@ -215,7 +216,7 @@ test "a bird that's at its nest moves with its barn when the meadow changes shap
 
 test "every nest ages once a second" {
   var meadow = Meadow(Field(1.8), 1)
-  meadow.reins.lead(meadow.horse.at, false)
+  meadow.reins.lead(meadow.horse.at, :trot)
   run_for(edit meadow, 10)
   expect meadow.insects.nests.all(
     home => home.chicks.map(chick => chick.hunger) == [290, 310, 280, 300]
@@ -227,11 +228,11 @@ test "every swallow finds the horse again after a wide meadow has become a narro
   var meadow = Meadow(Field(2.4), 1), have_caught = Set<Int>()
 
   // With the horse held still, there's nothing to catch, and the birds spread out.
-  meadow.reins.lead(meadow.horse.at, true)
+  meadow.reins.lead(meadow.horse.at, :canter)
   run_for(edit meadow, 20)
   meadow.reshape(Field(0.6))
   for step in 0..60 * steps_per_second {
-    meadow.reins.lead(vec2(40, 96) + direction(F32(step) * 0.01) * 12, false)
+    meadow.reins.lead(vec2(40, 96) + direction(F32(step) * 0.01) * 12, :trot)
     meadow.step()
     for id, load in meadow.insects.beaks {
       if load > 0 { _ = have_caught.add(id) }
@@ -250,7 +251,7 @@ test "whatever shape the meadow takes, a bird on the wing gets somewhere within 
   set_time_limit(5m)
   fields = shapes.map(shape => Field(0.4 + F32(shape) / 57))
   var meadow = Meadow(fields[0], seed)
-  if is_horse_held { meadow.reins.lead(meadow.horse.at, true) }
+  if is_horse_held { meadow.reins.lead(meadow.horse.at, :canter) }
   run_for(edit meadow, 8)
   meadow.reshape(fields[1])
 
@@ -268,7 +269,7 @@ test "whatever shape the meadow takes, a bird on the wing gets somewhere within 
 }
 
 fn stand_for(edit meadow: Meadow, seconds: Int) {
-  meadow.reins.lead(meadow.horse.at, true)
+  meadow.reins.lead(meadow.horse.at, :canter)
   run_for(edit meadow, seconds)
 }
 
@@ -287,7 +288,7 @@ test "three minutes' rest undoes a random ride in which the meadow keeps changin
   for _ in 0..6 {
     (x, y) = rng.float32_pair()
     meadow.reshape(Field(0.4 + F32(rng.float()).powi(2) * 8))
-    meadow.reins.lead(vec2(x, y) * meadow.field.size, rng.chance(0.5))
+    meadow.reins.lead(vec2(x, y) * meadow.field.size, if rng.chance(0.5) { :canter } else { :trot })
     run_for(edit meadow, 8)
   }
 
@@ -305,7 +306,7 @@ fn trodden_patches(meadow: Meadow) -> List<Int> {
 test "one canter's track still shows after 20 seconds, and has gone after three minutes" {
   set_time_limit(2m)
   var meadow = Meadow(Field(1.94), each(1..=3))
-  meadow.reins.lead(vec2(100, 48), true)
+  meadow.reins.lead(vec2(100, 48), :canter)
   run_for(edit meadow, 7)
   track = trodden_patches(meadow)
   stand_for(edit meadow, 20)
@@ -390,7 +391,7 @@ fn run_until(edit meadow: Meadow, second: Int) {
 fn step_around_oval(edit meadow: Meadow) {
   (middle, radii) = (meadow.field.size * vec2(0.5, 0.6), vec2(32, 18))
   around = ((meadow.horse.at - middle) / radii).normalize_or_zero()
-  meadow.reins.lead(middle + around.rotate(direction(0.6)) * radii * 1.08, false)
+  meadow.reins.lead(middle + around.rotate(direction(0.6)) * radii * 1.08, :trot)
   meadow.step()
 }
 
@@ -453,7 +454,7 @@ fn meadow_of(home: Nest, second: Int) -> Meadow {
   var meadow = Meadow(Field(1.8), 1)
   meadow.insects = food_chain.FoodChain.new(meadow.insects.grass, List.filled(nest_count, home))
   meadow.steps = (second - 90) * steps_per_second
-  meadow.reins.lead(meadow.horse.at, true)
+  meadow.reins.lead(meadow.horse.at, :canter)
   meadow
 }
 
@@ -600,8 +601,8 @@ test "each shower's tally agrees with a count of the beaks, and only shows under
   var meadow = Meadow(Field(1.94), 1), caught = [0, 0, 0]
   for second in 90..840 {
     // The second shower finds the horse standing for half of its minute.
-    if second == 390 { meadow.reins.lead(meadow.horse.at, true) }
-    if second == 420 { meadow.reins.stop_urging() }
+    if second == 390 { meadow.reins.lead(meadow.horse.at, :canter) }
+    if second == 420 { meadow.reins.let_go() }
     words = caught.map(count => "The swallows caught {count.with_commas()} in that shower.")
     expect notice(meadow) == match second {
       140..=149 | 350..=359 | 740..=749 =>
@@ -810,7 +811,8 @@ test "in a real ride, a called bird flies as any other must, and catches nothing
   for step in 0..140 * steps_per_second {
     if step % 700 == 0 { meadow.whistle(step / 1400 * 17) }
     if step % 500 == 0 {
-      meadow.reins.lead(meadow.field.middle_of(step % 4096), step % 1000 == 0)
+      pace: Pace = if step % 1000 == 0 { :canter } else { :trot }
+      meadow.reins.lead(meadow.field.middle_of(step % 4096), pace)
     }
 
     (birds, beaks) = (meadow.swallows, meadow.insects.beaks)

@@ -3,7 +3,7 @@ import random { Rng }
 import shading { Vec2 }
 import ../rules/food_chain { patch_count }
 import ./field { Field }
-import ./horse { Horse }
+import ./horse { Horse, Pace }
 import ./insects { Insects }
 
 // She lets the horse graze for this many seconds before she takes over.
@@ -12,7 +12,7 @@ const rider_patience: F32 = 12
 // She doesn't take over while the reins are held.
 pub type Reins {
   pub readonly goal: Vec2,
-  pub readonly is_urged: Bool = false,
+  pub readonly pace: Pace = :trot,
   pub readonly is_wandering: Bool = true,
   is_held: Bool = false,
   seconds_idle: F32 = 0,
@@ -20,14 +20,14 @@ pub type Reins {
 
 pub fn Reins.new(goal: Vec2) -> Reins { Reins { goal } }
 
-// A pointer urges the horse on for as long as it's held down.
-pub fn Reins.lead(edit self, goal: Vec2, is_held: Bool) {
-  self = Reins { goal, is_urged: is_held, is_held, is_wandering: false }
+// A pointer only asks for a canter while it's down, so it then holds the reins until it lets go.
+pub fn Reins.lead(edit self, goal: Vec2, pace: Pace) {
+  self = Reins { goal, pace, is_held: pace == :canter, is_wandering: false }
 }
 
 // A key sets the goal and the pace, and then lets go.
-pub fn Reins.send(edit self, goal: Vec2, is_urged: Bool) {
-  self = Reins { goal, is_urged, is_wandering: false }
+pub fn Reins.send(edit self, goal: Vec2, pace: Pace) {
+  self = Reins { goal, pace, is_wandering: false }
 }
 
 // As far as she's concerned the horse has arrived, so she picks her own way at the next step.
@@ -35,7 +35,7 @@ pub fn Reins.let_wander(edit self, horse: Horse) { self = Reins(horse.at) }
 
 pub fn Reins.move_goal(edit self, goal: Vec2) { @goal = goal }
 
-pub fn Reins.stop_urging(edit self) { (@is_urged, @is_held) = (false, false) }
+pub fn Reins.let_go(edit self) { (@pace, @is_held) = (:trot, false) }
 
 pub fn Reins.step(
   edit self,
@@ -46,7 +46,7 @@ pub fn Reins.step(
   seconds: F32,
 ) {
   if horse.speed < 1 and not @is_held { @seconds_idle += seconds }
-  if @seconds_idle > rider_patience { (@is_wandering, @is_urged) = (true, false) }
+  if @seconds_idle > rider_patience { (@is_wandering, @pace) = (true, :trot) }
   if @is_wandering and (field.within_reach(@goal) - horse.at).length() < 9 {
     @goal = fresh_grass(horse, field, insects, edit rng)
   }

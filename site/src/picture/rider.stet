@@ -3,7 +3,7 @@
 import math { tau }
 import shading { Rgb, Vec2, Vec3, cos, direction, mix, sin, smoothstep, srgb, tanh, vec2, vec3 }
 import ../life/field { Field }
-import ../life/horse { Horse, canter_speed, trot_speed }
+import ../life/horse { Horse, Pace }
 import ../life/meadow { Meadow }
 import ./stage { Area, Stage, project }
 import ./strokes { Stroke }
@@ -93,8 +93,8 @@ data Gait { cycle: F32, effort: F32, canter: F32 }
 fn limbs(horse: Horse, time: F32) -> List<Limb> {
   gait = Gait {
     cycle: F32(horse.strides.floor_mod(1) * tau),
-    effort: smoothstep(0, trot_speed * 0.7, horse.speed),
-    canter: smoothstep(trot_speed, canter_speed * 0.85, horse.speed),
+    effort: smoothstep(0, Pace.trot.speed * 0.7, horse.speed),
+    canter: smoothstep(Pace.trot.speed, Pace.canter.speed * 0.85, horse.speed),
   }
 
   bounce = mix(sin(gait.cycle * 2) * 0.025, sin(gait.cycle) * 0.05, gait.canter) * gait.effort
