@@ -2,6 +2,7 @@
 import browser
 import icons { Icon }
 import ./controls
+import ./input
 import ./report { BarnReport, NestReport, barn_names }
 import ./ride
 import ./rules/colony { Parent }
@@ -29,15 +30,15 @@ task show_hints {
 }
 
 view Page() {
-  <main class="light" on.keydown={controls.hear(event)} on.keyup={ride.release_key(event)}>
+  <main class="light" on.keydown={controls.press_key(event)} on.keyup={controls.lift_key(event)}>
     <canvas
       role="img"
       aria-label="A rider in a golden meadow, with swallows hunting around the horse, and rows of nests below."
       on.mount={await ride.play(element)}
-      on.pointerdown={ride.press(event)}
-      on.pointermove={ride.follow(event)}
-      on.pointerup={ride.release(event)}
-      on.pointercancel={ride.release(event)}
+      on.pointerdown={input.press_pointer(event)}
+      on.pointermove={input.move_pointer(event)}
+      on.pointerup={input.lift_pointer(event)}
+      on.pointercancel={input.lift_pointer(event)}
     ></canvas>
     <header class.after-dark={ride.latest?.is_dark == true}>
       <h1>"Swallows at Hoof Height"</h1>
@@ -88,13 +89,13 @@ view Caption(nest: NestReport) {
     <controls.TouchButton
       class="ghost icon small"
       aria-label="Stop watching"
-      on.press={ride.ask(:stop_watching)}
+      on.press={input.ask(:stop_watching)}
     >
       <Icon name={icons.x}/>
     </controls.TouchButton>
     <p>{nest.brood}</p>
     for parent in Parent.all { <p><Tag parent={parent}/>" {nest.errand_of(parent)}."</p> }
-    <controls.TouchButton class="small whistle" on.press={ride.whistle(value)}>
+    <controls.TouchButton class="small whistle" on.press={input.press_whistle(value)}>
       "Whistle"
     </controls.TouchButton>
   </aside>

@@ -4,50 +4,58 @@ import widgets/dialog
 import widgets/shortcuts { Command }
 import widgets/tooltips
 import ./arrows { Way }
+import ./input
 import ./ride
 
-type Control = ride(Way) | next_nest | whistle | stop_watching | later | pause | help
+type Control = next_nest | whistle | stop_watching | later | pause | help
+type Shortcut = ride(Way) | operate(Control)
 
-const commands: List<Command<Control>> = [
+const commands: List<Command<Shortcut>> = [
   Command { id: :ride(:left), label: "Ride left", keys: "left" },
   Command { id: :ride(:right), label: "Ride right", keys: "right" },
   Command { id: :ride(:away), label: "Ride away", keys: "up" },
   Command { id: :ride(:nearer), label: "Ride nearer", keys: "down" },
-  Command { id: :next_nest, label: "Watch the next nest", keys: "n" },
-  Command { id: :whistle, label: "Whistle for the watched pair", keys: "w" },
-  Command { id: :stop_watching, label: "Stop watching", keys: "escape" },
-  Command { id: :later, label: "Later in the day", keys: "l" },
-  Command { id: :pause, label: "Pause", keys: "p" },
-  Command { id: :help, label: "Help", keys: "?" },
+  Command { id: :operate(:next_nest), label: "Watch the next nest", keys: "n" },
+  Command { id: :operate(:whistle), label: "Whistle for the watched pair", keys: "w" },
+  Command { id: :operate(:stop_watching), label: "Stop watching", keys: "escape" },
+  Command { id: :operate(:later), label: "Later in the day", keys: "l" },
+  Command { id: :operate(:pause), label: "Pause", keys: "p" },
+  Command { id: :operate(:help), label: "Help", keys: "?" },
 ]
 
 var listener = shortcuts.Listener()
 var shows_help = false
 
-pub fn hear(key: KeyEvent) {
+pub fn press_key(key: KeyEvent) {
   // An arrow may repeat once more before the help has taken the focus.
   if @shows_help { return }
 
   // Shift only sets the pace, so it makes no other shortcut of a key.
-  ride.note_shift(key)
-  control = @listener.press(KeyEvent { ..key, shift: false }, commands) else return
-  if control is :ride(way) { ride.hold_arrow(key, way) }
+  input.note_shift(key)
+  shortcut = @listener.press(KeyEvent { ..key, shift: false }, commands) else return
+  match shortcut {
+    :ride(way) => input.press_arrow(key, way)
 
-  // If the rest repeated, a held key would flicker the pause, or flash between day and night.
-  if not key.repeat or control is :ride(_) | :next_nest { operate(control) }
+    // If the rest repeated, a held key would flicker the pause, or flash between day and night.
+    :operate(control) => if not key.repeat or control == :next_nest { operate(control) }
+  }
+}
+
+pub fn lift_key(key: KeyEvent) {
+  input.note_shift(key)
+  input.lift_key(key)
 }
 
 fn operate(control: Control) {
   match control {
-    :ride(way) => ride.ask(ride.stretch(way))
-    :next_nest => ride.ask(:watch_next)
-    :whistle => ride.ask(:whistle)
-    :stop_watching => ride.ask(:stop_watching)
-    :later => ride.ask(:later)
+    :next_nest => input.ask(:watch_next)
+    :whistle => input.ask(:whistle)
+    :stop_watching => input.ask(:stop_watching)
+    :later => input.ask(:later)
     :pause => ride.toggle_pause()
     :help => {
       @shows_help = true
-      ride.drop_arrows()
+      input.drop_arrows()
     }
   }
 }
@@ -85,7 +93,7 @@ pub view TouchButton(children: view(), on.press: Int?, ...button) {
     on.pointerdown={
       // Not every browser's click says what made it.
       @mouse = if event.touch or event.pen { none } else { event.id }
-      @has_acted = event.touch and ride.pointers.are_any_down()
+      @has_acted = event.touch and input.is_any_pointer_down()
       if @has_acted { on.press(none) }
     }
     on.click={

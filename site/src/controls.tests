@@ -23,14 +23,14 @@ test "a key that's held acts only once, unless it rides or steps along the nests
     if command.id is :ride(_) { continue }
 
     // The ride is paused from each key's first press, so only its repeats could change anything.
-    if command.id == :pause { tab.click("Resume") }
+    if command.id == :operate(:pause) { tab.click("Resume") }
     tab.key_down(command.keys)
     wait(100ms)
     at_first = tab.screen()
     for _ in 0..9 {
       tab.key_repeat(command.keys)
       wait(100ms)
-      expect (tab.screen() != at_first) == (command.id == :next_nest)
+      expect (tab.screen() != at_first) == (command.id == :operate(:next_nest))
       expect tab.count(css("header.after-dark")) == 0
     }
 

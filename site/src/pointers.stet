@@ -1,10 +1,11 @@
-// Which pointer has the reins, when several fingers are on the picture at once.
+// Which pointer has the reins, when several are on the picture at once.
 
 // A `free` pointer went down on a nest, and may still be dragged out to lead the horse. A `barred`
 // one has been down while another had the reins, and can't have them until it has lifted.
 type Role = free | leading | barred
 
-pub type Pointers { down: Map<Int, Role> = Map() }
+// `resting_mouse` has clicked Whistle, and hasn't been on the meadow outside the caption since.
+pub type Pointers { down: Map<Int, Role> = Map(), pub readonly resting_mouse: Int? = none }
   // Only one has the reins, and none of the others can inherit them.
   claim every id, role in @down {
     every other, other_role in @down { role != :leading or other == id or other_role == :barred }
@@ -46,4 +47,18 @@ pub fn Pointers.lift(edit self, id: Int) {
   claim every other, role in old @down { other == id or @down.get(other) == role }
 
   _ = @down.swap_remove(id)
+}
+
+pub fn Pointers.rest(edit self, mouse: Int) {
+  claim @resting_mouse == mouse and identical(@down, old @down)
+
+  @resting_mouse = mouse
+}
+
+// No other pointer ends a mouse's rest.
+pub fn Pointers.end_rest(edit self, id: Int) {
+  claim @resting_mouse == (if old @resting_mouse == id { none } else { old @resting_mouse })
+  claim identical(@down, old @down)
+
+  if @resting_mouse == id { @resting_mouse = none }
 }

@@ -2,6 +2,7 @@ import random
 import test_tabs { css, wait }
 import ./viewer { Viewer, counts_on, watching_at_second_240 }
 import ./world { Request }
+import ./life/horse { Pace }
 
 with test_tabs
 
