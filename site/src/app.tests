@@ -3,8 +3,9 @@ import test_tabs { BoundingBox, BrowserTab, TestColor, css, open_tab, wait }
 import ./life/horse { Pace }
 import ./life/midge { hoof_height }
 import ./viewer {
-  Viewer, around, is_bay, is_blue, is_gold, is_green, is_mud, is_navy, is_red, is_sky_blue,
-  is_trodden, is_white, is_inside, window_sizes,
+  Viewer, around, arrow_ways, box_at, circle, counts_on, expect_apart_inside, lens_in, open_page,
+  is_bay, is_blue, is_gold, is_green, is_mud, is_navy, is_red, is_sky_blue, is_trodden, is_white,
+  is_inside, window_sizes,
 }
 import ./world
 
@@ -145,11 +146,19 @@ test "after a minute there are chicks of every age, and those that have fledged 
   meadow = page.twin.meadow
   var eggs = List<Vec2>(), bare_crowns = List<Vec2>(), blue_crowns = List<Vec2>()
   for id, nest in meadow.insects.nests {
-    if nest.chicks.is_empty() { eggs.push(page.pixel_on_nest(id, vec2(0.15, -0.12))) }
+    if nest.chicks.is_empty() {
+      eggs.push(page.pixel_on(page.in_loft(id), vec2(0.15, -0.12)))
+    }
+
     for chick in nest.chicks.filter(other => other.hunger < 100) {
       x = (F32(chick.seat) - 1.5) * 0.42
-      if chick.growth() < 7 { bare_crowns.push(page.pixel_on_nest(id, vec2(x, -0.2))) }
-      if chick.growth() > 30 { blue_crowns.push(page.pixel_on_nest(id, vec2(x, -0.44))) }
+      if chick.growth() < 7 {
+        bare_crowns.push(page.pixel_on(page.in_loft(id), vec2(x, -0.2)))
+      }
+
+      if chick.growth() > 30 {
+        blue_crowns.push(page.pixel_on(page.in_loft(id), vec2(x, -0.44)))
+      }
     }
   }
 
@@ -160,7 +169,7 @@ test "after a minute there are chicks of every age, and those that have fledged 
   feeders = meadow.swallows.filter_map(bird => {
     :at_nest(some(seat)) = bird.errand else return none
     side: F32 = if bird.id % 2 == 0 { -0.36 } else { 0.36 }
-    page.pixel_on_nest(bird.id / 2, vec2((F32(seat) - 1.5) * 0.42 + side, -0.57))
+    page.pixel_on(page.in_loft(bird.id / 2), vec2((F32(seat) - 1.5) * 0.42 + side, -0.57))
   })
 
   expect page.percent(feeders, is_navy) > 80
@@ -193,16 +202,14 @@ test "the page counts the insects, and each barn's sign says how it's doing" {
 
 test "each sign shows its name, load, distance and fledglings whole, in a window of any size" {
   set_time_limit(12m)
-  tab = Viewer(390, 780).tab
+  tab = open_page(390, 780)
   wait(25s)
   for (width, height) in window_sizes {
     tab.resize(width, height)
     for barn, board in tab.bounding_boxes(css(".signs li")) {
       parts = tab.bounding_boxes(css(".signs li:nth-child({barn + 1}) > *"))
       expect parts.size == 3
-      for k, part in parts {
-        expect is_inside(part, board) and not parts[..k].any(other => other.overlaps(part))
-      }
+      expect_apart_inside(parts, board)
     }
 
     expect not tab.overflows_horizontally(css(".signs li, .signs li > *"))
@@ -241,7 +248,7 @@ test "pressing a nest shows it close up, with its parents' turns and what they'r
   expect page.percent(turn, is_white) > 70
 
   aims = [98, 99].filter_map(parent => meadow.swallows[parent].aim(meadow.insects))
-  target = List.filled_by(12, k => page.pixel_of(aims[0], hoof_height) + direction(F32(k)) * 8.3)
+  target = circle(page.pixel_of(aims[0], hoof_height), 8.3, 12, 1)
   expect page.percent(target, is_red) > 70
 
   // The lens has the nest's wall, and above it a row of four hungry chicks.
@@ -312,9 +319,7 @@ test "the keys ride and choose nests, in a window that's been made as narrow as 
 test "each arrow key rides its own way" {
   set_time_limit(12m)
   var page = Viewer()
-  for (arrow, way) in [
-    ("up", vec2(0, -1)), ("right", vec2(1, 0)), ("down", vec2(0, 1)), ("left", vec2(-1, 0)),
-  ] {
+  for (arrow, way) in arrow_ways {
     page.press(arrow, :ride(way, :trot))
     page.pass(3s)
     page.expect_same_ride()
@@ -338,9 +343,9 @@ test "the keys ride every way at either pace, just as a pointer 25 m off would" 
   set_time_limit(12m)
   var page = Viewer(), led = world.World(1.6)
   (modifier, pace) = each(("", Pace.trot), ("shift+", Pace.canter))
-  for (arrow, way) in [
-    ("up", vec2(0, -1)), ("left", vec2(-1, 0)), ("down", vec2(0, 1)), ("right", vec2(1, 0)),
-  ] {
+
+  // This order takes the horse around a square.
+  for (arrow, way) in [2, 0, 3, 1].map(k => arrow_ways[k]) {
     pointer = page.pixel_of(page.twin.meadow.horse.at + way * 25, 0) / page.size
     led.respond(:lead(pointer, pace))
     for _ in 0..180 { led.step() }
@@ -353,7 +358,7 @@ test "the keys ride every way at either pace, just as a pointer 25 m off would" 
 
 test "hints come and go, the ride can be paused, and there's help" {
   set_time_limit(12m)
-  tab = Viewer().tab
+  tab = open_page()
   expect tab.is_visible("Lead the horse with your pointer, and hold it down to canter.")
   tab.click("Pause")
   counts = tab.texts(css(".census li"))
@@ -377,15 +382,14 @@ test "a paused page counts the insects that it shows" {
   page.pass(400ms)
   page.tab.press("p")
   wait(1s)
-  expect page.tab.texts(css(".census b"))[1] == page.twin.meadow.insects.air.size.with_commas()
+  expect counts_on(page.tab)[1] == page.twin.meadow.insects.air.size.with_commas()
 }
 
 // It waits for one frame, and leaves the twin where it is.
 fn expect_words_of_twin(page: Viewer) {
   wait(100ms)
   words = report.Report(page.twin.meadow, page.twin.watched)
-  counts = [words.census.in_grass, words.census.in_air, words.census.in_beaks, words.census.eaten]
-  expect page.tab.texts(css(".census b")) == counts.map(count => count.with_commas())
+  page.expect_same_ride()
   expect page.tab.texts(css(".beakful")) == words.barns.filter_map(barn => barn.beakful?.words())
   nest = words.nest else panic("no nest is watched")
   expect page.tab.texts(css(".caption p"))
@@ -416,11 +420,8 @@ test "the words match the world throughout a pause, whatever is done during it" 
 // A pole is 10.4 m tall, and the head of a fledgling on the top wire reaches 10.6 m.
 fn expect_words_above_wires(page: Viewer) {
   skyline = page.pixel_of(Vec2.zero(), 10.65).y
-  open_sky = BoundingBox { x: 0, y: 0, width: F64(page.size.x), height: F64(skyline) }
-  boxes = page.tab.bounding_boxes(css("h1, .census li, .buttons"))
-  for k, box in boxes {
-    expect is_inside(box, open_sky) and not boxes[..k].any(other => other.overlaps(box))
-  }
+  open_sky = box_at(Vec2.zero(), vec2(page.size.x, skyline))
+  expect_apart_inside(page.tab.bounding_boxes(css("h1, .census li, .buttons")), open_sky)
 }
 
 test "no pole or wire crosses a word when a phone is turned on its side" {
@@ -493,7 +494,7 @@ fn header_bottoms(tab: BrowserTab) -> List<F64> {
 test "the words leave the meadow the same room in any window, whatever they say" {
   set_time_limit(12m)
   with_no_counts = header_bottoms(open_tab("/"))
-  tab = Viewer().tab
+  tab = open_page()
   for key in ["n", "l", "?"] {
     wait(12s)
     tab.press("p")
@@ -512,8 +513,7 @@ test "the longest counts have room, whole and above the wires, in any window" {
     page.resize(width, height)
     page.pass(100ms)
     expect_words_above_wires(page)
-    (figures, counts) =
-      (page.tab.texts(css(".census b")), page.tab.bounding_boxes(css(".census li")))
+    (figures, counts) = (counts_on(page.tab), page.tab.bounding_boxes(css(".census li")))
 
     // The first has five digits, and a comma that's half as wide.
     digit = page.tab.bounding_boxes(css(".census b"))[0].width / 5.5
@@ -564,7 +564,7 @@ test "a hint comes as the sky grays, and the tally stays with the rainbow while 
 
 test "the tally is whole, and clear of a watched nest's caption and lens, in a window of any size" {
   set_time_limit(12m)
-  tab = Viewer().tab
+  tab = open_page()
   tab.press("l")
   wait(30s)
   for _ in 0..4 { tab.press("l") }
@@ -575,20 +575,12 @@ test "the tally is whole, and clear of a watched nest's caption and lens, in a w
   for (width, height) in window_sizes {
     tab.resize(width, height)
     wait(100ms)
-    (across, down) = (F64(width), F64(height))
-    above_lofts = BoundingBox { x: 0, y: 0, width: across, height: down * 0.76 }
-    lens = BoundingBox {
-      x: across - down * 0.212,
-      y: down * 0.548,
-      width: down * 0.2,
-      height: down * 0.2,
-    }
-
-    boxes = tab.bounding_boxes(css("main > header, .notice, .caption")) + [lens]
+    size = vec2(F32(width), F32(height))
+    lens = lens_in(size)
+    around_lens = box_at(lens.center - lens.radius, vec2(2, 2) * lens.radius)
+    boxes = tab.bounding_boxes(css("main > header, .notice, .caption")) + [around_lens]
     expect boxes.size == 4
-    for k, box in boxes {
-      expect is_inside(box, above_lofts) and not boxes[..k].any(other => other.overlaps(box))
-    }
+    expect_apart_inside(boxes, box_at(Vec2.zero(), size * vec2(1, 0.76)))
   }
 }
 
@@ -653,8 +645,9 @@ test "a caption's words and buttons are whole, and clear of each other and the l
   for (width, height) in window_sizes {
     page.tab.resize(width, height)
     wait(100ms)
-    (across, down) = (F64(width), F64(height))
-    beside_lens = BoundingBox { x: 0, y: 0, width: across - down * 0.215, height: down * 0.76 }
+    size = vec2(F32(width), F32(height))
+    lens = lens_in(size)
+    beside_lens = box_at(Vec2.zero(), vec2(lens.center.x - lens.radius * 1.03, size.y * 0.76))
     caption = page.tab.bounding_box(css(".caption"))
     parts = page.tab.bounding_boxes(css(".caption > *"))
     whistle = page.tab.bounding_box("Whistle")

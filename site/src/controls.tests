@@ -2,7 +2,7 @@ import random
 import shading { vec2 }
 import test_tabs { css, open_tab, wait }
 import ./life/horse { Pace }
-import ./viewer { Viewer, counts_on, errands_on, watching_at_second_240 }
+import ./viewer { Viewer, counts_on, arrow_ways, errands_on, open_page, watching_at_second_240 }
 import ./world { Request }
 
 with test_tabs
@@ -17,7 +17,7 @@ test "the ride stays paused if P is held a moment too long" {
 
 test "a key that's held acts only once, unless it rides or steps along the nests" {
   set_time_limit(12m)
-  tab = Viewer().tab
+  tab = open_page()
   tab.click("Pause")
   for command in commands {
     if command.id is :ride(_) { continue }
@@ -68,10 +68,6 @@ test "a held arrow rides on to the red barn after W is tapped, though it no long
   expect page.called() == 2
   expect (page.twin.meadow.horse.at - page.twin.meadow.field.door(0)).length() < 25
 }
-
-const arrow_ways = [
-  ("left", vec2(-1, 0)), ("right", vec2(1, 0)), ("up", vec2(0, -1)), ("down", vec2(0, 1)),
-]
 
 // The keys that a test is holding. The arrows are in the order that they went down.
 data Hand { arrows: List<Int> = [], has_shift: Bool = false }
@@ -188,7 +184,7 @@ test "no arrow is left stuck, wherever it's let go" {
 
 // What the page says after each of its keys in turn, apart from the arrows.
 fn screens_after_keys(has_shift: Bool) -> List<Text> {
-  tab = Viewer().tab
+  tab = open_page()
   if has_shift { tab.key_down("shift") }
   screens = commands.filter(command => command.id is not :ride(_)).map(command => {
     tab.press(command.keys)
@@ -297,7 +293,7 @@ test "a whistle in a pause waits, and has its 20 seconds once the ride goes on" 
 
 test "an arrow that's let go in a pause doesn't stick, and the ride is as if there were no pause" {
   set_time_limit(12m)
-  (tab, pauses) = (Viewer().tab, each(true, false))
+  (tab, pauses) = (open_page(), each(true, false))
   tab.key_down("left")
   wait(2s)
   if pauses {
@@ -313,7 +309,7 @@ test "an arrow that's let go in a pause doesn't stick, and the ride is as if the
 
 test "a held arrow outranks the mouse, and the ride is as if that hadn't been touched" {
   set_time_limit(12m)
-  (tab, uses_mouse) = (Viewer().tab, each(true, false))
+  (tab, uses_mouse) = (open_page(), each(true, false))
   tab.key_down("left")
   wait(1s)
   if uses_mouse {

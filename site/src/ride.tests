@@ -1,6 +1,6 @@
 import random
 import test_tabs { css, wait }
-import ./viewer { Viewer, counts_on, watching_at_second_240 }
+import ./viewer { Viewer, counts_on, open_page, watching_at_second_240 }
 import ./world { Request }
 import ./life/horse { Pace }
 
@@ -243,7 +243,7 @@ test "a click on Whistle, and no other whistle, frees the rider until the mouse 
 
 test "a press on a nest can be dragged out to lead the horse, and the nest is still watched" {
   set_time_limit(12m)
-  tab = Viewer().tab
+  tab = open_page()
   tab.point_at(css("canvas"), 480, 530)
   tab.pointer_down()
   wait(1s)
@@ -255,7 +255,7 @@ test "a press on a nest can be dragged out to lead the horse, and the nest is st
 
 test "a hidden tab waits" {
   set_time_limit(12m)
-  tab = Viewer().tab
+  tab = open_page()
   wait(10s)
   expect counts_on(tab) == ["34,376", "2,218", "763", "237"]
   tab.hide()

@@ -1,10 +1,12 @@
 // Helpers for the page's tests. The world is the same on every run, so a test keeps a twin of the
 // page's world in step with it, and asks the twin where in the picture each thing should be.
-import shading { Vec2, vec2 }
+import shading { Camera2d, Vec2, direction, vec2 }
 import test_tabs { BoundingBox, BrowserTab, TestColor, css, open_blank_tab, wait }
-import ./picture/lofts { mount_of }
+import ./picture/lofts
+import ./picture/nests { Mount }
 import ./picture/stage { project }
 import ./rules/colony { NestId }
+import ./rules/food_chain { four_counts }
 import ./world { Request, World }
 
 // Phones held both ways, tablets, laptops, a large screen, and some odd windows.
@@ -13,18 +15,28 @@ pub const window_sizes = [
   (768, 1024), (1024, 768), (1280, 800), (1366, 650), (1920, 950), (1600, 400),
 ]
 
-// `held` is what the arrows that are down should be asking for, which the twin hears at every step.
-pub data Viewer { tab: BrowserTab, twin: World, size: Vec2, held: Request? = none }
+pub const arrow_ways = [
+  ("left", vec2(-1, 0)), ("right", vec2(1, 0)), ("up", vec2(0, -1)), ("down", vec2(0, 1)),
+]
 
-// Drawing in software is slow, so it's off except in `look`.
-pub fn Viewer.new(width: Int = 960, height: Int = 600) -> Viewer {
+// ## The page and its twin
+
+// Drawing in software is slow, so it's off except in `Viewer.look`.
+pub fn open_page(width: Int = 960, height: Int = 600) -> BrowserTab {
   tab = open_blank_tab()
   tab.add_gpu()
   tab.resize(width, height)
   tab.set_frame_rate(10)
   tab.visit("/")
   tab.set_gpu_drawing(false)
-  size = vec2(F32(width), F32(height))
+  tab
+}
+
+// `held` is what the arrows that are down should be asking for, which the twin hears at every step.
+pub data Viewer { tab: BrowserTab, twin: World, size: Vec2, held: Request? = none }
+
+pub fn Viewer.new(width: Int = 960, height: Int = 600) -> Viewer {
+  (tab, size) = (open_page(width, height), vec2(F32(width), F32(height)))
   Viewer { tab, twin: World(size.x / size.y, headroom(tab, height)), size }
 }
 
@@ -72,20 +84,6 @@ pub fn Viewer.press(edit self, key: Str, request: Request) {
   @twin.respond(request)
 }
 
-// What the page counts in the grass, in the air, in beaks and eaten.
-pub fn counts_on(tab: BrowserTab) -> List<Text> { tab.texts(css(".census b")) }
-
-// What the caption says that the watched pair are doing.
-pub fn errands_on(tab: BrowserTab) -> List<Text> { tab.texts(css(".caption p"))[1..] }
-
-// A horse that had gone another way, or at another pace, would have put up different insects. The
-// page only counts them on each half second.
-pub fn Viewer.expect_same_ride(self) {
-  census = @twin.meadow.insects.census()
-  counts = [census.in_grass, census.in_air, census.in_beaks, census.eaten]
-  expect @tab.texts(css(".census b")) == counts.map(count => count.with_commas())
-}
-
 // It's second 240, and the first nest is being watched.
 pub fn watching_at_second_240(width: Int = 960, height: Int = 600) -> Viewer {
   var page = Viewer(width, height)
@@ -95,23 +93,57 @@ pub fn watching_at_second_240(width: Int = 960, height: Int = 600) -> Viewer {
   page
 }
 
+// ## The words
+
+// What the page counts in the grass, in the air, in beaks and eaten.
+pub fn counts_on(tab: BrowserTab) -> List<Text> { tab.texts(css(".census b")) }
+
+// What the caption says that the watched pair are doing.
+pub fn errands_on(tab: BrowserTab) -> List<Text> { tab.texts(css(".caption p"))[1..] }
+
 // How many of the watched pair the caption has with the horse.
 pub fn Viewer.called(self) -> Int {
   @tab.texts(css(".caption p")).count(line => line.ends_with("e is flying with the horse."))
 }
 
-// The pixel that shows a place in the meadow.
+// A horse that had gone another way, or at another pace, would have put up different insects. The
+// page only counts them on each half second.
+pub fn Viewer.expect_same_ride(self) {
+  counts = four_counts(@twin.meadow.insects.census())
+  expect counts_on(@tab) == counts.map(count => count.with_commas())
+}
+
+// ## Pixels
+
+pub fn Viewer.view(self) -> Camera2d { @twin.layout.view() }
+
+// The pixel that shows a place in the picture.
+pub fn Viewer.pixel_at(self, at: Vec2) -> Vec2 { (at - @view().top_left) / @view().size * @size }
+
+// The same for a place in the meadow.
 pub fn Viewer.pixel_of(self, ground: Vec2, height: F32) -> Vec2 {
-  view = @twin.layout.view()
-  (project(ground, height) - view.top_left) / view.size * @size
+  @pixel_at(project(ground, height))
 }
 
 // The same for a place on a nest, which is measured as in picture/nests.stet.
-pub fn Viewer.pixel_on_nest(self, nest: NestId, at: Vec2) -> Vec2 {
-  view = @twin.layout.view()
-  mount = mount_of(nest, view)
-  (mount.rim + at * mount.scale - view.top_left) / view.size * @size
+pub fn Viewer.pixel_on(self, nest: Mount, at: Vec2) -> Vec2 {
+  @pixel_at(nest.rim + at * nest.scale)
 }
+
+pub fn Viewer.in_loft(self, nest: NestId) -> Mount { lofts.mount_of(nest, @view()) }
+
+// How many pixels there are to a meter.
+pub fn Viewer.meter(self) -> F32 { @size.x / @twin.meadow.field.size.x }
+
+pub data Lens { center: Vec2, radius: F32 }
+
+// Where the close-up should be in a window of this size. It's worked out here, and not by the code
+// that draws it.
+pub fn lens_in(size: Vec2) -> Lens {
+  Lens { center: vec2(size.x, 0) + vec2(-0.112, 0.648) * size.y, radius: size.y * 0.1 }
+}
+
+pub fn Viewer.lens(self) -> Lens { lens_in(@size) }
 
 // What percentage of these pixels are of some color.
 pub fn Viewer.percent(self, pixels: [Vec2], is_wanted: fn(TestColor) -> Bool) -> Int {
@@ -124,12 +156,37 @@ pub fn around(middle: Vec2, radius: F32) -> List<Vec2> {
   List.filled_by(25, k => middle + vec2(F32(k % 5 - 2), F32(k / 5 - 2)) * (radius / 2))
 }
 
+// Pixels around a circle, which are `step` radians apart.
+pub fn circle(middle: Vec2, radius: F32, count: Int, step: F32) -> List<Vec2> {
+  List.filled_by(count, k => middle + direction(F32(k) * step) * radius)
+}
+
+// ## Boxes
+
+pub fn box_at(top_left: Vec2, size: Vec2) -> BoundingBox {
+  BoundingBox { x: F64(top_left.x), y: F64(top_left.y), width: F64(size.x), height: F64(size.y) }
+}
+
+pub fn Viewer.window(self) -> BoundingBox { box_at(Vec2.zero(), @size) }
+
+pub fn is_under(pixel: Vec2, boxes: [BoundingBox]) -> Bool {
+  boxes.any(box => box.overlaps(box_at(pixel, vec2(1, 1))))
+}
+
+pub fn expect_apart_inside(boxes: [BoundingBox], outer: BoundingBox) {
+  for k, box in boxes {
+    expect is_inside(box, outer) and not boxes[..k].any(other => other.overlaps(box))
+  }
+}
+
 pub fn is_inside(inner: BoundingBox, outer: BoundingBox) -> Bool {
   outer.x <= inner.x
     and inner.x + inner.width <= outer.x + outer.width
     and outer.y <= inner.y
     and inner.y + inner.height <= outer.y + outer.height
 }
+
+// ## Colors
 
 pub fn is_gold(c: TestColor) -> Bool { c.r > 150 and c.r >= c.g and c.g > c.b + 50 }
 pub fn is_trodden(c: TestColor) -> Bool { c.g > c.b + 40 and c.r < c.g + 42 }

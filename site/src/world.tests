@@ -1,5 +1,7 @@
 import shading { vec2 }
 import ./life/weather
+import ./rules/food_chain { four_counts }
+import ./viewer { arrow_ways }
 
 test "letting go and choosing a nest both leave the horse on its way" {
   var world = World(1.6)
@@ -64,7 +66,7 @@ test "the horse trots after the pointer, canters while it's held down, and stops
 
 test "the horse rides the way that it's asked to" {
   var world = World(1.6)
-  way = each(vec2(-1, 0), vec2(1, 0), vec2(0, -1), vec2(0, 1))
+  (_, way) = each(arrow_ways)
   start = world.meadow.horse.at
   world.respond(:ride(way, :trot))
   run_for(edit world, 9)
@@ -220,9 +222,7 @@ test "left alone, the sky grays at 41 seconds, and it rains from 51 to 111 and f
 test "until the first drop falls, the hunt is just what it would be with no showers" {
   var world = World(1.6)
   for _ in 1..51 * steps_per_second { world.step() }
-  census = world.meadow.insects.census()
-  expect (census.in_grass, census.in_air, census.in_beaks, census.eaten)
-    == (35_034, 1529, 579, 2570)
+  expect four_counts(world.meadow.insects.census()) == [35_034, 1529, 579, 2570]
 }
 
 // These counts are from the program as it was before it had a whistle.
@@ -231,9 +231,7 @@ test "a day's ride with no whistle is just what it was, though a nest is watched
   var world = World(1.6)
   world.respond(:watch_next)
   run_for(edit world, 600)
-  census = world.meadow.insects.census()
-  expect (census.in_grass, census.in_air, census.in_beaks, census.eaten)
-    == (33_878, 2722, 665, 26_844)
+  expect four_counts(world.meadow.insects.census()) == [33_878, 2722, 665, 26_844]
 }
 
 // The header is 30.8 pixels tall there.
@@ -241,9 +239,7 @@ test "at 1280x800, five minutes that nobody touches end with the counts that the
   set_time_limit(2m)
   var world = World(1.6, 30.8 / 800)
   run_for(edit world, 300)
-  census = world.meadow.insects.census()
-  expect (census.in_grass, census.in_air, census.in_beaks, census.eaten)
-    == (36_342, 352, 639, 14_660)
+  expect four_counts(world.meadow.insects.census()) == [36_342, 352, 639, 14_660]
 }
 
 test "a whistle with no nest watched does nothing" {

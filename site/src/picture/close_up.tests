@@ -1,13 +1,11 @@
-import shading { direction }
-import test_tabs { BoundingBox, TestColor, css, wait }
+import test_tabs { TestColor, css, wait }
 import ../viewer {
-  Viewer, watching_at_second_240, is_bay, is_inside, is_jade, is_red, is_magenta, is_navy, is_white,
-  window_sizes, counts_on, errands_on,
+  Viewer, box_at, circle, is_under, lens_in, watching_at_second_240, is_bay, is_inside, is_jade,
+  is_red, is_magenta, is_navy, is_white, window_sizes, counts_on, errands_on,
 }
 import ../life/flight
 import ../life/horse { Horse }
 import ../life/swallow { Swallow }
-import ./light
 import ./marks { Mark }
 import ./rider
 import ./stage { project }
@@ -36,11 +34,10 @@ fn expect_pair_marked(page: Viewer) {
   for id, pronoun in ["She", "He"] {
     bird = watched_pair(page)[id]
     pixel = page.pixel_of(bird.flight.at, bird.height)
-    meter = page.size.x / page.twin.meadow.field.size.x
-    ring = List.filled_by(12, k => pixel + direction(F32(k) * 0.52) * (2.1 * meter))
+    ring = circle(pixel, 2.1 * page.meter(), 12, 0.52)
     expect bird.errand is not :at_nest(_)
     expect page.percent(ring, c => if id == 0 { is_magenta(c) } else { is_jade(c) }) > 60
-    expect gap_to_tag(page, pronoun, pixel) < 2.5 * meter
+    expect gap_to_tag(page, pronoun, pixel) < 2.5 * page.meter()
   }
 }
 
@@ -80,15 +77,14 @@ test "each parent's tag is in the window, and stays with it on the wing and at t
   for (width, height) in window_sizes {
     page.resize(width, height)
     page.press("n", :watch_next)
-    window = BoundingBox { x: 0, y: 0, width: F64(width), height: F64(height) }
     for _ in 0..4 {
       page.pass(600ms)
       meadow = page.twin.meadow
-      expect page.tab.bounding_boxes(css(".tags .tag")).all(box => is_inside(box, window))
+      expect page.tab.bounding_boxes(css(".tags .tag")).all(box => is_inside(box, page.window()))
       for parent, pronoun in ["She", "He"] {
         bird = watched_pair(page)[parent]
         if bird.errand is :at_nest(_) {
-          expect gap_to_tag(page, pronoun, lens_center(page)) < page.size.y * 0.1
+          expect gap_to_tag(page, pronoun, page.lens().center) < page.lens().radius
           at_the_nest += 1
         } else if is_by_the_lens(page, bird) {
           expect_tags_off_lens(page, [pronoun])
@@ -97,7 +93,7 @@ test "each parent's tag is in the window, and stays with it on the wing and at t
 
           // By the horse, a tag may step aside.
           meters: F32 = if (bird.flight.at - meadow.horse.at).length() < 12 { 11 } else { 2.5 }
-          expect gap < meters * page.size.x / meadow.field.size.x
+          expect gap < meters * page.meter()
           on_the_wing += 1
         }
       }
@@ -105,13 +101,6 @@ test "each parent's tag is in the window, and stays with it on the wing and at t
   }
 
   expect on_the_wing > 40 and at_the_nest > 0
-}
-
-// The pixel that shows a place on the nest in the lens.
-fn in_close_up(page: Viewer, at: Vec2) -> Vec2 {
-  view = page.twin.layout.view()
-  mount = in_lens(0, view)
-  (mount.rim + at * mount.scale - view.top_left) / view.size * page.size
 }
 
 test "a brooding mother spreads her wings in the rows and the close-up, and her chicks peep out" {
@@ -126,11 +115,11 @@ test "a brooding mother spreads her wings in the rows and the close-up, and her 
   }
 
   page.look()
-  meadow = page.twin.meadow
+  (meadow, magnified) = (page.twin.meadow, in_lens(0, page.view()))
   expect page.tab.texts(css(".caption p"))[1] == "She is keeping the chicks dry."
   wings = [vec2(-0.6, -0.45), vec2(-0.3, -0.49), vec2(0.3, -0.49), vec2(0.6, -0.45)]
-  expect page.percent(wings.map(at => in_close_up(page, at)), is_navy) == 100
-  bills = [F32(-0.63), -0.21, 0.21, 0.63].map(x => in_close_up(page, vec2(x, -0.1)))
+  expect page.percent(wings.map(at => page.pixel_on(magnified, at)), is_navy) == 100
+  bills = [F32(-0.63), -0.21, 0.21, 0.63].map(x => page.pixel_on(magnified, vec2(x, -0.1)))
   expect page.percent(bills, c => c.r > 200 and c.b < 130) == 100
 
   // In the rows, these nests have young chicks, and no father in the way.
@@ -140,7 +129,7 @@ test "a brooding mother spreads her wings in the rows and the close-up, and her 
   })
 
   brooded = young.filter(id => meadow.is_brooding(id * 2))
-  in_rows = brooded.flat_map(id => wings.map(at => page.pixel_on_nest(id, at)))
+  in_rows = brooded.flat_map(id => wings.map(at => page.pixel_on(page.in_loft(id), at)))
   expect brooded.size > 10 and page.percent(in_rows, is_navy) == 100
 
   // A skip ends the rain. She's still at the nest in this frame, but only sitting.
@@ -149,13 +138,11 @@ test "a brooding mother spreads her wings in the rows and the close-up, and her 
   page.tab.set_gpu_drawing(true)
   wait(100ms)
   expect page.tab.texts(css(".caption p"))[1] == "She is sitting at the nest."
-  expect page.percent(wings[1..].map(at => in_close_up(page, at)), is_navy) == 0
+  expect page.percent(wings[1..].map(at => page.pixel_on(magnified, at)), is_navy) == 0
 }
 
-fn lens_center(page: Viewer) -> Vec2 { vec2(page.size.x, 0) + vec2(-0.112, 0.648) * page.size.y }
-
 fn expect_nothing_through_rim(page: Viewer) {
-  rim = List.filled_by(90, k => lens_center(page) + direction(F32(k) * 0.07) * page.size.y * 0.1)
+  rim = circle(page.lens().center, page.lens().radius, 90, 0.07)
   expect page.percent(rim, is_white) == 100
 }
 
@@ -177,7 +164,7 @@ test "no wing or tail crosses the close-up's rim, whether a parent is feeding or
     while page.twin.watched != feeder.map(bird => bird.id / 2) { page.press("n", :watch_next) }
     page.look()
     expect_nothing_through_rim(page)
-    back = in_close_up(page, vec2(F32(parent * 2 - 1) * 0.27, -0.57))
+    back = page.pixel_on(in_lens(0, page.view()), vec2(F32(parent * 2 - 1) * 0.27, -0.57))
     expect page.percent([back], is_navy) == 100
   }
 
@@ -203,7 +190,7 @@ test "at night both tags are inside the close-up's rim, and apart, in a window o
       // A tag's ends are round.
       for x in [box.x + box.height / 2, box.x + box.width - box.height / 2] {
         end = vec2(F32(x), F32(box.y + box.height / 2))
-        expect (end - lens_center(page)).length() + F32(box.height / 2) < page.size.y * 0.095
+        expect (end - page.lens().center).length() + F32(box.height / 2) < page.lens().radius * 0.95
       }
     }
   }
@@ -212,8 +199,7 @@ test "at night both tags are inside the close-up's rim, and apart, in a window o
 // How much of a circle around the rider's head is paler than the grass.
 fn pale_around_rider(page: Viewer, meters: F32) -> Int {
   head = page.pixel_of(page.twin.meadow.horse.at, 7)
-  radius = meters * page.size.x / page.twin.meadow.field.size.x
-  page.percent(List.filled_by(30, k => head + direction(F32(k) * 0.21) * radius), c => c.b > 130)
+  page.percent(circle(head, meters * page.meter(), 30, 0.21), c => c.b > 130)
 }
 
 test "a whistle's ring spreads from the rider and fades, and there's none with no nest watched" {
@@ -243,27 +229,21 @@ test "a whistle's ring spreads from the rider and fades, and there's none with n
 
 // Whether it's within 3 m of the lens's corner of the meadow.
 fn is_by_the_lens(page: Viewer, bird: Swallow) -> Bool {
-  offset = (lens_center(page) - page.pixel_of(bird.flight.at, bird.height)).max(Vec2.zero())
-  offset.length() < page.size.y * 0.1 + 3 * page.size.x / page.twin.meadow.field.size.x
+  offset = (page.lens().center - page.pixel_of(bird.flight.at, bird.height)).max(Vec2.zero())
+  offset.length() < page.lens().radius + 3 * page.meter()
 }
 
 fn expect_tags_off_lens(page: Viewer, pronouns: [Str]) {
-  window = BoundingBox { x: 0, y: 0, width: F64(page.size.x), height: F64(page.size.y) }
   for pronoun in pronouns {
-    expect gap_to_tag(page, pronoun, lens_center(page)) > page.size.y * 0.1 + 1.5
-    expect is_inside(page.tab.bounding_box(css(".tags .tag", text: pronoun)), window)
+    expect gap_to_tag(page, pronoun, page.lens().center) > page.lens().radius + 1.5
+    expect is_inside(page.tab.bounding_box(css(".tags .tag", text: pronoun)), page.window())
   }
 }
 
-// The pixels around a parent's ring.
-fn ring_of(page: Viewer, bird: Swallow, meters: F32) -> List<Vec2> {
-  view = page.twin.layout.view()
-  List.filled_by(24, k => {
-    (
-      Mark(bird, rider.shown(page.twin.meadow), view).center + direction(F32(k) * 0.262) * meters
-        - view.top_left
-    ) / view.size * page.size
-  })
+// The pixels around a parent's mark.
+fn around_mark(page: Viewer, bird: Swallow, meters: F32) -> List<Vec2> {
+  mark = Mark(bird, rider.shown(page.twin.meadow), page.view())
+  circle(page.pixel_at(mark.center), meters * page.meter(), 24, 0.262)
 }
 
 test "wherever a bird flies, its mark is whole and off the lens, and only moves if it has to" {
@@ -271,17 +251,17 @@ test "wherever a bird flies, its mark is whole and off the lens, and only moves 
   layout = stage.Layout(F32(width) / F32(height), each(0, 0.2))
   (view, bird) = (layout.view(), Meadow(layout.field, 1).swallows[0])
   horse = Horse { at: layout.field.size / 2 }
-  center = view.top_left + vec2(view.size.x - view.size.y * 0.112, view.size.y * 0.648)
+  (center, radius) = (view.top_left + lens_in(view.size).center, lens_in(view.size).radius)
   for k in 0..120 * 120 {
     at = (vec2(F32(k % 120), F32(k / 120)) / 100 - 0.1) * layout.field.size
     mark = Mark(Swallow { ..bird, flight: flight.Flight { ..bird.flight, at } }, horse, view).center
-    expect (mark - center).length() > view.size.y * 0.1 + 2.6
+    expect (mark - center).length() > radius + 2.6
     expect mark.max(view.top_left + 2.39).min(view.top_left + view.size - 2.39) == mark
 
     shown = project(at, bird.height)
     if layout.field.confine(at, 3) != at { continue }
     expect mark.x == shown.x
-    if (center - shown).max(Vec2.zero()).length() > view.size.y * 0.1 + 3 { expect mark == shown }
+    if (center - shown).max(Vec2.zero()).length() > radius + 3 { expect mark == shown }
   }
 }
 
@@ -297,14 +277,11 @@ test "parents who hunt behind the close-up are marked outside it, and clear of t
   words = page.tab.bounding_boxes(css(".notice, .caption"))
   expect words.size == 2
   for k, bird in watched_pair(page) {
-    expect (page.pixel_of(bird.flight.at, bird.height) - lens_center(page)).length() < 78
-    ring = ring_of(page, bird, 2.1)
+    expect (page.pixel_of(bird.flight.at, bird.height) - page.lens().center).length() < 78
+    ring = around_mark(page, bird, 2.1)
     expect page.percent(ring, c => if k == 0 { is_magenta(c) } else { is_jade(c) }) > 60
     expect ring.all(pixel => gap_to_tag(page, ["He", "She"][k], pixel) > 0)
-    for pixel in ring {
-      dot = BoundingBox { x: F64(pixel.x), y: F64(pixel.y), width: 1, height: 1 }
-      expect not words.any(box => box.overlaps(dot))
-    }
+    expect not ring.any(pixel => is_under(pixel, words))
   }
 
   for tag in page.tab.bounding_boxes(css(".tags .tag")) {
@@ -325,7 +302,7 @@ test "through a whole call behind the close-up, both marks and tags are off it, 
   var page = Viewer(width, height), flown_behind = 0
   for _ in 0..2 { page.press("l", :later) }
   page.press("n", :watch_next)
-  page.point_at(lens_center(page) + offset * page.size.y, is_pressed: true)
+  page.point_at(page.lens().center + offset * page.size.y, is_pressed: true)
   page.pass(21s)
   page.press("w", :whistle)
   for _ in 0..100 {
@@ -334,8 +311,8 @@ test "through a whole call behind the close-up, both marks and tags are off it, 
       if bird.errand is :at_nest(_) { continue }
       if is_by_the_lens(page, bird) { flown_behind += 1 }
       expect_tags_off_lens(page, [["She", "He"][k]])
-      for pixel in ring_of(page, bird, 2.39) {
-        expect (pixel - lens_center(page)).length() > page.size.y * 0.1
+      for pixel in around_mark(page, bird, 2.39) {
+        expect (pixel - page.lens().center).length() > page.lens().radius
         expect pixel.max(Vec2.zero()).min(page.size) == pixel
       }
     }
@@ -347,10 +324,9 @@ test "through a whole call behind the close-up, both marks and tags are off it, 
 // The page's tags lie over its canvas, so a pixel that's under one doesn't show.
 fn percent_showing(page: Viewer, pixels: [Vec2], is_wanted: fn(TestColor) -> Bool) -> Int {
   tags = page.tab.bounding_boxes(css(".tags .tag"))
-  pixels.count(pixel => {
-    dot = BoundingBox { x: F64(pixel.x), y: F64(pixel.y), width: 1, height: 1 }
-    not tags.any(tag => tag.overlaps(dot)) and page.percent([pixel], is_wanted) == 100
-  }) * 100 / pixels.size
+  showing =
+    pixels.count(pixel => not is_under(pixel, tags) and page.percent([pixel], is_wanted) == 100)
+  showing * 100 / pixels.size
 }
 
 test "a called father hides neither horse nor rider as they trot across the window" {
@@ -377,31 +353,16 @@ test "a called father hides neither horse nor rider as they trot across the wind
 }
 
 fn figure_of(page: Viewer) -> List<Stroke> {
-  (meadow, view) = (page.twin.meadow, page.twin.layout.view())
-  horse = rider.in_frame(meadow.horse, meadow.field)
-  rider.figure(horse, Stage {
-    view,
-    field: meadow.field,
-    horse_at: horse.at,
-    pixel: 0.1,
-    time: F32(meadow.steps) / 60,
-    light: light.indoors,
-  })
-}
-
-fn to_pixel(page: Viewer, at: Vec2) -> Vec2 {
-  view = page.twin.layout.view()
-  (at - view.top_left) / view.size * page.size
+  meadow = page.twin.meadow
+  rider.drawn(rider.in_frame(meadow.horse, meadow.field), F32(meadow.steps) / 60)
 }
 
 fn expect_tags_off_horse(page: Viewer) {
-  meter = page.size.x / page.twin.meadow.field.size.x
   tags = page.tab.bounding_boxes(css(".tags .tag"))
   expect tags.size == 2
   for stroke in figure_of(page) {
     for (end, radius) in [(stroke.from, stroke.from_radius), (stroke.to, stroke.to_radius)] {
-      (corner, side) = (to_pixel(page, end - radius), F64(radius * 2 * meter))
-      joint = BoundingBox { x: F64(corner.x), y: F64(corner.y), width: side, height: side }
+      joint = box_at(page.pixel_at(end - radius), vec2(2, 2) * radius * page.meter())
       expect not tags.any(tag => tag.overlaps(joint))
     }
   }
@@ -416,7 +377,7 @@ fn expect_marks_off_horse(edit page: Viewer) {
     .map(stroke => stroke.from.mix(stroke.to, 0.5))
     .filter(at => figure.all(stroke => stroke.color.b < 0.5 or stroke.outside(at) > 0.3))
   expect middles.size >= 4
-  pixels = middles.map(at => to_pixel(page, at))
+  pixels = middles.map(at => page.pixel_at(at))
   expect page.percent(pixels, c => is_white(c) or is_jade(c) or is_magenta(c)) < 15
 }
 
@@ -457,7 +418,7 @@ test "no mark or tag hides horse or rider, whichever way they face, in a call or
     }
 
     nest = crosser.map(bird => bird.id / 2) else panic("none is crossing")
-    page.point_at(page.pixel_on_nest(nest, Vec2.zero()), is_pressed: true)
+    page.point_at(page.pixel_on(page.in_loft(nest), Vec2.zero()), is_pressed: true)
     page.tab.pointer_up()
     expect page.twin.watched == nest
     expect_marks_off_horse(edit page)

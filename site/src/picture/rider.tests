@@ -1,7 +1,8 @@
 import shading { Camera2d }
 import ./light { Light }
 
-fn drawn(horse: Horse, time: F32 = 0) -> List<Stroke> {
+// The figure takes nothing from its stage but the time.
+pub fn drawn(horse: Horse, time: F32 = 0) -> List<Stroke> {
   view = Camera2d { top_left: Vec2.zero(), size: vec2(1, 1) }
   figure(horse, Stage {
     view,

@@ -2,10 +2,7 @@ import shading { direction }
 import ../life/flight
 import ../life/horse { Horse }
 import ../life/swallow { Swallow }
-import ../viewer { window_sizes }
-import ./close_up { lens }
-import ./light
-import ./stage { Stage }
+import ../viewer { lens_in, window_sizes }
 
 // Where a bird is from the horse, up to 13 m each way.
 data Escort { x: i8, y: i8, is_called: Bool }
@@ -21,6 +18,7 @@ test "wherever horse and birds are, the tags are off it and the lens, in view, a
   layout = stage.Layout(F32(width) / F32(height), 30 / F32(height))
   (field, view, birds) = (layout.field, layout.view(), Meadow(layout.field, 1).swallows)
   size = vec2(2.4, 1.3) * (F32(width) * 0.011).clamp(11.52, 16) * view.size.x / F32(width)
+  lens = lens_in(view.size)
   for k in 0..21 * 21 {
     at = field.confine(vec2(F32(k % 21), F32(k / 21)) / 20 * field.size, 1)
     horse = rider.in_frame(Horse { at, heading: direction(F32(turn) / 40) }, field)
@@ -35,7 +33,7 @@ test "wherever horse and birds are, the tags are off it and the lens, in view, a
     for id, tag in tags {
       area = tag.area
       expect not area.overlaps(rider.area(horse))
-      expect area.gap_to(lens(view).0) > view.size.y * 0.1
+      expect area.gap_to(view.top_left + lens.center) > lens.radius
       expect area.top_left.max(view.top_left).min(view.top_left + view.size * vec2(1, 0.761) - size)
         == area.top_left
       mark = Mark(pair[id], horse, view).center
@@ -63,18 +61,8 @@ test "a called pair's marks and tags are whole and apart, whichever way the hors
   marked = pair.map(bird => Mark(bird, horse, view))
   [hers, his] = lay_out(marked, rider.area(horse), view, vec2(5, 2.7)) else panic("one has no tag")
   expect not hers.area.overlaps(his.area)
-  scene = Stage {
-    view,
-    field: meadow.field,
-    horse_at: horse.at,
-    pixel: 0.1,
-    time: 0,
-    light: light.indoors,
-  }
-
-  for bird in pair {
-    mark = Mark(bird, horse, view).center
-    expect rider.figure(horse, scene).all(stroke => stroke.outside(mark) > 1)
+  for mark in marked.map(one => one.center) {
+    expect rider.drawn(horse).all(stroke => stroke.outside(mark) > 1)
     expect [hers, his].all(tag => tag.area.gap_to(mark) > 1)
   }
 }

@@ -1,3 +1,8 @@
+// In the order that the page shows them.
+pub fn four_counts(census: Census) -> [Int; 4] {
+  [census.in_grass, census.in_air, census.in_beaks, census.eaten]
+}
+
 // Every patch has one insect, and an insect's body is just its name.
 fn thin_meadow(head_start: Size = 0) -> FoodChain<Text> {
   FoodChain.new(List.filled(patch_count, 1), List.filled(nest_count, Nest(head_start)))
