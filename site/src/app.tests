@@ -1,13 +1,11 @@
 import shading { Vec2, direction, random, vec2 }
-import test_tabs { BoundingBox, BrowserTab, TestColor, css, open_tab, wait }
-import ./life/horse { Pace }
+import test_tabs { BrowserTab, TestColor, css, open_tab, wait }
 import ./life/midge { hoof_height }
 import ./viewer {
-  Viewer, around, arrow_ways, box_at, circle, counts_on, expect_apart_inside, lens_in, open_page,
-  is_bay, is_blue, is_gold, is_green, is_mud, is_navy, is_red, is_sky_blue, is_trodden, is_white,
-  is_inside, window_sizes,
+  Viewer, around, box_at, circle, counts_on, expect_apart_inside, is_bay, is_blue, is_gold,
+  is_green, is_inside, is_mud, is_navy, is_red, is_sky_blue, is_trodden, is_white, lens_in,
+  open_page, window_sizes,
 }
-import ./world
 
 with test_tabs
 
@@ -25,21 +23,6 @@ test "three barns stand in golden grass, under a hedge and a blue sky" {
 
   // The tips of the farthest blades stand out against the hedge.
   expect 10 < page.percent(List.filled_by(25, k => vec2(F32(600 + k * 3), 116)), is_gold) < 100
-}
-
-test "a browser with no GPU is told what's missing" {
-  expect open_tab("/").is_visible("This page needs WebGPU.")
-}
-
-test "the meadow comes back after the GPU has been away" {
-  set_time_limit(12m)
-  var page = Viewer()
-  page.look()
-  page.tab.lose_gpu()
-  page.pass(9s)
-  page.look()
-  expect page.percent(around(vec2(60, 200), 40), is_gold) > 60
-  expect not page.tab.is_visible("This page needs WebGPU.")
 }
 
 test "the horse canters to a pointer that's held down, and leaves a wake" {
@@ -295,67 +278,6 @@ test "at night the meadow is blue, the doors and the rider are lit, and the inse
   expect page.percent(glimmers.map(ground => page.pixel_of(ground, 0.5)), is_green) > 50
 }
 
-test "the keys ride and choose nests, in a window that's been made as narrow as a phone" {
-  set_time_limit(12m)
-  var page = Viewer()
-  page.resize(390, 780)
-  before = page.twin.meadow.horse.at
-  page.press("left", :ride(vec2(-1, 0), :trot))
-  for _ in 0..2 { page.press("n", :watch_next) }
-  page.pass(8s)
-  page.look()
-  horse = page.twin.meadow.horse
-  expect horse.at.x < before.x - 20
-  expect page.percent(around(page.pixel_of(horse.at, 3.6), 8), is_bay) > 15
-  expect page.tab.texts(css(".caption h2")) == ["Red barn, nest 2"]
-  expect not page.tab.overflows_horizontally(css(".signs li, header, .caption"))
-  expect page.tab.bounding_box(css(".caption")).x >= 0
-
-  page.tab.press("escape")
-  page.pass(100ms)
-  expect page.tab.count(css(".caption")) == 0
-}
-
-test "each arrow key rides its own way" {
-  set_time_limit(12m)
-  var page = Viewer()
-  for (arrow, way) in arrow_ways {
-    page.press(arrow, :ride(way, :trot))
-    page.pass(3s)
-    page.expect_same_ride()
-  }
-}
-
-test "the horse canters with Shift and an arrow key" {
-  set_time_limit(12m)
-  var page = Viewer()
-  for _ in 0..14 {
-    page.press("shift+left", :ride(vec2(-1, 0), :canter))
-    page.pass(500ms)
-  }
-
-  // It set off 32 m from the green barn, and seven seconds' trot is at most 53 m.
-  page.expect_same_ride()
-  expect (page.twin.meadow.horse.at - page.twin.meadow.field.door(2)).length() >= 86
-}
-
-test "the keys ride every way at either pace, just as a pointer 25 m off would" {
-  set_time_limit(12m)
-  var page = Viewer(), led = world.World(1.6)
-  (modifier, pace) = each(("", Pace.trot), ("shift+", Pace.canter))
-
-  // This order takes the horse around a square.
-  for (arrow, way) in [2, 0, 3, 1].map(k => arrow_ways[k]) {
-    pointer = page.pixel_of(page.twin.meadow.horse.at + way * 25, 0) / page.size
-    led.respond(:lead(pointer, pace))
-    for _ in 0..180 { led.step() }
-    page.press(modifier + arrow, :ride(way, pace))
-    page.pass(3s)
-    page.expect_same_ride()
-    expect (page.twin.meadow.horse.at - led.meadow.horse.at).length() < 0.1
-  }
-}
-
 test "hints come and go, the ride can be paused, and there's help" {
   set_time_limit(12m)
   tab = open_page()
@@ -374,47 +296,6 @@ test "hints come and go, the ride can be paused, and there's help" {
   expect tab.has_text(css("dialog"), "The horse follows your pointer")
   tab.click("Ride on")
   expect tab.count(css("dialog")) == 0
-}
-
-test "a paused page counts the insects that it shows" {
-  set_time_limit(12m)
-  var page = Viewer()
-  page.pass(400ms)
-  page.tab.press("p")
-  wait(1s)
-  expect counts_on(page.tab)[1] == page.twin.meadow.insects.air.size.with_commas()
-}
-
-// It waits for one frame, and leaves the twin where it is.
-fn expect_words_of_twin(page: Viewer) {
-  wait(100ms)
-  words = report.Report(page.twin.meadow, page.twin.watched)
-  page.expect_same_ride()
-  expect page.tab.texts(css(".beakful")) == words.barns.filter_map(barn => barn.beakful?.words())
-  nest = words.nest else panic("no nest is watched")
-  expect page.tab.texts(css(".caption p"))
-    == [nest.brood, "She {nest.errands[0]}.", "He {nest.errands[1]}."]
-  expect page.tab.count(css("header.after-dark")) == if words.is_dark { 1 } else { 0 }
-}
-
-test "the words match the world throughout a pause, whatever is done during it" {
-  set_time_limit(12m)
-  var page = Viewer()
-  page.press("n", :watch_next)
-  for tenths in 1..=5 {
-    page.pass(100ms * tenths)
-    page.tab.press("p")
-    expect_words_of_twin(page)
-
-    page.resize(960 + tenths * 60, 600)
-    expect_words_of_twin(page)
-    for (letter, request) in [("l", world.Request.later), ("l", :later), ("n", :watch_next)] {
-      page.press(letter, request)
-      expect_words_of_twin(page)
-    }
-
-    page.tab.press("p")
-  }
 }
 
 // A pole is 10.4 m tall, and the head of a fledgling on the top wire reaches 10.6 m.

@@ -1,5 +1,10 @@
 // Helpers for the page's tests. The world is the same on every run, so a test keeps a twin of the
 // page's world in step with it, and asks the twin where in the picture each thing should be.
+//
+// A test that opens the meadow begins with `set_time_limit(12m)`. It steps both worlds without
+// optimizing, and draws in software, so one run can take a couple of minutes on a busy machine. The
+// limit leaves room for a much slower one. Stet only takes it as a literal in the test's own block,
+// so it can't be a constant, or be set here.
 import shading { Camera2d, Vec2, direction, vec2 }
 import test_tabs { BoundingBox, BrowserTab, TestColor, css, open_blank_tab, wait }
 import ./picture/lofts
