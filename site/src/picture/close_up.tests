@@ -1,17 +1,55 @@
+import shading { direction }
 import test_tabs { TestColor, css, wait }
-import ../viewer {
-  Viewer, box_at, circle, is_under, lens_in, watching_at_second_240, is_bay, is_inside, is_jade,
-  is_red, is_magenta, is_navy, is_white, window_sizes, counts_on, errands_on,
-}
 import ../life/flight
 import ../life/horse { Horse }
+import ../life/midge { hoof_height }
 import ../life/swallow { Swallow }
+import ../viewer {
+  Viewer, around, box_at, circle, counts_on, errands_on, is_bay, is_inside, is_jade, is_magenta,
+  is_mud, is_navy, is_red, is_under, is_white, lens_in, watching_at_second_240, window_sizes,
+}
 import ./marks { Mark }
 import ./rider
 import ./stage { project }
 import ./strokes { Stroke }
 
 with test_tabs
+
+test "pressing a nest shows it close up, with its parents' turns and what they're doing" {
+  set_time_limit(12m)
+  var page = Viewer(1440, 900)
+  page.point_at(vec2(720, 790), is_pressed: true)
+  page.pass(400ms)
+  page.look()
+  (meadow, mother) = (page.twin.meadow, page.twin.meadow.swallows[98])
+  meters = (mother.flight.at - meadow.field.door(1)).length().to_int_clamped()
+  expect page.tab.texts(css(".caption h2")) == ["White barn, nest 14"]
+  expect page.tab.texts(css(".caption p"))[1]
+    == "She is {meters} m out, has {meadow.insects.beaks[98]} and wants {2 + meters / 9}."
+
+  radius = mother.flight.tightest_turn()
+  center = mother.flight.at + mother.flight.heading.perpendicular() * radius
+  turn = List.filled_by(20, k => page.pixel_of(center + direction(F32(k)) * radius, mother.height))
+  expect page.percent(turn, is_white) > 70
+
+  aims = [98, 99].filter_map(parent => meadow.swallows[parent].aim(meadow.insects))
+  target = circle(page.pixel_of(aims[0], hoof_height), 8.3, 12, 1)
+  expect page.percent(target, is_red) > 70
+
+  // The lens has the nest's wall, and above it a row of four hungry chicks.
+  expect page.percent(around(vec2(1339, 612), 8), is_mud) > 80
+  for x in [F32(1296), 1325, 1354, 1382] {
+    expect page.percent(
+      List.filled_by(10, k => vec2(x, 568 + F32(k) * 2.5)),
+      c => c.r > 230 and c.b < 100,
+    ) > 20
+  }
+
+  page.tab.pointer_up()
+  page.tab.click("Stop watching")
+  page.pass(100ms)
+  expect page.tab.count(css(".caption")) == 0
+}
 
 // How many pixels it is from a place to the nearest part of a parent's tag.
 fn gap_to_tag(page: Viewer, pronoun: Str, pixel: Vec2) -> F32 {
