@@ -7,6 +7,7 @@
 // so it can't be a constant, or be set here.
 import shading { Camera2d, Vec2, direction, vec2 }
 import test_tabs { BoundingBox, BrowserTab, TestColor, css, open_blank_tab, wait }
+import ./life/swallow { Swallow }
 import ./picture/lofts
 import ./picture/nests { Mount }
 import ./picture/stage { project }
@@ -96,6 +97,12 @@ pub fn watching_at_second_240(width: Int = 960, height: Int = 600) -> Viewer {
   page.press("n", :watch_next)
   page.pass(21s)
   page
+}
+
+// She comes first.
+pub fn Viewer.watched_pair(self) -> List<Swallow> {
+  nest = @twin.watched else panic("no nest is watched")
+  @twin.meadow.swallows[nest * 2..nest * 2 + 2]
 }
 
 // ## The words
