@@ -4,38 +4,129 @@ import ../rules/colony { nest_of }
 import ../rules/food_chain
 import ../rules/nest
 import ./horse { Pace }
-import ./midge
-import ./flight
+import ./midge { Midge }
+import ./flight { Flight }
 
-// Trots in a ring beside the first barn, and shows `watch` each bird before and after each step.
-fn ride(
+// ## Passing time
+
+fn run_for(edit meadow: Meadow, seconds: Int) {
+  for _ in 0..seconds * steps_per_second { meadow.step() }
+}
+
+// Here and below, a second is counted from the first sunrise, which is 90 before a meadow begins.
+fn run_until(edit meadow: Meadow, second: Int) {
+  while meadow.steps < (second - 90) * steps_per_second { meadow.step() }
+}
+
+// Nothing else moves.
+fn set_clock(edit meadow: Meadow, steps_since_sunrise: Int) {
+  meadow.steps = steps_since_sunrise - 90 * steps_per_second
+}
+
+// ## Riding
+
+// The rider doesn't take over while the reins are held like this.
+fn hold_still(edit meadow: Meadow) { meadow.reins.lead(meadow.horse.at, :canter) }
+
+fn stand_for(edit meadow: Meadow, seconds: Int) {
+  hold_still(edit meadow)
+  run_for(edit meadow, seconds)
+}
+
+// `route` gives the horse's goal at each step. `watch` is shown each bird before and after each
+// one.
+fn trot_along(
+  edit meadow: Meadow,
   seconds: Int,
+  route: fn(F32) -> Vec2,
   watch: fn(Swallow, Swallow, Insects),
-  seed: Int = 1,
-  in_rain: Bool = false,
-) -> Meadow {
-  var meadow = Meadow(Field(1.8), seed)
-  if in_rain { meadow.skip_a_minute() }
+) {
   for step in 0..seconds * steps_per_second {
     before = meadow.swallows
-    meadow.reins.lead(vec2(34, 46) + direction(F32(step) * 0.007) * (8 + F32(step) * 0.003), :trot)
+    meadow.reins.lead(route(F32(step)), :trot)
     meadow.step()
     for id, bird in meadow.swallows { watch(before[id], bird, meadow.insects) }
   }
+}
 
+// Leads the horse around an oval of 64 by 36 m, at a trot, for one step.
+fn step_around_oval(edit meadow: Meadow) {
+  (middle, radii) = (meadow.field.size * vec2(0.5, 0.6), vec2(32, 18))
+  around = ((meadow.horse.at - middle) / radii).normalize_or_zero()
+  meadow.reins.lead(middle + around.rotate(direction(0.6)) * radii * 1.08, :trot)
+  meadow.step()
+}
+
+// ## Setting a scene
+
+// It's this second of the first day, the horse is held still, and every nest is like this one.
+fn meadow_of(home: Nest, second: Int) -> Meadow {
+  var meadow = Meadow(Field(1.8), 1)
+  meadow.insects = food_chain.FoodChain.new(meadow.insects.grass, List.filled(nest_count, home))
+  set_clock(edit meadow, second * steps_per_second)
+  hold_still(edit meadow)
+  meadow
+}
+
+// This is for a test to change.
+fn bird_in(edit meadow: Meadow, id: Int) -> edit Swallow { meadow.swallows[id] }
+
+fn fill_beak(edit meadow: Meadow, id: Int, load: Int) {
+  for patch in 0..load {
+    meadow.insects.flush(patch, Midge(Vec2.zero(), Vec2.zero(), edit meadow.rng))
+  }
+
+  for insect in meadow.insects.air.keys() { expect meadow.insects.snap_up(id, insect) }
+}
+
+// The bird is this far out, has just caught the last of this load, and is about to look around.
+fn send_out(edit meadow: Meadow, id: Int, load: Int, meters: F32 = 60) {
+  fill_beak(edit meadow, id, load)
+  meadow.swallows[id].flight.at += vec2(meters, 0)
+  (meadow.swallows[id].errand, meadow.swallows[id].pause) = (:searching, 0)
+}
+
+// The bird is chasing the only insect that's in the air, which is within its reach.
+fn put_in_reach(edit meadow: Meadow, id: Int) {
+  place = meadow.swallows[id].flight.at + vec2(0, 0.5)
+  meadow.insects.flush(0, Midge(place, place, edit meadow.rng))
+  meadow.swallows[id].errand = :chasing(meadow.insects.air.keys()[0])
+}
+
+// ## Reading what happened
+
+fn is_hunting(bird: Swallow) -> Bool { bird.errand is :searching | :chasing(_) }
+
+fn words_on_signs(meadow: Meadow) -> List<Text> {
+  report.Report(meadow, none).barns.map(sign => sign.beakful?.words() else "")
+}
+
+fn first_caption(meadow: Meadow) -> List<Text> {
+  report.Report(meadow, 0).nest?.errands else panic("it has no caption")
+}
+
+// ## The hunt
+
+// A ring beside the first barn, which widens as the ride goes on.
+fn spiral(step: F32) -> Vec2 { vec2(34, 46) + direction(step * 0.007) * (8 + step * 0.003) }
+
+fn new_meadow(in_rain: Bool) -> Meadow {
+  var meadow = Meadow(Field(1.8), 1)
+  if in_rain { meadow.skip_a_minute() }
   meadow
 }
 
 test "a ride gets food to every nest, and more to the nearest barn than to the farthest" {
-  meadow = ride(70, (_, _, _) => {}, seed: each(1..=4))
+  var meadow = Meadow(Field(1.8), each(1..=4))
+  trot_along(edit meadow, 70, spiral, (_, _, _) => {})
   expect meadow.insects.nests.all(home => home.eaten > 0)
   eaten = meadow.insects.nests.map(home => home.eaten)
   expect eaten[..36].sum() > eaten[72..].sum() * 115 / 100
 }
 
 test "birds from the far barn bring home bigger loads, and fewer of them" {
-  var loads = [List<Int>(), List<Int>(), List<Int>()]
-  _ = ride(70, (before, after, chain) => {
+  var meadow = Meadow(Field(1.8), 1), loads = [List<Int>(), List<Int>(), List<Int>()]
+  trot_along(edit meadow, 70, spiral, (before, after, chain) => {
     if before.errand is :homing and after.errand is :at_nest(_) {
       loads[barn_of(nest_of(after.id))].push(chain.beaks[after.id])
       expect (after.flight.at - Field(1.8).door(after.id / 72)).length() < 1
@@ -53,7 +144,7 @@ data Catering { eaten: Int = 0, trips: Int = 0, steps_in_beaks: Int = 0 }
 fn Catering.wait(self) -> F64 { F64(@steps_in_beaks) / F64(@eaten) }
 fn Catering.load(self) -> F64 { F64(@eaten) / F64(@trips) }
 
-fn trot_in_a_ring(
+fn catering_from_ring(
   field: Field,
   seed: Int,
   middle: Vec2,
@@ -61,15 +152,16 @@ fn trot_in_a_ring(
   seconds: Int,
 ) -> List<Catering> {
   var meadow = Meadow(field, seed), barns = List.filled(3, Catering {})
-  for step in 0..seconds * steps_per_second {
-    before = meadow.swallows
-    meadow.reins.lead(middle + direction(F32(step) / 60 * 7 / radius) * radius, :trot)
-    meadow.step()
-    for id, bird in meadow.swallows {
-      barns[id / 72].steps_in_beaks += meadow.insects.beaks[id]
-      if before[id].errand is :homing and bird.errand is :at_nest(_) { barns[id / 72].trips += 1 }
-    }
-  }
+  trot_along(
+    edit meadow,
+    seconds,
+    step => middle + direction(step / 60 * 7 / radius) * radius,
+    (before, after, chain) => {
+      edit barn = barns[after.id / 72]
+      barn.steps_in_beaks += chain.beaks[after.id]
+      if before.errand is :homing and after.errand is :at_nest(_) { barn.trips += 1 }
+    },
+  )
 
   for id, home in meadow.insects.nests { barns[id / 36].eaten += home.eaten }
   barns
@@ -78,7 +170,7 @@ fn trot_in_a_ring(
 test "whichever barn is ridden around gets its food soonest, and in the smallest loads" {
   set_time_limit(5m)
   (field, near, seed) = (Field(each(0.4, 1.94, 4.85)), each(0..3), each(2, 3))
-  barns = trot_in_a_ring(field, seed, field.yard(near), 13, 60)
+  barns = catering_from_ring(field, seed, field.yard(near), 13, 60)
   for id, other in barns {
     if id == near { continue }
     expect barns[near].wait() * 1.5 < other.wait()
@@ -90,7 +182,7 @@ test "whichever barn is ridden around gets its food soonest, and in the smallest
 test "a barn that's nearer is fed sooner, even where the next one eats as much" {
   set_time_limit(2m)
   field = Field(1.94)
-  barns = trot_in_a_ring(field, 2, field.yard(0) + vec2(14, -8), 16, 120)
+  barns = catering_from_ring(field, 2, field.yard(0) + vec2(14, -8), 16, 120)
   (red, white, green) = (barns[0], barns[1], barns[2])
   expect red.wait() * 1.15 < white.wait() and white.wait() * 1.5 < green.wait()
   expect red.load() < white.load() < green.load()
@@ -98,8 +190,8 @@ test "a barn that's nearer is fed sooner, even where the next one eats as much" 
 }
 
 test "in a real hunt, no bird picks an insect that's inside its tightest turn" {
-  var picks = 0, good_guesses = 0
-  _ = ride(25, (before, after, chain) => {
+  var meadow = new_meadow(each(false, true)), picks = 0, good_guesses = 0
+  trot_along(edit meadow, 25, spiral, (before, after, chain) => {
     :chasing(insect) = after.errand else return
     midge = chain.air.get(insect) else return
     if before.errand == after.errand { return }
@@ -117,22 +209,19 @@ test "in a real hunt, no bird picks an insect that's inside its tightest turn" {
       expect (midge.at - center).length() >= radius
       expect (meeting - center).length() >= radius
     }
-  }, in_rain: each(false, true))
+  })
 
   expect picks > 500 and good_guesses > picks * 9 / 10
 }
 
 test "no bird on the wing stalls, or turns more tightly than its speed allows" {
-  _ = ride(25, (before, after, _) => {
+  var meadow = new_meadow(each(false, true))
+  trot_along(edit meadow, 25, spiral, (before, after, _) => {
     if before.errand is :at_nest(_) { return }
     flown = (after.flight.at - before.flight.at).length()
     turned = before.flight.heading.cross(after.flight.heading).abs()
     expect flown > 0.05 and turned * after.flight.speed.powi(2) / 32 < flown * 1.001
-  }, in_rain: each(false, true))
-}
-
-fn run_for(edit meadow: Meadow, seconds: Int) {
-  for _ in 0..seconds * steps_per_second { meadow.step() }
+  })
 }
 
 test "a horse that's left standing grazes for a while, and then the rider moves it on" {
@@ -149,7 +238,7 @@ test "left to herself, the rider keeps insects in the air, even as the window ch
   var meadow = Meadow(Field(1.8), each(1, 2))
 
   // The first ride ends in a shower, and the second is all dry.
-  meadow.steps = each(0, 140) * steps_per_second
+  set_clock(edit meadow, each(90, 230) * steps_per_second)
   for aspect in [F32(1.8), 0.45, 4, 1] {
     meadow.reshape(Field(aspect))
     run_for(edit meadow, 25)
@@ -164,7 +253,7 @@ test "left to herself, the rider keeps insects in the air, even as the window ch
 
 test "every swallow is home for the night with its catch handed over, and is out again at dawn" {
   var meadow = Meadow(Field(each(0.5, 1.9)), 1)
-  meadow.steps = 410 * steps_per_second
+  set_clock(edit meadow, 500 * steps_per_second)
   run_for(edit meadow, 60)
   expect meadow.swallows.all(bird => bird.errand is :at_nest(_))
   expect meadow.insects.census().in_beaks == 0 and meadow.insects.census().eaten > 1000
@@ -228,16 +317,16 @@ test "every swallow finds the horse again after a wide meadow has become a narro
   var meadow = Meadow(Field(2.4), 1), have_caught = Set<Int>()
 
   // With the horse held still, there's nothing to catch, and the birds spread out.
-  meadow.reins.lead(meadow.horse.at, :canter)
-  run_for(edit meadow, 20)
+  stand_for(edit meadow, 20)
   meadow.reshape(Field(0.6))
-  for step in 0..60 * steps_per_second {
-    meadow.reins.lead(vec2(40, 96) + direction(F32(step) * 0.01) * 12, :trot)
-    meadow.step()
-    for id, load in meadow.insects.beaks {
-      if load > 0 { _ = have_caught.add(id) }
-    }
-  }
+  trot_along(
+    edit meadow,
+    60,
+    step => vec2(40, 96) + direction(step * 0.01) * 12,
+    (_, bird, chain) => {
+      if chain.beaks[bird.id] > 0 { _ = have_caught.add(bird.id) }
+    },
+  )
 
   expect have_caught.size == 216
 }
@@ -251,7 +340,7 @@ test "whatever shape the meadow takes, a bird on the wing gets somewhere within 
   set_time_limit(5m)
   fields = shapes.map(shape => Field(0.4 + F32(shape) / 57))
   var meadow = Meadow(fields[0], seed)
-  if is_horse_held { meadow.reins.lead(meadow.horse.at, :canter) }
+  if is_horse_held { hold_still(edit meadow) }
   run_for(edit meadow, 8)
   meadow.reshape(fields[1])
 
@@ -266,11 +355,6 @@ test "whatever shape the meadow takes, a bird on the wing gets somewhere within 
   }
 
   expect on_their_way.size == 0
-}
-
-fn stand_for(edit meadow: Meadow, seconds: Int) {
-  meadow.reins.lead(meadow.horse.at, :canter)
-  run_for(edit meadow, seconds)
 }
 
 test "three minutes' rest undoes a ride of ten minutes, or of an hour" {
@@ -329,22 +413,13 @@ test "insects creep out of the yards and back to old tracks while the horse is s
   }
 }
 
-fn fill_beak(edit meadow: Meadow, id: Int, load: Int) {
-  for patch in 0..load {
-    meadow.insects.flush(patch, midge.Midge(Vec2.zero(), Vec2.zero(), edit meadow.rng))
-  }
-
-  for insect in meadow.insects.air.keys() { expect meadow.insects.snap_up(id, insect) }
-}
-
 test "a parent moves off when its chick fledges, and then feeds the hungriest that's left" {
   // Each chick is one insect from flying, and the first bird is home with three.
-  var meadow = Meadow(Field(1.8), 1)
-  meadow.insects = food_chain.FoodChain.new(meadow.insects.grass, List.filled(nest_count, Nest(39)))
+  var meadow = meadow_of(Nest(39), 90)
   fill_beak(edit meadow, 0, 3)
 
   // It hands one over just before the nest ages, or in that very step.
-  meadow.swallows[0].pause = each(0.9, 0.99)
+  bird_in(edit meadow, 0).pause = each(0.9, 0.99)
   run_for(edit meadow, 1)
   expect meadow.insects.nests[0].chicks.map(chick => (chick.seat, chick.hunger))
     == [(1, 211), (2, 208), (3, 210)]
@@ -358,12 +433,10 @@ test "a parent moves off when its chick fledges, and then feeds the hungriest th
 test "beakfuls of 3 from 10 m, 5 from 30 m and 10 from 83 m make 6.0 a beakful, from 41 m" {
   // It's time to roost, so each of these birds turns for home at once. The last two are cut short.
   var meadow = Meadow(Field(1.8), 1)
-  meadow.steps = 445 * steps_per_second
+  set_clock(edit meadow, 535 * steps_per_second)
   for (id, load, meters) in [(0, 3, 10), (2, 5, 30), (4, 10, 83), (6, 0, 100), (8, 2, 70)] {
-    fill_beak(edit meadow, id, load)
-    meadow.swallows[id].flight.at += vec2(F32(meters), 0)
-    meadow.swallows[id].seconds_since_catch = 4
-    (meadow.swallows[id].errand, meadow.swallows[id].pause) = (:searching, 0)
+    send_out(edit meadow, id, load, meters: F32(meters))
+    bird_in(edit meadow, id).seconds_since_catch = 4
   }
 
   meadow.step()
@@ -377,23 +450,7 @@ test "beakfuls of 3 from 10 m, 5 from 30 m and 10 from 83 m make 6.0 a beakful, 
   }
 }
 
-fn words_on_signs(meadow: Meadow) -> List<Text> {
-  report.Report(meadow, none).barns.map(sign => sign.beakful?.words() else "")
-}
-
 // ## Showers
-
-fn run_until(edit meadow: Meadow, second: Int) {
-  while meadow.steps < (second - 90) * steps_per_second { meadow.step() }
-}
-
-// Leads the horse around an oval of 64 by 36 m, at a trot, for one step.
-fn step_around_oval(edit meadow: Meadow) {
-  (middle, radii) = (meadow.field.size * vec2(0.5, 0.6), vec2(32, 18))
-  around = ((meadow.horse.at - middle) / radii).normalize_or_zero()
-  meadow.reins.lead(middle + around.rotate(direction(0.6)) * radii * 1.08, :trot)
-  meadow.step()
-}
 
 test "20 seconds into a shower, a horse that's held still has under 50 insects in the air" {
   set_time_limit(2m)
@@ -449,28 +506,6 @@ test "in the rain, the hunters keep up with the horse and skim the grass, and ri
   }
 }
 
-// It's this second of the first day, the horse is held still, and every nest is like this one.
-fn meadow_of(home: Nest, second: Int) -> Meadow {
-  var meadow = Meadow(Field(1.8), 1)
-  meadow.insects = food_chain.FoodChain.new(meadow.insects.grass, List.filled(nest_count, home))
-  meadow.steps = (second - 90) * steps_per_second
-  meadow.reins.lead(meadow.horse.at, :canter)
-  meadow
-}
-
-// The bird is 60 m out, has just caught the last of this load, and is about to look around.
-fn send_out(edit meadow: Meadow, id: Int, load: Int) {
-  fill_beak(edit meadow, id, load)
-  meadow.swallows[id].flight.at += vec2(60, 0)
-  (meadow.swallows[id].errand, meadow.swallows[id].pause) = (:searching, 0)
-}
-
-fn first_caption(meadow: Meadow) -> List<Text> {
-  report.Report(meadow, 0).nest?.errands else panic("it has no caption")
-}
-
-fn is_hunting(bird: Swallow) -> Bool { bird.errand is :searching | :chasing(_) }
-
 test "rain brings a mother home with three insects, to feed and brood, while her mate hunts on" {
   var meadow = meadow_of(nest.brood_of([10, 11, 11, 12], hungers: [300, 2000, 100, 900]), 150)
   for id in [0, 1] { send_out(edit meadow, id, 3) }
@@ -478,7 +513,7 @@ test "rain brings a mother home with three insects, to feed and brood, while her
   expect meadow.swallows[0].errand == :homing and is_hunting(meadow.swallows[1])
 
   // He's kept from looking around again, since he'd soon give up with nothing to catch.
-  meadow.swallows[1].pause = 12
+  bird_in(edit meadow, 1).pause = 12
   run_for(edit meadow, 11)
   expect words_on_signs(meadow) == ["", "", ""]
   expect meadow.insects.nests[0].chicks.map(chick => chick.meals) == [0, 2, 0, 1]
@@ -512,7 +547,7 @@ test "a mother who has turned for home goes all the way, though the rain stops" 
 test "a mother goes out in the rain once the father has fed her last unfeathered chick" {
   var meadow = meadow_of(nest.brood_of([15, 16, 17, 17], hungers: [900, 200, 200, 200]), 150)
   fill_beak(edit meadow, 1, 1)
-  meadow.swallows[1].pause = 10
+  bird_in(edit meadow, 1).pause = 10
   run_for(edit meadow, 9)
   expect meadow.is_brooding(0)
   run_for(edit meadow, 2)
@@ -576,11 +611,9 @@ test "in a real shower, no mother leaves young that need her, or is long in gett
 
 fn notice(meadow: Meadow) -> Text? { report.Report(meadow, none).weather_notice }
 
-// Takes a step, in which the bird catches the only insect that's in the air.
+// Takes a step, in which the bird catches an insect.
 fn catch_one(edit meadow: Meadow, id: Int) {
-  place = meadow.swallows[id].flight.at + vec2(0, 0.5)
-  meadow.insects.flush(0, midge.Midge(place, place, edit meadow.rng))
-  meadow.swallows[id].errand = :chasing(meadow.insects.air.keys()[0])
+  put_in_reach(edit meadow, id)
   meadow.step()
   expect meadow.insects.beaks[id] == 1
 }
@@ -588,9 +621,9 @@ fn catch_one(edit meadow: Meadow, id: Int) {
 test "the tally counts what's caught while it rains, whenever it's delivered" {
   (step, counted) = each((150 * 60 - 1, 0), (150 * 60, 1), (210 * 60 - 1, 1), (210 * 60, 0))
   var meadow = meadow_of(Nest(20), 90)
-  meadow.steps = step - 1 - 90 * 60
+  set_clock(edit meadow, step - 1)
   catch_one(edit meadow, 1)
-  meadow.swallows[1].errand = :homing
+  bird_in(edit meadow, 1).errand = :homing
   run_until(edit meadow, 229)
   expect meadow.insects.nests[0].eaten == 1
   expect notice(meadow) == "The swallows caught {counted} in that shower."
@@ -601,7 +634,7 @@ test "each shower's tally agrees with a count of the beaks, and only shows under
   var meadow = Meadow(Field(1.94), 1), caught = [0, 0, 0]
   for second in 90..840 {
     // The second shower finds the horse standing for half of its minute.
-    if second == 390 { meadow.reins.lead(meadow.horse.at, :canter) }
+    if second == 390 { hold_still(edit meadow) }
     if second == 420 { meadow.reins.let_go() }
     words = caught.map(count => "The swallows caught {count.with_commas()} in that shower.")
     expect notice(meadow) == match second {
@@ -650,8 +683,9 @@ fn send_far_from_horse(edit meadow: Meadow, id: Int, edit rng: Rng) {
     (bearing, heading) = rng.float32_pair()
     at = meadow.horse.at + direction(bearing * 7) * 60
     if meadow.field.confine(at, 0) != at { continue }
-    meadow.swallows[id].flight = flight.Flight { at, heading: direction(heading * 7), speed: 14 }
-    (meadow.swallows[id].errand, meadow.swallows[id].pause) = (:searching, 0)
+    edit bird = bird_in(edit meadow, id)
+    bird.flight = Flight { at, heading: direction(heading * 7), speed: 14 }
+    (bird.errand, bird.pause) = (:searching, 0)
     return
   }
 }
@@ -662,13 +696,13 @@ test "hunters 60 m off are with the horse in ten seconds, keep their loads, and 
   var meadow = meadow_of(Nest(20), 220 + seed), rng = random.new(seed)
 
   // These are the slowest and the quickest that a bird can be.
-  (meadow.swallows[0].pace, meadow.swallows[1].pace) = (0.88, 1.12)
-  for id in [0, 1] { meadow.swallows[id].pause = 100 }
+  for (id, pace) in [(0, F32(0.88)), (1, 1.12)] { bird_in(edit meadow, id).pace = pace }
+  for id in [0, 1] { bird_in(edit meadow, id).pause = 100 }
   for (id, load) in [(0, 2), (1, 1)] { fill_beak(edit meadow, id, load) }
   while meadow.steps < 150 * steps_per_second { step_horse(edit meadow, is_trotting) }
   for id in [0, 1] {
     send_far_from_horse(edit meadow, id, edit rng)
-    meadow.swallows[id].seconds_since_catch = 0
+    bird_in(edit meadow, id).seconds_since_catch = 0
   }
 
   meadow.whistle(0)
@@ -693,9 +727,7 @@ test "hunters 60 m off are with the horse in ten seconds, keep their loads, and 
 
 test "a called bird drops its chase, even with the insect in reach" {
   var meadow = meadow_of(Nest(20), 240)
-  place = meadow.swallows[0].flight.at + vec2(0, 0.5)
-  meadow.insects.flush(0, midge.Midge(place, place, edit meadow.rng))
-  meadow.swallows[0].errand = :chasing(meadow.insects.air.keys()[0])
+  put_in_reach(edit meadow, 0)
   meadow.whistle(0)
   meadow.step()
   expect meadow.swallows[0].errand == :with_horse and meadow.insects.beaks[0] == 0
@@ -703,8 +735,7 @@ test "a called bird drops its chase, even with the insect in reach" {
 
 test "a father who's flying home with five feeds them all, is on the sign, and then comes" {
   var meadow = meadow_of(nest.brood_of([20, 20, 20, 20], hungers: [300, 4000, 100, 1500]), 240)
-  send_out(edit meadow, 1, 5)
-  meadow.swallows[1].flight.at = meadow.field.door(0) + vec2(30, 0)
+  send_out(edit meadow, 1, 5, meters: 30)
   meadow.step()
   expect first_caption(meadow)[1] == "is flying home with 5"
 
@@ -750,7 +781,7 @@ test "a parent that's home with food for eggs waits to hand it over, and then co
 
 test "a parent that's still dozing after sunrise comes out at once" {
   var meadow = meadow_of(Nest(20), 600)
-  for id in [0, 1] { meadow.swallows[id].pause = 8 }
+  for id in [0, 1] { bird_in(edit meadow, id).pause = 8 }
   meadow.whistle(0)
   meadow.step()
   expect first_caption(meadow) == with_the_horse
