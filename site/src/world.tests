@@ -218,15 +218,15 @@ test "left alone, the sky grays at 41 seconds, and it rains from 51 to 111 and f
   }
 }
 
-// These counts are from the program as it was before it had any weather.
-test "until the first drop falls, the hunt is just what it would be with no showers" {
+// The next three pin the counts, so that any change to how an untouched ride goes is noticed.
+
+test "an untouched ride has known counts at the last step before the first shower" {
   var world = World(1.6)
   for _ in 1..51 * steps_per_second { world.step() }
   expect four_counts(world.meadow.insects.census()) == [35_034, 1529, 579, 2570]
 }
 
-// These counts are from the program as it was before it had a whistle.
-test "a day's ride with no whistle is just what it was, though a nest is watched" {
+test "a ride that only watches a nest has known counts after a whole day" {
   set_time_limit(2m)
   var world = World(1.6)
   world.respond(:watch_next)
@@ -235,7 +235,7 @@ test "a day's ride with no whistle is just what it was, though a nest is watched
 }
 
 // The header is 30.8 pixels tall there.
-test "at 1280x800, five minutes that nobody touches end with the counts that the owner saw" {
+test "an untouched ride at 1280x800 has known counts after five minutes" {
   set_time_limit(2m)
   var world = World(1.6, 30.8 / 800)
   run_for(edit world, 300)

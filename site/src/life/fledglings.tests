@@ -1,9 +1,9 @@
-const meadow = Field(1.8)
+const wide_field = Field(1.8)
 
 fn welcome_many(edit young: Fledglings, count: Int) {
   var rng = random.new(1)
-  for k in 0..count { young.welcome(k % barn_count, meadow, edit rng) }
-  for _ in 0..40 * 60 { young.step(meadow, 1.0 / 60.0) }
+  for k in 0..count { young.welcome(k % barn_count, wide_field, edit rng) }
+  for _ in 0..40 * 60 { young.step(wide_field, 1.0 / 60.0) }
 }
 
 test "each fledgling finds a perch of its own, and one too many sends the flock south" {
@@ -20,10 +20,10 @@ test "each fledgling finds a perch of its own, and one too many sends the flock 
 test "the flock is seen to leave, and no bird vanishes until it's past the edge" {
   var young = Fledglings(), rng = random.new(1)
   welcome_many(edit young, 270)
-  young.welcome(0, meadow, edit rng)
+  young.welcome(0, wide_field, edit rng)
   for _ in 0..40 * 60 {
-    in_view = young.birds.count(bird => bird.flight.at.x < meadow.size.x)
-    young.step(meadow, 1.0 / 60.0)
+    in_view = young.birds.count(bird => bird.flight.at.x < wide_field.size.x)
+    young.step(wide_field, 1.0 / 60.0)
     expect young.birds.size >= in_view
   }
 

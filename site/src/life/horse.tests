@@ -1,8 +1,8 @@
 // Returns how many times a hoof struck.
-fn ride(edit horse: Horse, meadow: Field, to: Vec2, seconds: Int, pace: Pace = :trot) -> Int {
+fn ride(edit horse: Horse, field: Field, to: Vec2, seconds: Int, pace: Pace = :trot) -> Int {
   var hoofbeats = 0
   for _ in 0..seconds * 30 {
-    if horse.step(meadow, to, pace, 1.0 / 30.0) { hoofbeats += 1 }
+    if horse.step(field, to, pace, 1.0 / 30.0) { hoofbeats += 1 }
   }
 
   hoofbeats
@@ -25,12 +25,12 @@ test "urging it on turns a trot into a canter" {
 }
 
 test "it finds its way past each barn from every side, in a meadow of any shape" {
-  meadow = Field(each(0.4, 0.55, 1, 1.8, 3, 8.8))
-  (yard, outward) = (meadow.yard(each(0..barn_count)), direction(F32(each(0..25)) * 0.25))
-  goal = meadow.within_reach(yard - outward * 20)
-  var horse = Horse { at: meadow.within_reach(yard + outward * 20) }
+  field = Field(each(0.4, 0.55, 1, 1.8, 3, 8.8))
+  (yard, outward) = (field.yard(each(0..barn_count)), direction(F32(each(0..25)) * 0.25))
+  goal = field.within_reach(yard - outward * 20)
+  var horse = Horse { at: field.within_reach(yard + outward * 20) }
   for _ in 0..30 {
-    _ = ride(edit horse, meadow, goal, 1)
+    _ = ride(edit horse, field, goal, 1)
     expect (horse.at - yard).length() > yard_radius - 0.01
   }
 

@@ -1,9 +1,9 @@
 import ./midge { Midge }
 
-const meadow = Field(1.8)
+const wide_field = Field(1.8)
 
 const still_air = Outlook {
-  field: meadow,
+  field: wide_field,
   horse: Horse { at: vec2(60, 40) },
   airborne: [],
   is_roosting_time: false,
@@ -13,11 +13,11 @@ const still_air = Outlook {
 // Each of these birds has `load` insects in its beak, and there are none left in the air.
 fn after_catching(load: Int, birds: [SwallowId]) -> Insects {
   var rng = random.new(1)
-  var chain = insects.new(meadow, edit rng)
+  var chain = insects.new(wide_field, edit rng)
   for k, id in birds {
     place = vec2(60, F32(30 + k * 5))
     for _ in 0..load {
-      chain.flush(meadow.patch_at(place), Midge(place, place, edit rng))
+      chain.flush(wide_field.patch_at(place), Midge(place, place, edit rng))
     }
 
     for insect in chain.air.keys() { expect chain.snap_up(id, insect) }
@@ -28,8 +28,8 @@ fn after_catching(load: Int, birds: [SwallowId]) -> Insects {
 
 // A bird that's this many meters from its barn, and is about to look around.
 fn hunter(id: SwallowId, meters: F32, seconds_since_catch: F32 = 0) -> Swallow {
-  door = meadow.door(id / 72)
-  heading = (meadow.size / 2 - door).normalize_or_zero()
+  door = wide_field.door(id / 72)
+  heading = (wide_field.size / 2 - door).normalize_or_zero()
   flight = Flight { at: door + heading * meters, heading, speed: 12 }
   Swallow { id, flight, pace: 1, pause: 0, errand: :searching, seconds_since_catch }
 }
@@ -76,7 +76,7 @@ fn mid_chase(offset: Vec2, velocity: Vec2) -> (Swallow, Insects) {
   var chain = after_catching(0, []), rng = random.new(1)
   flight = Flight { at: vec2(60, 40), heading: vec2(1, 0), speed: 12.5 }
   place = flight.at + offset
-  chain.flush(meadow.patch_at(place), Midge { ..Midge(place, place, edit rng), velocity })
+  chain.flush(wide_field.patch_at(place), Midge { ..Midge(place, place, edit rng), velocity })
   (Swallow { id: 0, flight, pace: 1, pause: 0, errand: :chasing(chain.air.keys()[0]) }, chain)
 }
 
