@@ -9,7 +9,13 @@ test "a second of creeping changes none of the four counts" {
   field = Field(1.8)
   var rng = random.new(1), creepers = Creepers()
   var chain = insects.new(Field(0.5), edit rng)
-  insects.kick_up(edit chain, field, Horse { at: field.size / 2, speed: 14 }, edit rng)
+  insects.kick_up(
+    edit chain,
+    field,
+    Horse { at: field.size / 2, speed: 14 },
+    edit rng,
+    is_raining: false,
+  )
   for id in chain.air.keys()[..3] { expect chain.snap_up(0, id) }
   expect chain.deliver(0) is not none
 

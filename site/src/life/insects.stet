@@ -44,13 +44,7 @@ pub fn hatch_for_a_second(edit insects: Insects, field: Field, edit rng: Rng) {
 // One hoofbeat shakes the stems around it, and their insects go up as one cloud, off to the side.
 // A faster horse shakes more stems and throws the cloud farther. In the rain they only hop ahead
 // and aside, which keeps them beside the horse for most of their short flight.
-pub fn kick_up(
-  edit insects: Insects,
-  field: Field,
-  horse: Horse,
-  edit rng: Rng,
-  is_raining: Bool = false,
-) {
+pub fn kick_up(edit insects: Insects, field: Field, horse: Horse, edit rng: Rng, is_raining: Bool) {
   // Whatever the weather, an insect that leaves the grass is in the air.
   claim insects.grass.sum() + insects.air.size == old insects.grass.sum() + old insects.air.size
   claim insects.hatched == old insects.hatched
@@ -71,7 +65,7 @@ pub fn kick_up(
   }
 }
 
-pub fn fly(edit insects: Insects, field: Field, seconds: F32, is_raining: Bool = false) {
+pub fn fly(edit insects: Insects, field: Field, seconds: F32, is_raining: Bool) {
   // Whatever the weather, an insect that leaves the air is in the grass.
   claim insects.grass.sum() + insects.air.size == old insects.grass.sum() + old insects.air.size
   claim insects.hatched == old insects.hatched

@@ -4,7 +4,13 @@ fn kicked(speed: F32, times: Int = 1) -> Insects {
   var rng = random.new(1)
   var insects = new(wide_field, edit rng)
   for _ in 0..times {
-    kick_up(edit insects, wide_field, Horse { at: vec2(60, 40), speed }, edit rng)
+    kick_up(
+      edit insects,
+      wide_field,
+      Horse { at: vec2(60, 40), speed },
+      edit rng,
+      is_raining: false,
+    )
   }
 
   insects
@@ -23,9 +29,9 @@ test "riding on one spot runs out of insects" {
 test "insects that nobody catches dance for a while, and then all go back to the grass" {
   var insects = kicked(14, times: 5)
   flushed = insects.air.size
-  for _ in 0..8 * 30 { fly(edit insects, wide_field, 1.0 / 30.0) }
+  for _ in 0..8 * 30 { fly(edit insects, wide_field, 1.0 / 30.0, is_raining: false) }
   expect insects.air.size == flushed
-  for _ in 0..40 * 30 { fly(edit insects, wide_field, 1.0 / 30.0) }
+  for _ in 0..40 * 30 { fly(edit insects, wide_field, 1.0 / 30.0, is_raining: false) }
   expect insects.census().in_grass == insects.hatched
 }
 
@@ -49,7 +55,7 @@ test "a tired insect lands in the patch that's under it" {
   (patch, before) = (wide_field.patch_at(vec2(30, 20)), insects.grass)
   place = wide_field.middle_of(patch)
   insects.flush(0, Midge { ..Midge(place, place, edit rng), stamina: 0.01 })
-  fly(edit insects, wide_field, 1.0 / 60.0)
+  fly(edit insects, wide_field, 1.0 / 60.0, is_raining: false)
   expect insects.air.is_empty() and insects.grass[patch] == before[patch] + 1
 }
 
@@ -59,7 +65,7 @@ test "an insect that finds no room to land sets off again from down in the grass
   for _ in 0..patch_capacity { insects.hatch(patch) }
   place = wide_field.middle_of(patch)
   insects.flush(0, Midge { ..Midge(place, place, edit rng), age: 10, stamina: 10.01 })
-  for _ in 0..2 { fly(edit insects, wide_field, 1.0 / 60.0) }
+  for _ in 0..2 { fly(edit insects, wide_field, 1.0 / 60.0, is_raining: false) }
   expect insects.air.values()[0].height() < 0.1
 }
 
@@ -117,7 +123,7 @@ fn expect_all_try_to_land(edit insects: Insects, rainy_steps: Int) {
 
 test "an insect that's up when the rain starts tries to land within three seconds" {
   var insects = kicked(14, times: 5)
-  for _ in 0..each(0, 20, 300, 530) { fly(edit insects, wide_field, 1.0 / 60.0) }
+  for _ in 0..each(0, 20, 300, 530) { fly(edit insects, wide_field, 1.0 / 60.0, is_raining: false) }
   expect_all_try_to_land(edit insects, 180)
 }
 

@@ -60,7 +60,7 @@ pub data Outlook {
   airborne: List<InsectId>,
   is_roosting_time: Bool,
   is_raining: Bool,
-  called_nest: NestId? = none,
+  called_nest: NestId?,
 }
 
 pub fn Swallow.new(id: SwallowId, field: Field, edit rng: Rng) -> Swallow {

@@ -8,6 +8,7 @@ const still_air = Outlook {
   airborne: [],
   is_roosting_time: false,
   is_raining: false,
+  called_nest: none,
 }
 
 // Each of these birds has `load` insects in its beak, and there are none left in the air.
