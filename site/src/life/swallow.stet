@@ -36,10 +36,10 @@ pub type Errand =
   | at_nest(feeding: Seat?)
 
 // While it's searching, it makes for `waypoint`. `pause` is how many seconds are left before it
-// looks around again, or hands over another mouthful. `pace` makes some birds quicker than others.
-// `height` is only for the picture, since the hunt takes place on a plane. `meters_at_turn` is how
-// far it was from its barn's door when it last turned for home, and `had_enough` is whether its
-// load was then worth the flight.
+// looks around again, hands over another mouthful, or wakes from a doze at the nest. `pace` makes
+// some birds quicker than others. `height` is only for the picture, since the hunt takes place on a
+// plane. `meters_at_turn` is how far it was from its barn's door when it last turned for home, and
+// `had_enough` is whether its load was then worth the flight.
 pub data Swallow {
   id: SwallowId,
   flight: Flight,
@@ -79,11 +79,6 @@ fn whole(amount: F32) -> u16 { u16(amount.to_int_clamped(0, 9999)) }
 
 pub fn Swallow.is_needed_at_nest(self, insects: Insects, is_raining: Bool) -> Bool {
   is_raining and role_of(@id) == :mother and insects.nests[nest_of(@id)].needs_brooding()
-}
-
-// A mother whose young need her in the rain takes no notice of a whistle.
-fn Swallow.is_called(self, insects: Insects, outlook: Outlook) -> Bool {
-  outlook.called_nest == nest_of(@id) and not @is_needed_at_nest(insects, outlook.is_raining)
 }
 
 spec fn Swallow.is_at_own_door(self, field: Field) -> Bool {
@@ -227,15 +222,20 @@ pub fn Swallow.step(
 
   @pause -= seconds
   @seconds_since_catch += seconds
-  if @errand is :searching | :chasing(_) and @is_called(insects, outlook) { @errand = :with_horse }
+  if @is_called(insects, outlook) and @is_free_to_answer(insects) {
+    return @answer_call(outlook, edit rng, seconds)
+  }
+
   match @errand {
     :searching => @search(insects, outlook, edit rng, seconds)
     :chasing(insect) => @chase(insect, edit insects, outlook, edit rng, seconds)
-    :with_horse => @fly_with_horse(insects, outlook, seconds)
+    :with_horse => @leave_horse(outlook, seconds)
     :homing => @fly_home(outlook.field, seconds)
     :at_nest(_) => @tend_nest(edit insects, outlook, edit rng)
   }
 }
+
+fn Swallow.is_pausing(self) -> Bool { @pause > 0 }
 
 fn Swallow.fly_toward(edit self, goal: Vec2, speed: F32, height: F32, seconds: F32) {
   @flight.steer(goal, speed * @pace, seconds)
@@ -267,7 +267,7 @@ fn Swallow.search(edit self, insects: Insects, outlook: Outlook, edit rng: Rng, 
     @roam(insects, outlook, edit rng, seconds)
   }
 
-  if @pause > 0 { return }
+  if @is_pausing() { return }
   @pause = 0.2
 
   distance = @meters_from_home(outlook.field)
@@ -381,15 +381,45 @@ fn Swallow.follow_through(edit self, outlook: Outlook, edit rng: Rng) {
 
 // ## Answering a whistle
 
-// Once it's let go, it looks around at once.
-fn Swallow.fly_with_horse(edit self, insects: Insects, outlook: Outlook, seconds: F32) {
+// A mother whose young need her in the rain takes no notice of a whistle.
+fn Swallow.is_called(self, insects: Insects, outlook: Outlook) -> Bool {
+  outlook.called_nest == nest_of(@id) and not @is_needed_at_nest(insects, outlook.is_raining)
+}
+
+// A trip home and a delivery come first. A bird that's only sitting doesn't wait out its pause,
+// which may be a long doze.
+fn Swallow.is_free_to_answer(self, insects: Insects) -> Bool {
+  match @errand {
+    :searching | :chasing(_) | :with_horse => true
+    :homing => false
+    :at_nest(feeding) => insects.beaks[@id] == 0 and (feeding is none or not @is_pausing())
+  }
+}
+
+fn Swallow.answer_call(edit self, outlook: Outlook, edit rng: Rng, seconds: F32) {
+  if @errand is :at_nest(_) {
+    @set_out(outlook.field, edit rng)
+  } else {
+    @fly_with_horse(outlook, seconds)
+  }
+
+  @errand = :with_horse
+}
+
+// Once it's let go, it flies out this step, and looks around at the next.
+fn Swallow.leave_horse(edit self, outlook: Outlook, seconds: F32) {
+  @fly_with_horse(outlook, seconds)
+  (@errand, @pause) = (:searching, 0)
+}
+
+// It makes for its place beside the horse, and skims the grass there.
+fn Swallow.fly_with_horse(edit self, outlook: Outlook, seconds: F32) {
   @waypoint = outlook.field.confine(@way_beside(outlook.horse), 2)
 
   // It comes straight, since the horse may be trotting off. It eases up as it draws level, and
   // while it's facing away, or its turn would carry it wide.
   ahead = @flight.heading.dot(@waypoint - @flight.at)
   @fly_toward(@waypoint, clamp(2 + ahead * 1.6, 6, cruise_speed), skimming_height, seconds)
-  if not @is_called(insects, outlook) { (@errand, @pause) = (:searching, 0) }
 }
 
 // She keeps to the horse's left, and he to its right. If it's too slow for that, they circle it.
@@ -415,16 +445,7 @@ fn Swallow.fly_home(edit self, field: Field, seconds: F32) {
 
 fn Swallow.tend_nest(edit self, edit insects: Insects, outlook: Outlook, edit rng: Rng) {
   @flight.at = @home(outlook.field)
-
-  // A called bird that's only sitting doesn't wait out its pause, which may be a long doze.
-  is_called = @is_called(insects, outlook)
-  if is_called and insects.beaks[@id] == 0 and (@errand == :at_nest(none) or not (@pause > 0)) {
-    @set_out(edit rng)
-    @errand = :with_horse
-    return
-  }
-
-  if @pause > 0 { return }
+  if @is_pausing() { return }
   @pause = seconds_per_mouthful
   fed = insects.deliver(@id)
   @errand = :at_nest(fed)
@@ -433,12 +454,16 @@ fn Swallow.tend_nest(edit self, edit insects: Insects, outlook: Outlook, edit rn
   if fed is not none or has_eggs or @is_needed_at_nest(insects, outlook.is_raining) { return }
 
   // Each bird dozes for its own while, so they don't all leave in the same instant at dawn.
-  if outlook.is_roosting_time { @pause = F32(rng.float()) * 9 } else { @set_out(edit rng) }
+  if outlook.is_roosting_time {
+    @pause = F32(rng.float()) * 9
+  } else {
+    @set_out(outlook.field, edit rng)
+  }
 }
 
-fn Swallow.set_out(edit self, edit rng: Rng) {
+fn Swallow.set_out(edit self, field: Field, edit rng: Rng) {
   (angle, _) = rng.float32_pair()
-  @flight = Flight { at: @flight.at, heading: direction(0.4 + angle * 2.3), speed: 8 }
+  @flight = Flight { at: @home(field), heading: direction(0.4 + angle * 2.3), speed: 8 }
   @waypoint = @flight.at + @flight.heading * 12
   @errand = :searching
   @seconds_since_catch = 0
