@@ -15,6 +15,8 @@ import ./horse { Horse }
 import ./insects { Insects }
 import ./midge { hoof_height, skimming_height }
 
+part swallow_claims
+
 // These are in meters, and meters a second.
 pub const door_height: F32 = 2.2
 const sight: F32 = 24
@@ -81,32 +83,7 @@ pub fn Swallow.is_needed_at_nest(self, insects: Insects, is_raining: Bool) -> Bo
   is_raining and role_of(@id) == :mother and insects.nests[nest_of(@id)].needs_brooding()
 }
 
-spec fn Swallow.is_at_own_door(self, field: Field) -> Bool {
-  (field.door(barn_of(nest_of(@id))) - @flight.at).length() < 1
-}
-
-spec fn Swallow.should_go_home(self, insects: Insects, outlook: Outlook) -> Bool {
-  outlook.is_roosting_time
-    or (outlook.is_raining
-      and role_of(@id) == :mother
-      and insects.nests[nest_of(@id)].needs_brooding())
-    or @has_a_worthwhile_load(insects, outlook.field)
-}
-
-spec fn Swallow.has_a_worthwhile_load(self, insects: Insects, field: Field) -> Bool {
-  beakful.is_worth_the_flight(
-    insects.beaks[@id],
-    @meters_from_home(field),
-    whole(@seconds_since_catch),
-  )
-}
-
-spec fn is_outside_turn(insect: InsectId, insects: Insects, flight: Flight) -> Bool {
-  insects.air.get(insect) is some(midge)
-    and flight.can_turn_to(midge.at)
-    and flight.can_turn_to(flight.meeting_place(midge.at, midge.velocity))
-}
-
+// swallow_claims.stet spells out each of these claims, in the same order.
 pub fn Swallow.step(
   edit self,
   edit insects: Insects,
@@ -114,111 +91,31 @@ pub fn Swallow.step(
   edit rng: Rng,
   seconds: F32,
 ) {
-  spec own = nest_of(old @id)
-  claim @id == old @id and insects.hatched == old insects.hatched
-  claim same_except(old insects.beaks, insects.beaks, @id)
-  claim same_except(old insects.nests, insects.nests, own) and insects.grass == old insects.grass
+  spec start = Start { bird: old self, insects: old insects, outlook, seconds }
+  claim touches_only_its_own_beak_and_nest(start, self, insects)
 
-  // A chase never begins with the insect, or the place to meet it, inside the bird's own turn.
-  claim if @errand is :chasing(insect) and @errand != old @errand {
-    is_outside_turn(insect, insects, @flight)
-  }
+  // Hunting
+  claim picks_outside_its_turn(start, self, insects)
+  claim chases_outside_its_turn(start, self)
+  claim catches_only_what_it_chased(start, self, insects)
+  claim counts_the_wait_for_a_catch(start, self, insects)
 
-  // It only goes on while the place to meet the insect is still outside that turn.
-  claim if (old @errand) is :chasing(_) and @errand is :chasing(_) {
-    (old self).aim(old insects) is some(place) and (old @flight).can_turn_to(place)
-  }
+  // Going home
+  claim turns_home_just_when_it_should(start, self, insects)
+  claim notes_its_trip_as_it_turns(start, self, insects)
+  claim goes_all_the_way_home(start, self)
+  claim enters_by_its_own_door(start, self)
 
-  // A bird only catches what it was chasing, from close by, and then begins a new wait.
-  claim if insects.beaks[@id] > (old insects.beaks)[@id] {
-    (old @errand) is :chasing(insect)
-      and (old insects.air).get(insect) is some(midge)
-      and (midge.at - @flight.at).length() < beak_reach
-      and not insects.air.has(insect)
-      and insects.beaks[@id] == (old insects.beaks)[@id] + 1
-      and @seconds_since_catch == 0
-  }
+  // At the nest
+  claim feeds_only_its_hungriest_chick(start, self, insects)
+  claim hands_over_all_its_food(start, self, insects)
+  claim sets_out_just_when_it_should(start, self)
 
-  // On the wing, nothing but a catch interrupts that wait.
-  claim if (old @errand) is not :at_nest(_) and insects.beaks[@id] == (old insects.beaks)[@id] {
-    identical(@seconds_since_catch, old @seconds_since_catch + seconds)
-  }
-
-  // A whistle is for one nest's parents, but not for a mother whose young need her in the rain.
-  spec is_wanted = outlook.called_nest == own
-    and not (outlook.is_raining
-      and role_of(old @id) == :mother
-      and (old insects.nests)[own].needs_brooding())
-
-  // A called bird is with the horse unless it's on its way home or still there, and no other is.
-  claim (@errand == :with_horse)
-    == (is_wanted and old @errand != :homing and @errand is not :at_nest(_))
-
-  // It catches nothing and keeps its load. Once it's let go, it's due to look around.
-  claim if @errand == :with_horse or old @errand == :with_horse { identical(insects, old insects) }
-  claim if old @errand == :with_horse and not is_wanted { @errand == :searching and @pause == 0 }
-
-  // Whenever it looks around, it turns for home if it should, and it never does otherwise.
-  claim if old @errand != :homing {
-    (@errand == :homing)
-      == (old @errand == :searching
-        and not is_wanted
-        and not (old @pause - seconds > 0)
-        and @should_go_home(insects, outlook))
-  }
-
-  // Once it has turned, it goes all the way, even if the rain stops.
-  claim if old @errand == :homing { @errand is :homing | :at_nest(_) }
-
-  // A bird with nothing to hand over sets out when its pause is up, unless it's time to roost, or
-  // it has eggs, or it's a mother whose chicks need brooding in the rain. It never does otherwise,
-  // unless it's called.
-  claim if (old @errand) is :at_nest(_) and not is_wanted {
-    (@errand is not :at_nest(_))
-      == (not (old @pause - seconds > 0)
-        and (old insects.beaks)[@id] == 0
-        and not outlook.is_roosting_time
-        and not (old insects.nests)[own].chicks.is_empty()
-        and not (outlook.is_raining
-          and role_of(@id) == :mother
-          and (old insects.nests)[own].needs_brooding()))
-  }
-
-  // A called bird with nothing to hand over comes out, even off its eggs. It only waits to finish
-  // its last mouthful.
-  claim if (old @errand) is :at_nest(feeding) and is_wanted {
-    (@errand is not :at_nest(_))
-      == ((old insects.beaks)[@id] == 0 and (feeding is none or not (old @pause - seconds > 0)))
-  }
-
-  // As it turns for home, and at no other time, it notes the straight distance to its own door, and
-  // whether its load is worth the flight.
-  claim if @errand == :homing and old @errand != :homing {
-    identical(@meters_at_turn, (outlook.field.door(barn_of(own)) - @flight.at).length())
-      and @had_enough == @has_a_worthwhile_load(insects, outlook.field)
-  } else {
-    identical(@meters_at_turn, old @meters_at_turn) and @had_enough == old @had_enough
-  }
-
-  // The only way to the nest is to fly home to the door of its barn.
-  claim if @errand is :at_nest(_) and (old @errand) is not :at_nest(_) {
-    old @errand == :homing and (old self).is_at_own_door(outlook.field)
-  }
-
-  // Food only leaves a beak at the nest, and the bird is then shown with the chick that ate it.
-  claim if insects.beaks[@id] < (old insects.beaks)[@id] or insects.nests != old insects.nests {
-    (old @errand) is :at_nest(_)
-      and @errand is :at_nest(some(seat))
-      and hungriest_was_fed((old insects.nests)[own].chicks, insects.nests[own].chicks, seat)
-  }
-
-  // A bird that has brought food hands it over after each pause, and doesn't leave with any.
-  claim if (old @errand) is :at_nest(_) and (old insects.beaks)[@id] > 0 {
-    @errand is :at_nest(_)
-      and (old @pause - seconds > 0
-        or (old insects.nests)[own].chicks.is_empty()
-        or insects.beaks[@id] == (old insects.beaks)[@id] - 1)
-  }
+  // The whistle
+  claim is_with_horse_just_when_called(start, self)
+  claim comes_out_when_called(start, self)
+  claim keeps_its_load_by_the_horse(start, self, insects)
+  claim looks_around_when_let_go(start, self)
 
   @pause -= seconds
   @seconds_since_catch += seconds
@@ -254,7 +151,7 @@ fn Swallow.roundabout_way_to(self, goal: Vec2, field: Field) -> Vec2 {
 fn Swallow.search(edit self, insects: Insects, outlook: Outlook, edit rng: Rng, seconds: F32) {
   proved require @errand == :searching
   claim if @errand is :chasing(picked) { is_outside_turn(picked, insects, @flight) }
-  claim (@errand == :homing) == (not (old @pause > 0) and @should_go_home(insects, outlook))
+  claim (@errand == :homing) == (has_run_out(old @pause) and @should_go_home(insects, outlook))
 
   // Whatever the rule picks, the bird goes after.
   claim every targets.pick(_, _) returned picked {
